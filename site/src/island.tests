@@ -1,0 +1,30 @@
+test "every slope has its level's vents, trees and ash" (address: Address) {
+  level = address.level
+  ground = slope_at(address).ground
+  expect ground.vents.size == level.vents and ground.terrain.trees.size == level.trees
+  expect ground.terrain.ash_depths.all(depth => level.ash.0 <= depth <= level.ash.1)
+  expect ground.vents.all(vent => vent.mouth.depth > ground.terrain.ash_depth(vent.mouth.along))
+  for i in 1..ground.vents.size {
+    expect ground.vents[i].mouth.along - ground.vents[i - 1].mouth.along >= 100
+  }
+}
+
+test "a slope's safe spots are safe at every minute" (address: Address) {
+  slope = slope_at(address)
+  expect slope.safe_spots.size >= 8
+  for spot in [slope.safe_spots[0], slope.safe_spots[slope.safe_spots.size - 1]] {
+    for minute in 0..1440 { expect 320 <= slope.ground.temperature(spot, minute) <= 350 }
+  }
+}
+
+test "an address always gives the same slope" (address: Address) {
+  expect slope_at(address).ground == slope_at(address).ground
+  expect Address.parse(address.code()) == address
+}
+
+test "a code that names no slope is refused" {
+  expect Address.parse("2-4821") == Address { level: :twins, seed: 4821 }
+  for code in ["", "2", "2-", "0-1", "6-1", "1--1", "1-10000", "a-b"] {
+    expect Address.parse(code) is none
+  }
+}

@@ -1,0 +1,35 @@
+import ./samples { at, game_on, one_vent, two_vents }
+
+test "each probe spends one reading, even a repeated one, until none is left" {
+  var game = game_on(one_vent(), readings: 3)
+  expect game.probe(at(200, 35), 20) == 351 and game.readings_left() == 2
+  expect game.probe(at(200, 35), 8) == 319 and game.readings_left() == 1
+  expect game.probe(at(200, 35), 20) == 351 and game.readings_left() == 0
+  expect game.probe(at(200, 35), 2) is none and game.readings_left() == 0
+}
+
+test "a probe into rock or air costs nothing" {
+  var game = game_on(one_vent(), readings: 3)
+  expect game.probe(at(200, 65), 12) is none and game.probe(at(200, 0), 12) is none
+  expect game.readings_left() == 3
+}
+
+test "flags are planted, moved and lifted" {
+  var game = game_on(two_vents())
+  game.toggle_flag(50)
+  game.toggle_flag(300)
+  expect game.flags == [50, 300]
+  game.toggle_flag(250)
+  expect game.flags == [50, 250]
+  game.toggle_flag(50)
+  expect game.flags == [250]
+}
+
+test "nothing changes once the egg is buried" {
+  var game = game_on(one_vent())
+  expect not game.bury(at(130, 65))
+  expect game.bury(at(130, 60))
+  expect not game.bury(at(140, 60)) and game.probe(at(140, 60), 0) is none
+  game.toggle_flag(200)
+  expect game.nest == at(130, 60) and game.flags.is_empty()
+}

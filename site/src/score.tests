@@ -1,0 +1,29 @@
+import ./samples { at, game_on, one_vent, two_vents }
+
+fn play(ground: ground.Ground, flags: [Along], nest: Spot) -> Outcome {
+  var game = game_on(ground)
+  for flag in flags { game.toggle_flag(flag) }
+  expect outcome(game) is none
+  expect game.bury(nest)
+  outcome(game) else panic("the egg was buried")
+}
+
+test "a flag finds a vent within 20 cm" {
+  found = [170, 180, 220, 230].map(flag => play(one_vent(), [flag], at(0, 5)).vents_found)
+  expect found == [0, 1, 1, 0]
+}
+
+test "two flags on one vent find only that one" {
+  result = play(two_vents(), [90, 110], at(0, 5))
+  expect result.vents_found == 1 and result.feathers() == 0
+}
+
+test "the third feather is for a safe nest within 5 cm of the shallowest" {
+  // With the weaker sun, the shallowest safe spot is 35 cm straight over the vent.
+  ground = one_vent(sun: 9)
+  expect play(ground, [200], at(200, 35)).shallowest_safe == 35
+  expect play(ground, [200], at(170, 40)).feathers() == 3
+  expect play(ground, [200], at(150, 45)).feathers() == 2
+  expect play(ground, [], at(150, 45)).feathers() == 1
+  expect play(ground, [200], at(200, 10)).feathers() == 1
+}

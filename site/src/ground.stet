@@ -11,6 +11,8 @@ pub const plain_ash = 260
 pub const shade_reach = 60
 const deepest_shade = 60
 
+const most_vents = 3
+
 // A vent's heat has fallen by half at this distance.
 const vent_reach = 50
 
@@ -27,6 +29,7 @@ pub data Terrain { ash_depths: [Depth; columns], trees: List<Along> = [] }
 pub data Vent { mouth: Spot, heat: VentHeat }
 
 pub data Ground { terrain: Terrain, vents: List<Vent>, sun: Strength }
+  where vents.size <= most_vents
 
 pub fn Terrain.ash_depth(self, along: Along) -> Depth { @ash_depths[along / along_step] }
 
@@ -50,7 +53,7 @@ pub fn Terrain.sun_rhythm(self, spot: Spot, strength: Strength) -> Rhythm {
 }
 
 fn Vent.heat_at(self, spot: Spot) -> Tenths {
-  claim result >= 0
+  claim 0 <= result <= @heat
 
   across = spot.along - @mouth.along
   down = spot.depth - @mouth.depth
@@ -60,6 +63,8 @@ fn Vent.heat_at(self, spot: Spot) -> Tenths {
 }
 
 pub fn Ground.steady_heat(self, spot: Spot) -> Tenths {
+  claim plain_ash <= result <= plain_ash + most_vents * 1000
+
   plain_ash + @vents.sum(vent => vent.heat_at(spot))
 }
 

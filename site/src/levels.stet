@@ -1,6 +1,7 @@
 // The five kinds of slope, from the shore up to the crater.
 
-pub table Level | title: Str | vents: Int | readings: Int | trees: Int | ash: (Int, Int) | heat: (Int, Int) {
+pub table Level | title: Str | vents: Int | readings: Int | trees: Int | ash: (Int, Int)
+    | heat: (Int, Int) {
   bank  | "Warm Bank"  | 1 | 10 | 0 | (60, 70) | (240, 360)
   twins | "Twin Vents" | 2 | 13 | 0 | (55, 70) | (190, 320)
   palms | "Palm Shade" | 2 | 11 | 2 | (40, 60) | (210, 340)

@@ -1,0 +1,45 @@
+import ./samples { at, game_on, one_vent }
+
+// At 35 cm over the vent the steady heat is 33.5°, and the sun peaks at 20:00. There each degree
+// of the sun's strength is worth 0.16°.
+const nest = Spot { along: 200, depth: 35 }
+
+fn after(probes: [(Spot, Hour)], strength: Int = 10) -> Notebook {
+  var game = game_on(one_vent(sun: strength), readings: 9)
+  for (spot, hour) in probes { expect game.probe(spot, hour) is not none }
+  Notebook.of(game)
+}
+
+test "an empty notebook knows nothing" {
+  notebook = after([])
+  expect notebook.possible_suns().size == 13
+  expect notebook.verdict(nest) == :untested and notebook.steady_heat(nest) is none
+}
+
+test "one reading at the sun's peak leaves the steady heat in doubt" {
+  expect after([(nest, 20)]).steady_heat(nest) == Span { low: 351 - 32, high: 351 - 12 }
+}
+
+test "one reading at a quiet hour gives the steady heat, but not the swing" {
+  expect quiet_hours(nest) == (2, 14)
+  notebook = after([(nest, 14)])
+  expect notebook.steady_heat(nest) == Span { low: 335, high: 335 }
+  expect notebook.verdict(nest) == :doubtful
+}
+
+test "two readings of one spot measure the sun, which settles every other spot" {
+  shallow = at(0, 5)
+  expect after([(shallow, 14), (shallow, 2)]).possible_suns() == [10]
+  probes: List<(Spot, Hour)> = [(nest, 20), (shallow, 14), (shallow, 2)]
+  expect after(probes, strength: 10).verdict(nest) == :changeable
+  expect after(probes, strength: 9).verdict(nest) == :safe
+}
+
+test "a repeated reading teaches nothing" {
+  expect after([(nest, 20), (nest, 20)]).possible_suns().size == 13
+}
+
+test "spots that are plainly wrong are called cold or hot" {
+  notebook = after([(at(0, 60), 0), (at(200, 60), 0)])
+  expect notebook.verdict(at(0, 60)) == :cold and notebook.verdict(at(200, 60)) == :hot
+}

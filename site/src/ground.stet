@@ -40,6 +40,15 @@ pub fn Terrain.is_diggable(self, spot: Spot) -> Bool {
     and 0 < spot.depth <= @ash_depth(spot.along)
 }
 
+// Brings any aim onto the grid and into the ash.
+pub fn Terrain.nearest_diggable(self, along: Int, depth: Int) -> Spot {
+  claim if @ash_depth(result.along) >= depth_step { @is_diggable(result) }
+
+  column = along.clamp(0, slope_width) / along_step
+  row = max(min(depth, @ash_depths[column]) / depth_step, 1)
+  Spot { along: column * along_step, depth: row * depth_step }
+}
+
 pub fn Terrain.sunlight(self, along: Along) -> Percent {
   distance = @trees.map(tree => (tree - along).abs()).min() else shade_reach
   if distance >= shade_reach { return 100 }

@@ -2,4 +2,95 @@
 
 @palette { color: #f0a04b; gray: warm }
 
-canvas { display: block; width: 880px; height: 520px }
+:root {
+  --font-heading: "Iowan Old Style", "Palatino Linotype", Palatino, Georgia, serif;
+  --radius: 10px;
+  --safe: #d5f2a4;
+  --cold: #7cc0ee;
+  --hot: #ff9d6e;
+  --sun: #ffc466;
+  --panel: #1e1a1a;
+}
+
+.page { max-width: 1500px; margin: 0 auto; padding: 12px 20px 20px }
+
+.masthead {
+  display: flex;
+  flex-wrap: wrap;
+  align-items: center;
+  gap: 8px 16px;
+  margin-bottom: 12px;
+
+  hgroup { margin-inline-end: auto }
+  h1 { font-size: 1.7rem; letter-spacing: 0; color: #ffe7c7 }
+  p { margin: 0 }
+}
+
+.board {
+  display: grid;
+  grid-template: "stage panel" auto "day panel" 1fr / minmax(0, 1fr) 360px;
+  gap: 12px 20px;
+}
+
+.stage {
+  grid-area: stage;
+  position: relative;
+  overflow: hidden;
+  border-radius: 14px;
+
+  canvas {
+    display: block;
+    width: 100%;
+    height: clamp(360px, 100dvh - 290px, 660px);
+    cursor: crosshair;
+    touch-action: none;
+  }
+}
+
+.panel { grid-area: panel; display: flex; flex-direction: column; gap: 12px; min-width: 0 }
+
+.brief {
+  h2 { font-size: 1.3rem; letter-spacing: 0 }
+  p { margin: 2px 0 0 }
+}
+
+.controls { display: grid; gap: 6px; padding: 14px; border-radius: 14px; background: var(--panel) }
+
+.readings-left {
+  display: flex;
+  align-items: center;
+  justify-content: space-between;
+  margin: 0 0 2px;
+
+  span { display: flex; gap: 4px }
+  i { width: 9px; height: 9px; border-radius: 50%; background: var(--sun); transition: 0.4s }
+  .spent { background: #4a4240; scale: 0.7 }
+}
+
+.slider {
+  display: grid;
+  grid-template-columns: 48px 1fr 48px;
+  align-items: center;
+  gap: 8px;
+
+  span { color: var(--muted-foreground); font-weight: 400 }
+  input { width: 100%; min-width: 0 }
+  b { text-align: end; font-variant-numeric: tabular-nums; white-space: nowrap }
+}
+
+.actions {
+  display: flex;
+  gap: 6px;
+  margin-top: 6px;
+
+  button { flex: auto; min-height: 40px; padding-inline: 8px }
+}
+
+.finding { min-height: 3lh; margin: 4px 0 0 }
+
+@media (max-width: 900px) {
+  .page { padding: 10px 10px 20px }
+  .masthead h1 { font-size: 1.35rem }
+  .board { grid-template: "stage" "panel" "day" / minmax(0, 1fr) }
+  .stage canvas { height: clamp(290px, 62vw, 460px) }
+}

@@ -1,17 +1,27 @@
+import widgets/dialog
+import ./controls { Controls }
 import ./play
 import ./stage { Stage }
+import ./words
 
 view Page() {
-  <main class="dark">
-    <h1>"A Nest in Warm Ash"</h1>
-    <Stage/>
-    <input
-      type="range"
-      aria-label="Hour"
-      min="0"
-      max="23"
-      value={play.hour}
-      on.input={play.choose_hour(value)}
-    />
-  </main>
+  <div class="page dark">
+    <header class="masthead">
+      <hgroup>
+        <h1>"A Nest in Warm Ash"</h1>
+        <p>"Find ash that stays at {words.hatching_range()} all day, and bury your egg there."</p>
+      </hgroup>
+    </header>
+    <main class="board">
+      <Stage/>
+      <div class="panel">
+        <hgroup class="brief">
+          <h2>{play.address.level.title}</h2>
+          <p>{play.address.level.advice()}</p>
+        </hgroup>
+        <Controls/>
+      </div>
+    </main>
+    <dialog.ConfirmDialog/>
+  </div>
 }

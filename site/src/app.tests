@@ -1,13 +1,10 @@
-import test_tabs { css, open_tab, wait }
+import test_tabs
+import ./player { open_slope, text_of }
 
 with test_tabs
 
-test "the sky follows the chosen hour" {
-  tab = open_tab("/")
-  tab.type("Hour", "12")
-  wait(1s)
-  expect tab.color_at(css("canvas"), 5.0, 5.0).b > 180
-  tab.type("Hour", "0")
-  wait(1s)
-  expect tab.color_at(css("canvas"), 5.0, 5.0).b < 60
+test "the page says what to do" {
+  tab = open_slope()
+  expect text_of(tab, ".masthead p")
+    == "Find ash that stays at 32–35 °C all day, and bury your egg there."
 }

@@ -1,10 +1,45 @@
 // The game in progress, and all that the player can do to it.
+import widgets/dialog
 import ./game { Game }
 import ./island { Address }
-import ./units { Hour }
+import ./notebook { Notebook }
+import ./units { Hour, Spot }
 
-pub var address = Address { level: :palms, seed: 1 }
+pub var address = Address { level: :bank, seed: 1 }
 pub var game = Game(island.slope_at(@address), @address.level.readings)
 pub var hour: Hour = 9
 
+// This may be in the rock, so that an aim that passes over thin ash comes back to its depth.
+var wanted = Spot { along: 200, depth: 30 }
+
+pub live terrain = @game.slope.ground.terrain
+pub live aim = @terrain.nearest_diggable(@wanted.along, @wanted.depth)
+pub live notes = Notebook.of(@game)
+pub live can_probe = @game.nest is none and @game.readings_left() > 0
+
 pub fn choose_hour(chosen: Int) { @hour = chosen.floor_mod(24) }
+
+pub fn aim_at(spot: Spot) { @wanted = spot }
+
+pub fn aim_along(along: Int) { @wanted.along = @terrain.nearest_diggable(along, 0).along }
+
+pub fn aim_down(depth: Int) { @wanted = @terrain.nearest_diggable(@aim.along, depth) }
+
+// A repeat is allowed, but it's usually a double click, and it would waste a reading.
+pub action probe() {
+  skip if running
+
+  if not @can_probe { return }
+  (spot, chosen_hour) = (@aim, @hour)
+  if @game.readings.any(reading => reading.spot == spot and reading.hour == chosen_hour) {
+    is_meant = await dialog.confirm(
+      "Take the same reading again?",
+      detail: "The same spot at the same hour always feels the same, and it still costs a reading.",
+      accept: "Probe again",
+      is_destructive: true,
+    )
+    if not is_meant { return }
+  }
+
+  _ = @game.probe(spot, chosen_hour)
+}

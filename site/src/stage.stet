@@ -1,22 +1,50 @@
-// The canvas, and the loop that paints it.
+// The canvas, the loop that paints it, and aiming with a pointer.
 import browser
 import ./paint/frame { Frame }
+import ./paint/motion { Motion }
 import ./paint/scene { Painter, Setup }
 import ./play
+import ./words
 
 fn animate(canvas: HTMLCanvasElement) {
   pen = canvas.get_context("2d") else return
   var painter: Painter? = none
+  var motion = Motion.at_rest(play.game, play.aim, F64(play.hour))
+  var last_frame = await Window.next_frame()
   loop {
     now = await Window.next_frame()
+
+    // A hidden tab gets no frames, so a long gap counts as a short one.
+    motion.advance(min(now - last_frame, 250.0) / 1000.0, play.game, play.aim, F64(play.hour))
+    last_frame = now
     frame = Frame { width: F64(canvas.client_width), height: F64(canvas.client_height) }
     if min(frame.width, frame.height) < 100.0 { continue }
     setup = Setup { frame, pixel_ratio: window.device_pixel_ratio, address: play.address }
     if painter?.setup != setup { painter = Painter(pen, setup, play.game) }
-    if edit painter is some(it) { it.paint(play.game, F64(play.hour), now / 1000.0) }
+    if edit painter is some(it) { it.paint(play.game, play.aim, motion) }
   }
 }
 
+fn aim_with(event: PointerEvent) {
+  frame = Frame { width: event.width, height: event.height }
+  play.aim_at(frame.spot_near(play.terrain, event.x, event.y))
+}
+
 pub view Stage() {
-  <canvas role="img" aria-label="The slope" on.mount={await animate(element)}></canvas>
+  var is_dragging = false
+
+  <div class="stage">
+    <canvas
+      role="img"
+      aria-label="The slope, cut open. Your aim is {words.place(play.aim)}."
+      on.mount={await animate(element)}
+      on.pointerdown={
+        @is_dragging = event.button == 0
+        if @is_dragging { aim_with(event) }
+      }
+      on.pointermove={if @is_dragging { aim_with(event) }}
+      on.pointerup={@is_dragging = false}
+      on.pointercancel={@is_dragging = false}
+    ></canvas>
+  </div>
 }

@@ -54,12 +54,19 @@ pub fn line(pen: Pen, points: [(F64, F64)], stroke: Str, width: F64) {
 }
 
 pub fn caption(pen: Pen, text: Str, x: F64, y: F64, fill: Str, size: Int = 12) {
-  pen.font = "600 {size}px system-ui, sans-serif"
+  pen.font = font(size)
   pen.text_align = :center
   pen.text_baseline = :middle
   pen.fill_style = fill
   pen.fill_text(text, x, y)
 }
+
+pub fn caption_width(pen: Pen, text: Str, size: Int) -> F64 {
+  pen.font = font(size)
+  pen.measure_text(text).width
+}
+
+fn font(size: Int) -> Text { "600 {size}px system-ui, sans-serif" }
 
 // A canvas that's never shown, for what's drawn once and then copied in each frame.
 pub fn spare_pen(width: Int, height: Int) -> Pen {

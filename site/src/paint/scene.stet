@@ -2,8 +2,13 @@
 import browser
 import ../game { Game }
 import ../island
+import ../notebook { Notebook }
+import ../units { Spot }
+import ./bird
 import ./earth
 import ./frame { Frame }
+import ./markers
+import ./motion { Motion }
 import ./pen { Pen, spare_pen }
 import ./plants
 import ./sky { Light }
@@ -27,10 +32,26 @@ pub fn Painter.new(pen: Pen, setup: Setup, game: Game) -> Painter {
   Painter { setup, pen, earth: face }
 }
 
-pub fn Painter.paint(edit self, game: Game, hour: F64, seconds: F64) {
+pub fn Painter.paint(edit self, game: Game, aim: Spot, motion: Motion) {
   frame = @setup.frame
-  light = Light { hour }
-  sky.paint(@pen, frame, light, seconds)
+  light = Light { hour: motion.hour }
+  notebook = Notebook.of(game)
+  sky.paint(@pen, frame, light, motion.seconds)
   @pen.draw_image(@earth.canvas, 0, 0, frame.width, frame.height)
-  plants.paint(@pen, frame, game.slope.ground.terrain, light, seconds)
+  plants.paint(@pen, frame, notebook.terrain, light, motion.seconds)
+  markers.paint_rulers(@pen, frame)
+  markers.paint_readings(@pen, frame, notebook, motion.dug())
+  markers.paint_aim(@pen, frame, aim)
+  markers.paint_labels(@pen, frame, notebook)
+  paint_mother(@pen, frame, motion, light)
+}
+
+fn paint_mother(pen: Pen, frame: Frame, motion: Motion, light: Light) {
+  pose = motion.pose()
+  x = frame.x(motion.bird_along) - pose.facing * bird.reach * frame.scale()
+  pen.save()
+  pen.translate(x, frame.y(x, 0.0) - 1.0)
+  pen.scale(frame.scale(), frame.scale())
+  bird.paint(pen, pose, light)
+  pen.restore()
 }

@@ -1,0 +1,48 @@
+import test_tabs { css }
+import ./player { aim, open_slope, probe, text_of }
+
+with test_tabs
+
+test "a probe spends one reading, and says what it felt and what that proves" {
+  tab = open_slope()
+  expect text_of(tab, ".readings-left") == "10 readings left"
+  expect text_of(tab, ".finding") == "You haven't probed this spot."
+  probe(tab, 200, 35, 20)
+  expect text_of(tab, ".readings-left") == "9 readings left" and tab.count(css(".spent")) == 1
+  expect text_of(tab, ".finding")
+    == "You felt 34.9° at 20:00. The steady heat here is 31.7–33.7°. It may be safe, depending on how strong the sun is."
+  probe(tab, 200, 35, 8)
+  expect text_of(tab, ".finding")
+    == "You felt 32.1° at 08:00. The steady heat here is 33.5°. An egg would be safe all day."
+}
+
+test "a repeated probe asks first, costs a reading and feels the same" {
+  tab = open_slope()
+  probe(tab, 100, 50, 5)
+  tab.click("Probe")
+  tab.click("Cancel")
+  expect text_of(tab, ".readings-left") == "9 readings left"
+  tab.click("Probe")
+  tab.click("Probe again")
+  expect text_of(tab, ".readings-left") == "8 readings left"
+  expect text_of(tab, ".finding").starts_with("You felt 28.9° at 05:00.")
+}
+
+test "the readings run out" {
+  tab = open_slope()
+  for hour in 0..10 {
+    expect tab.is_enabled("Probe")
+    probe(tab, 100, 50, hour)
+  }
+
+  expect text_of(tab, ".readings-left") == "0 readings left" and tab.is_disabled("Probe")
+}
+
+test "the aim rides over thin ash, and comes back to its depth" {
+  tab = open_slope()
+  aim(tab, 200, 70)
+  tab.type("Along", "0")
+  expect tab.value("Depth") == "60"
+  tab.type("Along", "210")
+  expect tab.value("Depth") == "70"
+}

@@ -1,0 +1,84 @@
+// What's drawn over the ground to help the player: the rulers, the readings and the aim.
+import browser
+import ../notebook { Notebook }
+import ../units { Spot }
+import ../words
+import ./color { hex, lerp, ramp }
+import ./frame { Frame }
+import ./heat_colors
+import ./labels { Box }
+import ./pen { Pen, caption, caption_width, disc, glow, line, ring }
+
+const label_size = 11
+const ink = "#fff8ec"
+const faint_ink = "rgb(255 248 236 / 0.7)"
+
+pub fn paint_rulers(pen: Pen, frame: Frame) {
+  for depth in 20..=80 by 20 {
+    (left, right) = (frame.y(36.0, F64(depth)), frame.y(frame.width, F64(depth)))
+    line(pen, [(36.0, left), (frame.width, right)], "rgb(255 255 255 / 0.09)", 1.0)
+    caption(pen, "{depth} cm", 19.0, left, faint_ink, size: 10)
+  }
+
+  for meter in 0..=4 {
+    x = frame.x(F64(meter) * 100.0)
+    line(pen, [(x, frame.height - 5.0), (x, frame.height)], faint_ink, 1.0)
+    caption(pen, "{meter} m", x, frame.height - 13.0, faint_ink, size: 10)
+  }
+}
+
+pub fn paint_aim(pen: Pen, frame: Frame, aim: Spot) {
+  (x, y) = frame.point(aim)
+  pen.set_line_dash([2, 5])
+  line(pen, [(x, frame.y(x, 0.0)), (x, max(y - 11.0, frame.y(x, 0.0)))], ink, 1.5)
+  pen.set_line_dash(List<F64>())
+  ring(pen, x, y, 10.0, "rgb(0 0 0 / 0.5)", 4.5)
+  ring(pen, x, y, 10.0, ink, 2.0)
+}
+
+// A probed spot is a bead in the color of its steady heat. The newest sinks in as it's dug.
+pub fn paint_readings(pen: Pen, frame: Frame, notebook: Notebook, dug: F64) {
+  for i, reading in notebook.readings {
+    steady = notebook.steady_heat(reading.spot) else continue
+    (x, bottom) = frame.point(reading.spot)
+    top = frame.y(x, 0.0)
+    is_newest = i == notebook.readings.size - 1
+    y = if is_newest { lerp(top, bottom, ramp(dug, 0.15, 0.8)) } else { bottom }
+    line(pen, [(x, top), (x, y)], "rgb(16 12 18 / 0.4)", 3.0)
+    color = heat_colors.of(steady.middle())
+    glow(pen, x, y, 34.0 * frame.scale(), color, 0.6)
+    disc(pen, x, y, 5.5, color.css())
+    ring(pen, x, y, 5.5, ink, 1.2)
+    if is_newest and dug < 1.0 { paint_flying_ash(pen, x, top, dug) }
+  }
+}
+
+fn paint_flying_ash(pen: Pen, x: F64, y: F64, age: F64) {
+  for i in 0..14 {
+    spread = (F64(i) * 2.4).sin() * 34.0
+    height = (70.0 + 45.0 * (F64(i) * 1.7).cos()) * age * (1.0 - age)
+    disc(pen, x + spread * age, y - height, 1.8, hex(0xa89e96).css(1.0 - age * age))
+  }
+}
+
+// The newest readings get the first choice of room.
+pub fn paint_labels(pen: Pen, frame: Frame, notebook: Notebook) {
+  spots = Set.of(notebook.readings.reversed().map(reading => reading.spot))
+  var taken = List<Box>()
+  for spot in spots { taken.push(Box.around(frame.point(spot), 10.0, 10.0)) }
+  for spot in spots {
+    text = words.degrees_between(notebook.steady_heat(spot) else continue)
+    width = caption_width(pen, text, label_size) + 12.0
+    box = labels.find_room(frame.point(spot), width, taken, frame.width) else continue
+    taken.push(box)
+    paint_label(pen, box, text)
+  }
+}
+
+fn paint_label(pen: Pen, box: Box, text: Str) {
+  pen.fill_style = "rgb(18 14 20 / 0.8)"
+  pen.begin_path()
+  pen.round_rect(box.x - box.width / 2.0, box.y - box.height / 2.0, box.width, box.height, 9)
+  pen.fill()
+  caption(pen, text, box.x, box.y + 0.5, ink, size: label_size)
+}

@@ -1,0 +1,64 @@
+// What moves in the picture. None of it has any effect on the game.
+import math { pi }
+import ../game { Game }
+import ../units { Spot }
+import ./bird { Pose }
+
+const peck_seconds = 0.7
+
+pub type Motion {
+  pub readonly seconds: F64 = 0.0,
+  pub readonly hour: F64,
+  pub readonly bird_along: F64,
+  facing: F64 = 1.0,
+  pace: F64 = 0.0,
+  digs: Int,
+  since_dig: F64 = peck_seconds,
+}
+
+// With everything already where it's headed.
+pub fn Motion.at_rest(game: Game, aim: Spot, hour: F64) -> Motion {
+  var motion = Motion { hour, bird_along: F64(aim.along), digs: game.readings.size }
+  motion.keep_in_view()
+  motion
+}
+
+pub fn Motion.advance(edit self, elapsed: F64, game: Game, aim: Spot, hour: F64) {
+  @seconds += elapsed
+  catch_up = 1.0 - (-9.0 * elapsed).exp()
+
+  // The clock goes the short way round, and lands exactly, so that the heat needn't be redrawn.
+  hours_to_go = (hour - @hour + 12.0).floor_mod(24.0) - 12.0
+  @hour = if hours_to_go.abs() < 0.02 {
+    hour
+  } else {
+    (@hour + hours_to_go * catch_up).floor_mod(24.0)
+  }
+
+  way_to_go = F64(aim.along) - @bird_along
+  @bird_along += way_to_go * catch_up
+  @pace = min(way_to_go.abs() / 4.0, 1.0)
+  if way_to_go.abs() > 12.0 { @facing = way_to_go.sign() }
+  @keep_in_view()
+
+  @since_dig = if game.readings.size > @digs { 0.0 } else { @since_dig + elapsed }
+  @digs = game.readings.size
+}
+
+// The bird stands behind its aim, so at either end of the slope it faces the edge.
+fn Motion.keep_in_view(edit self) {
+  if @bird_along < 45.0 { @facing = -1.0 }
+  if @bird_along > 345.0 { @facing = 1.0 }
+}
+
+// How far the newest hole has been dug, from 0 to 1.
+pub fn Motion.dug(self) -> F64 { min(@since_dig / peck_seconds, 1.0) }
+
+pub fn Motion.pose(self) -> Pose {
+  nod = 0.03 * (@seconds * 1.7).sin()
+  Pose {
+    facing: @facing,
+    stride: @pace * (@seconds * 22.0).sin(),
+    peck: min(1.6 * (@dug() * pi).sin(), 1.0) + nod,
+  }
+}

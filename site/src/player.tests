@@ -1,0 +1,45 @@
+// Steps for the page tests.
+//
+// They play slope 1-1, whose one vent is 2.2 m along and 85 cm down, and adds 32.4° at its mouth.
+// The sun swings its surface by 9°. Worked out by hand, that gives these spots:
+//
+//     along   depth   steady heat   swing   peak
+//     2.0 m   35 cm   33.5°         1.4°    20:00
+//     2.2 m   35 cm   34.1°         1.4°    20:00
+//     2.2 m   60 cm   45.4°         0.3°    01:00
+//     1.0 m   50 cm   28.9°         0.6°    23:00
+import test_tabs { BrowserTab, TestColor, css, open_blank_tab, wait }
+import ./paint/frame { Frame }
+import ./units { Spot }
+
+pub fn open_slope(code: Str = "1-1") -> BrowserTab {
+  tab = open_blank_tab()
+  tab.set_frame_rate(4)
+  tab.visit("/?slope={code}")
+  tab
+}
+
+pub fn aim(tab: BrowserTab, along: Int, depth: Int) {
+  tab.type("Along", "{along}")
+  tab.type("Depth", "{depth}")
+}
+
+pub fn probe(tab: BrowserTab, along: Int, depth: Int, hour: Int) {
+  aim(tab, along, depth)
+  tab.type("Hour", "{hour}")
+  tab.click("Probe")
+}
+
+pub fn text_of(tab: BrowserTab, selector: Str) -> Text { tab.texts(css(selector)).join(" | ") }
+
+pub fn point_of(tab: BrowserTab, along: Int, depth: Int) -> (F64, F64) {
+  box = tab.bounding_box(css("canvas"))
+  Frame { width: box.width, height: box.height }.point(Spot { along, depth })
+}
+
+// It waits for the picture to settle first.
+pub fn color_of(tab: BrowserTab, along: Int, depth: Int) -> TestColor {
+  wait(1s)
+  (x, y) = point_of(tab, along, depth)
+  tab.color_at(css("canvas"), x, y)
+}

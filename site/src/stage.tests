@@ -1,0 +1,50 @@
+import test_tabs { css, wait }
+import ./player { color_of, open_slope, point_of, probe }
+
+with test_tabs
+
+const canvas = css("canvas")
+
+test "the sky follows the chosen hour" {
+  tab = open_slope()
+  tab.type("Hour", "12")
+  wait(1s)
+  expect tab.color_at(canvas, 15.0, 15.0).b > 180
+  tab.type("Hour", "0")
+  wait(1s)
+  expect tab.color_at(canvas, 15.0, 15.0).b < 60
+}
+
+test "dragging aims, spends nothing, and ends when the button is let go" {
+  tab = open_slope()
+  (x, y) = point_of(tab, 120, 20)
+  tab.point_at(canvas, x, y)
+  tab.pointer_down()
+  expect (tab.value("Along"), tab.value("Depth")) == ("120", "20")
+  (rock_x, rock_y) = point_of(tab, 300, 80)
+  tab.point_at(canvas, rock_x, rock_y)
+  tab.pointer_up()
+  tab.point_at(canvas, x, y)
+  expect (tab.value("Along"), tab.value("Depth")) == ("300", "60")
+  expect tab.is_visible("10 readings left")
+}
+
+test "a touch that's interrupted leaves the aim alone" {
+  tab = open_slope()
+  (x, y) = point_of(tab, 120, 20)
+  tab.finger_down(canvas, x, y)
+  tab.cancel_touch()
+  tab.point_at(canvas, x + 200.0, y)
+  expect tab.value("Along") == "120"
+}
+
+test "a reading leaves a bead in the color of its steady heat" {
+  tab = open_slope()
+  probe(tab, 220, 60, 7)
+  probe(tab, 100, 50, 5)
+  probe(tab, 200, 35, 14)
+  (hot, cold, right) = (color_of(tab, 220, 60), color_of(tab, 100, 50), color_of(tab, 200, 35))
+  expect hot.r > 160 and hot.g < 70
+  expect cold.b > 160 and cold.r < 70
+  expect right.g > 230 and right.r > 190
+}

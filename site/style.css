@@ -91,6 +91,6 @@
 @media (max-width: 900px) {
   .page { padding: 10px 10px 20px }
   .masthead h1 { font-size: 1.35rem }
-  .board { grid-template: "stage" "panel" "day" / minmax(0, 1fr) }
+  .board { grid-template: "stage" "day" "panel" / minmax(0, 1fr) }
   .stage canvas { height: clamp(290px, 62vw, 460px) }
 }

@@ -1,5 +1,6 @@
 import widgets/dialog
 import ./controls { Controls }
+import ./day { Day }
 import ./play
 import ./stage { Stage }
 import ./words
@@ -14,6 +15,7 @@ view Page() {
     </header>
     <main class="board">
       <Stage/>
+      <Day/>
       <div class="panel">
         <hgroup class="brief">
           <h2>{play.address.level.title}</h2>

@@ -25,18 +25,10 @@ pub view Controls() {
       position={play.aim.depth}
       on.slide={play.aim_down(value)}
     />
-    <Slider
-      label="Hour"
-      shown={words.clock(play.hour * 60)}
-      min="0"
-      max="23"
-      position={play.hour}
-      on.slide={play.choose_hour(value)}
-    />
     <div class="actions">
       <button class="primary" disabled={not play.can_probe} on.click={play.probe()}>
         <Icon name={icons.thermometer}/>
-        "Probe"
+        "Probe at {words.clock(play.hour * 60)}"
       </button>
     </div>
     <p class="finding" role="status">{words.finding(play.notes, play.aim, play.hour)}</p>
@@ -54,7 +46,7 @@ view ReadingsLeft() {
   </p>
 }
 
-pub view Slider(label: Str, shown: Str, position: Int, on.slide: Int, ...input) {
+view Slider(label: Str, shown: Str, position: Int, on.slide: Int, ...input) {
   <div class="slider">
     <span aria-hidden="true">{label}</span>
     <input

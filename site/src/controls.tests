@@ -1,5 +1,5 @@
 import test_tabs { css }
-import ./player { aim, open_slope, probe, text_of }
+import ./player { aim, open_slope, probe, probe_button, text_of }
 
 with test_tabs
 
@@ -19,10 +19,10 @@ test "a probe spends one reading, and says what it felt and what that proves" {
 test "a repeated probe asks first, costs a reading and feels the same" {
   tab = open_slope()
   probe(tab, 100, 50, 5)
-  tab.click("Probe")
+  tab.click(probe_button)
   tab.click("Cancel")
   expect text_of(tab, ".readings-left") == "9 readings left"
-  tab.click("Probe")
+  tab.click(probe_button)
   tab.click("Probe again")
   expect text_of(tab, ".readings-left") == "8 readings left"
   expect text_of(tab, ".finding").starts_with("You felt 28.9° at 05:00.")
@@ -31,11 +31,11 @@ test "a repeated probe asks first, costs a reading and feels the same" {
 test "the readings run out" {
   tab = open_slope()
   for hour in 0..10 {
-    expect tab.is_enabled("Probe")
+    expect tab.is_enabled(probe_button)
     probe(tab, 100, 50, hour)
   }
 
-  expect text_of(tab, ".readings-left") == "0 readings left" and tab.is_disabled("Probe")
+  expect text_of(tab, ".readings-left") == "0 readings left" and tab.is_disabled(probe_button)
 }
 
 test "the aim rides over thin ash, and comes back to its depth" {

@@ -33,6 +33,11 @@ pub fn Notebook.possible_suns(self) -> List<Strength> {
   strengths.filter(strength => @allows(strength))
 }
 
+// What the sun alone might do to a spot, whether or not it's been probed.
+pub fn Notebook.possible_sun_days(self, spot: Spot) -> List<Rhythm> {
+  @possible_suns().map(strength => @terrain.sun_rhythm(spot, strength))
+}
+
 // It's empty for a spot that hasn't been probed.
 pub fn Notebook.possible_days(self, spot: Spot) -> List<Rhythm> {
   reading = @readings.first_where(reading => reading.spot == spot) else return []

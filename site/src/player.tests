@@ -12,6 +12,8 @@ import test_tabs { BrowserTab, TestColor, css, open_blank_tab, wait }
 import ./paint/frame { Frame }
 import ./units { Spot }
 
+pub const probe_button = css("button", showing: "Probe at")
+
 pub fn open_slope(code: Str = "1-1") -> BrowserTab {
   tab = open_blank_tab()
   tab.set_frame_rate(4)
@@ -27,7 +29,7 @@ pub fn aim(tab: BrowserTab, along: Int, depth: Int) {
 pub fn probe(tab: BrowserTab, along: Int, depth: Int, hour: Int) {
   aim(tab, along, depth)
   tab.type("Hour", "{hour}")
-  tab.click("Probe")
+  tab.click(probe_button)
 }
 
 pub fn text_of(tab: BrowserTab, selector: Str) -> Text { tab.texts(css(selector)).join(" | ") }

@@ -1,6 +1,7 @@
 // How the page writes its numbers, and what it says about them.
 import ./hatching
-import ./notebook { Notebook, Span, Verdict }
+import ./notebook { Notebook, Span, Verdict, span_of }
+import ./sun { Rhythm }
 import ./units { Minute, Spot, Tenths }
 
 pub fn number(tenths: Tenths) -> Text {
@@ -9,6 +10,10 @@ pub fn number(tenths: Tenths) -> Text {
 }
 
 pub fn degrees(tenths: Tenths) -> Text { "{number(tenths)}°" }
+
+pub fn change(tenths: Tenths) -> Text {
+  if tenths > 0 { "+{degrees(tenths)}" } else { degrees(tenths) }
+}
 
 pub fn degrees_between(span: Span) -> Text {
   if span.low == span.high { return degrees(span.low) }
@@ -23,6 +28,11 @@ pub fn clock(minute: Minute) -> Text { "{(minute / 60).zero_pad(2)}:{(minute % 6
 pub fn meters(along: Int) -> Text { "{number(along / 10)} m" }
 
 pub fn place(spot: Spot) -> Text { "{meters(spot.along)} along, {spot.depth} cm down" }
+
+pub fn sun_at(days: [Rhythm]) -> Text {
+  swing = span_of(days.map(day => Int(day.swing))) else panic("some sun is always possible")
+  "The sun's warmth peaks here at {clock(days[0].peak)}, and swings the ash by {degrees_between(swing)} either way."
+}
 
 // What the player knows about a spot, which may include a reading at this very hour.
 pub fn finding(notebook: Notebook, spot: Spot, hour: Int) -> Text {

@@ -32,21 +32,6 @@
   gap: 12px 20px;
 }
 
-.stage {
-  grid-area: stage;
-  position: relative;
-  overflow: hidden;
-  border-radius: 14px;
-
-  canvas {
-    display: block;
-    width: 100%;
-    height: clamp(360px, 100dvh - 290px, 660px);
-    cursor: crosshair;
-    touch-action: none;
-  }
-}
-
 .panel { grid-area: panel; display: flex; flex-direction: column; gap: 12px; min-width: 0 }
 
 .brief {
@@ -92,5 +77,4 @@
   .page { padding: 10px 10px 20px }
   .masthead h1 { font-size: 1.35rem }
   .board { grid-template: "stage" "day" "panel" / minmax(0, 1fr) }
-  .stage canvas { height: clamp(290px, 62vw, 460px) }
 }

@@ -10,7 +10,7 @@ test "a probe spends one reading, and says what it felt and what that proves" {
   probe(tab, 200, 35, 20)
   expect text_of(tab, ".readings-left") == "9 readings left" and tab.count(css(".spent")) == 1
   expect text_of(tab, ".finding")
-    == "You felt 34.9° at 20:00. The steady heat here is 31.7–33.7°. It may be safe, depending on how strong the sun is."
+    == "You felt 34.9° at 20:00. The steady heat here is 31.7° to 33.7°. It may be safe, depending on how strong the sun is."
   probe(tab, 200, 35, 8)
   expect text_of(tab, ".finding")
     == "You felt 32.1° at 08:00. The steady heat here is 33.5°. An egg would be safe all day."

@@ -4,7 +4,7 @@
   display: grid;
   grid-template-columns: 236px minmax(0, 1fr);
   gap: 4px 12px;
-  padding: 14px 18px 8px;
+  padding: 12px 18px 8px;
   border-radius: 14px;
   background: var(--panel);
 }
@@ -18,7 +18,7 @@ h2 { font-size: 1.05rem }
 /* The thumb's middle has to line up with the plot, which runs an hour past the last stop. */
 .graph input { display: block; width: calc(100% * 23 / 24 + 16px); max-width: none; margin: 0 -8px }
 
-.plot { position: relative; height: 96px; background: #151212; border-radius: 4px }
+.plot { position: relative; height: 88px; background: #151212; border-radius: 4px }
 .plot > *, .hours > * { position: absolute }
 
 svg { inset: 0; width: 100%; height: 100% }
@@ -33,9 +33,11 @@ polygon {
 
 .sun-alone polygon { fill: #ffc46655; stroke: var(--sun) }
 
-.band { left: 0; right: 0; background: #d5f2a426; color: var(--safe) }
-.band span { position: absolute; right: 6px; top: 0; opacity: 0.85 }
-.sun-alone .band { background: none; border-block: 1px dashed #d5f2a466 }
+.band { left: 0; right: 0 }
+.band, .key::before { background: #d5f2a430 }
+
+.key { margin: 0; text-align: end; color: var(--muted-foreground) }
+.key::before { content: ""; display: inline-block; width: 18px; height: 9px; margin-right: 6px }
 
 .tick { right: calc(100% + 8px); translate: 0 -50%; color: var(--muted-foreground) }
 

@@ -45,6 +45,9 @@ pub view Day() {
           <span style.left="{chart.x(hour * 60)}%">{words.clock(hour * 60)}</span>
         }
       </div>
+      <p class="key">
+        if @is_known { "The hatching range" } else { "The most swing that an egg can bear" }
+      </p>
     </div>
   </section>
 }
@@ -58,11 +61,7 @@ view Plot(minute: Int) {
   live band_height = @shown.y(@shown.band.low) - @band_top
 
   <div class="plot" class.sun-alone={not @is_known}>
-    <div class="band" style.top="{@band_top}%" style.height="{@band_height}%">
-      <span>
-        if @is_known { "hatching range" } else { "all the swing that an egg can bear" }
-      </span>
-    </div>
+    <div class="band" style.top="{@band_top}%" style.height="{@band_height}%"></div>
     <svg viewBox="0 0 100 100" preserveAspectRatio="none" aria-hidden="true">
       <polygon points={@shown.outline()}/>
     </svg>

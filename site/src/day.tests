@@ -8,7 +8,7 @@ test "an unprobed spot shows what the sun might do there, and its quiet hours" {
   aim(tab, 200, 35)
   expect text_of(tab, ".day h2") == "The sun at 35 cm"
   expect text_of(tab, ".about p")
-    == "The sun's warmth peaks here at 20:00, and swings the ash by 1.2–3.2° either way. | It adds nothing at 02:00 and 14:00"
+    == "The sun's warmth peaks here at 20:00, and swings the ash by 1.2° to 3.2° either way. | It adds nothing at 02:00 and 14:00"
   expect text_of(tab, ".tick") == "−3.2° | −1.5° | +1.5° | +3.2°"
   tab.click("14:00")
   tab.click("Probe at 14:00")

@@ -33,7 +33,7 @@ fn aim_with(event: PointerEvent) {
 pub view Stage() {
   var is_dragging = false
 
-  <div class="stage">
+  <figure class="stage">
     <canvas
       role="img"
       aria-label="The slope, cut open. Your aim is {words.place(play.aim)}."
@@ -46,5 +46,14 @@ pub view Stage() {
       on.pointerup={@is_dragging = false}
       on.pointercancel={@is_dragging = false}
     ></canvas>
-  </div>
+    <SunKey/>
+  </figure>
+}
+
+view SunKey() {
+  <figcaption>
+    <span><i class="warmth"></i>"The day's warmth, sinking"</span>
+    <span><i class="chill"></i>"The night's chill"</span>
+    <span>"The vents are hidden in the rock."</span>
+  </figcaption>
 }

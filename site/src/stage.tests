@@ -48,3 +48,13 @@ test "a reading leaves a bead in the color of its steady heat" {
   expect cold.b > 160 and cold.r < 70
   expect right.g > 230 and right.r > 190
 }
+
+test "the sun's wave is drawn sinking: warm on top by day, and warm below by night" {
+  tab = open_slope()
+  tab.type("Hour", "13")
+  by_day = color_of(tab, 300, 3)
+  expect by_day.r > by_day.b + 80
+  tab.type("Hour", "23")
+  (top, below) = (color_of(tab, 300, 3), color_of(tab, 300, 45))
+  expect top.b > top.r + 80 and below.r > below.b + 15
+}

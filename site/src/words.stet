@@ -17,8 +17,16 @@ pub fn change(tenths: Tenths) -> Text {
 
 pub fn degrees_between(span: Span) -> Text {
   if span.low == span.high { return degrees(span.low) }
-  dash = if span.low < 0 { " to " } else { "–" }
-  "{number(span.low)}{dash}{degrees(span.high)}"
+  "{number(span.low)}–{degrees(span.high)}"
+}
+
+// In a sentence, a line might break at the dash.
+fn degrees_in_prose(span: Span) -> Text {
+  if span.low == span.high {
+    degrees(span.low)
+  } else {
+    "{degrees(span.low)} to {degrees(span.high)}"
+  }
 }
 
 pub fn hatching_range() -> Text { "{hatching.lowest / 10}–{hatching.highest / 10} °C" }
@@ -31,13 +39,13 @@ pub fn place(spot: Spot) -> Text { "{meters(spot.along)} along, {spot.depth} cm 
 
 pub fn sun_at(days: [Rhythm]) -> Text {
   swing = span_of(days.map(day => Int(day.swing))) else panic("some sun is always possible")
-  "The sun's warmth peaks here at {clock(days[0].peak)}, and swings the ash by {degrees_between(swing)} either way."
+  "The sun's warmth peaks here at {clock(days[0].peak)}, and swings the ash by {degrees_in_prose(swing)} either way."
 }
 
 // What the player knows about a spot, which may include a reading at this very hour.
 pub fn finding(notebook: Notebook, spot: Spot, hour: Int) -> Text {
   steady = notebook.steady_heat(spot) else return "You haven't probed this spot."
-  heat = "The steady heat here is {degrees_between(steady)}. {judgment(notebook.verdict(spot))}"
+  heat = "The steady heat here is {degrees_in_prose(steady)}. {judgment(notebook.verdict(spot))}"
   match notebook.readings.first_where(reading => reading.spot == spot and reading.hour == hour) {
     some(reading) => "You felt {degrees(reading.felt)} at {clock(reading.hour * 60)}. {heat}"
     none => heat

@@ -19,7 +19,7 @@ pub fn paint(pen: Pen, pose: Pose, light: Light) {
   for side in [-1.0, 1.0] {
     foot = side * (4.0 + 9.0 * pose.stride)
     leg = [(side * 3.0, -26.0), (foot / 2.0 - 3.0, -13.0), (foot, -1.0), (foot + 9.0, -1.0)]
-    line(pen, leg, light.on(0x9aa7b4).css(), 2.6)
+    line(pen, leg, light.near(0x9aa7b4).css(), 2.6)
   }
 
   pen.translate(0, -28)
@@ -42,7 +42,7 @@ fn paint_body(pen: Pen, light: Light) {
   )
   oval(pen, 0.0, -9.0, 25.0, 16.0, "#23212b", tilt: -0.15)
   pen.shadow_blur = 0
-  oval(pen, 6.0, -3.0, 19.0, 10.5, light.on(0xffcdb8).css(), tilt: -0.45)
+  oval(pen, 6.0, -3.0, 19.0, 10.5, light.near(0xffcdb8).css(), tilt: -0.45)
   oval(pen, -5.0, -12.0, 21.0, 10.0, "#312e3b", tilt: -0.1)
   for y in [-13.0, -9.0] { line(pen, [(-20.0, y + 2.0), (-2.0, y)], "#484456", 1.0) }
 }
@@ -54,8 +54,8 @@ fn paint_head(pen: Pen, light: Light) {
   polygon(
     pen,
     [(12.0, -26.0), (20.0, -25.0), (25.0, -20.0), (12.0, -19.5)],
-    light.on(0xff8a3c).css(),
+    light.near(0xff8a3c).css(),
   )
-  disc(pen, 9.0, -23.5, 3.9, light.on(0xffd84a).css())
+  disc(pen, 9.0, -23.5, 3.9, light.near(0xffd84a).css())
   disc(pen, 9.4, -23.7, 1.6, "#111")
 }

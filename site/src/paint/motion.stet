@@ -1,7 +1,7 @@
 // What moves in the picture. None of it has any effect on the game.
 import math { pi }
 import ../game { Game }
-import ../units { Spot }
+import ../units { Minute, Spot }
 import ./bird { Pose }
 
 const peck_seconds = 0.7
@@ -50,6 +50,8 @@ fn Motion.keep_in_view(edit self) {
   if @bird_along < 45.0 { @facing = -1.0 }
   if @bird_along > 345.0 { @facing = 1.0 }
 }
+
+pub fn Motion.minute(self) -> Minute { (@hour * 60.0).round().to_int_clamped(0, 1440) % 1440 }
 
 // How far the newest hole has been dug, from 0 to 1.
 pub fn Motion.dug(self) -> F64 { min(@since_dig / peck_seconds, 1.0) }

@@ -6,6 +6,7 @@ import ../notebook { Notebook }
 import ../units { Spot }
 import ./bird
 import ./earth
+import ./field { Field }
 import ./frame { Frame }
 import ./markers
 import ./motion { Motion }
@@ -16,7 +17,7 @@ import ./sky { Light }
 // A new painter is made whenever any of this changes.
 pub data Setup { frame: Frame, pixel_ratio: F64, address: island.Address }
 
-pub type Painter { pub readonly setup: Setup, pen: Pen, earth: Pen }
+pub type Painter { pub readonly setup: Setup, pen: Pen, earth: Pen, heat: Field }
 
 pub fn Painter.new(pen: Pen, setup: Setup, game: Game) -> Painter {
   width = (setup.frame.width * setup.pixel_ratio).round().to_int_clamped(1, 8192)
@@ -29,7 +30,7 @@ pub fn Painter.new(pen: Pen, setup: Setup, game: Game) -> Painter {
   }
 
   earth.paint(face, setup.frame, game.slope.ground.terrain, setup.address.seed)
-  Painter { setup, pen, earth: face }
+  Painter { setup, pen, earth: face, heat: Field.of_sun_alone(game.slope.ground.terrain) }
 }
 
 pub fn Painter.paint(edit self, game: Game, aim: Spot, motion: Motion) {
@@ -38,6 +39,7 @@ pub fn Painter.paint(edit self, game: Game, aim: Spot, motion: Motion) {
   notebook = Notebook.of(game)
   sky.paint(@pen, frame, light, motion.seconds)
   @pen.draw_image(@earth.canvas, 0, 0, frame.width, frame.height)
+  @heat.paint(@pen, frame, motion.minute(), 1.0)
   plants.paint(@pen, frame, notebook.terrain, light, motion.seconds)
   markers.paint_rulers(@pen, frame)
   markers.paint_readings(@pen, frame, notebook, motion.dug())

@@ -26,6 +26,9 @@ pub fn Light.on(self, code: Int) -> Color {
   hex(code).mix(hex(0x11152f), 0.68 * (1.0 - @daylight()))
 }
 
+// The birds are kept brighter, so that they can be seen at night.
+pub fn Light.near(self, code: Int) -> Color { @on(code).mix(hex(code), 0.6) }
+
 // How it looks from far away, where `haze` is 1 at the horizon.
 fn Light.far(self, code: Int, haze: F64) -> Text {
   @on(code).mix(blend(horizon, @hour), haze).css()

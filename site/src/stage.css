@@ -1,0 +1,28 @@
+.stage { grid-area: stage; margin: 0; overflow: hidden; border-radius: 14px; background: var(--panel) }
+
+canvas {
+  display: block;
+  width: 100%;
+  height: clamp(360px, 100dvh - 312px, 660px);
+  cursor: crosshair;
+  touch-action: none;
+}
+
+figcaption {
+  display: flex;
+  flex-wrap: wrap;
+  gap: 2px 18px;
+  margin: 0;
+  padding: 6px 14px;
+  font-size: 0.75rem;
+  color: var(--muted-foreground);
+}
+
+span { display: flex; align-items: center; gap: 6px }
+i { width: 18px; height: 9px; border-radius: 2px }
+.warmth { background: #c9833c }
+.chill { background: #4577c4 }
+
+@media (max-width: 900px) {
+  canvas { height: clamp(290px, 62vw, 460px) }
+}

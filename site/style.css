@@ -64,11 +64,13 @@
 }
 
 .actions {
-  display: flex;
+  display: grid;
+  grid-template-columns: 1fr 1fr;
   gap: 6px;
   margin-top: 6px;
 
-  button { flex: auto; min-height: 40px; padding-inline: 8px }
+  button { min-height: 38px; padding-inline: 8px }
+  .probe { grid-column: 1 / -1 }
 }
 
 .finding { min-height: 3lh; margin: 4px 0 0 }

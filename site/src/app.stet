@@ -1,6 +1,7 @@
 import widgets/dialog
 import ./controls { Controls }
 import ./day { Day }
+import ./ending { Ending }
 import ./play
 import ./stage { Stage }
 import ./words
@@ -21,7 +22,7 @@ view Page() {
           <h2>{play.address.level.title}</h2>
           <p>{play.address.level.advice()}</p>
         </hgroup>
-        <Controls/>
+        if play.outcome is some(outcome) { <Ending outcome={outcome}/> } else { <Controls/> }
       </div>
     </main>
     <dialog.ConfirmDialog/>

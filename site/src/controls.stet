@@ -1,5 +1,6 @@
 // The panel that a player searches with.
 import icons { Icon }
+import ./game { FlagMove }
 import ./play
 import ./units { along_step, depth_step, slope_width }
 import ./words
@@ -26,13 +27,32 @@ pub view Controls() {
       on.slide={play.aim_down(value)}
     />
     <div class="actions">
-      <button class="primary" disabled={not play.can_probe} on.click={play.probe()}>
+      <button
+        class="probe"
+        class.primary={play.can_probe}
+        disabled={not play.can_probe}
+        on.click={play.probe()}
+      >
         <Icon name={icons.thermometer}/>
         "Probe at {words.clock(play.hour * 60)}"
+      </button>
+      <button on.click={play.toggle_flag()}>
+        <Icon name={icons.flag_triangle_right}/>
+        {flag_label(play.game.flag_move(play.aim.along))}
+      </button>
+      <button class.primary={not play.can_probe} on.click={play.bury()}>
+        <Icon name={icons.egg}/>
+        "Bury the egg"
       </button>
     </div>
     <p class="finding" role="status">{words.finding(play.notes, play.aim, play.hour)}</p>
   </section>
+}
+
+table flag_label(move: FlagMove) -> Str {
+  :plant => "Flag a vent"
+  :lift  => "Remove flag"
+  :move  => "Move flag here"
 }
 
 view ReadingsLeft() {

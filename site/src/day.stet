@@ -2,15 +2,26 @@
 import ./chart { Chart }
 import ./notebook
 import ./play
+import ./sun { Rhythm }
 import ./words
 
-live known_days = play.notes.possible_days(play.aim)
-live is_known = not @known_days.is_empty()
-
-live shown = if @is_known {
-  Chart.of_temperatures(@known_days)
+// Once the egg is buried, nothing is hidden any more.
+live known_days: List<Rhythm> = if play.outcome is none {
+  play.notes.possible_days(play.aim)
 } else {
-  Chart.of_sun_alone(play.notes.possible_sun_days(play.aim))
+  [play.game.slope.ground.rhythm(play.aim)]
+}
+
+live is_known = not @known_days.is_empty()
+live days = if @is_known { @known_days } else { play.notes.possible_sun_days(play.aim) }
+live shown = if @is_known { Chart.of_temperatures(@days) } else { Chart.of_sun_alone(@days) }
+
+live title = if play.game.nest == play.aim {
+  "A day in the nest"
+} else if @is_known {
+  "A day at this spot"
+} else {
+  "The sun at {play.aim.depth} cm"
 }
 
 pub view Day() {
@@ -18,10 +29,8 @@ pub view Day() {
 
   <section class="day" aria-label="The day">
     <div class="about">
-      <h2>
-        if @is_known { "A day at this spot" } else { "The sun at {play.aim.depth} cm" }
-      </h2>
-      <p>{words.sun_at(play.notes.possible_sun_days(play.aim))}</p>
+      <h2>{@title}</h2>
+      <p>{words.sun_at(@days)}</p>
       <p class="quiet">
         "It adds nothing at "
         <QuietHour hour={@quiet.0}/>

@@ -3,7 +3,9 @@ import widgets/dialog
 import ./game { Game }
 import ./island { Address }
 import ./notebook { Notebook }
+import ./score
 import ./units { Hour, Spot }
+import ./words
 
 pub var address = Address { level: :bank, seed: 1 }
 pub var game = Game(island.slope_at(@address), @address.level.readings)
@@ -15,6 +17,7 @@ var wanted = Spot { along: 200, depth: 30 }
 pub live terrain = @game.slope.ground.terrain
 pub live aim = @terrain.nearest_diggable(@wanted.along, @wanted.depth)
 pub live notes = Notebook.of(@game)
+pub live outcome = score.outcome(@game)
 pub live can_probe = @game.nest is none and @game.readings_left() > 0
 
 pub fn choose_hour(chosen: Int) { @hour = chosen.floor_mod(24) }
@@ -42,4 +45,20 @@ pub action probe() {
   }
 
   _ = @game.probe(spot, chosen_hour)
+}
+
+pub fn toggle_flag() { @game.toggle_flag(@aim.along) }
+
+// There's no digging it up again, so this asks first.
+pub action bury() {
+  skip if running
+
+  if @game.nest is not none { return }
+  spot = @aim
+  is_meant = await dialog.confirm(
+    "Bury the egg {words.place(spot)}?",
+    detail: words.before_burying(@game, spot),
+    accept: "Bury it",
+  )
+  if is_meant and @game.bury(spot) { @wanted = spot }
 }

@@ -32,6 +32,12 @@ pub fn probe(tab: BrowserTab, along: Int, depth: Int, hour: Int) {
   tab.click(probe_button)
 }
 
+pub fn bury(tab: BrowserTab, along: Int, depth: Int) {
+  aim(tab, along, depth)
+  tab.click("Bury the egg")
+  tab.click("Bury it")
+}
+
 pub fn text_of(tab: BrowserTab, selector: Str) -> Text { tab.texts(css(selector)).join(" | ") }
 
 pub fn point_of(tab: BrowserTab, along: Int, depth: Int) -> (F64, F64) {

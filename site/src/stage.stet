@@ -46,7 +46,7 @@ pub view Stage() {
       on.pointerup={@is_dragging = false}
       on.pointercancel={@is_dragging = false}
     ></canvas>
-    <SunKey/>
+    if play.outcome is none { <SunKey/> } else { <HeatKey/> }
   </figure>
 }
 
@@ -55,5 +55,14 @@ view SunKey() {
     <span><i class="warmth"></i>"The day's warmth, sinking"</span>
     <span><i class="chill"></i>"The night's chill"</span>
     <span>"The vents are hidden in the rock."</span>
+  </figcaption>
+}
+
+view HeatKey() {
+  <figcaption>
+    <span><i class="cold"></i>"Too cold"</span>
+    <span><i class="right"></i>"{words.hatching_range()} at this hour"</span>
+    <span><i class="hot"></i>"Too hot"</span>
+    <span><i class="safe"></i>"Safe all day"</span>
   </figcaption>
 }

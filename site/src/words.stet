@@ -1,6 +1,8 @@
 // How the page writes its numbers, and what it says about them.
-import ./hatching
+import ./game { Game }
+import ./hatching { Fate }
 import ./notebook { Notebook, Span, Verdict, span_of }
+import ./score { Outcome }
 import ./sun { Rhythm }
 import ./units { Minute, Spot, Tenths }
 
@@ -44,7 +46,7 @@ pub fn sun_at(days: [Rhythm]) -> Text {
 
 // What the player knows about a spot, which may include a reading at this very hour.
 pub fn finding(notebook: Notebook, spot: Spot, hour: Int) -> Text {
-  steady = notebook.steady_heat(spot) else return "You haven't probed this spot."
+  steady = notebook.steady_heat(spot) else return judgment(:untested)
   heat = "The steady heat here is {degrees_in_prose(steady)}. {judgment(notebook.verdict(spot))}"
   match notebook.readings.first_where(reading => reading.spot == spot and reading.hour == hour) {
     some(reading) => "You felt {degrees(reading.felt)} at {clock(reading.hour * 60)}. {heat}"
@@ -53,10 +55,57 @@ pub fn finding(notebook: Notebook, spot: Spot, hour: Int) -> Text {
 }
 
 table judgment(verdict: Verdict) -> Str {
-  :untested   => ""
+  :untested   => "You haven't probed this spot."
   :safe       => "An egg would be safe all day."
   :doubtful   => "It may be safe, depending on how strong the sun is."
-  :cold       => "That's too cold for an egg."
-  :hot        => "That's too hot for an egg."
+  :cold       => "This spot is too cold for an egg."
+  :hot        => "This spot is too hot for an egg."
   :changeable => "It leaves the hatching range for some of the day."
+}
+
+pub fn before_burying(game: Game, spot: Spot) -> Text {
+  known = judgment(Notebook.of(game).verdict(spot))
+  unflagged = game.slope.ground.vents.size - game.flags.size
+  if unflagged == 0 { return known }
+  "{known} You still have {unflagged.with_noun("vent", "vents")} to flag."
+}
+
+pub table headline(fate: Fate) -> Str {
+  :hatched        => "It hatched!"
+  :too_cold       => "The egg went cold"
+  :too_hot        => "The egg overheated"
+  :too_changeable => "Too hot, then too cold"
+}
+
+pub fn story(outcome: Outcome) -> Text {
+  day = outcome.day
+  low = "{degrees(day.coolest())} at {clock(sun.opposite(day.peak))}"
+  high = "{degrees(day.warmest())} at {clock(day.peak)}"
+  match outcome.fate {
+    :hatched => "The nest stayed between {degrees(day.coolest())} and {degrees(day.warmest())}. The chick dug up through {outcome.nest.depth} cm of ash, ready to fly."
+    :too_cold => "Each day the nest fell to {low}. {lesson(day)}"
+    :too_hot => "Each day the nest rose to {high}. {lesson(day)}"
+    :too_changeable => "Each day the nest rose to {high}, and fell to {low}. {lesson(day)}"
+  }
+}
+
+fn lesson(day: Rhythm) -> Text {
+  if 2 * day.swing > hatching.highest - hatching.lowest {
+    return "The sun reaches too strongly here for any egg."
+  }
+
+  need = if day.coolest() < hatching.lowest { "more" } else { "less" }
+  "It needed {need} heat from the vents."
+}
+
+pub fn hatching_detail(outcome: Outcome) -> Text {
+  "Steady heat {degrees(outcome.day.steady)}, and the sun ±{degrees(outcome.day.swing)}"
+}
+
+pub fn vents_detail(outcome: Outcome) -> Text {
+  "{outcome.vents_found} of {outcome.vents} flagged to within {score.flag_tolerance} cm"
+}
+
+pub fn climb_detail(outcome: Outcome) -> Text {
+  "Hatch at {outcome.shallowest_safe + score.depth_tolerance} cm or less. Yours lay at {outcome.nest.depth} cm."
 }

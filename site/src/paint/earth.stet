@@ -56,7 +56,14 @@ fn paint_grit(pen: Pen, frame: Frame, edit rng: Rng) {
   }
 }
 
-pub fn rock_edge(frame: Frame, terrain: Terrain) -> List<(F64, F64)> {
+// Darkens the rock again after the heat has been laid over it.
+pub fn shade_rock(pen: Pen, frame: Frame, terrain: Terrain) {
+  edge = rock_edge(frame, terrain)
+  polygon(pen, all_below(frame, edge), "rgb(14 10 20 / 0.5)")
+  line(pen, edge, "rgb(14 10 20 / 0.7)", 2.0)
+}
+
+fn rock_edge(frame: Frame, terrain: Terrain) -> List<(F64, F64)> {
   across(frame, x => {
     position = (frame.along(x) / F64(along_step)).clamp(0.0, F64(columns - 1))
     left = position.floor().to_int_clamped(0, columns - 2)

@@ -75,6 +75,13 @@ pub fn paint_labels(pen: Pen, frame: Frame, notebook: Notebook) {
   }
 }
 
+// A single label, which clears the egg.
+pub fn paint_tag(pen: Pen, frame: Frame, spot: Spot, text: Str) {
+  (x, y) = frame.point(spot)
+  width = caption_width(pen, "00.0°", label_size) + 12.0
+  paint_label(pen, Box { x, y: y + 17.0 * frame.scale() + 11.0, width, height: 17.0 }, text)
+}
+
 fn paint_label(pen: Pen, box: Box, text: Str) {
   pen.fill_style = "rgb(18 14 20 / 0.8)"
   pen.begin_path()

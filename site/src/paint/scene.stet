@@ -1,23 +1,26 @@
 // Puts the whole picture together.
 import browser
 import ../game { Game }
-import ../island
+import ../island { Address }
 import ../notebook { Notebook }
+import ../score { Outcome }
 import ../units { Spot }
+import ../words
 import ./bird
 import ./earth
 import ./field { Field }
 import ./frame { Frame }
 import ./markers
 import ./motion { Motion }
+import ./nest
 import ./pen { Pen, spare_pen }
 import ./plants
 import ./sky { Light }
 
 // A new painter is made whenever any of this changes.
-pub data Setup { frame: Frame, pixel_ratio: F64, address: island.Address }
+pub data Setup { frame: Frame, pixel_ratio: F64, address: Address }
 
-pub type Painter { pub readonly setup: Setup, pen: Pen, earth: Pen, heat: Field }
+pub type Painter { pub readonly setup: Setup, pen: Pen, earth: Pen, sun_wave: Field, truth: Field }
 
 pub fn Painter.new(pen: Pen, setup: Setup, game: Game) -> Painter {
   width = (setup.frame.width * setup.pixel_ratio).round().to_int_clamped(1, 8192)
@@ -29,23 +32,61 @@ pub fn Painter.new(pen: Pen, setup: Setup, game: Game) -> Painter {
     each.scale(F64(width) / setup.frame.width, F64(height) / setup.frame.height)
   }
 
-  earth.paint(face, setup.frame, game.slope.ground.terrain, setup.address.seed)
-  Painter { setup, pen, earth: face, heat: Field.of_sun_alone(game.slope.ground.terrain) }
+  ground = game.slope.ground
+  earth.paint(face, setup.frame, ground.terrain, setup.address.seed)
+  Painter {
+    setup,
+    pen,
+    earth: face,
+    sun_wave: Field.of_sun_alone(ground.terrain),
+    truth: Field.of_temperatures(ground),
+  }
 }
 
 pub fn Painter.paint(edit self, game: Game, aim: Spot, motion: Motion) {
   frame = @setup.frame
   light = Light { hour: motion.hour }
-  notebook = Notebook.of(game)
+  outcome = score.outcome(game)
   sky.paint(@pen, frame, light, motion.seconds)
   @pen.draw_image(@earth.canvas, 0, 0, frame.width, frame.height)
-  @heat.paint(@pen, frame, motion.minute(), 1.0)
-  plants.paint(@pen, frame, notebook.terrain, light, motion.seconds)
+  if outcome is none {
+    @sun_wave.paint(@pen, frame, motion.minute(), 1.0)
+  } else {
+    @paint_truth(game, motion)
+  }
+
+  plants.paint(@pen, frame, game.slope.ground.terrain, light, motion.seconds)
   markers.paint_rulers(@pen, frame)
-  markers.paint_readings(@pen, frame, notebook, motion.dug())
-  markers.paint_aim(@pen, frame, aim)
-  markers.paint_labels(@pen, frame, notebook)
+  for flag in game.flags { nest.paint_flag(@pen, frame, flag, motion.seconds) }
+  match outcome {
+    none => @paint_search(Notebook.of(game), aim, motion)
+    some(ending) => @paint_ending(game, ending, aim, motion)
+  }
+
   paint_mother(@pen, frame, motion, light)
+}
+
+fn Painter.paint_search(self, notebook: Notebook, aim: Spot, motion: Motion) {
+  markers.paint_readings(@pen, @setup.frame, notebook, motion.dug())
+  markers.paint_aim(@pen, @setup.frame, aim)
+  markers.paint_labels(@pen, @setup.frame, notebook)
+}
+
+fn Painter.paint_truth(edit self, game: Game, motion: Motion) {
+  frame = @setup.frame
+  @truth.paint(@pen, frame, motion.minute(), 0.84)
+  earth.shade_rock(@pen, frame, game.slope.ground.terrain)
+  for vent in game.slope.ground.vents { nest.paint_vent(@pen, frame, vent, motion.seconds) }
+  for spot in game.slope.safe_spots { nest.paint_safe_spot(@pen, frame, spot) }
+}
+
+fn Painter.paint_ending(self, game: Game, outcome: Outcome, aim: Spot, motion: Motion) {
+  frame = @setup.frame
+  (x, y) = frame.point(outcome.nest)
+  nest.paint_egg(@pen, x, y, frame.scale(), outcome.fate, 1.0)
+  if aim != outcome.nest { markers.paint_aim(@pen, frame, aim) }
+  temperature = game.slope.ground.temperature(aim, motion.minute())
+  markers.paint_tag(@pen, frame, aim, words.degrees(temperature))
 }
 
 fn paint_mother(pen: Pen, frame: Frame, motion: Motion, light: Light) {

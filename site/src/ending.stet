@@ -1,0 +1,44 @@
+// The panel that tells how the egg did.
+import icons { Icon }
+import ./play
+import ./score { Outcome }
+import ./words
+
+pub view Ending(outcome: Outcome) {
+  <section class="ending" class.hatched={outcome.is_hatched()} aria-label="How it went">
+    <h2 tabindex="-1" autofocus>{words.headline(outcome.fate)}</h2>
+    <p class="story">{words.story(outcome)}</p>
+    <ul>
+      <Feather
+        is_won={outcome.is_hatched()}
+        goal="Hatch the egg"
+        detail={words.hatching_detail(outcome)}
+      />
+      <Feather
+        is_won={outcome.has_found_all()}
+        goal="Flag every vent"
+        detail={words.vents_detail(outcome)}
+      />
+      <Feather
+        is_won={outcome.is_easy_climb()}
+        goal="Spare the chick a long dig"
+        detail={words.climb_detail(outcome)}
+      />
+    </ul>
+  </section>
+}
+
+view Feather(is_won: Bool, goal: Str, detail: Str) {
+  <li class.won={is_won}>
+    <Icon name={icons.feather}/>
+    <div>
+      <strong>
+        <span class="sr-only">
+          if is_won { "Won: " } else { "Missed: " }
+        </span>
+        {goal}
+      </strong>
+      <small>{detail}</small>
+    </div>
+  </li>
+}

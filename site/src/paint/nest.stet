@@ -1,0 +1,69 @@
+// The flags and the egg, and what's revealed once the egg is buried.
+import browser
+import ../ground { Vent }
+import ../hatching { Fate }
+import ../units { Along, Spot }
+import ./color { hex }
+import ./frame { Frame }
+import ./pen { Pen, disc, glow, line, oval, polygon, ring }
+
+pub fn paint_flag(pen: Pen, frame: Frame, along: Along, seconds: F64) {
+  x = frame.x(F64(along))
+  y = frame.y(x, 0.0)
+  pen.set_line_dash([5, 6])
+  line(pen, [(x, y), (x, frame.height)], "rgb(255 170 140 / 0.6)", 1.5)
+  pen.set_line_dash(List<F64>())
+  top = y - 42.0 * frame.scale()
+  size = 17.0 * frame.scale()
+  flutter = 1.5 * (seconds * 4.0 + x).sin()
+  line(pen, [(x, y), (x, top)], "#f3e4cf", 2.0)
+  polygon(pen, [(x, top), (x + 1.4 * size, top + size / 2.0 + flutter), (x, top + size)], "#ff5a3c")
+}
+
+// A glowing crack runs up to the vent's mouth, and embers drift off it.
+pub fn paint_vent(pen: Pen, frame: Frame, vent: Vent, seconds: F64) {
+  (x, y) = frame.point(vent.mouth)
+  scale = frame.scale()
+  glow(pen, x, y, 70.0 * scale, hex(0xff8a2a), 0.9)
+  crack = [(0.0, 0.0), (-5.0, 12.0), (4.0, 24.0), (-3.0, 40.0), (6.0, 62.0), (0.0, 140.0)].map(
+    ((across, down)) => (x + across * scale, y + down * scale)
+  )
+  line(pen, crack, "#ff7a26", 8.0 * scale)
+  line(pen, crack, "#ffe9a0", 3.0 * scale)
+  disc(pen, x, y, 7.0 * scale, "#fff3c4")
+  for i in 0..7 {
+    age = (seconds * 0.3 + F64(i) / 7.0).floor_mod(1.0)
+    drift = (F64(i) * 2.4).sin() * 26.0 * age
+    disc(pen, x + drift * scale, y - age * 48.0 * scale, 1.6, hex(0xffd98a).css(1.0 - age))
+  }
+}
+
+pub fn paint_safe_spot(pen: Pen, frame: Frame, spot: Spot) {
+  (x, y) = frame.point(spot)
+  radius = max(3.2 * frame.scale(), 2.2)
+  disc(pen, x, y, radius, "#176b34")
+  ring(pen, x, y, radius, "#fff", 1.0)
+}
+
+table shell_color(fate: Fate) -> Int {
+  :hatched        => 0xffeedd
+  :too_cold       => 0xa9bdd6
+  :too_hot        => 0xb07a58
+  :too_changeable => 0xaaa2a6
+}
+
+// An egg that fails loses its color as `spoiled` goes from 0 to 1.
+pub fn paint_egg(pen: Pen, x: F64, y: F64, scale: F64, fate: Fate, spoiled: F64) {
+  oval(pen, x, y, 13.0 * scale, 16.5 * scale, "rgb(34 24 26 / 0.85)")
+  pen.save()
+  pen.translate(x, y)
+  pen.scale(scale, scale)
+  pen.begin_path()
+  pen.move_to(0, -13)
+  pen.bezier_curve_to(8, -13, 16, 13, 0, 13)
+  pen.bezier_curve_to(-16, 13, -8, -13, 0, -13)
+  pen.fill_style = hex(shell_color(:hatched)).mix(hex(shell_color(fate)), spoiled).css()
+  pen.fill()
+  oval(pen, -3.5, -5.0, 1.6, 3.6, "rgb(255 255 255 / 0.7)", tilt: 0.35)
+  pen.restore()
+}

@@ -2,6 +2,7 @@ import widgets/dialog
 import ./controls { Controls }
 import ./day { Day }
 import ./ending { Ending }
+import ./incubating { Incubating }
 import ./play
 import ./stage { Stage }
 import ./words
@@ -22,7 +23,15 @@ view Page() {
           <h2>{play.address.level.title}</h2>
           <p>{play.address.level.advice()}</p>
         </hgroup>
-        if play.outcome is some(outcome) { <Ending outcome={outcome}/> } else { <Controls/> }
+        if play.outcome is some(outcome) and play.time_lapse is some(lapse) {
+          if play.is_incubating {
+            <Incubating outcome={outcome} lapse={lapse}/>
+          } else {
+            <Ending outcome={outcome}/>
+          }
+        } else {
+          <Controls/>
+        }
       </div>
     </main>
     <dialog.ConfirmDialog/>

@@ -1,6 +1,6 @@
 // Lays out a chart of one spot's day. Positions are percentages from its top left corner.
 import ./hatching
-import ./notebook { Span, span_of }
+import ./notebook { Span }
 import ./sun { Rhythm }
 import ./units { Minute, Tenths, minutes_per_day }
 
@@ -27,21 +27,32 @@ fn around(days: [Rhythm], band: Span) -> Chart {
 
 pub fn x(minute: Int) -> F64 { 100.0 * F64(minute) / F64(minutes_per_day) }
 
-pub fn Chart.y(self, temperature: Tenths) -> F64 {
-  90.0 - 80.0 * F64(temperature - @reach.low) / F64(@reach.high - @reach.low)
+pub fn Chart.y(self, temperature: Tenths) -> F64 { @fine_y(F64(temperature)) }
+
+fn Chart.fine_y(self, temperature: F64) -> F64 {
+  90.0 - 80.0 * (temperature - F64(@reach.low)) / F64(@reach.high - @reach.low)
 }
 
-pub fn Chart.span_at(self, minute: Minute) -> Span {
-  span_of(@days.map(day => day.at(minute))) else panic("a chart has at least one day")
+// The highest and lowest points of the days. They aren't rounded to tenths, which would show as
+// steps.
+fn Chart.edges_at(self, minute: Minute) -> (F64, F64) {
+  var top = 100.0, bottom = 0.0
+  for day in @days {
+    y = @fine_y(F64(day.steady) + F64(day.swing * sun.wave(day.peak, minute)) / 1000.0)
+    top = min(top, y)
+    bottom = max(bottom, y)
+  }
+
+  (top, bottom)
 }
 
 // The outline of all the days, out along the warmest and back along the coolest, for an SVG.
 pub fn Chart.outline(self) -> Text {
   var out = List<Text>(), back = List<Text>()
   for minute in 0..=minutes_per_day by minutes_per_point {
-    span = @span_at(minute % minutes_per_day)
-    out.push("{x(minute).to_fixed(1)},{@y(span.high).to_fixed(1)}")
-    back.push("{x(minute).to_fixed(1)},{@y(span.low).to_fixed(1)}")
+    (top, bottom) = @edges_at(minute % minutes_per_day)
+    out.push("{x(minute).to_fixed(1)},{top.to_fixed(1)}")
+    back.push("{x(minute).to_fixed(1)},{bottom.to_fixed(1)}")
   }
 
   (out + back.reversed()).join(" ")

@@ -8,7 +8,7 @@ test "a chart holds both the day and the hatching range" {
 
 test "the outline encloses every day that's possible" {
   chart = Chart.of_sun_alone([10, 40].map(swing => Rhythm { steady: 0, swing, peak: 0 }))
-  expect chart.span_at(0) == Span { low: 10, high: 40 }
-  expect chart.span_at(720) == Span { low: -40, high: -10 }
+  expect chart.edges_at(0) == (chart.y(40), chart.y(10))
+  expect chart.edges_at(720) == (chart.y(-10), chart.y(-40))
   expect chart.outline().starts_with("0.0,10.0 ") and chart.outline().ends_with(" 0.0,40.0")
 }

@@ -39,14 +39,15 @@ pub view Day() {
       </p>
     </div>
     <div class="graph">
-      <Plot minute={play.hour * 60}/>
+      <Plot minute={play.minute}/>
       <input
         type="range"
         aria-label="Hour"
         aria-valuetext={words.clock(play.hour * 60)}
         min="0"
         max="23"
-        value={play.hour}
+        disabled={play.is_incubating}
+        value={play.minute / 60}
         on.input={play.choose_hour(value)}
       />
       <div class="hours" aria-hidden="true">
@@ -62,7 +63,9 @@ pub view Day() {
 }
 
 view QuietHour(hour: Int) {
-  <button class="small" on.click={play.choose_hour(hour)}>{words.clock(hour * 60)}</button>
+  <button class="small" disabled={play.is_incubating} on.click={play.choose_hour(hour)}>
+    {words.clock(hour * 60)}
+  </button>
 }
 
 view Plot(minute: Int) {

@@ -1,6 +1,6 @@
 .ending { display: grid; gap: 10px; padding: 16px; border-radius: 14px; background: var(--panel) }
 
-h2 { font: 700 1.5rem var(--font-heading); letter-spacing: 0; color: var(--hot); outline: none }
+h2 { margin: 0; font: 700 1.5rem var(--font-heading); letter-spacing: 0; color: var(--hot); outline: none }
 .hatched h2 { color: var(--safe) }
 p { margin: 0 }
 
@@ -11,3 +11,7 @@ small { display: block; color: var(--muted-foreground) }
 
 .won { color: var(--foreground) }
 .won :global(svg) { color: var(--sun); fill: #ffc46644 }
+
+.next { display: grid; grid-template-columns: 1fr 1fr; gap: 6px; margin-top: 4px }
+.next button { min-height: 38px; padding-inline: 8px }
+.next .primary { grid-column: 1 / -1 }

@@ -25,6 +25,9 @@ pub view Ending(outcome: Outcome) {
         detail={words.climb_detail(outcome)}
       />
     </ul>
+    <div class="next">
+      <button on.click={play.replay_lapse()}><Icon name={icons.rotate_ccw}/>"Watch again"</button>
+    </div>
   </section>
 }
 

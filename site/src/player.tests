@@ -32,10 +32,15 @@ pub fn probe(tab: BrowserTab, along: Int, depth: Int, hour: Int) {
   tab.click(probe_button)
 }
 
-pub fn bury(tab: BrowserTab, along: Int, depth: Int) {
+pub fn start_incubating(tab: BrowserTab, along: Int, depth: Int) {
   aim(tab, along, depth)
   tab.click("Bury the egg")
   tab.click("Bury it")
+}
+
+pub fn bury(tab: BrowserTab, along: Int, depth: Int) {
+  start_incubating(tab, along, depth)
+  tab.click("Skip to the end")
 }
 
 pub fn text_of(tab: BrowserTab, selector: Str) -> Text { tab.texts(css(selector)).join(" | ") }

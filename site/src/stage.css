@@ -22,9 +22,9 @@ span { display: flex; align-items: center; gap: 6px }
 i { width: 18px; height: 9px; border-radius: 2px }
 .warmth { background: #c9833c }
 .chill { background: #4577c4 }
-.cold { background: linear-gradient(90deg, #263488, #359fb4) }
+.cold { background: linear-gradient(90deg, #272c72, #4596b0) }
 .right { background: linear-gradient(90deg, #c8f2a6, #f4f2a0) }
-.hot { background: linear-gradient(90deg, #f09a3e, #a81f35) }
+.hot { background: linear-gradient(90deg, #f59e3e, #bb2030) }
 .safe { width: 9px; border: 1px solid #fff; border-radius: 50%; background: #176b34 }
 
 @media (max-width: 900px) {

@@ -1,27 +1,36 @@
 // The canvas, the loop that paints it, and aiming with a pointer.
 import browser
 import ./paint/frame { Frame }
-import ./paint/motion { Motion }
+import ./paint/motion { Motion, Target }
 import ./paint/scene { Painter, Setup }
 import ./play
 import ./words
 
+// The mother digs once for each reading and once for the nest, and then stays beside it.
+live target = Target {
+  along: (play.game.nest else play.aim).along,
+  minute: play.minute,
+  digs: play.game.readings.size + (if play.game.nest is none { 0 } else { 1 }),
+  is_timed: play.is_incubating,
+}
+
 fn animate(canvas: HTMLCanvasElement) {
   pen = canvas.get_context("2d") else return
   var painter: Painter? = none
-  var motion = Motion.at_rest(play.game, play.aim, F64(play.hour))
+  var motion = Motion.at_rest(@target)
   var last_frame = await Window.next_frame()
   loop {
     now = await Window.next_frame()
 
     // A hidden tab gets no frames, so a long gap counts as a short one.
-    motion.advance(min(now - last_frame, 250.0) / 1000.0, play.game, play.aim, F64(play.hour))
+    motion.advance(min(now - last_frame, 250.0) / 1000.0, @target)
+    if play.prefers_stillness() { motion = Motion.at_rest(@target) }
     last_frame = now
     frame = Frame { width: F64(canvas.client_width), height: F64(canvas.client_height) }
     if min(frame.width, frame.height) < 100.0 { continue }
     setup = Setup { frame, pixel_ratio: window.device_pixel_ratio, address: play.address }
     if painter?.setup != setup { painter = Painter(pen, setup, play.game) }
-    if edit painter is some(it) { it.paint(play.game, play.aim, motion) }
+    if edit painter is some(it) { it.paint(play.game, play.aim, motion, play.time_lapse) }
   }
 }
 

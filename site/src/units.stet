@@ -20,3 +20,8 @@ pub type Depth = Int where 0 <= it <= deepest_ground
 pub type Tenths = Int
 
 pub data Spot { along: Along, depth: Depth }
+
+// The time of day that's this many hours after some midnight.
+pub fn minute_of(hours: F64) -> Minute {
+  (hours * 60.0).round().to_int_clamped().floor_mod(minutes_per_day)
+}

@@ -70,6 +70,12 @@ pub fn before_burying(game: Game, spot: Spot) -> Text {
   "{known} You still have {unflagged.with_noun("vent", "vents")} to flag."
 }
 
+pub table comfort(fate: Fate) -> Str {
+  :too_cold => "Too cold"
+  :too_hot  => "Too hot"
+  else      => "Just right"
+}
+
 pub table headline(fate: Fate) -> Str {
   :hatched        => "It hatched!"
   :too_cold       => "The egg went cold"

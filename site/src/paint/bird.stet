@@ -59,3 +59,24 @@ fn paint_head(pen: Pen, light: Light) {
   disc(pen, 9.0, -23.5, 3.9, light.near(0xffd84a).css())
   disc(pen, 9.4, -23.7, 1.6, "#111")
 }
+
+// A maleo hatches fully feathered. It wriggles up through the ash, and then hops and tries its
+// wings.
+pub fn paint_chick(pen: Pen, light: Light, climbed: F64, seconds: F64) {
+  is_out = climbed > 0.95
+  beat = (seconds * 14.0).sin()
+  hop = if is_out { max((seconds * 3.0).sin() - 0.5, 0.0) * 16.0 } else { 0.0 }
+  pen.translate(0, -hop)
+  if not is_out { pen.rotate(0.2 * beat) }
+  for x in [-3.0, 2.0] {
+    line(pen, [(x, -7.0), (x, -1.0), (x + 4.0, -1.0)], "#9aa7b4", 1.5)
+  }
+
+  oval(pen, 0.0, -13.0, 11.0, 8.5, light.near(0x8a5c38).css())
+  oval(pen, 3.0, -10.5, 7.5, 5.5, light.near(0xffdfa3).css(), tilt: -0.4)
+  disc(pen, 6.0, -23.0, 6.5, light.near(0xc8935a).css())
+  polygon(pen, [(11.0, -25.0), (17.5, -22.0), (11.0, -20.5)], light.near(0xff8a3c).css())
+  disc(pen, 8.0, -24.0, 1.4, "#111")
+  wing_tilt = if hop > 0.0 { 0.7 + 0.5 * beat } else { 0.1 }
+  oval(pen, -4.5, -15.0, 8.0, 4.0, light.near(0x5f3d26).css(), tilt: wing_tilt)
+}

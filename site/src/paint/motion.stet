@@ -1,7 +1,6 @@
 // What moves in the picture. None of it has any effect on the game.
 import math { pi }
-import ../game { Game }
-import ../units { Minute, Spot }
+import ../units { Along, Minute }
 import ./bird { Pose }
 
 const peck_seconds = 0.7
@@ -16,33 +15,38 @@ pub type Motion {
   since_dig: F64 = peck_seconds,
 }
 
-// With everything already where it's headed.
-pub fn Motion.at_rest(game: Game, aim: Spot, hour: F64) -> Motion {
-  var motion = Motion { hour, bird_along: F64(aim.along), digs: game.readings.size }
+// Where the picture is headed. While the time-lapse runs, its clock is followed exactly.
+pub data Target { along: Along, minute: Minute, digs: Int, is_timed: Bool }
+
+pub fn Motion.at_rest(target: Target) -> Motion {
+  var motion = Motion {
+    hour: F64(target.minute) / 60.0,
+    bird_along: F64(target.along),
+    digs: target.digs,
+  }
+
   motion.keep_in_view()
   motion
 }
 
-pub fn Motion.advance(edit self, elapsed: F64, game: Game, aim: Spot, hour: F64) {
+pub fn Motion.advance(edit self, elapsed: F64, target: Target) {
   @seconds += elapsed
   catch_up = 1.0 - (-9.0 * elapsed).exp()
 
   // The clock goes the short way round, and lands exactly, so that the heat needn't be redrawn.
+  hour = F64(target.minute) / 60.0
   hours_to_go = (hour - @hour + 12.0).floor_mod(24.0) - 12.0
-  @hour = if hours_to_go.abs() < 0.02 {
-    hour
-  } else {
-    (@hour + hours_to_go * catch_up).floor_mod(24.0)
-  }
+  has_landed = target.is_timed or hours_to_go.abs() < 0.02
+  @hour = if has_landed { hour } else { (@hour + hours_to_go * catch_up).floor_mod(24.0) }
 
-  way_to_go = F64(aim.along) - @bird_along
+  way_to_go = F64(target.along) - @bird_along
   @bird_along += way_to_go * catch_up
   @pace = min(way_to_go.abs() / 4.0, 1.0)
   if way_to_go.abs() > 12.0 { @facing = way_to_go.sign() }
   @keep_in_view()
 
-  @since_dig = if game.readings.size > @digs { 0.0 } else { @since_dig + elapsed }
-  @digs = game.readings.size
+  @since_dig = if target.digs > @digs { 0.0 } else { @since_dig + elapsed }
+  @digs = target.digs
 }
 
 // The bird stands behind its aim, so at either end of the slope it faces the edge.
@@ -51,7 +55,7 @@ fn Motion.keep_in_view(edit self) {
   if @bird_along > 345.0 { @facing = 1.0 }
 }
 
-pub fn Motion.minute(self) -> Minute { (@hour * 60.0).round().to_int_clamped(0, 1440) % 1440 }
+pub fn Motion.minute(self) -> Minute { units.minute_of(@hour) }
 
 // How far the newest hole has been dug, from 0 to 1.
 pub fn Motion.dug(self) -> F64 { min(@since_dig / peck_seconds, 1.0) }

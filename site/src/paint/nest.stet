@@ -2,10 +2,14 @@
 import browser
 import ../ground { Vent }
 import ../hatching { Fate }
+import ../lapse { Lapse }
+import ../score { Outcome }
 import ../units { Along, Spot }
-import ./color { hex }
+import ./bird
+import ./color { hex, lerp, ramp }
 import ./frame { Frame }
-import ./pen { Pen, disc, glow, line, oval, polygon, ring }
+import ./pen { Pen, disc, glow, line, outline, oval, polygon, ring }
+import ./sky { Light }
 
 pub fn paint_flag(pen: Pen, frame: Frame, along: Along, seconds: F64) {
   x = frame.x(F64(along))
@@ -52,18 +56,57 @@ table shell_color(fate: Fate) -> Int {
   :too_changeable => 0xaaa2a6
 }
 
-// An egg that fails loses its color as `spoiled` goes from 0 to 1.
-pub fn paint_egg(pen: Pen, x: F64, y: F64, scale: F64, fate: Fate, spoiled: F64) {
-  oval(pen, x, y, 13.0 * scale, 16.5 * scale, "rgb(34 24 26 / 0.85)")
+// The egg sinks to its place. Then it loses its color, or breaks and lets the chick climb out.
+pub fn paint_nest(
+  pen: Pen,
+  frame: Frame,
+  outcome: Outcome,
+  lapse: Lapse,
+  light: Light,
+  seconds: F64,
+) {
+  (x, bottom) = frame.point(outcome.nest)
+  surface = frame.y(x, 0.0)
+  scale = frame.scale()
+  chick_y = lerp(bottom + 10.0 * scale, surface, ramp(lapse.climbed, 0.1, 0.95))
+  if lapse.climbed > 0.0 {
+    line(pen, [(x, bottom), (x, min(chick_y + 4.0, bottom))], "rgb(34 24 26 / 0.55)", 9.0 * scale)
+  }
+
   pen.save()
-  pen.translate(x, y)
+  pen.translate(x, lerp(surface, bottom, ramp(lapse.buried, 0.1, 1.0)))
   pen.scale(scale, scale)
+  oval(pen, 0.0, 0.0, 14.0, 17.0, "rgb(34 24 26 / 0.85)")
+  shell = hex(shell_color(:hatched)).mix(hex(shell_color(outcome.fate)), lapse.incubated)
+  if lapse.climbed > 0.0 {
+    paint_broken_shell(pen, shell.css())
+  } else {
+    paint_egg(pen, shell.css())
+  }
+
+  pen.restore()
+  if lapse.climbed == 0.0 { return }
+
+  pen.save()
+  pen.translate(x, chick_y)
+  pen.scale(scale, scale)
+  bird.paint_chick(pen, light, lapse.climbed, seconds)
+  pen.restore()
+}
+
+fn paint_broken_shell(pen: Pen, fill: Str) {
+  outline(pen, [(-9.5, 2.0), (-6.0, -2.0), (-3.0, 3.0), (1.0, -2.0), (5.0, 3.0), (9.5, -1.0)])
+  pen.bezier_curve_to(12, 17, -12, 17, -9.5, 2)
+  pen.fill_style = fill
+  pen.fill()
+}
+
+fn paint_egg(pen: Pen, fill: Str) {
   pen.begin_path()
   pen.move_to(0, -13)
   pen.bezier_curve_to(8, -13, 16, 13, 0, 13)
   pen.bezier_curve_to(-16, 13, -8, -13, 0, -13)
-  pen.fill_style = hex(shell_color(:hatched)).mix(hex(shell_color(fate)), spoiled).css()
+  pen.fill_style = fill
   pen.fill()
   oval(pen, -3.5, -5.0, 1.6, 3.6, "rgb(255 255 255 / 0.7)", tilt: 0.35)
-  pen.restore()
 }

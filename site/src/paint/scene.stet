@@ -2,8 +2,9 @@
 import browser
 import ../game { Game }
 import ../island { Address }
+import ../lapse { Lapse }
 import ../notebook { Notebook }
-import ../score { Outcome }
+import ../score
 import ../units { Spot }
 import ../words
 import ./bird
@@ -43,27 +44,29 @@ pub fn Painter.new(pen: Pen, setup: Setup, game: Game) -> Painter {
   }
 }
 
-pub fn Painter.paint(edit self, game: Game, aim: Spot, motion: Motion) {
+pub fn Painter.paint(edit self, game: Game, aim: Spot, motion: Motion, lapse: Lapse?) {
   frame = @setup.frame
   light = Light { hour: motion.hour }
-  outcome = score.outcome(game)
+  revealed = lapse?.buried else 0.0
   sky.paint(@pen, frame, light, motion.seconds)
   @pen.draw_image(@earth.canvas, 0, 0, frame.width, frame.height)
-  if outcome is none {
-    @sun_wave.paint(@pen, frame, motion.minute(), 1.0)
-  } else {
-    @paint_truth(game, motion)
+  if revealed < 1.0 {
+    @sun_wave.paint(@pen, frame, motion.minute(), 1.0 - revealed)
   }
 
+  if revealed > 0.0 { @paint_truth(game, motion, revealed) }
   plants.paint(@pen, frame, game.slope.ground.terrain, light, motion.seconds)
   markers.paint_rulers(@pen, frame)
   for flag in game.flags { nest.paint_flag(@pen, frame, flag, motion.seconds) }
-  match outcome {
-    none => @paint_search(Notebook.of(game), aim, motion)
-    some(ending) => @paint_ending(game, ending, aim, motion)
-  }
-
   paint_mother(@pen, frame, motion, light)
+  if lapse is some(now) and score.outcome(game) is some(outcome) {
+    nest.paint_nest(@pen, frame, outcome, now, light, motion.seconds)
+    if aim != outcome.nest { markers.paint_aim(@pen, frame, aim) }
+    temperature = game.slope.ground.temperature(aim, motion.minute())
+    markers.paint_tag(@pen, frame, aim, words.degrees(temperature))
+  } else {
+    @paint_search(Notebook.of(game), aim, motion)
+  }
 }
 
 fn Painter.paint_search(self, notebook: Notebook, aim: Spot, motion: Motion) {
@@ -72,21 +75,14 @@ fn Painter.paint_search(self, notebook: Notebook, aim: Spot, motion: Motion) {
   markers.paint_labels(@pen, @setup.frame, notebook)
 }
 
-fn Painter.paint_truth(edit self, game: Game, motion: Motion) {
+fn Painter.paint_truth(edit self, game: Game, motion: Motion, opacity: F64) {
   frame = @setup.frame
-  @truth.paint(@pen, frame, motion.minute(), 0.84)
+  @truth.paint(@pen, frame, motion.minute(), 0.8 * opacity)
+  @pen.global_alpha = opacity
   earth.shade_rock(@pen, frame, game.slope.ground.terrain)
   for vent in game.slope.ground.vents { nest.paint_vent(@pen, frame, vent, motion.seconds) }
   for spot in game.slope.safe_spots { nest.paint_safe_spot(@pen, frame, spot) }
-}
-
-fn Painter.paint_ending(self, game: Game, outcome: Outcome, aim: Spot, motion: Motion) {
-  frame = @setup.frame
-  (x, y) = frame.point(outcome.nest)
-  nest.paint_egg(@pen, x, y, frame.scale(), outcome.fate, 1.0)
-  if aim != outcome.nest { markers.paint_aim(@pen, frame, aim) }
-  temperature = game.slope.ground.temperature(aim, motion.minute())
-  markers.paint_tag(@pen, frame, aim, words.degrees(temperature))
+  @pen.global_alpha = 1.0
 }
 
 fn paint_mother(pen: Pen, frame: Frame, motion: Motion, light: Light) {

@@ -1,0 +1,40 @@
+import test_tabs { css, wait }
+import ./player { color_of, open_slope, start_incubating, text_of }
+
+with test_tabs
+
+test "the nest's temperature pulses through the day, and then the story is told" {
+  tab = open_slope()
+  start_incubating(tab, 220, 35)
+  expect text_of(tab, ".incubating h2") == "Day 1" and tab.is_disabled("Hour")
+  var seen = Set<Text>()
+  while tab.count(css(".incubating")) == 1 {
+    seen.add(text_of(tab, ".temperature"))
+    wait(250ms)
+  }
+
+  expect seen.has("35.4° Too hot") and seen.has("32.8° Just right")
+  expect text_of(tab, ".ending h2") == "The egg overheated"
+  expect tab.value("Hour") == "9" and tab.is_enabled("Hour")
+}
+
+test "the ground's colors pulse too, and it can all be watched again" {
+  tab = open_slope()
+  start_incubating(tab, 200, 35)
+  tab.click("Skip to the end")
+  tab.click("Watch again")
+  expect text_of(tab, ".incubating h2") == "Day 1"
+
+  // Each look takes a second, which is nearly a third of a day.
+  wait(1s)
+  reds = List.filled_by(4, _ => color_of(tab, 35, 4).r).sorted()
+  expect reds[0] < 70 and reds[3] > 70
+  expect text_of(tab, ".incubating h2") == "Day 20"
+}
+
+test "someone who asks for less motion goes straight to the result" {
+  tab = open_slope()
+  tab.set_reduced_motion(true)
+  start_incubating(tab, 200, 35)
+  expect text_of(tab, ".ending h2") == "It hatched!"
+}

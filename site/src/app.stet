@@ -3,6 +3,7 @@ import ./controls { Controls }
 import ./day { Day }
 import ./ending { Ending }
 import ./incubating { Incubating }
+import ./notes { FirstSteps, Notes }
 import ./play
 import ./stage { Stage }
 import ./words
@@ -31,6 +32,11 @@ view Page() {
           }
         } else {
           <Controls/>
+        }
+        if not play.game.readings.is_empty() {
+          <Notes/>
+        } else if play.outcome is none {
+          <FirstSteps/>
         }
       </div>
     </main>

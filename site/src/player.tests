@@ -21,14 +21,17 @@ pub fn open_slope(code: Str = "1-1") -> BrowserTab {
   tab
 }
 
+// The notebook's headings have the same names as the sliders.
+pub fn slider(name: Str) -> Text { css("input[aria-label={name}]") }
+
 pub fn aim(tab: BrowserTab, along: Int, depth: Int) {
-  tab.type("Along", "{along}")
-  tab.type("Depth", "{depth}")
+  tab.type(slider("Along"), "{along}")
+  tab.type(slider("Depth"), "{depth}")
 }
 
 pub fn probe(tab: BrowserTab, along: Int, depth: Int, hour: Int) {
   aim(tab, along, depth)
-  tab.type("Hour", "{hour}")
+  tab.type(slider("Hour"), "{hour}")
   tab.click(probe_button)
 }
 

@@ -3,7 +3,7 @@ import ./game { Game }
 import ./hatching { Fate }
 import ./notebook { Notebook, Span, Verdict, span_of }
 import ./score { Outcome }
-import ./sun { Rhythm }
+import ./sun { Rhythm, Strength }
 import ./units { Minute, Spot, Tenths }
 
 pub fn number(tenths: Tenths) -> Text {
@@ -42,6 +42,12 @@ pub fn place(spot: Spot) -> Text { "{meters(spot.along)} along, {spot.depth} cm 
 pub fn sun_at(days: [Rhythm]) -> Text {
   swing = span_of(days.map(day => Int(day.swing))) else panic("some sun is always possible")
   "The sun's warmth peaks here at {clock(days[0].peak)}, and swings the ash by {degrees_in_prose(swing)} either way."
+}
+
+pub fn sun_strength(possible: [Strength]) -> Text {
+  (weakest, strongest) = (possible[0], possible[possible.size - 1])
+  degrees_either_way = if weakest == strongest { "{weakest}" } else { "{weakest}–{strongest}" }
+  "Sun at the surface: ±{degrees_either_way}°"
 }
 
 // What the player knows about a spot, which may include a reading at this very hour.

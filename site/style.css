@@ -34,11 +34,6 @@
 
 .panel { grid-area: panel; display: flex; flex-direction: column; gap: 12px; min-width: 0 }
 
-.brief {
-  h2 { font-size: 1.3rem; letter-spacing: 0 }
-  p { margin: 2px 0 0 }
-}
-
 .controls { display: grid; gap: 6px; padding: 14px; border-radius: 14px; background: var(--panel) }
 
 .readings-left {

@@ -1,4 +1,5 @@
 import widgets/dialog
+import widgets/toasts
 import ./controls { Controls }
 import ./day { Day }
 import ./ending { Ending }
@@ -6,6 +7,7 @@ import ./incubating { Incubating }
 import ./notes { FirstSteps, Notes }
 import ./play
 import ./stage { Stage }
+import ./trail { Brief, Trail }
 import ./words
 
 view Page() {
@@ -15,15 +17,13 @@ view Page() {
         <h1>"A Nest in Warm Ash"</h1>
         <p>"Find ash that stays at {words.hatching_range()} all day, and bury your egg there."</p>
       </hgroup>
+      <Trail/>
     </header>
     <main class="board">
       <Stage/>
       <Day/>
       <div class="panel">
-        <hgroup class="brief">
-          <h2>{play.address.level.title}</h2>
-          <p>{play.address.level.advice()}</p>
-        </hgroup>
+        <Brief/>
         if play.outcome is some(outcome) and play.time_lapse is some(lapse) {
           if play.is_incubating {
             <Incubating outcome={outcome} lapse={lapse}/>
@@ -41,5 +41,6 @@ view Page() {
       </div>
     </main>
     <dialog.ConfirmDialog/>
+    <toasts.ToastList/>
   </div>
 }

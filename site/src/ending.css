@@ -12,6 +12,5 @@ small { display: block; color: var(--muted-foreground) }
 .won { color: var(--foreground) }
 .won :global(svg) { color: var(--sun); fill: #ffc46644 }
 
-.next { display: grid; grid-template-columns: 1fr 1fr; gap: 6px; margin-top: 4px }
+.next { display: grid; grid-template-columns: 1fr auto; gap: 6px; margin-top: 4px }
 .next button { min-height: 38px; padding-inline: 8px }
-.next .primary { grid-column: 1 / -1 }

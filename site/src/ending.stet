@@ -2,6 +2,7 @@
 import icons { Icon }
 import ./play
 import ./score { Outcome }
+import ./travel
 import ./words
 
 pub view Ending(outcome: Outcome) {
@@ -26,7 +27,15 @@ pub view Ending(outcome: Outcome) {
       />
     </ul>
     <div class="next">
-      <button on.click={play.replay_lapse()}><Icon name={icons.rotate_ccw}/>"Watch again"</button>
+      if outcome.is_hatched() and travel.address.level.next() is some(next) {
+        <button class="primary" on.click={travel.go_to_level(next)}>
+          "On to {next.title}"
+          <Icon name={icons.arrow_right}/>
+        </button>
+      } else {
+        <button class="primary" on.click={travel.go_to_new_slope()}>"Try another slope"</button>
+      }
+      <button on.click={play.start_lapse()}><Icon name={icons.rotate_ccw}/>"Watch again"</button>
     </div>
   </section>
 }

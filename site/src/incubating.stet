@@ -21,7 +21,7 @@ pub view Incubating(outcome: Outcome, lapse: Lapse) {
         " "
         {words.comfort(@fate_now)}
       </p>
-      <button class="small" on.click={play.skip_lapse()}>
+      <button class="small" on.click={play.end_lapse()}>
         <Icon name={icons.skip_forward}/>
         "Skip to the end"
       </button>

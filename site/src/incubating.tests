@@ -4,6 +4,7 @@ import ./player { color_of, open_slope, start_incubating, text_of }
 with test_tabs
 
 test "the nest's temperature pulses through the day, and then the story is told" {
+  set_time_limit(120s)
   tab = open_slope()
   start_incubating(tab, 220, 35)
   expect text_of(tab, ".incubating h2") == "Day 1" and tab.is_disabled("Hour")

@@ -7,7 +7,7 @@ import ./game { Game, Reading }
 import ./ground { Ground, Terrain }
 import ./hatching
 import ./sun { Rhythm, Strength }
-import ./units { Hour, Spot }
+import ./units { Hour, Spot, Tenths }
 
 const strengths: List<Strength> = [8, 9, 10, 11, 12, 13, 14, 15, 16, 17, 18, 19, 20]
 
@@ -15,6 +15,10 @@ pub data Notebook { terrain: Terrain, readings: List<Reading> }
 
 pub fn Notebook.of(game: Game) -> Notebook {
   Notebook { terrain: game.slope.ground.terrain, readings: game.readings }
+}
+
+pub fn Notebook.felt(self, spot: Spot, hour: Hour) -> Tenths? {
+  @readings.first_where(reading => reading.spot == spot and reading.hour == hour)?.felt
 }
 
 // The day that a reading's spot must have, if the sun is this strong.

@@ -1,34 +1,46 @@
-// The game in progress, and all that the player can do to it.
+// All that the player can do on a slope, and the time-lapse that follows.
 import widgets/dialog
-import ./game { Game }
-import ./island { Address }
 import ./lapse
 import ./notebook { Notebook }
 import ./score
+import ./travel
 import ./units { Hour, Spot }
 import ./words
 
-pub var address = Address { level: :bank, seed: 1 }
-pub var game = Game(island.slope_at(@address), @address.level.readings)
+const first_aim = Spot { along: 200, depth: 30 }
+
 pub var hour: Hour = 9
 
 // This may be in the rock, so that an aim that passes over thin ash comes back to its depth.
-var wanted = Spot { along: 200, depth: 30 }
+var wanted = first_aim
 
-// How many seconds of the time-lapse have played.
-var watched = 0.0
+// How many seconds of the time-lapse have played, or none if it isn't playing.
+var watched: F64? = none
 
+// The feathers from before the egg was buried, which are shown until its fate has been told.
+var earlier_feathers: List<Int>? = none
+
+pub live game = travel.game
 pub live terrain = @game.slope.ground.terrain
 pub live aim = @terrain.nearest_diggable(@wanted.along, @wanted.depth)
 pub live notes = Notebook.of(@game)
 pub live outcome = score.outcome(@game)
 pub live can_probe = @game.nest is none and @game.readings_left() > 0
-pub live time_lapse = @outcome.map(outcome => lapse.at(outcome, @watched))
+pub live feathers_shown = @earlier_feathers else travel.feathers
+
 live lapse_length = @outcome.map(lapse.length) else 0.0
-pub live is_incubating = @watched < @lapse_length
+pub live time_lapse = @outcome.map(outcome => lapse.at(outcome, @watched else @lapse_length))
+pub live is_incubating = @watched is not none
 
 // The time-lapse runs for whole days, so it ends at the hour that was chosen.
 pub live minute = units.minute_of(F64(@hour) + (@time_lapse?.hours else 0.0))
+
+task arrive {
+  restart on travel.address
+
+  end_lapse()
+  @wanted = @game.nest else first_aim
+}
 
 task incubate {
   run while @is_incubating
@@ -36,17 +48,23 @@ task incubate {
   var last_frame = await Window.next_frame()
   loop {
     now = await Window.next_frame()
-    @watched += min(now - last_frame, 250.0) / 1000.0
+    seconds = (@watched else return) + min(now - last_frame, 250.0) / 1000.0
     last_frame = now
+    if seconds < @lapse_length { @watched = seconds } else { end_lapse() }
   }
 }
 
-pub fn skip_lapse() { @watched = @lapse_length }
-
-pub fn replay_lapse() {
+pub fn start_lapse() {
+  @wanted = @game.nest else return
   @watched = 0.0
-  @wanted = @game.nest else @wanted
 }
+
+pub fn end_lapse() {
+  @watched = none
+  @earlier_feathers = none
+}
+
+pub fn prefers_stillness() -> Bool { Window.matches_media("(prefers-reduced-motion: reduce)") }
 
 pub fn choose_hour(chosen: Int) { @hour = chosen.floor_mod(24) }
 
@@ -62,20 +80,20 @@ pub action probe() {
 
   if not @can_probe { return }
   (spot, chosen_hour) = (@aim, @hour)
-  if @game.readings.any(reading => reading.spot == spot and reading.hour == chosen_hour) {
-    is_meant = await dialog.confirm(
+  if @notes.felt(spot, chosen_hour) is not none {
+    is_meant = await confirm_here(
       "Take the same reading again?",
-      detail: "The same spot at the same hour always feels the same, and it still costs a reading.",
-      accept: "Probe again",
-      is_destructive: true,
+      "The same spot at the same hour always feels the same, and it still costs a reading.",
+      "Probe again",
+      is_wasteful: true,
     )
     if not is_meant { return }
   }
 
-  _ = @game.probe(spot, chosen_hour)
+  _ = travel.make(:probe(spot, chosen_hour))
 }
 
-pub fn toggle_flag() { @game.toggle_flag(@aim.along) }
+pub fn toggle_flag() { _ = travel.make(:flag(@aim.along)) }
 
 // There's no digging it up again, so this asks first.
 pub action bury() {
@@ -83,14 +101,19 @@ pub action bury() {
 
   if @game.nest is not none { return }
   spot = @aim
-  is_meant = await dialog.confirm(
-    "Bury the egg {words.place(spot)}?",
-    detail: words.before_burying(@game, spot),
-    accept: "Bury it",
-  )
-  if not is_meant or not @game.bury(spot) { return }
-  replay_lapse()
-  if prefers_stillness() { skip_lapse() }
+  question = "Bury the egg {words.place(spot)}?"
+  if not await confirm_here(question, words.before_burying(@game, spot), "Bury it") { return }
+  feathers = travel.feathers
+  if not travel.make(:bury(spot)) { return }
+  @earlier_feathers = feathers
+  start_lapse()
+  if prefers_stillness() { end_lapse() }
 }
 
-pub fn prefers_stillness() -> Bool { Window.matches_media("(prefers-reduced-motion: reduce)") }
+// Back can change the slope while the question is open, and a yes was only meant for the old one.
+fn confirm_here(question: Str, detail: Str, accept: Str, is_wasteful: Bool = false) -> Bool {
+  asked_at = travel.address
+  is_yes =
+    await dialog.confirm(question, detail: detail, accept: accept, is_destructive: is_wasteful)
+  is_yes and travel.address == asked_at
+}

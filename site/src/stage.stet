@@ -4,6 +4,7 @@ import ./paint/frame { Frame }
 import ./paint/motion { Motion, Target }
 import ./paint/scene { Painter, Setup }
 import ./play
+import ./travel
 import ./words
 
 // The mother digs once for each reading and once for the nest, and then stays beside it.
@@ -28,8 +29,12 @@ fn animate(canvas: HTMLCanvasElement) {
     last_frame = now
     frame = Frame { width: F64(canvas.client_width), height: F64(canvas.client_height) }
     if min(frame.width, frame.height) < 100.0 { continue }
-    setup = Setup { frame, pixel_ratio: window.device_pixel_ratio, address: play.address }
-    if painter?.setup != setup { painter = Painter(pen, setup, play.game) }
+    setup = Setup { frame, pixel_ratio: window.device_pixel_ratio, address: travel.address }
+    if painter?.setup != setup {
+      painter = Painter(pen, setup, play.game)
+      motion = Motion.at_rest(@target)
+    }
+
     if edit painter is some(it) { it.paint(play.game, play.aim, motion, play.time_lapse) }
   }
 }

@@ -4,7 +4,7 @@ import ./hatching { Fate }
 import ./notebook { Notebook, Span, Verdict, span_of }
 import ./score { Outcome }
 import ./sun { Rhythm, Strength }
-import ./units { Minute, Spot, Tenths }
+import ./units { Hour, Minute, Spot, Tenths }
 
 pub fn number(tenths: Tenths) -> Text {
   sign = if tenths < 0 { "−" } else { "" }
@@ -51,13 +51,11 @@ pub fn sun_strength(possible: [Strength]) -> Text {
 }
 
 // What the player knows about a spot, which may include a reading at this very hour.
-pub fn finding(notebook: Notebook, spot: Spot, hour: Int) -> Text {
+pub fn finding(notebook: Notebook, spot: Spot, hour: Hour) -> Text {
   steady = notebook.steady_heat(spot) else return judgment(:untested)
   heat = "The steady heat here is {degrees_in_prose(steady)}. {judgment(notebook.verdict(spot))}"
-  match notebook.readings.first_where(reading => reading.spot == spot and reading.hour == hour) {
-    some(reading) => "You felt {degrees(reading.felt)} at {clock(reading.hour * 60)}. {heat}"
-    none => heat
-  }
+  felt = notebook.felt(spot, hour) else return heat
+  "You felt {degrees(felt)} at {clock(hour * 60)}. {heat}"
 }
 
 table judgment(verdict: Verdict) -> Str {

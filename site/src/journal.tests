@@ -1,0 +1,61 @@
+import ./samples { at }
+
+const first = Address { level: :bank, seed: 1 }
+
+type Column = Int where 0 <= it <= 8
+type Row = Int where 0 <= it <= 15
+type Step = probe(Column, Row, Hour) | flag(Column) | bury(Column, Row)
+
+test "a game that's played through the journal is the same as one that isn't" (
+  level: Level,
+  steps: List<Step>,
+) {
+  address = Address { level, seed: 7 }
+  slope = island.slope_at(address)
+  var game = Game(slope, level.readings), journal = Journal()
+  for step in steps {
+    match step {
+      :probe(column, row, hour) => {
+        spot = at(column * 50, row * 5)
+        expect journal.play(address, slope, :probe(spot, hour))
+          == (game.probe(spot, hour) is not none)
+      }
+      :flag(column) => {
+        game.toggle_flag(column * 50)
+        expect journal.play(address, slope, :flag(column * 50))
+      }
+      :bury(column, row) => {
+        spot = at(column * 50, row * 5)
+        expect journal.play(address, slope, :bury(spot)) == game.bury(spot)
+      }
+    }
+  }
+
+  expect json.decode<Journal>(json.encode(journal)).resume(address, slope) == game
+}
+
+test "extra probes in the saved text buy no readings" {
+  probes = List.filled(50, Probe { spot: at(0, 5), hour: 0 })
+  journal = Journal { visits: [Visit { address: first, probes, flags: [], nest: at(0, 150) }] }
+  game = journal.resume(first, island.slope_at(first))
+  expect game.readings.size == 10 and game.nest is none
+}
+
+test "a worse try doesn't lower the best score" {
+  var journal = Journal()
+  for (seed, nest) in [(1, at(200, 35)), (2, at(0, 5))] {
+    address = Address { level: :bank, seed }
+    expect journal.play(address, island.slope_at(address), :bury(nest))
+  }
+
+  expect journal.feathers(:bank) == 2 and journal.feathers(:twins) == 0
+  expect journal.unfinished(:bank) is none
+}
+
+test "only the oldest visits are forgotten" {
+  var journal = Journal()
+  game = journal.resume(first, island.slope_at(first))
+  for seed in 0..=100 { journal.record(Address { level: :bank, seed }, game) }
+  expect not journal.has_visited(Address { level: :bank, seed: 0 }) and journal.has_visited(first)
+  expect journal.latest()?.seed == 100
+}

@@ -1,0 +1,31 @@
+nav { display: flex; gap: 4px }
+
+nav button {
+  display: grid;
+  flex: auto;
+  justify-items: center;
+  gap: 2px;
+  width: auto;
+  padding: 5px 10px;
+  border-radius: 10px;
+  font-size: 0.8125rem;
+  white-space: nowrap;
+  color: var(--muted-foreground);
+}
+
+nav button:hover { background: var(--panel) }
+nav button[aria-current] { background: #33292a; color: var(--foreground) }
+
+.feathers, .feathers span { display: flex; color: #5a514e }
+.feathers :global(svg) { width: 14px; height: 14px }
+.feathers .won { color: var(--sun) }
+
+.brief { display: grid; grid-template-columns: 1fr auto auto; align-items: center; gap: 2px }
+h2 { margin: 0; font: 700 1.3rem var(--font-heading); letter-spacing: 0 }
+small { font: 0.75rem var(--font-sans); color: var(--muted-foreground); white-space: nowrap }
+p { grid-column: 1 / -1; margin: 0; color: var(--muted-foreground) }
+
+@media (max-width: 700px) {
+  nav { flex: 1 0 100%; gap: 0 }
+  nav button { padding: 5px 2px; font-size: 0.6875rem }
+}

@@ -1,0 +1,68 @@
+// Which slope the page is on, and the journal that's kept in the browser. The slope is in the
+// page's address, so it can be shared, and Back returns to the one before.
+import browser
+import router
+import storage
+import widgets/toasts
+import ./island { Address }
+import ./journal { Journal, Move }
+import ./levels { Level }
+
+live saved = storage.slot("journal", Journal())
+
+// This is where the page opens if its address names no slope.
+var home = @saved.value.latest() else fresh_address(:bank)
+
+live linked = Address.parse(router.query("slope") else "")
+
+pub live address = @linked else @home
+live slope = island.slope_at(@address)
+
+// The game is read from the journal, so reloading or opening a second tab gives no readings back.
+pub live game = @saved.value.resume(@address, @slope)
+pub live feathers = Level.all.map(level => @saved.value.feathers(level))
+
+task name_the_slope {
+  run while @linked is none
+
+  if router.query("slope") is not none {
+    toasts.show("That link names no slope, so here's another.", kind: :warning)
+  }
+
+  router.replace("?slope={@home.code()}")
+}
+
+// The move is made on the newest journal, which another tab may have added to.
+pub fn make(move: Move) -> Bool {
+  (here, ground) = (@address, @slope)
+  @saved.change(journal => journal.play(here, ground, move))
+}
+
+fn fresh_address(level: Level) -> Address {
+  loop {
+    fresh = Address { level, seed: Random.below(island.seeds) }
+    if not @saved.value.has_visited(fresh) { return fresh }
+  }
+}
+
+fn go_to(destination: Address) {
+  if destination != @address { router.push("?slope={destination.code()}") }
+}
+
+pub fn go_to_level(level: Level) {
+  if level != @address.level {
+    go_to(@saved.value.unfinished(level) else fresh_address(level))
+  }
+}
+
+pub fn go_to_new_slope() { go_to(fresh_address(@address.level)) }
+
+pub action copy_link() {
+  skip if running
+
+  if await Clipboard.write(window.location.href) {
+    toasts.show("Link copied. A friend who opens it gets this same slope.", kind: :success)
+  } else {
+    toasts.show("This browser wouldn't copy it. The link is in the address bar.", kind: :warning)
+  }
+}

@@ -1,0 +1,96 @@
+import test_tabs { css, open_tab }
+import ./player { aim, bury, open_slope, probe, probe_button, start_incubating, text_of }
+
+with test_tabs
+
+test "a first visit opens the first level, and a later one picks up where it left off" {
+  tab = open_tab("/")
+  link = tab.address()
+  expect link.starts_with("/?slope=1-")
+  tab.click(probe_button)
+  tab.visit("/")
+  expect tab.address() == link and tab.is_visible("9 readings left")
+}
+
+test "two tabs on one slope spend the same readings" {
+  (tab, other) = (open_slope(), open_slope())
+  probe(tab, 100, 50, 5)
+  probe(other, 200, 35, 14)
+  probe(tab, 220, 60, 7)
+  tab.reload()
+  for each in [tab, other] {
+    expect each.is_visible("7 readings left")
+    expect text_of(each, "tbody b") == "45.4° | 33.5° | 28.9°"
+  }
+}
+
+test "an egg that's buried in another tab can't be buried again" {
+  (tab, other) = (open_slope(), open_slope())
+  aim(tab, 100, 50)
+  tab.click("Bury the egg")
+  bury(other, 200, 35)
+  tab.click("Bury it")
+  expect text_of(tab, ".ending h2") == "It hatched!"
+}
+
+test "feathers are shown once they're told, and are kept" {
+  tab = open_slope()
+  start_incubating(tab, 200, 35)
+  expect tab.is_visible("Warm Bank, 0 of 3 feathers")
+  tab.click("Skip to the end")
+  expect tab.count(css("nav .won")) == 2
+  tab.click("On to Twin Vents")
+  expect tab.address().starts_with("/?slope=2-") and tab.is_visible("13 readings left")
+  tab.reload()
+  expect tab.is_visible("Warm Bank, 2 of 3 feathers")
+}
+
+test "leaving a search for another level or slope loses nothing" {
+  tab = open_slope()
+  probe(tab, 100, 50, 5)
+  tab.click("Thin Ash, 0 of 3 feathers")
+  expect tab.is_visible("7 readings left")
+  tab.click("Warm Bank, 0 of 3 feathers")
+  expect tab.is_visible("9 readings left")
+  tab.click("New slope")
+  expect tab.is_visible("10 readings left")
+  tab.back()
+  expect tab.address() == "/?slope=1-1" and tab.is_visible("9 readings left")
+}
+
+test "leaving in the middle of the time-lapse stops it, and keeps the result" {
+  tab = open_slope()
+  start_incubating(tab, 100, 50)
+  tab.click("New slope")
+  expect tab.is_enabled("Hour") and tab.is_enabled(probe_button)
+  tab.back()
+  expect text_of(tab, ".ending h2") == "The egg went cold"
+  tab.click("Try another slope")
+  expect tab.address().starts_with("/?slope=1-") and tab.is_visible("10 readings left")
+}
+
+test "a yes that was meant for one slope buries nothing on another" {
+  tab = open_slope()
+  tab.click("New slope")
+  tab.click("Bury the egg")
+  tab.back()
+  if tab.is_visible("Bury it") { tab.click("Bury it") }
+  expect tab.address() == "/?slope=1-1" and tab.is_enabled(probe_button)
+}
+
+test "a link can be copied, and a broken one says so" {
+  tab = open_slope("9-banana")
+  expect tab.is_visible("That link names no slope, so here's another.")
+  tab.click("Copy a link to this slope")
+  expect (tab.copied() else "").ends_with(tab.address()) and tab.address().starts_with("/?slope=1-")
+}
+
+test "the game goes on when the journal is unreadable, or can't be saved" {
+  tab = open_slope()
+  tab.store(:local, "journal", "not a journal")
+  tab.reload()
+  tab.set_storage_full(true)
+  probe(tab, 100, 50, 5)
+  probe(tab, 200, 35, 14)
+  expect tab.is_visible("8 readings left")
+}

@@ -21,7 +21,7 @@
   gap: 8px 16px;
   margin-bottom: 12px;
 
-  hgroup { margin-inline-end: auto }
+  hgroup { flex: 1 1 260px }
   h1 { font-size: 1.7rem; letter-spacing: 0; color: #ffe7c7 }
   p { margin: 0 }
 }

@@ -3,7 +3,9 @@ import widgets/toasts
 import ./controls { Controls }
 import ./day { Day }
 import ./ending { Ending }
+import ./help { Help, HelpButton }
 import ./incubating { Incubating }
+import ./keys
 import ./notes { FirstSteps, Notes }
 import ./play
 import ./stage { Stage }
@@ -11,13 +13,14 @@ import ./trail { Brief, Trail }
 import ./words
 
 view Page() {
-  <div class="page dark">
+  <div class="page dark" on.keydown={keys.press(event)}>
     <header class="masthead">
       <hgroup>
         <h1>"A Nest in Warm Ash"</h1>
         <p>"Find ash that stays at {words.hatching_range()} all day, and bury your egg there."</p>
       </hgroup>
       <Trail/>
+      <HelpButton/>
     </header>
     <main class="board">
       <Stage/>
@@ -40,6 +43,7 @@ view Page() {
         }
       </div>
     </main>
+    if keys.is_help_open { <Help/> }
     <dialog.ConfirmDialog/>
     <toasts.ToastList/>
   </div>

@@ -66,7 +66,9 @@ pub fn end_lapse() {
 
 pub fn prefers_stillness() -> Bool { Window.matches_media("(prefers-reduced-motion: reduce)") }
 
-pub fn choose_hour(chosen: Int) { @hour = chosen.floor_mod(24) }
+pub fn choose_hour(chosen: Int) {
+  if not @is_incubating { @hour = chosen.floor_mod(24) }
+}
 
 pub fn aim_at(spot: Spot) { @wanted = spot }
 

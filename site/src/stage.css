@@ -6,6 +6,8 @@ canvas {
   height: clamp(360px, 100dvh - 312px, 660px);
   cursor: crosshair;
   touch-action: none;
+  border-radius: 14px 14px 0 0;
+  outline-offset: -2px;
 }
 
 figcaption {

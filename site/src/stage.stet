@@ -1,5 +1,6 @@
 // The canvas, the loop that paints it, and aiming with a pointer.
 import browser
+import ./keys
 import ./paint/frame { Frame }
 import ./paint/motion { Motion, Target }
 import ./paint/scene { Painter, Setup }
@@ -49,9 +50,11 @@ pub view Stage() {
 
   <figure class="stage">
     <canvas
-      role="img"
+      role="application"
+      tabindex="0"
       aria-label="The slope, cut open. Your aim is {words.place(play.aim)}."
       on.mount={await animate(element)}
+      on.keydown={keys.press_on_canvas(event)}
       on.pointerdown={
         @is_dragging = event.button == 0
         if @is_dragging { aim_with(event) }

@@ -26,6 +26,6 @@ small { font: 0.75rem var(--font-sans); color: var(--muted-foreground); white-sp
 p { grid-column: 1 / -1; margin: 0; color: var(--muted-foreground) }
 
 @media (max-width: 700px) {
-  nav { flex: 1 0 100%; gap: 0 }
+  nav { order: 1; flex: 1 0 100%; gap: 0 }
   nav button { padding: 5px 2px; font-size: 0.6875rem }
 }

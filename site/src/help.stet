@@ -1,0 +1,64 @@
+// How to play, and a little about the real bird.
+import icons { Icon }
+import widgets/dialog
+import widgets/shortcuts
+import ./keys
+import ./score
+import ./words
+
+pub view HelpButton() {
+  <button class="ghost icon" aria-label="How to play" on.click={keys.show_help(true)}>
+    <Icon name={icons.circle_question_mark}/>
+  </button>
+}
+
+pub view Help() {
+  <dialog.Dialog class="help" aria-label="How to play" on.close={keys.show_help(false)}>
+    <h2 tabindex="-1" autofocus>"How to play"</h2>
+    <p>
+      "You're a maleo, a bird of Sulawesi that never sits on its egg. It buries it in ground that's "
+      "warmed from below, and is thought to test the spot with its beak. Your egg hatches only if "
+      <b>"every minute of the day"</b>
+      " is within {words.hatching_range()}. Each slope has somewhere that will do."
+    </p>
+    <div class="topics">
+      <section>
+        <h3>"Two kinds of heat"</h3>
+        <p>
+          "Vents in the rock give steady heat, which is greatest straight above them and grows with depth."
+        </p>
+        <p>
+          "The sun's warmth sinks 5 cm an hour, and halves about every 13 cm. So 55 cm down, the "
+          "warmest moment is midnight."
+        </p>
+      </section>
+      <section>
+        <h3>"Telling them apart"</h3>
+        <p>
+          "Twice a day the sun adds nothing at a given depth. Probe then, and you feel only steady heat."
+        </p>
+        <p>
+          "The sun's strength differs from slope to slope. Probe a shallow spot at its warmest and "
+          "its coolest, and the notebook works it out."
+        </p>
+      </section>
+      <section>
+        <h3>"Three feathers"</h3>
+        <ul>
+          <li>"Hatch the egg."</li>
+          <li>"Flag every vent, to within {score.flag_tolerance} cm."</li>
+          <li>"Hatch it within {score.depth_tolerance} cm of the shallowest safe depth."</li>
+        </ul>
+        <p>"A nest doesn't have to be in a spot that you've probed."</p>
+      </section>
+      <section>
+        <h3>"Keys"</h3>
+        <shortcuts.Sheet commands={keys.commands}/>
+        <p>"On the picture, the arrows aim and Enter probes."</p>
+      </section>
+    </div>
+    <footer>
+      <button class="primary" on.click={keys.show_help(false)}>"Back to the slope"</button>
+    </footer>
+  </dialog.Dialog>
+}

@@ -1,0 +1,58 @@
+import test_tabs { css }
+import ./player { open_slope, slider, text_of }
+
+with test_tabs
+
+test "a whole game can be played from the keyboard" {
+  tab = open_slope()
+  tab.focus(css("canvas"))
+  for key in ["right", "right", "f", "left", "left", "down", "down", "up", ",", "enter"] {
+    tab.press(key)
+  }
+
+  expect text_of(tab, ".finding").starts_with("You felt 32.1° at 08:00.")
+  tab.press(".")
+  tab.press("p")
+  expect text_of(tab, "tbody tr").starts_with("2 2.0 m 35 cm 09:00")
+  tab.press("b")
+  expect tab.is_focused("Cancel")
+  tab.press("tab")
+  tab.press("enter")
+  tab.click("Skip to the end")
+  expect tab.count(css(".ending .won")) == 3 and tab.is_focused(css(".ending h2"))
+
+  // The keys do nothing more to a finished game.
+  for key in ["p", "f", "b"] { tab.press(key) }
+  expect tab.count(css("tbody tr")) == 2 and tab.count(css("dialog")) == 0
+}
+
+test "a key that's held down spends only one reading" {
+  tab = open_slope()
+  tab.focus(css("canvas"))
+  for key in ["p", "enter"] {
+    tab.press(".")
+    tab.key_down(key)
+    for _ in 0..5 { tab.key_repeat(key) }
+    tab.key_up(key)
+  }
+
+  expect tab.is_visible("8 readings left") and tab.count(css("dialog")) == 0
+}
+
+test "the hour wraps at midnight, and the arrows on a slider move only that slider" {
+  tab = open_slope()
+  tab.type("Hour", "0")
+  tab.press(",")
+  expect tab.value("Hour") == "23"
+  tab.press_in(slider("Depth"), "right")
+  expect text_of(tab, ".slider b") == "2.0 m | 35 cm"
+}
+
+test "the help opens and closes, and keys don't play behind it" {
+  tab = open_slope()
+  tab.click("How to play")
+  expect tab.is_visible("Telling them apart")
+  tab.press("p")
+  tab.click("Back to the slope")
+  expect not tab.is_visible("Telling them apart") and tab.is_visible("10 readings left")
+}

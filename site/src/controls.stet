@@ -26,6 +26,17 @@ pub view Controls() {
       position={play.aim.depth}
       on.slide={play.aim_down(value)}
     />
+    // On a narrow screen the chart and its slider are out of sight, so here's another.
+    <div class="when-stacked">
+      <Slider
+        label="Time"
+        shown={words.clock(play.hour * 60)}
+        min="0"
+        max="23"
+        position={play.hour}
+        on.slide={play.choose_hour(value)}
+      />
+    </div>
     <div class="actions">
       <button
         class="probe"
@@ -45,6 +56,7 @@ pub view Controls() {
         "Bury the egg"
       </button>
     </div>
+    <p class="flagged">{words.flagged(play.game)}</p>
     <p class="finding" role="status">{words.finding(play.notes, play.aim, play.hour)}</p>
   </section>
 }

@@ -1,6 +1,5 @@
 .day {
   grid-area: day;
-  align-self: start;
   display: grid;
   grid-template-columns: 236px minmax(0, 1fr);
   gap: 4px 12px;

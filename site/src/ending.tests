@@ -34,7 +34,9 @@ test "a cold egg can still earn the feather for vents, with a flag that was move
   tab = open_slope()
   aim(tab, 50, 35)
   tab.click("Flag a vent")
+  expect text_of(tab, ".flagged") == "1 of 1 vent flagged"
   tab.click("Remove flag")
+  expect text_of(tab, ".flagged") == "0 of 1 vent flagged"
   tab.click("Flag a vent")
   aim(tab, 200, 35)
   tab.click("Move flag here")

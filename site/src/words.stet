@@ -67,6 +67,10 @@ table judgment(verdict: Verdict) -> Str {
   :changeable => "It leaves the hatching range for some of the day."
 }
 
+pub fn flagged(game: Game) -> Text {
+  "{game.flags.size} of {game.slope.ground.vents.size.with_noun("vent", "vents")} flagged"
+}
+
 pub fn before_burying(game: Game, spot: Spot) -> Text {
   known = judgment(Notebook.of(game).verdict(spot))
   unflagged = game.slope.ground.vents.size - game.flags.size

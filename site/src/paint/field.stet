@@ -8,7 +8,9 @@ import ./frame { Frame, incline }
 import ./heat_colors
 import ./pen { Pen, spare_pen }
 
-const columns = slope_width + 1
+// The map runs past both ends of the slope, to fill the canvas's margins.
+const overhang = 80
+const columns = slope_width + 1 + 2 * overhang
 const rows = 120
 
 // The palette has a color for each tenth of a degree between these.
@@ -45,7 +47,7 @@ fn make(rhythm_at: fn(Spot) -> Rhythm, pixel_for: fn(Tenths) -> Pixel) -> Field 
   pen = spare_pen(columns, rows)
   Field {
     cells: List.filled_by(columns * rows, i => rhythm_at(Spot {
-      along: i % columns,
+      along: (i % columns - overhang).clamp(0, slope_width),
       depth: i / columns,
     })),
     palette: List.filled_by(hottest - coldest + 1, i => pixel_for(coldest + i)),
@@ -73,16 +75,13 @@ fn Field.show(edit self, minute: Minute) {
   @painted = minute
 }
 
-// Tilts the map to lie under the surface, and stretches its two ends over the margins.
+// Tilts the map to lie under the surface.
 pub fn Field.paint(edit self, pen: Pen, frame: Frame, minute: Minute, opacity: F64) {
   @show(minute)
   (x, y) = frame.point(Spot { along: 0, depth: 0 })
   pen.save()
   pen.global_alpha = opacity
   pen.transform(frame.pixels_along(), -incline * frame.pixels_along(), 0, frame.pixels_down(), x, y)
-  pen.translate(-0.5, -0.5)
-  pen.draw_image(@pen.canvas, 0, 0)
-  pen.draw_image(@pen.canvas, 0, 0, 1, rows, -columns, 0, columns, rows)
-  pen.draw_image(@pen.canvas, columns - 1, 0, 1, rows, columns, 0, columns, rows)
+  pen.draw_image(@pen.canvas, -F64(overhang) - 0.5, -0.5)
   pen.restore()
 }

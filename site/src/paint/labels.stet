@@ -1,7 +1,7 @@
 // Finds room for a label beside its point.
 
 const label_height = 17.0
-const gap = 12.0
+pub const gap = 12.0
 
 // x and y are its middle.
 pub data Box { x: F64, y: F64, width: F64, height: F64 }

@@ -7,13 +7,16 @@ import ./color { hex, lerp, ramp }
 import ./frame { Frame }
 import ./heat_colors
 import ./labels { Box }
-import ./pen { Pen, caption, caption_width, disc, glow, line, ring }
+import ./pen { Pen, caption, caption_width, disc, glow, line, polygon, ring }
 
 const label_size = 11
 const ink = "#fff8ec"
 const faint_ink = "rgb(255 248 236 / 0.7)"
 
 pub fn paint_rulers(pen: Pen, frame: Frame) {
+  (top, bottom) = (frame.y(0.0, 0.0), frame.height)
+  gutter = [(0.0, top), (39.0, frame.y(39.0, 0.0)), (39.0, bottom), (0.0, bottom)]
+  polygon(pen, gutter, "rgb(14 10 20 / 0.4)")
   for depth in 20..=80 by 20 {
     (left, right) = (frame.y(36.0, F64(depth)), frame.y(frame.width, F64(depth)))
     line(pen, [(36.0, left), (frame.width, right)], "rgb(255 255 255 / 0.09)", 1.0)
@@ -61,9 +64,9 @@ fn paint_flying_ash(pen: Pen, x: F64, y: F64, age: F64) {
   }
 }
 
-// The newest readings get the first choice of room.
-pub fn paint_labels(pen: Pen, frame: Frame, notebook: Notebook) {
-  spots = Set.of(notebook.readings.reversed().map(reading => reading.spot))
+// The aimed spot gets the first choice of room, and then the newest readings.
+pub fn paint_labels(pen: Pen, frame: Frame, notebook: Notebook, aim: Spot) {
+  spots = Set.of([aim] + notebook.readings.reversed().map(reading => reading.spot))
   var taken = List<Box>()
   for spot in spots { taken.push(Box.around(frame.point(spot), 10.0, 10.0)) }
   for spot in spots {
@@ -71,8 +74,18 @@ pub fn paint_labels(pen: Pen, frame: Frame, notebook: Notebook) {
     width = caption_width(pen, text, label_size) + 12.0
     box = labels.find_room(frame.point(spot), width, taken, frame.width) else continue
     taken.push(box)
+    paint_leader(pen, frame.point(spot), box)
     paint_label(pen, box, text)
   }
+}
+
+// A short line from the rim of a bead to its label, which tells whose it is in a crowd.
+fn paint_leader(pen: Pen, bead: (F64, F64), box: Box) {
+  distance = (box.x - bead.0).hypot(box.y - bead.1)
+  ends = [6.0, labels.gap].map(
+    reach => (lerp(bead.0, box.x, reach / distance), lerp(bead.1, box.y, reach / distance))
+  )
+  line(pen, ends, ink, 1.2)
 }
 
 // A single label, which clears the egg.

@@ -57,8 +57,8 @@ pub fn Painter.paint(edit self, game: Game, aim: Spot, motion: Motion, lapse: La
   if revealed > 0.0 { @paint_truth(game, motion, revealed) }
   plants.paint(@pen, frame, game.slope.ground.terrain, light, motion.seconds)
   markers.paint_rulers(@pen, frame)
-  for flag in game.flags { nest.paint_flag(@pen, frame, flag, motion.seconds) }
   paint_mother(@pen, frame, motion, light)
+  for flag in game.flags { nest.paint_flag(@pen, frame, flag, motion.seconds) }
   if lapse is some(now) and score.outcome(game) is some(outcome) {
     nest.paint_nest(@pen, frame, outcome, now, light, motion.seconds)
     if aim != outcome.nest { markers.paint_aim(@pen, frame, aim) }
@@ -72,7 +72,7 @@ pub fn Painter.paint(edit self, game: Game, aim: Spot, motion: Motion, lapse: La
 fn Painter.paint_search(self, notebook: Notebook, aim: Spot, motion: Motion) {
   markers.paint_readings(@pen, @setup.frame, notebook, motion.dug())
   markers.paint_aim(@pen, @setup.frame, aim)
-  markers.paint_labels(@pen, @setup.frame, notebook)
+  markers.paint_labels(@pen, @setup.frame, notebook, aim)
 }
 
 fn Painter.paint_truth(edit self, game: Game, motion: Motion, opacity: F64) {

@@ -1,5 +1,5 @@
-import test_tabs { css }
-import ./player { aim, bury, color_of, open_slope, probe, probe_button, text_of }
+import test_tabs { TestColor, css }
+import ./player { aim, bury, color_of, open_slope, point_of, probe, probe_button, text_of }
 
 with test_tabs
 
@@ -67,4 +67,31 @@ test "the vent's heat is hidden until the egg is buried, and then drawn where it
   expect cold.b > 140 and cold.r < 70
   safe_spot = color_of(tab, 280, 50)
   expect (safe_spot.r, safe_spot.g, safe_spot.b) == (0x17, 0x6b, 0x34)
+}
+
+test "the flag, the egg and the vent are each drawn in their own place" {
+  tab = open_slope()
+  aim(tab, 330, 35)
+  tab.click("Flag a vent")
+  bury(tab, 100, 50)
+  expect color_of(tab, 220, 85) == TestColor { r: 0xff, g: 0xf3, b: 0xc4, a: 255 }
+  expect color_of(tab, 100, 50) == TestColor { r: 0xa9, g: 0xbd, b: 0xd6, a: 255 }
+  (x, y) = point_of(tab, 330, 0)
+  expect tab.color_at(css("canvas"), x + 6.0, y - 31.0)
+    == TestColor { r: 0xff, g: 0x5a, b: 0x3c, a: 255 }
+}
+
+test "a shallow egg is lost to the sun, and afterward any spot's day can be seen" {
+  // At 30 cm down, over the vent, the steady heat is 32.5°, with a swing of 1.8°.
+  tab = open_slope()
+  bury(tab, 220, 30)
+  expect text_of(tab, ".story")
+    == "Each day the nest fell to 30.7° at 07:00. The sun reaches too strongly here for any egg."
+  expect text_of(tab, ".day h2") == "A day in the nest"
+  (x, y) = point_of(tab, 220, 60)
+  tab.point_at(css("canvas"), x, y)
+  tab.pointer_down()
+  tab.pointer_up()
+  expect text_of(tab, ".day h2") == "A day at this spot"
+  expect text_of(tab, ".tick") == "32.0° | 35.0° | 45.7°"
 }

@@ -28,3 +28,13 @@ test "a code that names no slope is refused" {
     expect Address.parse(code) is none
   }
 }
+
+// Nothing proves that the search for a slope ends, so every address is tried.
+test "every address has a slope" {
+  set_time_limit(300s)
+  for level in Level.all {
+    for seed in 0..seeds {
+      expect slope_at(Address { level, seed }).safe_spots.size >= 8
+    }
+  }
+}

@@ -5,3 +5,19 @@ test "temperatures, times and places read plainly" {
   expect clock(9 * 60 + 5) == "09:05"
   expect place(Spot { along: 120, depth: 35 }) == "1.2 m along, 35 cm down"
 }
+
+test "an egg that's both too hot and too cold is told both" {
+  outcome = Outcome {
+    nest: Spot { along: 0, depth: 20 },
+    day: Rhythm { steady: 335, swing: 40, peak: 17 * 60 },
+    fate: :too_changeable,
+    vents_found: 1,
+    vents: 3,
+    shallowest_safe: 45,
+  }
+
+  expect story(outcome)
+    == "Each day the nest rose to 37.5° at 17:00, and fell to 29.5° at 05:00. The sun reaches too strongly here for any egg."
+  expect vents_detail(outcome) == "1 of 3 flagged to within 20 cm"
+  expect climb_detail(outcome) == "Hatch at 50 cm or less. Yours lay at 20 cm."
+}

@@ -34,12 +34,13 @@ pub fn paint_vent(pen: Pen, frame: Frame, vent: Vent, seconds: F64) {
   )
   line(pen, crack, "#ff7a26", 8.0 * scale)
   line(pen, crack, "#ffe9a0", 3.0 * scale)
-  disc(pen, x, y, 7.0 * scale, "#fff3c4")
   for i in 0..7 {
     age = (seconds * 0.3 + F64(i) / 7.0).floor_mod(1.0)
     drift = (F64(i) * 2.4).sin() * 26.0 * age
     disc(pen, x + drift * scale, y - age * 48.0 * scale, 1.6, hex(0xffd98a).css(1.0 - age))
   }
+
+  disc(pen, x, y, 7.0 * scale, "#fff3c4")
 }
 
 pub fn paint_safe_spot(pen: Pen, frame: Frame, spot: Spot) {

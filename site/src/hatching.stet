@@ -49,10 +49,6 @@ pub fn diggable_spots(terrain: Terrain) -> List<Spot> {
 
   var spots = List<Spot>()
   for column in 0..columns {
-    invariant every spot: Spot {
-      spots.has(spot) == (terrain.is_diggable(spot) and spot.along < column * along_step)
-    }
-
     along = column * along_step
     for row in 1..=terrain.ash_depth(along) / depth_step {
       invariant every spot: Spot {

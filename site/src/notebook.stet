@@ -80,6 +80,7 @@ pub proof fn keeps_the_truth(game: Game, spot: Spot) {
     explains(notebook, ground, reading)
   }
 
+  // The real sun gives all the readings of a spot the same day, so nothing rules it out.
   prove notebook.allows(ground.sun)
   prove strengths[ground.sun - sun.weakest] == ground.sun
 }

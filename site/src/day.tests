@@ -43,3 +43,17 @@ test "a probed spot plots its own readings, at their hours and temperatures" {
   expect dots == [(20.0, 10.0), (8.0, 74.0)]
   expect (tab.attribute(css(".plot polygon"), "points") else "").contains(" 83.3,10.0 ")
 }
+
+test "the hatching range and the chosen hour are drawn where they belong" {
+  tab = open_slope()
+  probe(tab, 220, 35, 20)
+  probe(tab, 220, 35, 6)
+  plot = tab.bounding_box(css(".plot"))
+  band = tab.bounding_box(css(".band"))
+
+  // With 35.5° at a tenth of the height and 32.0° at nine tenths, 35.0° is at 21%.
+  edges = [band.y, band.y + band.height].map(y => ((y - plot.y) / plot.height * 100.0).round())
+  expect edges == [21.0, 90.0]
+  expect tab.bounding_box(css(".now")).x.is_near(plot.x + plot.width / 4.0, 1.0)
+  expect text_of(tab, ".now") == "06:00"
+}

@@ -83,11 +83,11 @@ pub action probe() {
   if not @can_probe { return }
   (spot, chosen_hour) = (@aim, @hour)
   if @notes.felt(spot, chosen_hour) is not none {
-    is_meant = await confirm_here(
+    is_meant = await dialog.confirm(
       "Take the same reading again?",
-      "The same spot at the same hour always feels the same, and it still costs a reading.",
-      "Probe again",
-      is_wasteful: true,
+      detail: "The same spot at the same hour always feels the same, and it still costs a reading.",
+      accept: "Probe again",
+      is_destructive: true,
     )
     if not is_meant { return }
   }
@@ -103,19 +103,15 @@ pub action bury() {
 
   if @game.nest is not none { return }
   spot = @aim
-  question = "Bury the egg {words.place(spot)}?"
-  if not await confirm_here(question, words.before_burying(@game, spot), "Bury it") { return }
+  is_meant = await dialog.confirm(
+    "Bury the egg {words.place(spot)}?",
+    detail: words.before_burying(@game, spot),
+    accept: "Bury it",
+  )
+  if not is_meant { return }
   feathers = travel.feathers
   if not travel.make(:bury(spot)) { return }
   @earlier_feathers = feathers
   start_lapse()
   if prefers_stillness() { end_lapse() }
-}
-
-// Back can change the slope while the question is open, and a yes was only meant for the old one.
-fn confirm_here(question: Str, detail: Str, accept: Str, is_wasteful: Bool = false) -> Bool {
-  asked_at = travel.address
-  is_yes =
-    await dialog.confirm(question, detail: detail, accept: accept, is_destructive: is_wasteful)
-  is_yes and travel.address == asked_at
 }

@@ -58,3 +58,12 @@ test "the sun's wave is drawn sinking: warm on top by day, and warm below by nig
   (top, below) = (color_of(tab, 300, 3), color_of(tab, 300, 45))
   expect top.b > top.r + 80 and below.r > below.b + 15
 }
+
+test "the sun's wave is drawn weaker under a palm" {
+  // Slope 3-5 has palms at 1.1 m and 2.7 m.
+  tab = open_slope("3-5")
+  tab.type("Hour", "14")
+  for palm in [110, 270] {
+    expect color_of(tab, palm, 6).r < color_of(tab, 190, 6).r - 20
+  }
+}

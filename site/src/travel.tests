@@ -69,12 +69,13 @@ test "leaving in the middle of the time-lapse stops it, and keeps the result" {
   expect tab.address().starts_with("/?slope=1-") and tab.is_visible("10 readings left")
 }
 
-test "a yes that was meant for one slope buries nothing on another" {
+test "going back to another slope calls off a burial" {
   tab = open_slope()
   tab.click("New slope")
   tab.click("Bury the egg")
+  expect tab.is_visible("Bury it")
   tab.back()
-  if tab.is_visible("Bury it") { tab.click("Bury it") }
+  expect not tab.is_visible("Bury it")
   expect tab.address() == "/?slope=1-1" and tab.is_enabled(probe_button)
 }
 

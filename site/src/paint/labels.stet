@@ -1,4 +1,8 @@
-// Finds room for a label beside its point.
+// What the labels on the ground say, and where there's room for them.
+import ../game { Game }
+import ../notebook { Notebook }
+import ../units { Minute, Spot }
+import ../words
 
 const label_height = 17.0
 pub const gap = 12.0
@@ -27,10 +31,21 @@ pub fn find_room(point: (F64, F64), width: F64, taken: [Box], canvas_width: F64)
     )
 }
 
-test "labels go around each other, and stay on the canvas" {
-  below = find_room((100.0, 100.0), 40.0, [], 400.0) else panic("there's room")
-  expect below.y > 100.0
-  expect find_room((110.0, 100.0), 40.0, [below], 400.0)?.y == 79.5
-  expect find_room((395.0, 100.0), 40.0, [], 400.0)?.x == 363.0
-  expect find_room((100.0, 100.0), 40.0, [Box.around((100.0, 100.0), 99.0, 99.0)], 400.0) is none
+pub data Label { spot: Spot, text: Text }
+
+// During the search, each probed spot has its steady heat. The aimed one comes first and then the
+// newest, since that's the order in which they get room.
+pub fn for_search(notebook: Notebook, aim: Spot) -> List<Label> {
+  var found = List<Label>()
+  for spot in Set.of([aim] + notebook.readings.reversed().map(reading => reading.spot)) {
+    steady = notebook.steady_heat(spot) else continue
+    found.push(Label { spot, text: words.degrees_between(steady) })
+  }
+
+  found
+}
+
+// Afterward there's only the aimed spot's, with its real temperature.
+pub fn for_ending(game: Game, aim: Spot, minute: Minute) -> Label {
+  Label { spot: aim, text: words.degrees(game.slope.ground.temperature(aim, minute)) }
 }

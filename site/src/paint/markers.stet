@@ -2,11 +2,10 @@
 import browser
 import ../notebook { Notebook }
 import ../units { Spot }
-import ../words
 import ./color { hex, lerp, ramp }
 import ./frame { Frame }
 import ./heat_colors
-import ./labels { Box }
+import ./labels { Box, Label }
 import ./pen { Pen, caption, caption_width, disc, glow, line, polygon, ring }
 
 const label_size = 11
@@ -64,18 +63,15 @@ fn paint_flying_ash(pen: Pen, x: F64, y: F64, age: F64) {
   }
 }
 
-// The aimed spot gets the first choice of room, and then the newest readings.
-pub fn paint_labels(pen: Pen, frame: Frame, notebook: Notebook, aim: Spot) {
-  spots = Set.of([aim] + notebook.readings.reversed().map(reading => reading.spot))
-  var taken = List<Box>()
-  for spot in spots { taken.push(Box.around(frame.point(spot), 10.0, 10.0)) }
-  for spot in spots {
-    text = words.degrees_between(notebook.steady_heat(spot) else continue)
-    width = caption_width(pen, text, label_size) + 12.0
-    box = labels.find_room(frame.point(spot), width, taken, frame.width) else continue
+pub fn paint_labels(pen: Pen, frame: Frame, wanted: [Label]) {
+  var taken = wanted.map(label => Box.around(frame.point(label.spot), 10.0, 10.0))
+  for label in wanted {
+    bead = frame.point(label.spot)
+    width = caption_width(pen, label.text, label_size) + 12.0
+    box = labels.find_room(bead, width, taken, frame.width) else continue
     taken.push(box)
-    paint_leader(pen, frame.point(spot), box)
-    paint_label(pen, box, text)
+    paint_leader(pen, bead, box)
+    paint_label(pen, box, label.text)
   }
 }
 
@@ -89,10 +85,10 @@ fn paint_leader(pen: Pen, bead: (F64, F64), box: Box) {
 }
 
 // A single label, which clears the egg.
-pub fn paint_tag(pen: Pen, frame: Frame, spot: Spot, text: Str) {
-  (x, y) = frame.point(spot)
+pub fn paint_tag(pen: Pen, frame: Frame, label: Label) {
+  (x, y) = frame.point(label.spot)
   width = caption_width(pen, "00.0°", label_size) + 12.0
-  paint_label(pen, Box { x, y: y + 17.0 * frame.scale() + 11.0, width, height: 17.0 }, text)
+  paint_label(pen, Box { x, y: y + 17.0 * frame.scale() + 11.0, width, height: 17.0 }, label.text)
 }
 
 fn paint_label(pen: Pen, box: Box, text: Str) {

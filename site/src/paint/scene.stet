@@ -6,11 +6,11 @@ import ../lapse { Lapse }
 import ../notebook { Notebook }
 import ../score
 import ../units { Spot }
-import ../words
 import ./bird
 import ./earth
 import ./field { Field }
 import ./frame { Frame }
+import ./labels
 import ./markers
 import ./motion { Motion }
 import ./nest
@@ -62,8 +62,7 @@ pub fn Painter.paint(edit self, game: Game, aim: Spot, motion: Motion, lapse: La
   if lapse is some(now) and score.outcome(game) is some(outcome) {
     nest.paint_nest(@pen, frame, outcome, now, light, motion.seconds)
     if aim != outcome.nest { markers.paint_aim(@pen, frame, aim) }
-    temperature = game.slope.ground.temperature(aim, motion.minute())
-    markers.paint_tag(@pen, frame, aim, words.degrees(temperature))
+    markers.paint_tag(@pen, frame, labels.for_ending(game, aim, motion.minute()))
   } else {
     @paint_search(Notebook.of(game), aim, motion)
   }
@@ -72,7 +71,7 @@ pub fn Painter.paint(edit self, game: Game, aim: Spot, motion: Motion, lapse: La
 fn Painter.paint_search(self, notebook: Notebook, aim: Spot, motion: Motion) {
   markers.paint_readings(@pen, @setup.frame, notebook, motion.dug())
   markers.paint_aim(@pen, @setup.frame, aim)
-  markers.paint_labels(@pen, @setup.frame, notebook, aim)
+  markers.paint_labels(@pen, @setup.frame, labels.for_search(notebook, aim))
 }
 
 fn Painter.paint_truth(edit self, game: Game, motion: Motion, opacity: F64) {

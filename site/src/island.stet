@@ -1,4 +1,5 @@
 // Makes slopes. The same level and seed always give the same one, so a slope can be shared.
+// links.tests holds every address to the slope that it has always had.
 import math { tau }
 import random { Rng }
 import ./ground { Ground, Terrain, Vent, columns }

@@ -17,8 +17,7 @@ test "a slope's safe spots are safe at every minute" (address: Address) {
   }
 }
 
-test "an address always gives the same slope" (address: Address) {
-  expect slope_at(address).ground == slope_at(address).ground
+test "an address is read back from its code" (address: Address) {
   expect Address.parse(address.code()) == address
 }
 
@@ -26,15 +25,5 @@ test "a code that names no slope is refused" {
   expect Address.parse("2-4821") == Address { level: :twins, seed: 4821 }
   for code in ["", "2", "2-", "0-1", "6-1", "1--1", "1-10000", "a-b"] {
     expect Address.parse(code) is none
-  }
-}
-
-// Nothing proves that the search for a slope ends, so every address is tried.
-test "every address has a slope" {
-  set_time_limit(300s)
-  for level in Level.all {
-    for seed in 0..seeds {
-      expect slope_at(Address { level, seed }).safe_spots.size >= 8
-    }
   }
 }

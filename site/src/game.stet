@@ -13,7 +13,8 @@ pub type Game {
 }
   claim @readings.size <= @allowance
   claim every reading in @readings {
-    reading.felt == @slope.ground.temperature(reading.spot, reading.hour * 60)
+    @slope.ground.terrain.is_diggable(reading.spot)
+      and reading.felt == @slope.ground.temperature(reading.spot, reading.hour * 60)
   }
   // Nobody can find the vents by flagging the whole slope.
   claim @flags.size <= @slope.ground.vents.size

@@ -33,7 +33,10 @@ fn Notebook.allows(self, strength: Strength) -> Bool {
   )
 }
 
+// The weakest is first.
 pub fn Notebook.possible_suns(self) -> List<Strength> {
+  claim result.is_sorted()
+
   strengths.filter(strength => @allows(strength))
 }
 
@@ -70,9 +73,7 @@ pub proof fn keeps_the_truth(game: Game, spot: Spot) {
   spec ground = game.slope.ground
   spec notebook = Notebook.of(game)
   claim notebook.possible_suns().has(ground.sun)
-  claim if game.readings.any(reading => reading.spot == spot) {
-    notebook.possible_days(spot).has(ground.rhythm(spot))
-  }
+  claim if has_probed(game, spot) { notebook.possible_days(spot).has(ground.rhythm(spot)) }
 
   prove every reading in game.readings {
     notebook.day_given(reading, ground.sun) == ground.rhythm(reading.spot)
@@ -93,14 +94,23 @@ proof fn explains(notebook: Notebook, ground: Ground, reading: Reading) {
 
 // The notebook never talks a player into a deadly spot, or out of a safe one.
 pub proof fn never_misleads(game: Game, spot: Spot) {
+  spec ground = game.slope.ground
   spec verdict = Notebook.of(game).verdict(spot)
-  spec is_safe = hatching.is_safe_all_day(game.slope.ground, spot)
+  spec is_safe = hatching.is_safe_all_day(ground, spot)
   claim if verdict == :safe { is_safe }
   claim if verdict is :cold | :hot | :changeable { not is_safe }
+  claim (verdict == :untested) == not has_probed(game, spot)
+
+  // Nor does it send a player toward the vents who should move away from them, or the reverse.
+  claim if verdict == :cold { ground.steady_heat(spot) < 320 }
+  claim if verdict == :hot { ground.steady_heat(spot) > 350 }
 
   keeps_the_truth(game, spot)
-  prove hatches(game.slope.ground.rhythm(spot))
-    == (hatching.fate(game.slope.ground, spot) == :hatched)
+  prove hatches(ground.rhythm(spot)) == (hatching.fate(ground, spot) == :hatched)
+}
+
+spec fn has_probed(game: Game, spot: Spot) -> Bool {
+  game.readings.any(reading => reading.spot == spot)
 }
 
 // At these two hours the sun's wave is passing through its middle, so a reading is all steady heat.
@@ -118,10 +128,86 @@ pub proof fn quiet_hours_feel_no_sun(ground: Ground, spot: Spot) {
 // The least and the most that something may be.
 pub data Span { low: Int, high: Int }
 
-pub fn span_of(values: [Int]) -> Span? { Span { low: try values.min(), high: try values.max() } }
+pub fn span_of(values: [Int]) -> Span? {
+  claim (result is none) == values.is_empty()
+  claim if result is some(span) {
+    values.has(span.low) and values.has(span.high) and values.all(it => span.low <= it <= span.high)
+  }
+
+  Span { low: try values.min(), high: try values.max() }
+}
 
 pub fn Span.middle(self) -> Int { (@low + @high) / 2 }
 
 pub fn Notebook.steady_heat(self, spot: Spot) -> Span? {
   span_of(@possible_days(spot).map(day => day.steady))
+}
+
+// Each probed spot is given a range of steady heat, and the real one is within it.
+pub proof fn shows_the_real_heat(game: Game, spot: Spot) {
+  spec ground = game.slope.ground
+  spec notebook = Notebook.of(game)
+  claim match notebook.steady_heat(spot) {
+    some(span) => has_probed(game, spot) and span.low <= ground.steady_heat(spot) <= span.high
+    none => not has_probed(game, spot)
+  }
+
+  claim every hour: Hour {
+    if notebook.felt(spot, hour) is some(felt) { felt == ground.temperature(spot, hour * 60) }
+  }
+
+  keeps_the_truth(game, spot)
+}
+
+// A notebook that doubted everything would never mislead. So these say that it does narrow things
+// down, in the ways that the help promises.
+
+// One reading at a quiet hour, or two that are twelve hours apart, give the steady heat exactly.
+pub proof fn takes_away_the_sun(game: Game, a: Reading, b: Reading) {
+  require game.readings.has(a) and game.readings.has(b) and a.spot == b.spot
+  require a.hour == quiet_hours(a.spot).0
+    or a.hour == quiet_hours(a.spot).1
+    or b.hour == a.hour + 12
+
+  spec steady = game.slope.ground.steady_heat(a.spot)
+  claim Notebook.of(game).steady_heat(a.spot) == Span { low: steady, high: steady }
+
+  spec ground = game.slope.ground
+  spec notebook = Notebook.of(game)
+  keeps_the_truth(game, a.spot)
+  prove every strength in notebook.possible_suns() {
+    every reading in game.readings {
+      if reading.spot == a.spot { notebook.day_given(reading, strength).steady == steady }
+    }
+  } by {
+    prove notebook.allows(strength)
+    prove notebook.day_given(a, strength) == notebook.day_given(b, strength)
+    spec sun_alone = ground.terrain.sun_rhythm(a.spot, strength)
+    if b.hour == a.hour + 12 {
+      sun.opposite_hours_cancel(sun_alone, a.hour * 60)
+      sun.opposite_hours_cancel(ground.rhythm(a.spot), a.hour * 60)
+    } else {
+      quiet_hours_feel_no_sun(ground, a.spot)
+      prove sun_alone.at(a.hour * 60) == 0
+    }
+
+    prove notebook.day_given(a, strength).steady == steady
+  }
+
+  prove every day in notebook.possible_days(a.spot) { day.steady == steady }
+}
+
+// Once the sun's strength is known, no probed spot is left in doubt.
+pub proof fn settles_every_spot(game: Game, spot: Spot) {
+  require Notebook.of(game).possible_suns().size == 1 and has_probed(game, spot)
+
+  spec ground = game.slope.ground
+  spec verdict = Notebook.of(game).verdict(spot)
+  claim (verdict == :safe) == hatching.is_safe_all_day(ground, spot)
+  claim (verdict == :cold) == (ground.steady_heat(spot) < 320)
+  claim (verdict == :hot) == (ground.steady_heat(spot) > 350)
+  claim verdict != :doubtful
+
+  keeps_the_truth(game, spot)
+  never_misleads(game, spot)
 }

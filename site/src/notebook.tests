@@ -43,3 +43,15 @@ test "spots that are plainly wrong are called cold or hot" {
   notebook = after([(at(0, 60), 0), (at(200, 60), 0)])
   expect notebook.verdict(at(0, 60)) == :cold and notebook.verdict(at(200, 60)) == :hot
 }
+
+test "a shallow spot's warmest and coolest hours measure any sun, even under a palm" {
+  for strength in 8..=20 {
+    var ground = one_vent(sun: strength)
+    ground.terrain.trees = [0]
+    for shallow in [at(0, 5), at(400, 5)] {
+      var game = game_on(ground)
+      for hour in [14, 2] { expect game.probe(shallow, hour) is not none }
+      expect Notebook.of(game).possible_suns() == [strength]
+    }
+  }
+}

@@ -1,3 +1,5 @@
+import ./samples { at, game_on, one_vent }
+
 test "temperatures, times and places read plainly" {
   expect [335, 5, 0, -5].map(degrees) == ["33.5°", "0.5°", "0.0°", "−0.5°"]
   expect degrees_between(Span { low: 319, high: 339 }) == "31.9–33.9°"
@@ -20,4 +22,20 @@ test "an egg that's both too hot and too cold is told both" {
     == "Each day the nest rose to 37.5° at 17:00, and fell to 29.5° at 05:00. The sun reaches too strongly here for any egg."
   expect vents_detail(outcome) == "1 of 3 flagged to within 20 cm"
   expect climb_detail(outcome) == "Hatch at 50 cm or less. Yours lay at 20 cm."
+}
+
+test "each verdict is put in its own words" {
+  var game = game_on(one_vent(sun: 10), readings: 9)
+  for spot in [at(0, 60), at(200, 60), at(130, 60), at(200, 35)] { _ = game.probe(spot, 14) }
+  expect before_burying(game, at(200, 35)).starts_with("It may be safe, depending on")
+  for hour in [14, 2] { _ = game.probe(at(0, 5), hour) }
+  game.toggle_flag(200)
+  spots = [at(0, 60), at(200, 60), at(130, 60), at(200, 35), at(10, 60)]
+  expect spots.map(spot => before_burying(game, spot)) == [
+    "This spot is too cold for an egg.",
+    "This spot is too hot for an egg.",
+    "An egg would be safe all day.",
+    "It leaves the hatching range for some of the day.",
+    "You haven't probed this spot.",
+  ]
 }

@@ -6,10 +6,10 @@ import ./sun { Rhythm }
 import ./words
 
 // Once the egg is buried, nothing is hidden any more.
-live known_days: List<Rhythm> = if play.outcome is none {
-  play.notes.possible_days(play.aim)
+live known_days: List<Rhythm> = if play.game.revealed() is some(slope) {
+  [slope.ground.rhythm(play.aim)]
 } else {
-  [play.game.slope.ground.rhythm(play.aim)]
+  play.notes.possible_days(play.aim)
 }
 
 live is_known = not @known_days.is_empty()

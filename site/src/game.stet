@@ -1,11 +1,13 @@
 // One try at one slope: the readings that were taken, the vents that were marked, and the nest.
+import ./ground { Ground, Terrain }
 import ./hatching { Slope }
 import ./units { Along, Hour, Spot, Tenths }
 
 pub data Reading { spot: Spot, hour: Hour, felt: Tenths }
 
 pub type Game {
-  pub readonly slope: Slope,
+  // This is private, so that no other file can see under the ash until `revealed` lets it.
+  slope: Slope,
   pub readonly allowance: Size,
   pub readonly readings: List<Reading> = [],
   pub readonly flags: List<Along> = [],
@@ -21,9 +23,26 @@ pub type Game {
   claim if @nest is some(nest) { @slope.ground.terrain.is_diggable(nest) }
 
 pub fn Game.new(take slope: Slope, allowance: Size) -> Game {
-  claim result.readings_left() == allowance and result.nest is none
+  claim result.ground() == slope.ground and result.allowance == allowance
+  claim result.readings.is_empty() and result.flags.is_empty() and result.nest is none
 
   Game { slope, allowance }
+}
+
+// The real ground, for claims to speak of. No code can call this.
+pub spec fn Game.ground(self) -> Ground { @slope.ground }
+
+pub fn Game.terrain(self) -> read Terrain { @slope.ground.terrain }
+
+pub fn Game.vent_count(self) -> Size { @slope.ground.vents.size }
+
+// The vents, the sun and the safe spots are given out only here.
+pub fn Game.revealed(self) -> read Slope? {
+  claim (result is none) == (@nest is none)
+  claim if result is some(slope) { slope.ground == @ground() }
+
+  if @nest is none { return none }
+  @slope
 }
 
 pub fn Game.readings_left(self) -> Int { @allowance - @readings.size }
@@ -80,6 +99,18 @@ pub fn Game.toggle_flag(edit self, along: Along) {
       @flags = @flags.map(flag => if flag == nearest { along } else { flag })
     }
   }
+}
+
+// During the search, a game tells only of its terrain, its number of vents and the moves so far.
+// Two that agree on those give the same answers, wherever their vents are and whatever their sun.
+pub proof fn hides_the_ground(a: Game, b: Game, along: Along) {
+  require a.nest is none and b.nest is none
+  require a.slope.ground.terrain == b.slope.ground.terrain
+  require a.slope.ground.vents.size == b.slope.ground.vents.size
+  require a.allowance == b.allowance and a.readings == b.readings and a.flags == b.flags
+  claim a.revealed() is none
+  claim a.terrain() == b.terrain() and a.vent_count() == b.vent_count()
+  claim a.readings_left() == b.readings_left() and a.flag_move(along) == b.flag_move(along)
 }
 
 // Returns false if there's a nest already, or the spot can't be dug.

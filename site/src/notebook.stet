@@ -14,7 +14,7 @@ const strengths: List<Strength> = [8, 9, 10, 11, 12, 13, 14, 15, 16, 17, 18, 19,
 pub data Notebook { terrain: Terrain, readings: List<Reading> }
 
 pub fn Notebook.of(game: Game) -> Notebook {
-  Notebook { terrain: game.slope.ground.terrain, readings: game.readings }
+  Notebook { terrain: game.terrain(), readings: game.readings }
 }
 
 pub fn Notebook.felt(self, spot: Spot, hour: Hour) -> Tenths? {
@@ -70,7 +70,7 @@ fn hatches(day: Rhythm) -> Bool {
 
 // Whatever has been ruled out, the real sun and a probed spot's real day are still possible.
 pub proof fn keeps_the_truth(game: Game, spot: Spot) {
-  spec ground = game.slope.ground
+  spec ground = game.ground()
   spec notebook = Notebook.of(game)
   claim notebook.possible_suns().has(ground.sun)
   claim if has_probed(game, spot) { notebook.possible_days(spot).has(ground.rhythm(spot)) }
@@ -94,7 +94,7 @@ proof fn explains(notebook: Notebook, ground: Ground, reading: Reading) {
 
 // The notebook never talks a player into a deadly spot, or out of a safe one.
 pub proof fn never_misleads(game: Game, spot: Spot) {
-  spec ground = game.slope.ground
+  spec ground = game.ground()
   spec verdict = Notebook.of(game).verdict(spot)
   spec is_safe = hatching.is_safe_all_day(ground, spot)
   claim if verdict == :safe { is_safe }
@@ -145,7 +145,7 @@ pub fn Notebook.steady_heat(self, spot: Spot) -> Span? {
 
 // Each probed spot is given a range of steady heat, and the real one is within it.
 pub proof fn shows_the_real_heat(game: Game, spot: Spot) {
-  spec ground = game.slope.ground
+  spec ground = game.ground()
   spec notebook = Notebook.of(game)
   claim match notebook.steady_heat(spot) {
     some(span) => has_probed(game, spot) and span.low <= ground.steady_heat(spot) <= span.high
@@ -165,43 +165,74 @@ pub proof fn shows_the_real_heat(game: Game, spot: Spot) {
 // One reading at a quiet hour, or two that are twelve hours apart, give the steady heat exactly.
 pub proof fn takes_away_the_sun(game: Game, a: Reading, b: Reading) {
   require game.readings.has(a) and game.readings.has(b) and a.spot == b.spot
-  require a.hour == quiet_hours(a.spot).0
-    or a.hour == quiet_hours(a.spot).1
-    or b.hour == a.hour + 12
+  require is_quiet(a) or b.hour == a.hour + 12
 
-  spec steady = game.slope.ground.steady_heat(a.spot)
+  spec steady = game.ground().steady_heat(a.spot)
   claim Notebook.of(game).steady_heat(a.spot) == Span { low: steady, high: steady }
 
-  spec ground = game.slope.ground
   spec notebook = Notebook.of(game)
   keeps_the_truth(game, a.spot)
   prove every strength in notebook.possible_suns() {
-    every reading in game.readings {
-      if reading.spot == a.spot { notebook.day_given(reading, strength).steady == steady }
-    }
+    notebook.day_given(a, strength).steady == steady
   } by {
     prove notebook.allows(strength)
-    prove notebook.day_given(a, strength) == notebook.day_given(b, strength)
-    spec sun_alone = ground.terrain.sun_rhythm(a.spot, strength)
-    if b.hour == a.hour + 12 {
-      sun.opposite_hours_cancel(sun_alone, a.hour * 60)
-      sun.opposite_hours_cancel(ground.rhythm(a.spot), a.hour * 60)
-    } else {
-      quiet_hours_feel_no_sun(ground, a.spot)
-      prove sun_alone.at(a.hour * 60) == 0
-    }
-
-    prove notebook.day_given(a, strength).steady == steady
+    any_sun_cancels(notebook, game.ground(), a, b, strength)
   }
 
-  prove every day in notebook.possible_days(a.spot) { day.steady == steady }
+  has_one_steady_heat(notebook, a, steady)
+}
+
+spec fn is_quiet(reading: Reading) -> Bool {
+  reading.hour == quiet_hours(reading.spot).0 or reading.hour == quiet_hours(reading.spot).1
+}
+
+proof fn any_sun_cancels(
+  notebook: Notebook,
+  ground: Ground,
+  a: Reading,
+  b: Reading,
+  strength: Strength,
+) {
+  require notebook.terrain == ground.terrain and ground.terrain.is_diggable(a.spot)
+  require a.felt == ground.temperature(a.spot, a.hour * 60)
+  require b.felt == ground.temperature(a.spot, b.hour * 60) and a.spot == b.spot
+  require is_quiet(a) or b.hour == a.hour + 12
+  require notebook.day_given(a, strength) == notebook.day_given(b, strength)
+  claim notebook.day_given(a, strength).steady == ground.steady_heat(a.spot)
+
+  spec sun_alone = ground.terrain.sun_rhythm(a.spot, strength)
+  if b.hour == a.hour + 12 {
+    sun.opposite_hours_cancel(sun_alone, a.hour * 60)
+    sun.opposite_hours_cancel(ground.rhythm(a.spot), a.hour * 60)
+  } else {
+    quiet_hours_feel_no_sun(ground, a.spot)
+    prove sun_alone.at(a.hour * 60) == 0
+  }
+}
+
+// The days are worked out from a spot's first reading, but any of its readings would do.
+proof fn has_one_steady_heat(notebook: Notebook, reading: Reading, steady: Tenths) {
+  require notebook.readings.has(reading)
+  require every strength in notebook.possible_suns() {
+    notebook.day_given(reading, strength).steady == steady
+  }
+
+  claim every day in notebook.possible_days(reading.spot) { day.steady == steady }
+
+  if notebook.readings.first_where(it => it.spot == reading.spot) is some(first) {
+    prove every strength in notebook.possible_suns() {
+      notebook.day_given(first, strength).steady == steady
+    } by {
+      prove notebook.allows(strength)
+    }
+  }
 }
 
 // Once the sun's strength is known, no probed spot is left in doubt.
 pub proof fn settles_every_spot(game: Game, spot: Spot) {
   require Notebook.of(game).possible_suns().size == 1 and has_probed(game, spot)
 
-  spec ground = game.slope.ground
+  spec ground = game.ground()
   spec verdict = Notebook.of(game).verdict(spot)
   claim (verdict == :safe) == hatching.is_safe_all_day(ground, spot)
   claim (verdict == :cold) == (ground.steady_heat(spot) < 320)

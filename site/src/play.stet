@@ -21,7 +21,7 @@ var watched: F64? = none
 var earlier_feathers: List<Int>? = none
 
 pub live game = travel.game
-pub live terrain = @game.slope.ground.terrain
+pub live terrain = @game.terrain()
 pub live aim = @terrain.nearest_diggable(@wanted.along, @wanted.depth)
 pub live notes = Notebook.of(@game)
 pub live outcome = score.outcome(@game)

@@ -27,18 +27,19 @@ pub fn is_found(vent: Vent, flags: [Along]) -> Bool {
 pub fn outcome(game: Game) -> Outcome? {
   claim (result is none) == (game.nest is none)
   claim if result is some(it) {
-    game.nest == it.nest and it.is_hatched() == hatching.is_safe_all_day(game.slope.ground, it.nest)
+    game.nest == it.nest and it.is_hatched() == hatching.is_safe_all_day(game.ground(), it.nest)
   }
 
   nest = try game.nest
-  ground = game.slope.ground
+  slope = try game.revealed()
+  ground = slope.ground
   Outcome {
     nest,
     day: ground.rhythm(nest),
     fate: hatching.fate(ground, nest),
     vents_found: ground.vents.count(vent => is_found(vent, game.flags)),
     vents: ground.vents.size,
-    shallowest_safe: game.slope.safe_spots.map(spot => spot.depth).min()
+    shallowest_safe: slope.safe_spots.map(spot => spot.depth).min()
       else panic("a slope always has a safe spot"),
   }
 }

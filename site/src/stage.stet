@@ -32,7 +32,7 @@ fn animate(canvas: HTMLCanvasElement) {
     if min(frame.width, frame.height) < 100.0 { continue }
     setup = Setup { frame, pixel_ratio: window.device_pixel_ratio, address: travel.address }
     if painter?.setup != setup {
-      painter = Painter(pen, setup, play.game)
+      painter = Painter(pen, setup, play.terrain)
       motion = Motion.at_rest(@target)
     }
 

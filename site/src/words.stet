@@ -68,12 +68,12 @@ table judgment(verdict: Verdict) -> Str {
 }
 
 pub fn flagged(game: Game) -> Text {
-  "{game.flags.size} of {game.slope.ground.vents.size.with_noun("vent", "vents")} flagged"
+  "{game.flags.size} of {game.vent_count().with_noun("vent", "vents")} flagged"
 }
 
 pub fn before_burying(game: Game, spot: Spot) -> Text {
   known = judgment(Notebook.of(game).verdict(spot))
-  unflagged = game.slope.ground.vents.size - game.flags.size
+  unflagged = game.vent_count() - game.flags.size
   if unflagged == 0 { return known }
   "{known} You still have {unflagged.with_noun("vent", "vents")} to flag."
 }

@@ -1,5 +1,5 @@
 // What the labels on the ground say, and where there's room for them.
-import ../game { Game }
+import ../ground { Ground }
 import ../notebook { Notebook }
 import ../units { Minute, Spot }
 import ../words
@@ -46,6 +46,6 @@ pub fn for_search(notebook: Notebook, aim: Spot) -> List<Label> {
 }
 
 // Afterward there's only the aimed spot's, with its real temperature.
-pub fn for_ending(game: Game, aim: Spot, minute: Minute) -> Label {
-  Label { spot: aim, text: words.degrees(game.slope.ground.temperature(aim, minute)) }
+pub fn for_ending(ground: Ground, aim: Spot, minute: Minute) -> Label {
+  Label { spot: aim, text: words.degrees(ground.temperature(aim, minute)) }
 }

@@ -18,6 +18,6 @@ test "each probed spot is labeled once, with its own steady heat" {
 }
 
 test "after the search, the label follows the hour" {
-  game = game_on(one_vent())
-  expect [8, 20].map(hour => for_ending(game, at(200, 35), hour * 60).text) == ["31.9°", "35.1°"]
+  ground = one_vent()
+  expect [8, 20].map(hour => for_ending(ground, at(200, 35), hour * 60).text) == ["31.9°", "35.1°"]
 }

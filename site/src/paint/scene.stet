@@ -1,6 +1,8 @@
 // Puts the whole picture together.
 import browser
 import ../game { Game }
+import ../ground { Terrain }
+import ../hatching { Slope }
 import ../island { Address }
 import ../lapse { Lapse }
 import ../notebook { Notebook }
@@ -21,9 +23,16 @@ import ./sky { Light }
 // A new painter is made whenever any of this changes.
 pub data Setup { frame: Frame, pixel_ratio: F64, address: Address }
 
-pub type Painter { pub readonly setup: Setup, pen: Pen, earth: Pen, sun_wave: Field, truth: Field }
+pub type Painter {
+  pub readonly setup: Setup,
+  pen: Pen,
+  earth: Pen,
+  sun_wave: Field,
+  // It's made when the ground is first revealed.
+  truth: Field? = none,
+}
 
-pub fn Painter.new(pen: Pen, setup: Setup, game: Game) -> Painter {
+pub fn Painter.new(pen: Pen, setup: Setup, terrain: Terrain) -> Painter {
   width = (setup.frame.width * setup.pixel_ratio).round().to_int_clamped(1, 8192)
   height = (setup.frame.height * setup.pixel_ratio).round().to_int_clamped(1, 8192)
   pen.canvas.width = width
@@ -33,15 +42,8 @@ pub fn Painter.new(pen: Pen, setup: Setup, game: Game) -> Painter {
     each.scale(F64(width) / setup.frame.width, F64(height) / setup.frame.height)
   }
 
-  ground = game.slope.ground
-  earth.paint(face, setup.frame, ground.terrain, setup.address.seed)
-  Painter {
-    setup,
-    pen,
-    earth: face,
-    sun_wave: Field.of_sun_alone(ground.terrain),
-    truth: Field.of_temperatures(ground),
-  }
+  earth.paint(face, setup.frame, terrain, setup.address.seed)
+  Painter { setup, pen, earth: face, sun_wave: Field.of_sun_alone(terrain) }
 }
 
 pub fn Painter.paint(edit self, game: Game, aim: Spot, motion: Motion, lapse: Lapse?) {
@@ -54,15 +56,17 @@ pub fn Painter.paint(edit self, game: Game, aim: Spot, motion: Motion, lapse: La
     @sun_wave.paint(@pen, frame, motion.minute(), 1.0 - revealed)
   }
 
-  if revealed > 0.0 { @paint_truth(game, motion, revealed) }
-  plants.paint(@pen, frame, game.slope.ground.terrain, light, motion.seconds)
+  if revealed > 0.0 and game.revealed() is some(slope) { @paint_truth(slope, motion, revealed) }
+  plants.paint(@pen, frame, game.terrain(), light, motion.seconds)
   markers.paint_rulers(@pen, frame)
   paint_mother(@pen, frame, motion, light)
   for flag in game.flags { nest.paint_flag(@pen, frame, flag, motion.seconds) }
-  if lapse is some(now) and score.outcome(game) is some(outcome) {
+  if lapse is some(now)
+      and score.outcome(game) is some(outcome)
+      and game.revealed() is some(slope) {
     nest.paint_nest(@pen, frame, outcome, now, light, motion.seconds)
     if aim != outcome.nest { markers.paint_aim(@pen, frame, aim) }
-    markers.paint_tag(@pen, frame, labels.for_ending(game, aim, motion.minute()))
+    markers.paint_tag(@pen, frame, labels.for_ending(slope.ground, aim, motion.minute()))
   } else {
     @paint_search(Notebook.of(game), aim, motion)
   }
@@ -74,13 +78,14 @@ fn Painter.paint_search(self, notebook: Notebook, aim: Spot, motion: Motion) {
   markers.paint_labels(@pen, @setup.frame, labels.for_search(notebook, aim))
 }
 
-fn Painter.paint_truth(edit self, game: Game, motion: Motion, opacity: F64) {
+fn Painter.paint_truth(edit self, slope: Slope, motion: Motion, opacity: F64) {
   frame = @setup.frame
-  @truth.paint(@pen, frame, motion.minute(), 0.8 * opacity)
+  if @truth is none { @truth = Field.of_temperatures(slope.ground) }
+  if edit @truth is some(field) { field.paint(@pen, frame, motion.minute(), 0.8 * opacity) }
   @pen.global_alpha = opacity
-  earth.shade_rock(@pen, frame, game.slope.ground.terrain)
-  for vent in game.slope.ground.vents { nest.paint_vent(@pen, frame, vent, motion.seconds) }
-  for spot in game.slope.safe_spots { nest.paint_safe_spot(@pen, frame, spot) }
+  earth.shade_rock(@pen, frame, slope.ground.terrain)
+  for vent in slope.ground.vents { nest.paint_vent(@pen, frame, vent, motion.seconds) }
+  for spot in slope.safe_spots { nest.paint_safe_spot(@pen, frame, spot) }
   @pen.global_alpha = 1.0
 }
 

@@ -1,0 +1,74 @@
+// Until the egg is buried, the picture shows nothing of the vents, their heat or the safe spots.
+import test_tabs { BrowserTab, TestColor, css, wait }
+import ./hatching { Slope }
+import ./island { Address }
+import ./notebook
+import ./player { aim, bury, color_of, open_slope, point_of, probe, slider }
+import ./units { Spot }
+
+with test_tabs
+
+// Ash and rock are dull, and all that's revealed is either vivid or bright.
+fn is_dull(color: TestColor) -> Bool {
+  channels = [Int(color.r), Int(color.g), Int(color.b)].sorted()
+  channels[2] - channels[0] < 25 and channels[2] < 150
+}
+
+// The safe spots and vents that stand out. Each is seen at an hour when the sun doesn't tint it.
+fn marked(tab: BrowserTab, slope: Slope) -> List<Spot> {
+  var found = List<Spot>()
+  for hour in 0..12 {
+    spots = secrets(slope).filter(spot => notebook.quiet_hours(spot).0 == hour)
+    if spots.is_empty() { continue }
+    tab.type(slider("Hour"), "{hour}")
+    for i, color in colors_at(tab, spots) {
+      if not is_dull(color) { found.push(spots[i]) }
+    }
+  }
+
+  found
+}
+
+fn colors_at(tab: BrowserTab, spots: [Spot]) -> List<TestColor> {
+  wait(1s)
+  spots.map(spot => {
+    (x, y) = point_of(tab, spot.along, spot.depth)
+    tab.color_at(css("canvas"), x, y)
+  })
+}
+
+fn secrets(slope: Slope) -> List<Spot> {
+  slope.safe_spots + slope.ground.vents.map(vent => vent.mouth)
+}
+
+test "no safe spot or vent shows until the egg is buried, and then they all do" {
+  set_time_limit(120s)
+  slope = island.slope_at(Address { level: :crust, seed: 0 })
+  tab = open_slope("4-0")
+  aim(tab, 400, 5)
+  expect marked(tab, slope).is_empty()
+
+  // Nor does it help to spend every reading, to plant the flag, or to think of burying the egg.
+  for hour in 0..7 { probe(tab, 400, 5, hour) }
+  tab.click("Flag a vent")
+  before = colors_at(tab, secrets(slope))
+  tab.click("Bury the egg")
+  expect colors_at(tab, secrets(slope)) == before
+  tab.click("Cancel")
+  expect marked(tab, slope).is_empty()
+
+  bury(tab, 400, 5)
+  expect marked(tab, slope).size == secrets(slope).size
+}
+
+test "a new slope is hidden, though the last one was revealed" {
+  set_time_limit(120s)
+  tab = open_slope("4-0")
+  bury(tab, 400, 5)
+  expect not is_dull(color_of(tab, 140, 80))
+  tab.click("New slope")
+  address = Address.parse(tab.address().cut('=').1 else "") else panic("it names its slope")
+  aim(tab, 400, 5)
+  expect marked(tab, island.slope_at(address)).is_empty()
+  expect is_dull(color_of(tab, 140, 80))
+}

@@ -86,19 +86,23 @@ pub fn Game.flag_move(self, along: Along) -> FlagMove {
   if @flags.size < @slope.ground.vents.size { :plant } else { :move }
 }
 
-pub fn Game.toggle_flag(edit self, along: Along) {
+// Returns false if the egg is already buried.
+pub fn Game.toggle_flag(edit self, along: Along) -> Bool {
+  claim result == (@nest is none)
   claim identical(self, Game { ..old self, flags: @flags })
   claim if @nest is not none { @flags == old @flags }
 
-  if @nest is not none { return }
+  if @nest is not none { return false }
   match @flag_move(along) {
     :plant => @flags.push(along)
     :lift => @flags.retain(flag => flag != along)
     :move => {
-      nearest = @flags.min_by(flag => (flag - along).abs()) else return
+      nearest = @flags.min_by(flag => (flag - along).abs()) else return true
       @flags = @flags.map(flag => if flag == nearest { along } else { flag })
     }
   }
+
+  true
 }
 
 // During the search, a game tells only of its terrain, its number of vents and the moves so far.

@@ -16,12 +16,12 @@ test "a probe into rock or air costs nothing" {
 
 test "flags are planted, moved and lifted" {
   var game = game_on(two_vents())
-  game.toggle_flag(50)
-  game.toggle_flag(300)
+  expect game.toggle_flag(50)
+  expect game.toggle_flag(300)
   expect game.flags == [50, 300]
-  game.toggle_flag(250)
+  expect game.toggle_flag(250)
   expect game.flags == [50, 250]
-  game.toggle_flag(50)
+  expect game.toggle_flag(50)
   expect game.flags == [250]
 }
 
@@ -30,6 +30,6 @@ test "nothing changes once the egg is buried" {
   expect not game.bury(at(130, 65))
   expect game.bury(at(130, 60))
   expect not game.bury(at(140, 60)) and game.probe(at(140, 60), 0) is none
-  game.toggle_flag(200)
+  expect not game.toggle_flag(200)
   expect game.nest == at(130, 60) and game.flags.is_empty()
 }

@@ -28,7 +28,7 @@ pub fn Journal.play(edit self, address: Address, slope: Slope, move: Move) -> Bo
   var game = @resume(address, slope)
   match move {
     :probe(spot, hour) => if game.probe(spot, hour) is none { return false }
-    :flag(along) => game.toggle_flag(along)
+    :flag(along) => if not game.toggle_flag(along) { return false }
     :bury(spot) => if not game.bury(spot) { return false }
   }
 
@@ -50,7 +50,7 @@ pub fn Journal.resume(self, address: Address, slope: Slope) -> Game {
   var game = Game(slope, address.level.readings)
   visit = @visits.first_where(visit => visit.address == address) else return game
   for probe in visit.probes { _ = game.probe(probe.spot, probe.hour) }
-  for flag in visit.flags { game.toggle_flag(flag) }
+  for flag in visit.flags { _ = game.toggle_flag(flag) }
   if visit.nest is some(nest) { _ = game.bury(nest) }
   game
 }

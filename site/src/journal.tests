@@ -21,8 +21,7 @@ test "a game that's played through the journal is the same as one that isn't" (
           == (game.probe(spot, hour) is not none)
       }
       :flag(column) => {
-        game.toggle_flag(column * 50)
-        expect journal.play(address, slope, :flag(column * 50))
+        expect journal.play(address, slope, :flag(column * 50)) == game.toggle_flag(column * 50)
       }
       :bury(column, row) => {
         spot = at(column * 50, row * 5)
@@ -50,6 +49,16 @@ test "a worse try doesn't lower the best score" {
 
   expect journal.feathers(:bank) == 2 and journal.feathers(:twins) == 0
   expect journal.unfinished(:bank) is none
+}
+
+test "a flag on a finished slope is refused, and doesn't hide a search on another" {
+  second = Address { level: :bank, seed: 2 }
+  var journal = Journal()
+  expect journal.play(first, island.slope_at(first), :bury(at(0, 5)))
+  expect journal.play(second, island.slope_at(second), :probe(at(0, 5), 0))
+  is_made = journal.play(first, island.slope_at(first), :flag(200))
+  expect journal.unfinished(:bank) == second and journal.latest() == second
+  expect not is_made
 }
 
 test "only the oldest visits are forgotten" {

@@ -2,7 +2,7 @@ import ./samples { at, game_on, one_vent, two_vents }
 
 fn play(ground: ground.Ground, flags: [Along], nest: Spot) -> Outcome {
   var game = game_on(ground)
-  for flag in flags { game.toggle_flag(flag) }
+  for flag in flags { expect game.toggle_flag(flag) }
   expect outcome(game) is none
   expect game.bury(nest)
   outcome(game) else panic("the egg was buried")

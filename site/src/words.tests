@@ -29,7 +29,7 @@ test "each verdict is put in its own words" {
   for spot in [at(0, 60), at(200, 60), at(130, 60), at(200, 35)] { _ = game.probe(spot, 14) }
   expect before_burying(game, at(200, 35)).starts_with("It may be safe, depending on")
   for hour in [14, 2] { _ = game.probe(at(0, 5), hour) }
-  game.toggle_flag(200)
+  expect game.toggle_flag(200)
   spots = [at(0, 60), at(200, 60), at(130, 60), at(200, 35), at(10, 60)]
   expect spots.map(spot => before_burying(game, spot)) == [
     "This spot is too cold for an egg.",

@@ -20,6 +20,9 @@ pub type Game {
   }
   // Nobody can find the vents by flagging the whole slope.
   claim @flags.size <= @slope.ground.vents.size
+  claim every later in 0..@flags.size {
+    every earlier in 0..later { @flags[earlier] != @flags[later] }
+  }
   claim if @nest is some(nest) { @slope.ground.terrain.is_diggable(nest) }
 
 pub fn Game.new(take slope: Slope, allowance: Size) -> Game {
@@ -86,11 +89,26 @@ pub fn Game.flag_move(self, along: Along) -> FlagMove {
   if @flags.size < @slope.ground.vents.size { :plant } else { :move }
 }
 
+// Marking a place lifts its flag, or else plants a spare one there, or else moves the nearest.
+pub spec fn is_toggled(before: [Along], after: [Along], along: Along, vents: Int) -> Bool {
+  if before.has(along) { return after == before.filter(flag => flag != along) }
+  if before.size < vents { return after == before + [along] }
+  if before.is_empty() { return after.is_empty() }
+  any moved in before {
+    after == before.map(flag => if flag == moved { along } else { flag })
+      and every flag in before { (moved - along).abs() <= (flag - along).abs() }
+  }
+}
+
 // Returns false if the egg is already buried.
 pub fn Game.toggle_flag(edit self, along: Along) -> Bool {
   claim result == (@nest is none)
   claim identical(self, Game { ..old self, flags: @flags })
-  claim if @nest is not none { @flags == old @flags }
+  claim if result {
+    is_toggled(old @flags, @flags, along, @vent_count())
+  } else {
+    @flags == old @flags
+  }
 
   if @nest is not none { return false }
   match @flag_move(along) {

@@ -3,7 +3,7 @@
 // Temperatures aren't saved. A game is rebuilt by making its moves again, so whatever has been done
 // to the saved text, the game that comes out of it keeps the rules.
 import json { Json }
-import ./game { Game }
+import ./game { Game, Reading, is_toggled }
 import ./hatching { Slope }
 import ./island { Address }
 import ./levels { Level }
@@ -23,8 +23,53 @@ pub fn Journal.new() -> Journal { Journal {} }
 
 pub type Move = probe(Spot, Hour) | flag(Along) | bury(Spot)
 
+spec fn is_allowed(game: Game, move: Move) -> Bool {
+  game.nest is none and match move {
+    :probe(spot, _) => game.readings_left() > 0 and game.ground().terrain.is_diggable(spot)
+    :flag(_) => true
+    :bury(spot) => game.ground().terrain.is_diggable(spot)
+  }
+}
+
+// The move has had its own effect, and no other.
+spec fn follows(before: Game, move: Move, after: Game) -> Bool {
+  match move {
+    :probe(spot, hour) => after.flags == before.flags
+      and after.nest is none
+      and after.readings
+        == before.readings
+          + [Reading { spot, hour, felt: before.ground().temperature(spot, hour * 60) }]
+    :flag(along) => after.readings == before.readings
+      and after.nest is none
+      and is_toggled(before.flags, after.flags, along, before.vent_count())
+    :bury(spot) =>
+      after.readings == before.readings and after.flags == before.flags and after.nest == spot
+  }
+}
+
 // Returns false if the game refuses the move.
 pub fn Journal.play(edit self, address: Address, slope: Slope, move: Move) -> Bool {
+  // These are about the game that `resume` gives, which is the one that the page shows.
+  spec before = (old self).resume(address, slope)
+  claim result == is_allowed(before, move)
+  claim if result {
+    follows(before, move, @resume(address, slope))
+  } else {
+    identical(self, old self)
+  }
+
+  claim @resume(address, slope).readings_left()
+    == before.readings_left() - (if result and move is :probe(_, _) { 1 } else { 0 })
+
+  // A move on one slope gives no readings back on another, unless it's the oldest of 100 others.
+  claim every other: Address {
+    if other != address and not (old self).would_forget(other, address) {
+      @visit_to(other) == (old self).visit_to(other)
+    }
+  }
+
+  claim if result { @latest() == address }
+
   var game = @resume(address, slope)
   match move {
     :probe(spot, hour) => if game.probe(spot, hour) is none { return false }
@@ -33,10 +78,20 @@ pub fn Journal.play(edit self, address: Address, slope: Slope, move: Move) -> Bo
   }
 
   @record(address, game)
+  proof replays(self, address, slope, game)
   true
 }
 
 fn Journal.record(edit self, address: Address, game: Game) {
+  claim @visit_to(address) is some(visit) and visit.tells(game)
+  claim every other: Address {
+    if other != address and not (old self).would_forget(other, address) {
+      @visit_to(other) == (old self).visit_to(other)
+    }
+  }
+
+  claim @latest() == address
+
   @visits.retain(visit => visit.address != address)
   if @visits.size >= most_visits { _ = @visits.remove(0) }
   probes = game.readings.map(reading => Probe { spot: reading.spot, hour: reading.hour })
@@ -47,12 +102,76 @@ fn Journal.record(edit self, address: Address, game: Game) {
 }
 
 pub fn Journal.resume(self, address: Address, slope: Slope) -> Game {
+  claim result.ground() == slope.ground and result.allowance == address.level.readings
+  claim if not @has_visited(address) {
+    result.readings.is_empty() and result.flags.is_empty() and result.nest is none
+  }
+
+  claim if @visit_to(address) is some(visit) and visit.is_fair(slope) { visit.tells(result) }
+
   var game = Game(slope, address.level.readings)
-  visit = @visits.first_where(visit => visit.address == address) else return game
-  for probe in visit.probes { _ = game.probe(probe.spot, probe.hour) }
-  for flag in visit.flags { _ = game.toggle_flag(flag) }
+  visit = @visit_to(address) else return game
+  for at, probe in visit.probes {
+    invariant game.ground() == slope.ground and game.allowance == address.level.readings
+    invariant game.flags.is_empty() and game.nest is none
+    invariant if visit.is_fair(slope) { are_read(visit.probes[..at], game.readings) }
+
+    _ = game.probe(probe.spot, probe.hour)
+  }
+
+  spec probed = game
+  for at, flag in visit.flags {
+    invariant game.ground() == slope.ground and game.allowance == address.level.readings
+    invariant game.readings == probed.readings and game.nest is none
+    invariant if visit.is_fair(slope) { game.flags == visit.flags[..at] }
+
+    _ = game.toggle_flag(flag)
+  }
+
   if visit.nest is some(nest) { _ = game.bury(nest) }
   game
+}
+
+fn Journal.visit_to(self, address: Address) -> read Visit? {
+  @visits.first_where(visit => visit.address == address)
+}
+
+spec fn Journal.would_forget(self, other: Address, played: Address) -> Bool {
+  rest = @visits.filter(visit => visit.address != played)
+  rest.size >= 100 and rest[0].address == other
+}
+
+// The visit has just the moves that the game has.
+spec fn Visit.tells(self, game: Game) -> Bool {
+  are_read(@probes, game.readings) and @flags == game.flags and @nest == game.nest
+}
+
+spec fn are_read(probes: [Probe], readings: [Reading]) -> Bool {
+  probes.size == readings.size and every i in 0..probes.size {
+    probes[i].spot == readings[i].spot and probes[i].hour == readings[i].hour
+  }
+}
+
+// The rules allow all of its moves, as they do unless the saved text has been edited.
+spec fn Visit.is_fair(self, slope: Slope) -> Bool {
+  @probes.size <= @address.level.readings
+    and (every probe in @probes { slope.ground.terrain.is_diggable(probe.spot) })
+    and @flags.size <= slope.ground.vents.size
+    and (every later in 0..@flags.size {
+      every earlier in 0..later { @flags[earlier] != @flags[later] }
+    })
+    and (if @nest is some(nest) { slope.ground.terrain.is_diggable(nest) })
+}
+
+// A game that's been recorded comes back as it was.
+proof fn replays(journal: Journal, address: Address, slope: Slope, game: Game) {
+  require game.ground() == slope.ground and game.allowance == address.level.readings
+  require journal.visit_to(address) is some(visit) and visit.tells(game)
+
+  spec resumed = journal.resume(address, slope)
+  claim resumed.readings == game.readings
+    and resumed.flags == game.flags
+    and resumed.nest == game.nest
 }
 
 pub fn Journal.feathers(self, level: Level) -> Int { @best.get(level.name) else 0 }

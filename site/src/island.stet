@@ -29,6 +29,9 @@ pub fn Address.parse(code: Str) -> Address? {
   Address { level, seed: try Seed.of(try seed.to_int()) }
 }
 
+// The link to a slope names that slope, and no other.
+pub proof fn reads_back(address: Address) { claim Address.parse(address.code()) == address }
+
 pub fn slope_at(address: Address) -> Slope {
   var rng = random.stream(address.seed, Int(address.level))
   loop {

@@ -70,6 +70,16 @@ pub fn Journal.play(edit self, address: Address, slope: Slope, move: Move) -> Bo
 
   claim if result { @latest() == address }
 
+  // A level's best score rises to what a burial there has won, and nothing else changes it.
+  claim every level: Level {
+    @feathers(level)
+      == if result and level == address.level {
+        best_of((old self).feathers(level), @resume(address, slope))
+      } else {
+        (old self).feathers(level)
+      }
+  }
+
   var game = @resume(address, slope)
   match move {
     :probe(spot, hour) => if game.probe(spot, hour) is none { return false }
@@ -91,6 +101,14 @@ fn Journal.record(edit self, address: Address, game: Game) {
   }
 
   claim @latest() == address
+  claim every level: Level {
+    @feathers(level)
+      == if level == address.level {
+        best_of((old self).feathers(level), game)
+      } else {
+        (old self).feathers(level)
+      }
+  }
 
   @visits.retain(visit => visit.address != address)
   if @visits.size >= most_visits { _ = @visits.remove(0) }
@@ -139,6 +157,10 @@ fn Journal.visit_to(self, address: Address) -> read Visit? {
 spec fn Journal.would_forget(self, other: Address, played: Address) -> Bool {
   rest = @visits.filter(visit => visit.address != played)
   rest.size >= 100 and rest[0].address == other
+}
+
+spec fn best_of(feathers: Int, game: Game) -> Int {
+  if score.outcome(game) is some(outcome) { max(feathers, outcome.feathers()) } else { feathers }
 }
 
 // The visit has just the moves that the game has.

@@ -1,6 +1,6 @@
 // What a finished game has earned. There are three feathers to win on each slope.
 import ./game { Game }
-import ./ground { Vent }
+import ./ground { Ground, Vent }
 import ./hatching { Fate }
 import ./sun { Rhythm }
 import ./units { Along, Depth, Spot }
@@ -23,11 +23,35 @@ pub fn is_found(vent: Vent, flags: [Along]) -> Bool {
   flags.any(flag => (flag - vent.mouth.along).abs() <= flag_tolerance)
 }
 
+// These two are the second and third feathers, as the help gives them.
+spec fn has_flagged_all(game: Game) -> Bool {
+  every vent in game.ground().vents {
+    any flag in game.flags { vent.mouth.along - 20 <= flag <= vent.mouth.along + 20 }
+  }
+}
+
+spec fn is_shallow_enough(ground: Ground, nest: Spot) -> Bool {
+  hatching.is_safe_all_day(ground, nest) and every spot: Spot {
+    if ground.terrain.is_diggable(spot) and hatching.is_safe_all_day(ground, spot) {
+      nest.depth <= spot.depth + 5
+    }
+  }
+}
+
 // It's none until the egg is buried.
 pub fn outcome(game: Game) -> Outcome? {
   claim (result is none) == (game.nest is none)
   claim if result is some(it) {
     game.nest == it.nest and it.is_hatched() == hatching.is_safe_all_day(game.ground(), it.nest)
+  }
+
+  claim if result is some(it) {
+    it.fate == hatching.fate(game.ground(), it.nest) and it.day == game.ground().rhythm(it.nest)
+  }
+
+  claim if result is some(it) {
+    it.has_found_all() == has_flagged_all(game)
+      and it.is_easy_climb() == is_shallow_enough(game.ground(), it.nest)
   }
 
   nest = try game.nest
@@ -53,5 +77,11 @@ pub fn Outcome.is_easy_climb(self) -> Bool {
 }
 
 pub fn Outcome.feathers(self) -> Int {
+  claim result == one_if(@is_hatched()) + one_if(@has_found_all()) + one_if(@is_easy_climb())
+
   [@is_hatched(), @has_found_all(), @is_easy_climb()].count(is_won => is_won)
+}
+
+spec fn one_if(is_won: Bool) -> Int {
+  if is_won { 1 } else { 0 }
 }

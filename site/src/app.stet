@@ -10,7 +10,16 @@ import ./notes { FirstSteps, Notes }
 import ./play
 import ./stage { Stage }
 import ./trail { Brief, Trail }
+import ./travel
 import ./words
+
+// The saved game changes only by a move, so no handler can wipe it and give the readings back.
+claim never uses Storage.set except [travel.make]
+
+// Burying the egg is the only way to see the ground, and it's never done without asking.
+claim before travel.make(move) {
+  if move is :bury(_) { dialog.confirm returned true }
+}
 
 view Page() {
   <div class="page dark" on.keydown={keys.press(event)}>

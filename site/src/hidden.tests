@@ -4,6 +4,7 @@ import ./hatching { Slope }
 import ./island { Address }
 import ./notebook
 import ./player { aim, bury, color_of, open_slope, point_of, probe, slider }
+import ./samples { at }
 import ./units { Spot }
 
 with test_tabs
@@ -71,4 +72,25 @@ test "a new slope is hidden, though the last one was revealed" {
   aim(tab, 400, 5)
   expect marked(tab, island.slope_at(address)).is_empty()
   expect is_dull(color_of(tab, 140, 80))
+}
+
+// The mark is #176b34, and a ruler's line may lay up to 9% of white over it.
+fn is_safe_mark(color: TestColor) -> Bool {
+  0x17 <= color.r <= 0x2c and 0x6b <= color.g <= 0x79 and 0x34 <= color.b <= 0x47
+}
+
+test "afterward, just the safe spots are marked safe, and every vent is drawn" {
+  set_time_limit(120s)
+  slope = island.slope_at(Address { level: :rim, seed: 9999 })
+  tab = open_slope("5-9999")
+  bury(tab, 400, 5)
+  spots = hatching.diggable_spots(slope.ground.terrain)
+  var called_safe = List<Spot>()
+  for i, color in colors_at(tab, spots) {
+    if is_safe_mark(color) { called_safe.push(spots[i]) }
+  }
+
+  expect called_safe == slope.safe_spots
+  expect colors_at(tab, [at(60, 85), at(210, 87), at(340, 86)])
+    .all(color => color == TestColor { r: 0xff, g: 0xf3, b: 0xc4, a: 255 })
 }

@@ -24,6 +24,30 @@ test "two tabs on one slope spend the same readings" {
   }
 }
 
+test "two tabs that both reach for the last reading get only one" {
+  (tab, other) = (open_slope("4-0"), open_slope("4-0"))
+  for hour in 0..6 { probe(tab, 100, 50, hour) }
+  tab.click(probe_button)
+  probe(other, 140, 35, 14)
+  tab.click("Probe again")
+  for each in [tab, other] {
+    expect each.is_visible("0 readings left") and each.count(css("tbody tr")) == 7
+    expect text_of(each, "tbody tr").starts_with("7 1.4 m 35 cm 14:00")
+  }
+}
+
+test "going back to another slope calls off a repeated probe" {
+  tab = open_slope()
+  tab.click("New slope")
+  tab.click(probe_button)
+  tab.click(probe_button)
+  expect tab.is_visible("Probe again")
+  tab.back()
+  expect not tab.is_visible("Probe again") and tab.is_visible("10 readings left")
+  tab.forward()
+  expect tab.is_visible("9 readings left")
+}
+
 test "an egg that's buried in another tab can't be buried again" {
   (tab, other) = (open_slope(), open_slope())
   aim(tab, 100, 50)

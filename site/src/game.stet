@@ -27,6 +27,7 @@ pub type Game {
 
 pub fn Game.new(take slope: Slope, allowance: Size) -> Game {
   claim result.ground() == slope.ground and result.allowance == allowance
+  claim result.readings_left() == allowance
   claim result.readings.is_empty() and result.flags.is_empty() and result.nest is none
 
   Game { slope, allowance }

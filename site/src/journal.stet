@@ -130,17 +130,12 @@ pub fn Journal.resume(self, address: Address, slope: Slope) -> Game {
   var game = Game(slope, address.level.readings)
   visit = @visit_to(address) else return game
   for at, probe in visit.probes {
-    invariant game.ground() == slope.ground and game.allowance == address.level.readings
-    invariant game.flags.is_empty() and game.nest is none
     invariant if visit.is_fair(slope) { are_read(visit.probes[..at], game.readings) }
 
     _ = game.probe(probe.spot, probe.hour)
   }
 
-  spec probed = game
   for at, flag in visit.flags {
-    invariant game.ground() == slope.ground and game.allowance == address.level.readings
-    invariant game.readings == probed.readings and game.nest is none
     invariant if visit.is_fair(slope) { game.flags == visit.flags[..at] }
 
     _ = game.toggle_flag(flag)

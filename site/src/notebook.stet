@@ -202,7 +202,6 @@ proof fn any_sun_cancels(
 
   spec sun_alone = ground.terrain.sun_rhythm(a.spot, strength)
   if b.hour == a.hour + 12 {
-    sun.opposite_hours_cancel(sun_alone, a.hour * 60)
     sun.opposite_hours_cancel(ground.rhythm(a.spot), a.hour * 60)
   } else {
     quiet_hours_feel_no_sun(ground, a.spot)

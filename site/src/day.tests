@@ -16,6 +16,13 @@ test "an unprobed spot shows what the sun might do there, and its quiet hours" {
     .starts_with("You felt 33.5° at 14:00. The steady heat here is 33.5°.")
 }
 
+test "a probed spot's chart holds every day that's still possible" {
+  tab = open_slope()
+  probe(tab, 200, 35, 14)
+  expect text_of(tab, ".about p").contains("swings the ash by 1.2° to 3.2° either way")
+  expect text_of(tab, ".tick") == "30.3° | 32.0° | 35.0° | 36.7°"
+}
+
 test "measuring the sun at one spot sharpens the chart at another" {
   tab = open_slope()
   probe(tab, 0, 5, 14)

@@ -11,6 +11,13 @@ test "the nest's temperature pulses through the day, and then the story is told"
   var seen = Set<Text>()
   while tab.count(css(".incubating")) == 1 {
     seen.add(text_of(tab, ".temperature"))
+
+    // The nest is over 35° for just under three hours to either side of 20:00.
+    hour = tab.value("Hour").to_int() else panic("a slider holds a number")
+    if hour != 17 and hour != 22 {
+      expect text_of(tab, ".temperature").ends_with("Too hot") == (18 <= hour <= 21)
+    }
+
     wait(250ms)
   }
 
@@ -38,4 +45,12 @@ test "someone who asks for less motion goes straight to the result" {
   tab.set_reduced_motion(true)
   start_incubating(tab, 200, 35)
   expect text_of(tab, ".ending h2") == "It hatched!"
+}
+
+test "the ground's heat fades in while the egg sinks" {
+  tab = open_slope()
+  hidden = color_of(tab, 225, 55).r
+  start_incubating(tab, 100, 50)
+  sinking = color_of(tab, 225, 55).r
+  expect hidden + 20 < sinking < color_of(tab, 225, 55).r - 20
 }

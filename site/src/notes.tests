@@ -28,3 +28,14 @@ test "the readings sort by place, and a row takes the aim back to its spot" {
   tab.click("Aim at reading 2")
   expect text_of(tab, ".slider b") == "2.2 m | 60 cm"
 }
+
+test "the readings sort by steady heat, apart from what was felt" {
+  // The cooler spot is probed at its warmest, and the warmer one at its coolest.
+  tab = open_slope()
+  probe(tab, 200, 35, 20)
+  probe(tab, 220, 35, 8)
+  tab.click(role(:button, "Steady"))
+  expect text_of(tab, "tbody button") == "1 | 2"
+  tab.click(role(:button, "Felt"))
+  expect text_of(tab, "tbody button") == "2 | 1"
+}

@@ -1,5 +1,5 @@
-import test_tabs { css, wait }
-import ./player { color_of, open_slope, point_of, probe }
+import test_tabs { BrowserTab, css, wait }
+import ./player { bury, color_of, open_slope, point_of, probe }
 
 with test_tabs
 
@@ -66,4 +66,28 @@ test "the sun's wave is drawn weaker under a palm" {
   for palm in [110, 270] {
     expect color_of(tab, palm, 6).r < color_of(tab, 190, 6).r - 20
   }
+}
+
+// Whether there's pale writing on a dark plate, this many pixels below a spot.
+fn has_label(tab: BrowserTab, along: Int, depth: Int, below: F64) -> Bool {
+  wait(1s)
+  (x, y) = point_of(tab, along, depth)
+  blues = List.filled_by(25, i => tab.color_at(canvas, x + F64(i - 12), y + below).b)
+  blues.any(blue => blue > 170) and blues.any(blue => blue < 50)
+}
+
+test "a label is drawn under each probed spot, and afterward under just the aimed one" {
+  tab = open_slope()
+  expect not has_label(tab, 100, 50, 20.0)
+  probe(tab, 100, 50, 5)
+  probe(tab, 220, 60, 7)
+  expect has_label(tab, 100, 50, 20.0) and has_label(tab, 220, 60, 20.0)
+
+  bury(tab, 40, 30)
+  expect has_label(tab, 40, 30, 27.0) and not has_label(tab, 350, 30, 27.0)
+  (x, y) = point_of(tab, 350, 30)
+  tab.point_at(canvas, x, y)
+  tab.pointer_down()
+  tab.pointer_up()
+  expect has_label(tab, 350, 30, 27.0) and not has_label(tab, 40, 30, 27.0)
 }

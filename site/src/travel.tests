@@ -82,6 +82,19 @@ test "leaving a search for another level or slope loses nothing" {
   expect tab.address() == "/?slope=1-1" and tab.is_visible("9 readings left")
 }
 
+test "a new slope is never one that's in the journal" {
+  // With all but ten of the level's slopes saved, chance alone would hardly find one of those.
+  visits = List.filled_by(
+    9990,
+    seed => `{"address":{"level":"bank","seed":` + "{seed}" + `},"probes":[],"flags":[]}`,
+  )
+  tab = open_slope()
+  tab.store(:local, "journal", `{"visits":[` + visits.join(",") + "]}")
+  tab.reload()
+  tab.click("New slope")
+  expect tab.address().starts_with("/?slope=1-999") and tab.address().size == 14
+}
+
 test "leaving in the middle of the time-lapse stops it, and keeps the result" {
   tab = open_slope()
   start_incubating(tab, 100, 50)

@@ -28,29 +28,57 @@ It's written in Stet, whose pages are experimental. This one has been tried only
 These are proved, for every call that returns:
 
 - **Each probe spends exactly one reading.** A probe is refused, and costs nothing, just when no
-  reading is left, the spot can't be dug, or the egg is already buried (`game.stet`).
+  reading is left, the spot can't be dug, or the egg is already buried. That holds for the saved
+  game, from which the page is drawn. It has its level's readings, each move has its own effect and
+  no other, and a refused move changes nothing. A move leaves the other slopes' games alone, except
+  that the oldest of 100 others is forgotten (`game.stet`, `journal.stet`).
 - **The same place and hour always give the same temperature.** Every reading in a game is the
   ground's temperature there and then, and no move changes the ground (`game.stet`).
 - **A slope is kept only if some diggable spot stays within 32–35 °C all day.** A game can't be made
   from any other, and its egg can be buried in any diggable spot (`hatching.stet`, `game.stet`).
 - **Hatching is judged over the whole day.** An egg hatches just when all 1,440 minutes are within
   the range, ends included (`hatching.stet`, `score.stet`).
-- **The notebook never misleads.** A spot that it calls safe is safe, one that it rules out isn't,
-  and the real sun is always among those that it thinks possible (`notebook.stet`). That it ever
-  narrows things down is only tested.
-- **At a spot's two quiet hours the sun adds nothing,** so a reading then is all steady heat.
+- **The ground stays hidden until the egg is buried.** Before then, a game tells only its terrain,
+  how many vents it has, and the moves so far with what they felt (`game.stet`). The page always
+  asks before it buries the egg (`app.stet`, by Stet's experimental model of a page).
+- **The notebook never misleads.** A spot that it calls safe is safe, and one that it rules out
+  isn't. One that it calls too cold has a steady heat under 32 °C, and one that it calls too hot has
+  one over 35 °C. Each probed spot's range of steady heat contains the real one, and the real sun is
+  always among those that it thinks possible (`notebook.stet`).
+- **The notebook narrows things down.** At a spot's two quiet hours the sun adds nothing. One reading
+  then, or two that are twelve hours apart, give the steady heat exactly. Once the sun is known, no
+  probed spot is left in doubt. That two shallow readings measure the sun is only tested.
+- **The feathers are won just as the top of this page says.** A level's best score rises to what a
+  burial there has won, and no other move changes it (`score.stet`, `journal.stet`).
+- **A slope's code, such as 2-4821, is read back as that slope's address** (`island.stet`).
+
+The compiler checks these:
+
+- No view or painter can reach the ground except by `Game.revealed`. A game's slope is private, and
+  package.stet lets only `travel` make a slope from its address, and only `journal` make a move.
+  A function that's added to one of those or to `game` could still give it away, since the proof
+  covers just the questions that `hides_the_ground` lists.
+- Nothing saves or wipes the journal but `travel.make`, which makes a move (`app.stet`).
 
 These are only tested:
 
+- **A link or a saved game always opens the same slope.** The ground and safe spots of all 50,000
+  addresses are compared with recorded fingerprints, and each has at least eight safe spots. So are
+  the temperatures of 250 slopes. The levels' readings and one saved journal are recorded too
+  (`links.tests`).
 - The model of the heat: that the sun's wave is a cosine that lags and fades with depth, and how a
   vent's heat and a palm's shade spread. The proofs take its temperatures as given, and likewise
   which spots can be dug.
-- That each of the 50,000 addresses gives a slope with at least eight safe spots, and, for a sample
-  of them, that an address gives the same slope each time.
-- The feathers, and saving and resuming a game, including from two tabs.
-- That the page passes the right moves to the rules, and all that it shows. Page tests compare its
-  sentences, table, chart and some of the canvas's pixels with answers worked out by hand. The
-  canvas's labels are tested as text, but aren't read back from its pixels.
+- That the journal comes back from the browser's storage as it was saved, including in two tabs.
+- That a click or a key makes one move, the right one, and on the slope that the address names.
+- All that the page shows. Page tests compare its sentences, table, chart and some of the canvas's
+  pixels with answers worked out by hand. On sample slopes, they see that no safe spot or vent is
+  drawn during the search, and that all are afterward. The canvas's labels are tested as text, and
+  are found in its pixels, but their digits aren't read back.
+
+Nothing stops a player who sets out to cheat. The slope is made in the browser, and clearing its
+storage or using another gives a fresh try. Nor does a browser lock its storage, so if two tabs move
+within a few milliseconds, one move may be lost.
 
 ## Where the brief was silent
 
@@ -73,8 +101,8 @@ It's all in site/src.
 | Their words, layout and timing | `words`, `chart`, `lapse` |
 | The canvas | `paint/`, beginning with `scene` |
 
-A slope is rebuilt from its seed, so changing `island` or the model of the heat changes the slopes
-behind old links and saved games.
+A slope is rebuilt from its seed, so changing `island` or the model of the heat would change the
+slopes behind old links and saved games. `links.tests` fails if it does.
 
 The page uses Stet's look, icons, dialog, toasts, shortcuts and data table. The day's chart is drawn
 by hand, since Stet has no part for charts here. The row of levels doesn't use widgets/tabs, whose

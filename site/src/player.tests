@@ -8,7 +8,7 @@
 //     2.2 m   35 cm   34.1°         1.4°    20:00
 //     2.2 m   60 cm   45.4°         0.3°    01:00
 //     1.0 m   50 cm   28.9°         0.6°    23:00
-import test_tabs { BrowserTab, TestColor, css, open_blank_tab, wait }
+import test_tabs { BrowserTab, TabStorageArea, TestColor, css, open_blank_tab, wait }
 import ./paint/frame { Frame }
 import ./units { Spot }
 
@@ -44,6 +44,18 @@ pub fn start_incubating(tab: BrowserTab, along: Int, depth: Int) {
 pub fn bury(tab: BrowserTab, along: Int, depth: Int) {
   start_incubating(tab, along, depth)
   tab.click("Skip to the end")
+}
+
+// Opens the page again as if the browser had been killed before any of its texts reached the disk.
+// Only those in :unsent come back, a moment after the page has opened.
+pub fn crash(tab: BrowserTab) {
+  kept = Map.of(tab.stored_keys(:unsent), key => (key, tab.stored(:unsent, key)))
+  for area in [TabStorageArea.local, :session, :unsent] {
+    for key in tab.stored_keys(area) { tab.store(area, key, none, is_heard: false) }
+  }
+
+  tab.reload()
+  for key, text in kept { tab.store(:unsent, key, text) }
 }
 
 pub fn text_of(tab: BrowserTab, selector: Str) -> Text { tab.texts(css(selector)).join(" | ") }

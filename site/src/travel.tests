@@ -1,5 +1,5 @@
 import test_tabs { css, open_tab }
-import ./player { aim, bury, open_slope, probe, probe_button, start_incubating, text_of }
+import ./player { aim, bury, crash, open_slope, probe, probe_button, start_incubating, text_of }
 
 with test_tabs
 
@@ -131,4 +131,13 @@ test "the game goes on when the journal is unreadable, or can't be saved" {
   probe(tab, 100, 50, 5)
   probe(tab, 200, 35, 14)
   expect tab.is_visible("8 readings left")
+}
+
+test "a finished game and its feathers outlast a crash of the browser" {
+  tab = open_slope()
+  probe(tab, 200, 35, 14)
+  bury(tab, 200, 35)
+  crash(tab)
+  expect text_of(tab, ".ending h2, tbody b") == "It hatched! | 33.5°"
+  expect tab.is_visible("Warm Bank, 2 of 3 feathers")
 }

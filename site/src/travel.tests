@@ -1,4 +1,4 @@
-import test_tabs { css, open_tab }
+import test_tabs { BrowserTab, css, open_tab }
 import ./player { aim, bury, crash, open_slope, probe, probe_button, start_incubating, text_of }
 
 with test_tabs
@@ -140,4 +140,25 @@ test "a finished game and its feathers outlast a crash of the browser" {
   crash(tab)
   expect text_of(tab, ".ending h2, tbody b") == "It hatched! | 33.5°"
   expect tab.is_visible("Warm Bank, 2 of 3 feathers")
+}
+
+fn expect_to_outlast_a_crash(tab: BrowserTab) {
+  progress = ".brief h2, .readings-left, .flagged, tbody tr, .ending"
+  before = (text_of(tab, progress), tab.count(css("nav .won")))
+  crash(tab)
+  expect (text_of(tab, progress), tab.count(css("nav .won"))) == before
+}
+
+test "a crash after any kind of move, on any level, takes nothing back" {
+  set_time_limit(120s)
+  tab = open_slope("{each(1..=5)}-1")
+  probe(tab, 100, 20, 5)
+  expect_to_outlast_a_crash(tab)
+  for button in ["Flag a vent", "Remove flag"] {
+    tab.click(button)
+    expect_to_outlast_a_crash(tab)
+  }
+
+  bury(tab, 200, 35)
+  expect_to_outlast_a_crash(tab)
 }

@@ -8,7 +8,7 @@ import ./ground { Ground, Vent }
 import ./hatching
 import ./island { Address, seeds, slope_at }
 import ./levels { Level }
-import ./player { text_of }
+import ./player { crash, probe, text_of }
 import ./samples { at }
 
 fn address_of(code: Str) -> Address { Address.parse(code) else panic("that's no address") }
@@ -113,4 +113,17 @@ test "games that the first page saved open in a browser as they were left" with 
   expect text_of(tab, ".ending h2") == "It hatched!"
   expect text_of(tab, ".won small")
     == "Steady heat 32.9°, and the sun ±0.8° | 2 of 2 flagged to within 20 cm"
+}
+
+test "a move carries over all that the first page saved" with test_tabs {
+  tab = open_blank_tab()
+  tab.set_frame_rate(4)
+  tab.store(:local, "journal", old_journal)
+  tab.visit("/")
+  probe(tab, 200, 20, 5)
+  crash(tab)
+  expect text_of(tab, ".readings-left, .flagged") == "8 readings left | 1 of 2 vents flagged"
+  expect tab.is_visible("Twin Vents, 2 of 3 feathers")
+  tab.visit("/?slope=2-4821")
+  expect text_of(tab, ".ending h2") == "It hatched!"
 }

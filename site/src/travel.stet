@@ -8,7 +8,10 @@ import ./island { Address }
 import ./journal { Journal, Move }
 import ./levels { Level }
 
-live saved = storage.slot("journal", Journal())
+// Only :unsent outlasts a crash of the browser. Earlier pages saved in :local, so a journal that's
+// there stands in until the first move carries it over.
+live earlier = storage.slot("journal", Journal(), area: :local)
+live saved = storage.slot("journal", @earlier.value, area: :unsent)
 
 // This is where the page opens if its address names no slope.
 var home = @saved.value.latest() else fresh_address(:bank)

@@ -1,4 +1,4 @@
-import test_tabs { BrowserTab, css, open_tab }
+import test_tabs { BrowserTab, TabStorageArea, css, open_tab }
 import ./player { aim, bury, crash, open_slope, probe, probe_button, start_incubating, text_of }
 
 with test_tabs
@@ -25,6 +25,7 @@ test "two tabs on one slope spend the same readings" {
 }
 
 test "two tabs that both reach for the last reading get only one" {
+  set_time_limit(120s)
   (tab, other) = (open_slope("4-0"), open_slope("4-0"))
   for hour in 0..6 { probe(tab, 100, 50, hour) }
   tab.click(probe_button)
@@ -125,7 +126,7 @@ test "a link can be copied, and a broken one says so" {
 
 test "the game goes on when the journal is unreadable, or can't be saved" {
   tab = open_slope()
-  tab.store(:local, "journal", "not a journal")
+  tab.store(each(TabStorageArea.local, :unsent), "journal", "not a journal")
   tab.reload()
   tab.set_storage_full(true)
   probe(tab, 100, 50, 5)

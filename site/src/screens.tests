@@ -1,0 +1,38 @@
+// The page on touch screens of many sizes.
+import test_tabs { BrowserTab, css, open_blank_tab }
+
+with test_tabs
+
+const canvas = css("canvas")
+
+fn open_on(width: Int, height: Int) -> BrowserTab {
+  tab = open_blank_tab()
+  tab.set_frame_rate(4)
+  tab.add_touch_screen()
+  tab.resize(width, height)
+  tab.visit("/?slope=1-1")
+  tab
+}
+
+test "on a phone that's held sideways, a finger can scroll on past the picture" {
+  tab = open_on(844, 390)
+  tab.scroll_by(canvas, 0.0, tab.bounding_box(canvas).y)
+  top = tab.bounding_box(canvas).y
+
+  // The swipe starts at the bottom of the screen, on whatever is there.
+  board = css(".board")
+  tab.finger_down(board, 400.0, 375.0 - top)
+  tab.finger_move(board, 400.0, 175.0 - top)
+  tab.finger_up()
+  expect tab.bounding_box(canvas).y < top - 100.0
+}
+
+test "two fingers on the picture are left to the browser, to zoom and pan with" {
+  tab = open_on(390, 750)
+  tab.finger_down(canvas, 150.0, 180.0)
+  tab.finger_down(canvas, 200.0, 180.0, finger: 2)
+  tab.finger_move(canvas, 260.0, 180.0, finger: 2)
+  aimed = tab.value("Along")
+  tab.finger_move(canvas, 340.0, 180.0, finger: 2)
+  expect tab.value("Along") == aimed
+}

@@ -5,6 +5,12 @@ with test_tabs
 
 const canvas = css("canvas")
 
+// What a browser's bars leave of phones and tablets, upright and then sideways.
+const screens: List<(Int, Int)> = [
+  (320, 460), (375, 550), (390, 750), (768, 950),
+  (568, 260), (667, 330), (844, 390), (900, 340), (932, 400), (1024, 690),
+]
+
 fn open_on(width: Int, height: Int) -> BrowserTab {
   tab = open_blank_tab()
   tab.set_frame_rate(4)
@@ -35,4 +41,13 @@ test "two fingers on the picture are left to the browser, to zoom and pan with" 
   aimed = tab.value("Along")
   tab.finger_move(canvas, 340.0, 180.0, finger: 2)
   expect tab.value("Along") == aimed
+}
+
+test "on every screen, the picture fits and leaves a finger's room to scroll by" {
+  tab = open_on(390, 750)
+  for (width, height) in screens {
+    tab.resize(width, height)
+    expect 180.0 <= tab.bounding_box(canvas).height <= F64(height) - 60.0
+    expect not tab.overflows_horizontally(css("html"))
+  }
 }

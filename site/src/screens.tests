@@ -1,5 +1,6 @@
 // The page on touch screens of many sizes.
 import test_tabs { BrowserTab, css, open_blank_tab }
+import ./player { point_of }
 
 with test_tabs
 
@@ -50,4 +51,15 @@ test "on every screen, the picture fits and leaves a finger's room to scroll by"
     expect 180.0 <= tab.bounding_box(canvas).height <= F64(height) - 60.0
     expect not tab.overflows_horizontally(css("html"))
   }
+}
+
+test "one finger on the picture aims, and doesn't scroll" {
+  tab = open_on(844, 390)
+  top = tab.bounding_box(canvas).y
+  (from, to) = (point_of(tab, 100, 60), point_of(tab, 120, 10))
+  tab.finger_down(canvas, from.0, from.1)
+  tab.finger_move(canvas, to.0, to.1)
+  tab.finger_up()
+  expect (tab.value("Along"), tab.value("Depth")) == ("120", "10")
+  expect tab.bounding_box(canvas).y == top
 }

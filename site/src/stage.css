@@ -1,11 +1,13 @@
 .stage { grid-area: stage; margin: 0; overflow: hidden; border-radius: 14px; background: var(--panel) }
 
+/* One finger on the picture aims, so it always leaves some of the page to scroll by. */
 canvas {
   display: block;
   width: 100%;
   height: clamp(360px, 100dvh - 312px, 660px);
+  max-height: max(75svh, 120px);
   cursor: crosshair;
-  touch-action: none;
+  touch-action: pinch-zoom;
   border-radius: 14px 14px 0 0;
   outline-offset: -2px;
 }

@@ -1,6 +1,6 @@
 // The page on touch screens of many sizes.
-import test_tabs { BrowserTab, css, open_blank_tab }
-import ./player { point_of }
+import test_tabs { BrowserTab, css, open_blank_tab, wait }
+import ./player { point_of, start_incubating }
 
 with test_tabs
 
@@ -62,4 +62,17 @@ test "one finger on the picture aims, and doesn't scroll" {
   tab.finger_up()
   expect (tab.value("Along"), tab.value("Depth")) == ("120", "10")
   expect tab.bounding_box(canvas).y == top
+}
+
+fn expect_the_lapse_in_sight(tab: BrowserTab, screen_height: Int) {
+  wait(1s)
+  expect tab.count(css(".incubating")) == 1
+  picture = tab.bounding_box(canvas)
+  expect 0.0 <= picture.y.round() and (picture.y + picture.height).round() <= F64(screen_height)
+}
+
+test "on a phone that's held sideways, the incubation plays in sight" {
+  tab = open_on(844, 390)
+  start_incubating(tab, 200, 35)
+  expect_the_lapse_in_sight(tab, 390)
 }

@@ -76,3 +76,14 @@ test "on a phone that's held sideways, the incubation plays in sight" {
   start_incubating(tab, 200, 35)
   expect_the_lapse_in_sight(tab, 390)
 }
+
+test "on every screen, the whole picture is in sight whenever the time-lapse starts" {
+  set_time_limit(120s)
+  (width, height) = screens[each(0..screens.size)]
+  tab = open_on(width, height)
+  start_incubating(tab, 200, 35)
+  expect_the_lapse_in_sight(tab, height)
+  tab.click("Skip to the end")
+  tab.click("Watch again")
+  expect_the_lapse_in_sight(tab, height)
+}

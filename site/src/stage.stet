@@ -48,8 +48,18 @@ fn aim_with(event: PointerEvent) {
 pub view Stage() {
   var is_dragging = false
 
+  // On a short screen, the buttons that start the time-lapse are a scroll away from the picture.
+  task show_the_lapse {
+    run while play.is_incubating
+
+    // The panel takes the focus as it's drawn, which may scroll the page too.
+    await next_draw()
+    Window.scroll_into_view("picture")
+  }
+
   <figure class="stage">
     <canvas
+      id="picture"
       role="application"
       tabindex="0"
       aria-label="The slope, cut open. Your aim is {words.place(play.aim)}."

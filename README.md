@@ -14,7 +14,7 @@ all day.
 There are five levels, with 10,000 slopes each. A slope has three feathers to win: for hatching the
 egg, for flagging every vent to within 20 cm, and for hatching it within 5 cm of the shallowest safe
 depth. The page's address names the slope, so you can send it to a friend. Your best scores and your
-moves on the last 100 slopes are kept in the browser.
+moves on the last 100 slopes are kept in the browser, even if it crashes.
 
     stet run --watch    # serves it at http://127.0.0.1:8080
     stet prove          # proves the claims
@@ -22,6 +22,21 @@ moves on the last 100 slopes are kept in the browser.
     stet release        # writes the site to site/dist
 
 It's written in Stet, whose pages are experimental. This one has been tried only in Chromium.
+
+## Questions for the owner
+
+- **Should every vent make a peak of its own?** The page says to flag a vent where the steady heat
+  is highest, but a weak vent beside a strong one may have no peak within 20 cm. Along the deepest
+  row that's all ash, that's so on 10% of Crater Rim's slopes, 1% of Palm Shade's and 0.2% of Twin
+  Vents'. The help could warn of it. Leaving those slopes out would change what old links open.
+- **Should there be a list of saved games?** A level's button returns only to the slope that was
+  last played there, and only if it's unfinished. Any other game needs its link, or Back. The
+  oldest of 100 is forgotten without a word, even if it's unfinished. Just after a crash, an address
+  that names no slope may open an older slope or a new one, though the latest game is still saved.
+- **Should the page say when it can't read the journal?** It now starts afresh without a word.
+- **Does it matter that two tabs can lose a move?** A browser doesn't lock its storage, so of two
+  moves within a few milliseconds, one may be lost. Saving each slope apart would confine that to
+  two tabs on one slope.
 
 ## The rules that it keeps
 
@@ -55,9 +70,8 @@ These are proved, for every call that returns:
 The compiler checks these:
 
 - No view or painter can reach the ground except by `Game.revealed`. A game's slope is private, and
-  package.stet lets only `travel` make a slope from its address, and only `journal` make a move.
-  A function that's added to one of those or to `game` could still give it away, since the proof
-  covers just the questions that `hides_the_ground` lists.
+  package.stet lists all that they may ask of `game`, `island`, `journal` and `travel`. Making the
+  slope public, or changing what one of `travel`'s listed names gives, could still give it away.
 - Nothing saves or wipes the journal but `travel.make`, which makes a move (`app.stet`).
 
 These are only tested:
@@ -69,7 +83,11 @@ These are only tested:
 - The model of the heat: that the sun's wave is a cosine that lags and fades with depth, and how a
   vent's heat and a palm's shade spread. The proofs take its temperatures as given, and likewise
   which spots can be dug.
-- That the journal comes back from the browser's storage as it was saved, including in two tabs.
+- That the journal comes back from the browser's storage as it was saved, including in two tabs and
+  after a crash. The tests only imitate a crash. The first version of the page saved in another
+  place, and its journal is carried over once, at the first move.
+- That the picture fits ten sizes of touch screen, leaves room to scroll by, and is in sight when the
+  time-lapse starts (`screens.tests`).
 - That a click or a key makes one move, the right one, and on the slope that the address names.
 - All that the page shows. Page tests compare its sentences, table, chart and some of the canvas's
   pixels with answers worked out by hand. On sample slopes, they see that no safe spot or vent is

@@ -46,17 +46,20 @@ pub fn bury(tab: BrowserTab, along: Int, depth: Int) {
   tab.click("Skip to the end")
 }
 
-// Opens the page again as if the browser had been killed before any of its texts reached the disk.
-// Only those in :unsent come back, a moment after the page has opened.
-pub fn crash(tab: BrowserTab) {
+// Opens an address as if the browser had been killed before any of its texts reached the disk.
+// Only those in :unsent come back, once `meanwhile` has run.
+pub fn open_after_crash(tab: BrowserTab, address: Str, meanwhile: fn()) {
   kept = Map.of(tab.stored_keys(:unsent), key => (key, tab.stored(:unsent, key)))
   for area in [TabStorageArea.local, :session, :unsent] {
     for key in tab.stored_keys(area) { tab.store(area, key, none, is_heard: false) }
   }
 
-  tab.reload()
+  tab.visit(address)
+  meanwhile()
   for key, text in kept { tab.store(:unsent, key, text) }
 }
+
+pub fn crash(tab: BrowserTab) { open_after_crash(tab, tab.address(), () => {}) }
 
 pub fn text_of(tab: BrowserTab, selector: Str) -> Text { tab.texts(css(selector)).join(" | ") }
 

@@ -31,8 +31,7 @@ It's written in Stet, whose pages are experimental. This one has been tried only
   Vents'. The help could warn of it. Leaving those slopes out would change what old links open.
 - **Should there be a list of saved games?** A level's button returns only to the slope that was
   last played there, and only if it's unfinished. Any other game needs its link, or Back. The
-  oldest of 100 is forgotten without a word, even if it's unfinished. Just after a crash, an address
-  that names no slope may open an older slope or a new one, though the latest game is still saved.
+  oldest of 100 is forgotten without a word, even if it's unfinished.
 - **Should the page say when it can't read the journal?** It now starts afresh without a word.
 - **Does it matter that two tabs can lose a move?** A browser doesn't lock its storage, so of two
   moves within a few milliseconds, one may be lost. Saving each slope apart would confine that to
@@ -86,6 +85,9 @@ These are only tested:
 - That the journal comes back from the browser's storage as it was saved, including in two tabs and
   after a crash. The tests only imitate a crash. The first version of the page saved in another
   place, and its journal is carried over once, at the first move.
+- That an address that names no slope opens the one that you last moved on. After a crash the page
+  goes there as the journal comes back, unless you've since followed a link, chosen a slope, or made
+  a move in any tab (`returning.tests`).
 - That the picture fits ten sizes of touch screen, leaves room to scroll by, and is in sight when the
   time-lapse starts (`screens.tests`).
 - That a click or a key makes one move, the right one, and on the slope that the address names.

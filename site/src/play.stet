@@ -38,6 +38,9 @@ pub live minute = units.minute_of(F64(@hour) + (@time_lapse?.hours else 0.0))
 task arrive {
   restart on travel.address
 
+  // A question that's still open was about the slope that has been left.
+  probe.stop()
+  bury.stop()
   end_lapse()
   @wanted = @game.nest else first_aim
 }

@@ -1,6 +1,6 @@
 // What the page does with a journal that it can't read.
-import test_tabs { css }
-import ./player { bury, open_slope, probe, text_of }
+import test_tabs { TabStorageArea, css, wait }
+import ./player { bury, open_slope, probe, probe_button, text_of }
 
 with test_tabs
 
@@ -15,4 +15,79 @@ test "feathers that can't be read aren't lost without a word" {
   probe(tab, 100, 50, 5)
   tab.reload()
   expect text_of(tab, ".toast") == "" and tab.is_visible("9 readings left")
+}
+
+const one_feather = `{"best":{"bank":1}}`
+
+test "whatever the damage, and wherever the journal was saved, the page tells of it" {
+  set_time_limit(120s)
+  tab = open_slope()
+  expect text_of(tab, ".toast") == ""
+  damaged = [
+    "",
+    "null",
+    "[]",
+    `{"best":{"bank":1`,
+    `{"best":{"bank":"one"}}`,
+    `{"visits":[{"address":{"level":"moon","seed":1},"probes":[],"flags":[]}]}`,
+    `{"visits":[{"address":{"level":"bank","seed":1},"probes":[],"flags":[401]}]}`,
+  ]
+
+  area = each(TabStorageArea.local, :unsent)
+  for text in damaged {
+    tab.store(area, "journal", text, is_heard: false)
+    tab.reload()
+    expect tab.is_visible(notice)
+  }
+
+  tab.store(area, "journal", one_feather, is_heard: false)
+  tab.reload()
+  expect text_of(tab, ".toast") == "" and tab.count(css("nav .won")) == 1
+}
+
+test "what the first page saved matters only if it has to stand in" {
+  tab = open_slope()
+  tab.store(:local, "journal", "not a journal", is_heard: false)
+  tab.store(:unsent, "journal", one_feather, is_heard: false)
+  tab.reload()
+  expect text_of(tab, ".toast") == "" and tab.count(css("nav .won")) == 1
+
+  tab.store(:local, "journal", one_feather, is_heard: false)
+  tab.store(:unsent, "journal", "not a journal", is_heard: false)
+  tab.reload()
+  expect tab.is_visible(
+    "Your saved games couldn't be read, so the page has started afresh from an older copy."
+  )
+  expect tab.count(css("nav .won")) == 1
+}
+
+test "the notice stays in sight until it's dismissed or a move is made, even one that isn't saved" {
+  set_time_limit(120s)
+  tab = open_slope()
+  tab.set_frame_rate(1)
+  tab.resize(390, 750)
+  tab.store(:unsent, "journal", "not a journal", is_heard: false)
+  tab.reload()
+  tab.click("New slope")
+  tab.click("Bury the egg")
+  tab.click("Cancel")
+  wait(1m)
+  tab.scroll_by(css("canvas"), 0.0, 2000.0)
+  box = tab.bounding_box(css(".toast", showing: notice))
+  expect 0.0 <= box.y and box.y + box.height <= 750.0
+
+  match each("dismiss", "probe", "flag", "bury", "no room") {
+    "dismiss" => tab.click("Dismiss")
+    "probe" => tab.click(probe_button)
+    "flag" => tab.click("Flag a vent")
+    "bury" => bury(tab, 200, 35)
+    else => {
+      tab.set_storage_full(true)
+      tab.click(probe_button)
+    }
+  }
+
+  expect not tab.is_visible(notice)
+  tab.click("New slope")
+  expect not tab.is_visible(notice)
 }

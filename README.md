@@ -32,7 +32,6 @@ It's written in Stet, whose pages are experimental. This one has been tried only
 - **Should there be a list of saved games?** A level's button returns only to the slope that was
   last played there, and only if it's unfinished. Any other game needs its link, or Back. The
   oldest of 100 is forgotten without a word, even if it's unfinished.
-- **Should the page say when it can't read the journal?** It now starts afresh without a word.
 - **Does it matter that two tabs can lose a move?** A browser doesn't lock its storage, so of two
   moves within a few milliseconds, one may be lost. Saving each slope apart would confine that to
   two tabs on one slope.
@@ -88,6 +87,9 @@ These are only tested:
 - That an address that names no slope opens the one that you last moved on. After a crash the page
   goes there as the journal comes back, unless you've since followed a link, chosen a slope, or made
   a move in any tab (`returning.tests`).
+- That the page says so when it can't read the journal, until you dismiss that or make a move. It
+  starts afresh, or from what the first version saved if that can be read. Only a move replaces the
+  damaged text, so a reload before then tells you again (`unreadable.tests`).
 - That the picture fits ten sizes of touch screen, leaves room to scroll by, and is in sight when the
   time-lapse starts (`screens.tests`).
 - That a click or a key makes one move, the right one, and on the slope that the address names.

@@ -48,6 +48,21 @@ task name_the_slope {
   router.replace("?slope={@home.code()}")
 }
 
+live is_unreadable = @saved.is_unreadable or (@saved.found is none and @earlier.is_unreadable)
+
+// A move saves a new journal or else fails to. Either stops this, and the toast goes with it.
+task tell_of_an_unreadable_journal {
+  run while @is_unreadable and not @saved.has_failed
+
+  from = if @earlier.found is none { "" } else { " from an older copy" }
+  _ = await toasts.show_with_button(
+    "Your saved games couldn't be read, so the page has started afresh{from}.",
+    "OK",
+    kind: :warning,
+    duration: 0s,
+  )
+}
+
 // After a crash, the journal comes back a moment after the page has opened.
 fn return_to_the_last_move() {
   if @has_chosen or Storage.get(:local, "stamp") != @stamp_at_opening { return }

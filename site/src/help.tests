@@ -1,6 +1,7 @@
 // What the page says about finding vents.
 import test_tabs { css }
-import ./player { aim, bury, open_slope, probe, text_of }
+import ./levels { Level }
+import ./player { aim, bury, open_slope, probe, probe_button, text_of }
 
 with test_tabs
 
@@ -17,4 +18,23 @@ test "on a slope where a vent makes no peak, the player is warned, and can flag 
 
   bury(tab, 200, 20)
   expect text_of(tab, ".won small") == "3 of 3 flagged to within 20 cm"
+}
+
+test "on every level, the first steps and the help both warn of a shoulder" {
+  set_time_limit(120s)
+  tab = open_slope("{each(1..=5)}-24")
+  expect tab.has_text(css(".first-steps"), warning)
+  tab.click("How to play")
+  expect tab.has_text(css(".help"), warning)
+}
+
+test "wherever there are several vents, the warning stays by the flags throughout the search" {
+  set_time_limit(120s)
+  level = Level.all[each(0..Level.all.size)]
+  tab = open_slope("{level.number()}-24")
+  expect tab.has_text(css(".controls"), warning) == (level.vents > 1)
+  for button in [probe_button, "Flag a vent"] {
+    tab.click(button)
+    expect tab.has_text(css(".controls"), warning) == (level.vents > 1)
+  }
 }

@@ -59,6 +59,13 @@ test "every address has a slope, with the ground and the safe spots that it has 
     for seed in 0..10_000 {
       slope = slope_at(Address { level, seed })
       expect slope.safe_spots.size >= 8
+
+      // The page promises that vents are at least 1 m apart.
+      vents = slope.ground.vents
+      for i in 1..vents.size {
+        expect vents[i].mouth.along - vents[i - 1].mouth.along >= 100
+      }
+
       print.add_ground(slope.ground)
       for spot in slope.safe_spots { print.add([spot.along, spot.depth]) }
     }

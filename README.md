@@ -8,8 +8,10 @@ all day.
 1. **Aim** by pointing at the ash, or with the sliders or the arrow keys. Choose an hour, and probe.
 2. **Take away the sun.** Probe at an hour when it adds nothing at that depth, or probe one spot at
    two hours to measure it. The notebook and the chart show what your readings prove.
-3. **Flag the vents and bury the egg.** The real temperatures are revealed, and pulse through the
-   incubation. Afterward you can look at any spot, at any hour.
+3. **Flag the vents.** They're at least 1 m apart, and one that's near a stronger one may show only
+   as a shoulder in the steady heat.
+4. **Bury the egg.** The real temperatures are revealed, and pulse through the incubation. Afterward
+   you can look at any spot, at any hour.
 
 There are five levels, with 10,000 slopes each. A slope has three feathers to win: for hatching the
 egg, for flagging every vent to within 20 cm, and for hatching it within 5 cm of the shallowest safe
@@ -25,10 +27,6 @@ It's written in Stet, whose pages are experimental. This one has been tried only
 
 ## Questions for the owner
 
-- **Should every vent make a peak of its own?** The page says to flag a vent where the steady heat
-  is highest, but a weak vent beside a strong one may have no peak within 20 cm. Along the deepest
-  row that's all ash, that's so on 10% of Crater Rim's slopes, 1% of Palm Shade's and 0.2% of Twin
-  Vents'. The help could warn of it. Leaving those slopes out would change what old links open.
 - **Should there be a list of saved games?** A level's button returns only to the slope that was
   last played there, and only if it's unfinished. Any other game needs its link, or Back. The
   oldest of 100 is forgotten without a word, even if it's unfinished.
@@ -75,9 +73,9 @@ The compiler checks these:
 These are only tested:
 
 - **A link or a saved game always opens the same slope.** The ground and safe spots of all 50,000
-  addresses are compared with recorded fingerprints, and each has at least eight safe spots. So are
-  the temperatures of 250 slopes. The levels' readings and one saved journal are recorded too
-  (`links.tests`).
+  addresses are compared with recorded fingerprints, and so are the temperatures of 250 slopes. Each
+  slope has at least eight safe spots, and its vents at least 1 m apart. The levels' readings and
+  one saved journal are recorded too (`links.tests`).
 - The model of the heat: that the sun's wave is a cosine that lags and fades with depth, and how a
   vent's heat and a palm's shade spread. The proofs take its temperatures as given, and likewise
   which spots can be dug.

@@ -33,6 +33,7 @@
 }
 
 .flagged { width: 50%; margin: -2px 0 0; font-size: 0.75rem; text-align: center; color: var(--muted-foreground) }
+.shoulder { margin: 0; font-size: 0.75rem; color: var(--muted-foreground) }
 .finding { min-height: 3lh; margin: 0 }
 
 @media (min-width: 901px) {

@@ -58,6 +58,7 @@ pub view Controls() {
     </div>
     <p class="flagged">{words.flagged(play.game)}</p>
     <p class="finding" role="status">{words.finding(play.notes, play.aim, play.hour)}</p>
+    if play.game.vent_count() > 1 { <p class="shoulder">{words.shoulder_warning}</p> }
   </section>
 }
 

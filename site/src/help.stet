@@ -25,7 +25,8 @@ pub view Help() {
       <section>
         <h3>"Two kinds of heat"</h3>
         <p>
-          "Vents in the rock give steady heat, which is greatest straight above them and grows with depth."
+          "Vents in the rock give steady heat, which is greatest straight above them and grows with depth. "
+          {words.shoulder_warning}
         </p>
         <p>
           "The sun's warmth sinks 5 cm an hour, and halves about every 13 cm. So 55 cm down, the "

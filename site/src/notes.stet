@@ -85,7 +85,10 @@ pub view FirstSteps() {
         <b>"Take away the sun."</b>
         " Probe when it adds nothing, or probe one spot at two hours to measure it."
       </li>
-      <li><b>"Flag each vent,"</b>" where the steady heat at one depth is highest."</li>
+      <li>
+        <b>"Flag each vent,"</b>
+        " where the steady heat at one depth is highest. {words.shoulder_warning}"
+      </li>
       <li><b>"Bury the egg"</b>" as shallow as is safe. The chick has to dig itself out."</li>
     </ol>
   </section>

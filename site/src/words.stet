@@ -71,6 +71,8 @@ pub fn flagged(game: Game) -> Text {
   "{game.flags.size} of {game.vent_count().with_noun("vent", "vents")} flagged"
 }
 
+pub const shoulder_warning = "A vent near a stronger one may show only as a shoulder, with no peak of its own. Vents are at least 1 m apart."
+
 pub fn before_burying(game: Game, spot: Spot) -> Text {
   known = judgment(Notebook.of(game).verdict(spot))
   unflagged = game.vent_count() - game.flags.size

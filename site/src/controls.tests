@@ -46,3 +46,10 @@ test "the aim rides over thin ash, and comes back to its depth" {
   tab.type("Along", "210")
   expect tab.value("Depth") == "70"
 }
+
+test "a spot that has just felt too hot isn't called too cold" {
+  tab = open_slope("5-77")
+  probe(tab, 400, 5, 14)
+  expect text_of(tab, ".finding")
+    == "You felt 37.9° at 14:00. The steady heat here is 22.5° to 31.8°. It gets both too hot and too cold for an egg."
+}

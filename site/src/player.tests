@@ -59,7 +59,9 @@ pub fn open_after_crash(tab: BrowserTab, address: Str, meanwhile: fn()) {
   for key, text in kept { tab.store(:unsent, key, text) }
 }
 
-pub fn crash(tab: BrowserTab) { open_after_crash(tab, tab.address(), () => {}) }
+pub fn crash(tab: BrowserTab) {
+  open_after_crash(tab, tab.address(), () => {})
+}
 
 pub fn text_of(tab: BrowserTab, selector: Str) -> Text { tab.texts(css(selector)).join(" | ") }
 

@@ -109,6 +109,15 @@ pub proof fn never_misleads(game: Game, spot: Spot) {
   prove hatches(ground.rhythm(spot)) == (hatching.fate(ground, spot) == :hatched)
 }
 
+// A spot that has felt too hot is never just called cold, or the reverse.
+pub proof fn agrees_with_the_beak(game: Game, reading: Reading) {
+  require game.readings.has(reading)
+
+  spec verdict = Notebook.of(game).verdict(reading.spot)
+  claim if reading.felt > 350 { verdict != :cold }
+  claim if reading.felt < 320 { verdict != :hot }
+}
+
 spec fn has_probed(game: Game, spot: Spot) -> Bool {
   game.readings.any(reading => reading.spot == spot)
 }

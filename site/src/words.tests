@@ -1,3 +1,6 @@
+import ./island { Address }
+import ./levels { Level }
+import ./reasoning { Day, for_each_search, possible_days }
 import ./samples { at, game_on, one_vent }
 
 test "temperatures, times and places read plainly" {
@@ -38,4 +41,37 @@ test "each verdict is put in its own words" {
     "It leaves the hatching range for some of the day.",
     "You haven't probed this spot.",
   ]
+}
+
+fn sentence_for(days: [Day]) -> Text {
+  if days.all(day => not day.gets_hot and not day.gets_cold) {
+    return "An egg would be safe all day."
+  }
+
+  if days.any(day => not day.gets_hot and not day.gets_cold) {
+    return "It may be safe, depending on how strong the sun is."
+  }
+
+  if days.all(day => day.gets_hot and day.gets_cold) {
+    return "It gets both too hot and too cold for an egg."
+  }
+
+  if days.all(day => day.steady < 320) { return "This spot is too cold for an egg." }
+  if days.all(day => day.steady > 350) { return "This spot is too hot for an egg." }
+  "It leaves the hatching range for some of the day."
+}
+
+test "what's said of a spot is just what its readings prove" {
+  set_time_limit(120s)
+  var said = Set<Text>()
+  for level in Level.all {
+    for_each_search(Address { level, seed: 77 }, (game, spot) => {
+      sentence = sentence_for(possible_days(game, spot))
+      expect finding(Notebook.of(game), spot, 0).ends_with(sentence)
+      expect before_burying(game, spot).starts_with(sentence)
+      said.add(sentence)
+    })
+  }
+
+  expect said.size == 6
 }

@@ -54,8 +54,9 @@ These are proved, for every call that returns:
   asks before it buries the egg (`app.stet`, by Stet's experimental model of a page).
 - **The notebook never misleads.** A spot that it calls safe is safe, and one that it rules out
   isn't. One that it calls too cold has a steady heat under 32 °C, and one that it calls too hot has
-  one over 35 °C. Each probed spot's range of steady heat contains the real one, and the real sun is
-  always among those that it thinks possible (`notebook.stet`).
+  one over 35 °C. One that it says gets both too hot and too cold does, and one that has felt too
+  hot is never just called cold, or the reverse. Each probed spot's range of steady heat contains
+  the real one, and the real sun is always among those that it thinks possible (`notebook.stet`).
 - **The notebook narrows things down.** At a spot's two quiet hours the sun adds nothing. One reading
   then, or two that are twelve hours apart, give the steady heat exactly. Once the sun is known, no
   probed spot is left in doubt. That two shallow readings measure the sun is only tested.

@@ -5,9 +5,9 @@
 // it explains all the readings.
 import ./game { Game, Reading }
 import ./ground { Ground, Terrain }
-import ./hatching
+import ./hatching { Fate }
 import ./sun { Rhythm, Strength }
-import ./units { Hour, Spot, Tenths }
+import ./units { Hour, Spot, Tenths, minutes_per_day }
 
 const strengths: List<Strength> = [8, 9, 10, 11, 12, 13, 14, 15, 16, 17, 18, 19, 20]
 
@@ -51,22 +51,23 @@ pub fn Notebook.possible_days(self, spot: Spot) -> List<Rhythm> {
   @possible_suns().map(strength => @day_given(reading, strength))
 }
 
-// An egg fails in the last three. A `changeable` spot may be right for part of the day.
-pub type Verdict = untested | safe | doubtful | cold | hot | changeable
+// An egg fails in the last four. A `changeable` spot may be right for part of the day.
+pub type Verdict = untested | safe | doubtful | hot_and_cold | cold | hot | changeable
 
 pub fn Notebook.verdict(self, spot: Spot) -> Verdict {
   days = @possible_days(spot)
   if days.is_empty() { return :untested }
   if days.all(hatches) { return :safe }
   if days.any(hatches) { return :doubtful }
+  if days.all(day => fate_in(day) == :too_changeable) { return :hot_and_cold }
   if days.all(day => day.steady < hatching.lowest) { return :cold }
   if days.all(day => day.steady > hatching.highest) { return :hot }
   :changeable
 }
 
-fn hatches(day: Rhythm) -> Bool {
-  hatching.fate_between(day.coolest(), day.warmest()) == :hatched
-}
+fn fate_in(day: Rhythm) -> Fate { hatching.fate_between(day.coolest(), day.warmest()) }
+
+fn hatches(day: Rhythm) -> Bool { fate_in(day) == :hatched }
 
 // Whatever has been ruled out, the real sun and a probed spot's real day are still possible.
 pub proof fn keeps_the_truth(game: Game, spot: Spot) {
@@ -98,15 +99,21 @@ pub proof fn never_misleads(game: Game, spot: Spot) {
   spec verdict = Notebook.of(game).verdict(spot)
   spec is_safe = hatching.is_safe_all_day(ground, spot)
   claim if verdict == :safe { is_safe }
-  claim if verdict is :cold | :hot | :changeable { not is_safe }
+  claim if verdict is :hot_and_cold | :cold | :hot | :changeable { not is_safe }
   claim (verdict == :untested) == not has_probed(game, spot)
 
   // Nor does it send a player toward the vents who should move away from them, or the reverse.
   claim if verdict == :cold { ground.steady_heat(spot) < 320 }
   claim if verdict == :hot { ground.steady_heat(spot) > 350 }
+  claim if verdict == :hot_and_cold { gets_hot_and_cold(ground, spot) }
 
   keeps_the_truth(game, spot)
-  prove hatches(ground.rhythm(spot)) == (hatching.fate(ground, spot) == :hatched)
+  prove fate_in(ground.rhythm(spot)) == hatching.fate(ground, spot)
+}
+
+spec fn gets_hot_and_cold(ground: Ground, spot: Spot) -> Bool {
+  (any minute in 0..minutes_per_day { ground.temperature(spot, minute) > 350 })
+    and any minute in 0..minutes_per_day { ground.temperature(spot, minute) < 320 }
 }
 
 // A spot that has felt too hot is never just called cold, or the reverse.
@@ -116,6 +123,26 @@ pub proof fn agrees_with_the_beak(game: Game, reading: Reading) {
   spec verdict = Notebook.of(game).verdict(reading.spot)
   claim if reading.felt > 350 { verdict != :cold }
   claim if reading.felt < 320 { verdict != :hot }
+
+  spans_the_reading(Notebook.of(game), reading)
+}
+
+proof fn spans_the_reading(notebook: Notebook, reading: Reading) {
+  require notebook.readings.has(reading)
+  claim every day in notebook.possible_days(reading.spot) {
+    day.coolest() <= reading.felt <= day.warmest()
+  }
+
+  if notebook.readings.first_where(it => it.spot == reading.spot) is some(first) {
+    prove every strength in notebook.possible_suns() {
+      notebook.day_given(first, strength).coolest()
+        <= reading.felt
+        <= notebook.day_given(first, strength).warmest()
+    } by {
+      prove notebook.allows(strength)
+      prove notebook.day_given(first, strength) == notebook.day_given(reading, strength)
+    }
+  }
 }
 
 spec fn has_probed(game: Game, spot: Spot) -> Bool {
@@ -243,8 +270,11 @@ pub proof fn settles_every_spot(game: Game, spot: Spot) {
   spec ground = game.ground()
   spec verdict = Notebook.of(game).verdict(spot)
   claim (verdict == :safe) == hatching.is_safe_all_day(ground, spot)
-  claim (verdict == :cold) == (ground.steady_heat(spot) < 320)
-  claim (verdict == :hot) == (ground.steady_heat(spot) > 350)
+  claim (verdict == :hot_and_cold) == gets_hot_and_cold(ground, spot)
+  claim (verdict == :cold)
+    == (ground.steady_heat(spot) < 320 and not gets_hot_and_cold(ground, spot))
+  claim (verdict == :hot)
+    == (ground.steady_heat(spot) > 350 and not gets_hot_and_cold(ground, spot))
   claim verdict != :doubtful
 
   keeps_the_truth(game, spot)

@@ -31,7 +31,7 @@ test "two readings of one spot measure the sun, which settles every other spot" 
   shallow = at(0, 5)
   expect after([(shallow, 14), (shallow, 2)]).possible_suns() == [10]
   probes: List<(Spot, Hour)> = [(nest, 20), (shallow, 14), (shallow, 2)]
-  expect after(probes, strength: 10).verdict(nest) == :changeable
+  expect after(probes, strength: 10).verdict(nest) == :hot_and_cold
   expect after(probes, strength: 9).verdict(nest) == :safe
 }
 

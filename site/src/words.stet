@@ -59,12 +59,13 @@ pub fn finding(notebook: Notebook, spot: Spot, hour: Hour) -> Text {
 }
 
 table judgment(verdict: Verdict) -> Str {
-  :untested   => "You haven't probed this spot."
-  :safe       => "An egg would be safe all day."
-  :doubtful   => "It may be safe, depending on how strong the sun is."
-  :cold       => "This spot is too cold for an egg."
-  :hot        => "This spot is too hot for an egg."
-  :changeable => "It leaves the hatching range for some of the day."
+  :untested     => "You haven't probed this spot."
+  :safe         => "An egg would be safe all day."
+  :doubtful     => "It may be safe, depending on how strong the sun is."
+  :hot_and_cold => "It gets both too hot and too cold for an egg."
+  :cold         => "This spot is too cold for an egg."
+  :hot          => "This spot is too hot for an egg."
+  :changeable   => "It leaves the hatching range for some of the day."
 }
 
 pub fn flagged(game: Game) -> Text {

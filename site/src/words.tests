@@ -29,15 +29,16 @@ test "an egg that's both too hot and too cold is told both" {
 
 test "each verdict is put in its own words" {
   var game = game_on(one_vent(sun: 10), readings: 9)
-  for spot in [at(0, 60), at(200, 60), at(130, 60), at(200, 35)] { _ = game.probe(spot, 14) }
+  probed = [at(0, 60), at(200, 60), at(130, 60), at(200, 35), at(180, 35)]
+  for spot in probed { _ = game.probe(spot, 14) }
   expect before_burying(game, at(200, 35)).starts_with("It may be safe, depending on")
   for hour in [14, 2] { _ = game.probe(at(0, 5), hour) }
   expect game.toggle_flag(200)
-  spots = [at(0, 60), at(200, 60), at(130, 60), at(200, 35), at(10, 60)]
-  expect spots.map(spot => before_burying(game, spot)) == [
+  expect (probed[..] + [at(10, 60)]).map(spot => before_burying(game, spot)) == [
     "This spot is too cold for an egg.",
     "This spot is too hot for an egg.",
     "An egg would be safe all day.",
+    "It gets both too hot and too cold for an egg.",
     "It leaves the hatching range for some of the day.",
     "You haven't probed this spot.",
   ]

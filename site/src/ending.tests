@@ -95,3 +95,10 @@ test "a shallow egg is lost to the sun, and afterward any spot's day can be seen
   expect text_of(tab, ".day h2") == "A day at this spot"
   expect text_of(tab, ".tick") == "32.0° | 35.0° | 45.7°"
 }
+
+test "a failed egg that lay shallow enough isn't told that it met the goal" {
+  tab = open_slope("5-77")
+  bury(tab, 200, 20)
+  expect text_of(tab, ".ending li:last-child")
+    == "Missed: Spare the chick a long dig Hatch at 35 cm or less. Yours didn't hatch."
+}

@@ -29,7 +29,8 @@ pub fn possible_days(game: Game, spot: Spot) -> List<Day> {
 fn fitting(game: Game, spot: Spot, strength: Strength) -> List<Rhythm> {
   sun_alone = game.terrain().sun_rhythm(spot, strength)
   here = game.readings.filter(reading => reading.spot == spot)
-  List.filled_by(1000, steady => Rhythm { ..sun_alone, steady })
+  List
+    .filled_by(1000, steady => Rhythm { ..sun_alone, steady })
     .filter(rhythm => here.all(reading => rhythm.at(reading.hour * 60) == reading.felt))
 }
 

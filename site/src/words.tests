@@ -76,3 +76,19 @@ test "what's said of a spot is just what its readings prove" {
 
   expect said.size == 6
 }
+
+fn numbers_in(text: Str) -> List<Int> { text.words().list().filter_map(word => word.to_int()) }
+
+test "wherever an egg is buried, a feather's numbers meet its goal just when it's won" {
+  slope = island.slope_at(Address { level: Level.all[each(0..Level.all.size)], seed: 77 })
+  for spot in hatching.diggable_spots(slope.ground.terrain) {
+    var game = Game(slope, 0)
+    expect game.toggle_flag(spot.along) and game.bury(spot)
+    outcome = score.outcome(game) else panic("the egg is buried")
+    vents = numbers_in(vents_detail(outcome))
+    expect (vents[0] == vents[1]) == outcome.has_found_all()
+    climb = numbers_in(climb_detail(outcome))
+    expect (climb is [goal, depth] and depth <= goal) == outcome.is_easy_climb()
+    expect climb_detail(outcome).ends_with("Yours lay at {spot.depth} cm.") == outcome.is_hatched()
+  }
+}

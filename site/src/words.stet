@@ -124,5 +124,6 @@ pub fn vents_detail(outcome: Outcome) -> Text {
 }
 
 pub fn climb_detail(outcome: Outcome) -> Text {
-  "Hatch at {outcome.shallowest_safe + score.depth_tolerance} cm or less. Yours lay at {outcome.nest.depth} cm."
+  yours = if outcome.is_hatched() { "lay at {outcome.nest.depth} cm" } else { "didn't hatch" }
+  "Hatch at {outcome.shallowest_safe + score.depth_tolerance} cm or less. Yours {yours}."
 }

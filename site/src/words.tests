@@ -24,7 +24,7 @@ test "an egg that's both too hot and too cold is told both" {
   expect story(outcome)
     == "Each day the nest rose to 37.5° at 17:00, and fell to 29.5° at 05:00. The sun reaches too strongly here for any egg."
   expect vents_detail(outcome) == "1 of 3 flagged to within 20 cm"
-  expect climb_detail(outcome) == "Hatch at 50 cm or less. Yours lay at 20 cm."
+  expect climb_detail(outcome) == "Hatch at 50 cm or less. Yours didn't hatch."
 }
 
 test "each verdict is put in its own words" {

@@ -1,6 +1,11 @@
 // The marks that tell a safe spot from one that's in doubt or ruled out.
 import test_tabs { BrowserTab, css, wait }
-import ./player { aim, open_slope, point_of, probe, text_of }
+import ./game { Game }
+import ./island { Address }
+import ./levels { Level }
+import ./player { aim, bury, open_slope, point_of, probe, text_of }
+import ./reasoning { Day, possible_days }
+import ./samples { at }
 
 with test_tabs
 
@@ -56,4 +61,77 @@ test "a spot that's ruled out doesn't look like a safe one of the same steady he
     == [safe, ruled_out, ruled_out, ruled_out]
   aim(tab, 130, 45)
   expect text_of(tab, ".finding").ends_with("It gets both too hot and too cold for an egg.")
+}
+
+fn proved_by(days: [Day]) -> Str {
+  deadly = days.count(day => day.gets_hot or day.gets_cold)
+  if deadly == 0 { return safe }
+  if deadly == days.size { ruled_out } else { in_doubt }
+}
+
+test "after each reading, every probed spot is marked with just what has been proved" {
+  set_time_limit(120s)
+  address = Address { level: Level.all[each(0..Level.all.size)], seed: 77 }
+  slope = island.slope_at(address)
+  var game = Game(slope, 6)
+  tab = open_sharp(address.code())
+
+  // Spots that are really safe come first, and the sun is measured last.
+  (first, last) = (slope.safe_spots[0], slope.safe_spots[slope.safe_spots.size - 1])
+  over_a_vent = at(slope.ground.vents[0].mouth.along, 20)
+  var seen = Set<Text>()
+  for (spot, hour) in [
+    (first, 4),
+    (last, 21),
+    (over_a_vent, 17),
+    (at(390, 5), 14),
+    (at(390, 5), 2),
+  ] {
+    probe(tab, spot.along, spot.depth, hour)
+    expect game.probe(spot, hour) is not none
+    wait(1s)
+    for i, reading in game.readings {
+      proved = proved_by(possible_days(game, reading.spot))
+      expect on_picture(tab, reading.spot.along, reading.spot.depth) == proved
+      expect in_notebook(tab, i + 1) == proved
+      seen.add(proved)
+    }
+  }
+
+  expect seen.size == 3
+}
+
+test "each mark has a shape of its own, which is explained wherever it's used" {
+  tab = open_slope("1-4821")
+  for (along, depth, hour) in [(100, 50, 5), (130, 45, 4), (100, 40, 3)] {
+    probe(tab, along, depth, hour)
+  }
+
+  names: List<Text> = [safe, in_doubt, ruled_out]
+  shapes = names.map(name => tab.attribute(css("tbody [aria-label='{name}'] polygon"), "points"))
+  expect Set.of(shapes).size == 3
+  for place in ["figcaption", ".notes"] {
+    expect tab.texts(css("{place} .marks li")) == names
+    for i, shape in shapes {
+      expect tab.attribute(css("{place} .marks li:nth-child({i + 1}) polygon"), "points") == shape
+    }
+  }
+
+  // The picture's beads go when the egg is buried, and the notebook stays.
+  bury(tab, 100, 50)
+  expect tab.texts(css(".marks li")) == names and in_notebook(tab, 2) == in_doubt
+}
+
+test "the notebook's widest rows fit beside their marks, on a desktop and on a phone" {
+  tab = open_slope("5-77")
+  probe(tab, 400, 5, 14)
+  probe(tab, 200, 30, 9)
+  for width in [1280, 360] {
+    tab.resize(width, 800)
+    (notes, icons) = (tab.bounding_box(css(".notes")), tab.bounding_boxes(css("tbody svg")))
+    expect icons.size == 2
+    for box in icons + tab.bounding_boxes(css("tbody b")) {
+      expect box.x + box.width <= notes.x + notes.width - 14.0
+    }
+  }
 }

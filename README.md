@@ -7,7 +7,8 @@ all day.
 
 1. **Aim** by pointing at the ash, or with the sliders or the arrow keys. Choose an hour, and probe.
 2. **Take away the sun.** Probe at an hour when it adds nothing at that depth, or probe one spot at
-   two hours to measure it. The notebook and the chart show what your readings prove.
+   two hours to measure it. The notebook and the chart show what your readings prove. A probed spot
+   is marked with a disc if it's safe, a triangle if it's in doubt, and a cross if it's ruled out.
 3. **Flag the vents.** They're at least 1 m apart, and one that's near a stronger one may show only
    as a shoulder in the steady heat.
 4. **Bury the egg.** The real temperatures are revealed, and pulse through the incubation. Afterward
@@ -57,6 +58,9 @@ These are proved, for every call that returns:
   one over 35 °C. One that it says gets both too hot and too cold does, and one that has felt too
   hot is never just called cold, or the reverse. Each probed spot's range of steady heat contains
   the real one, and the real sun is always among those that it thinks possible (`notebook.stet`).
+- **A spot's mark is true.** Every probed spot has one. A spot that's marked safe is safe, one that's
+  ruled out isn't, and none is in doubt once the sun is known (`notebook.stet`). Drawing the right
+  shape for it is only tested.
 - **The notebook narrows things down.** At a spot's two quiet hours the sun adds nothing. One reading
   then, or two that are twelve hours apart, give the steady heat exactly. Once the sun is known, no
   probed spot is left in doubt. That two shallow readings measure the sun is only tested.
@@ -118,7 +122,7 @@ It's all in site/src.
 |-|-|
 | The rules, with no vars or views | `units`, `sun`, `ground`, `hatching`, `game`, `notebook`, `score`, `levels`, `island`, `journal` |
 | The state | `travel` for the slope and its saved game, `play` for the aim and the time-lapse, and `keys` |
-| The views | `app`, `stage`, `day`, `controls`, `notes`, `incubating`, `ending`, `trail`, `help` |
+| The views | `app`, `stage`, `day`, `controls`, `notes`, `marks`, `incubating`, `ending`, `trail`, `help` |
 | Their words, layout and timing | `words`, `chart`, `lapse` |
 | The canvas | `paint/`, beginning with `scene` |
 

@@ -3,6 +3,7 @@ import icons { Icon }
 import widgets/dialog
 import widgets/shortcuts
 import ./keys
+import ./marks { MarkKey }
 import ./score
 import ./words
 
@@ -42,6 +43,8 @@ pub view Help() {
           "The sun's strength differs from slope to slope. Probe a shallow spot at its warmest and "
           "its coolest, and the notebook works it out."
         </p>
+        <p>"A probed spot's color is its steady heat, and its shape is what your readings prove:"</p>
+        <MarkKey/>
       </section>
       <section>
         <h3>"Three feathers"</h3>

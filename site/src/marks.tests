@@ -1,6 +1,7 @@
 // The marks that tell a safe spot from one that's in doubt or ruled out.
 import test_tabs { BrowserTab, css, wait }
 import ./game { Game }
+import ./hatching
 import ./island { Address }
 import ./levels { Level }
 import ./player { aim, bury, open_slope, point_of, probe, text_of }
@@ -73,20 +74,20 @@ test "after each reading, every probed spot is marked with just what has been pr
   set_time_limit(120s)
   address = Address { level: Level.all[each(0..Level.all.size)], seed: 77 }
   slope = island.slope_at(address)
-  var game = Game(slope, 6)
+  var game = Game(slope, 5)
   tab = open_sharp(address.code())
 
-  // Spots that are really safe come first, and the sun is measured last.
-  (first, last) = (slope.safe_spots[0], slope.safe_spots[slope.safe_spots.size - 1])
+  // A spot that one reading leaves in doubt comes first, and the sun is measured last.
+  unsure = hatching.diggable_spots(slope.ground.terrain).first_where(spot => {
+    var trial = Game(slope, 1)
+    trial.probe(spot, 4) is not none and proved_by(possible_days(trial, spot)) == in_doubt
+  }) else panic("some spot is left in doubt")
+
+  really_safe = slope.safe_spots[slope.safe_spots.size - 1]
   over_a_vent = at(slope.ground.vents[0].mouth.along, 20)
+  probes = [(unsure, 4), (really_safe, 21), (over_a_vent, 17), (at(390, 5), 14), (at(390, 5), 2)]
   var seen = Set<Text>()
-  for (spot, hour) in [
-    (first, 4),
-    (last, 21),
-    (over_a_vent, 17),
-    (at(390, 5), 14),
-    (at(390, 5), 2),
-  ] {
+  for (spot, hour) in probes {
     probe(tab, spot.along, spot.depth, hour)
     expect game.probe(spot, hour) is not none
     wait(1s)

@@ -65,6 +65,18 @@ pub fn Notebook.verdict(self, spot: Spot) -> Verdict {
   :changeable
 }
 
+pub type Mark = safe | in_doubt | ruled_out
+
+// It's none for a spot that hasn't been probed.
+pub fn Notebook.mark(self, spot: Spot) -> Mark? {
+  match @verdict(spot) {
+    :untested => none
+    :safe => Mark.safe
+    :doubtful => Mark.in_doubt
+    :hot_and_cold | :cold | :hot | :changeable => Mark.ruled_out
+  }
+}
+
 fn fate_in(day: Rhythm) -> Fate { hatching.fate_between(day.coolest(), day.warmest()) }
 
 fn hatches(day: Rhythm) -> Bool { fate_in(day) == :hatched }
@@ -114,6 +126,21 @@ pub proof fn never_misleads(game: Game, spot: Spot) {
 spec fn gets_hot_and_cold(ground: Ground, spot: Spot) -> Bool {
   (any minute in 0..minutes_per_day { ground.temperature(spot, minute) > 350 })
     and any minute in 0..minutes_per_day { ground.temperature(spot, minute) < 320 }
+}
+
+// Every probed spot has a mark, which is true. Once the sun is known, none is in doubt.
+pub proof fn marks_truly(game: Game, spot: Spot) {
+  spec notebook = Notebook.of(game)
+  spec is_safe = hatching.is_safe_all_day(game.ground(), spot)
+  claim (notebook.mark(spot) is not none) == has_probed(game, spot)
+  claim match notebook.mark(spot) {
+    some(:safe) => is_safe
+    some(:in_doubt) => notebook.possible_suns().size > 1
+    some(:ruled_out) => not is_safe
+    none => true
+  }
+
+  never_misleads(game, spot)
 }
 
 // A spot that has felt too hot is never just called cold, or the reverse.

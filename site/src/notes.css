@@ -8,6 +8,9 @@ h2 { margin: 0; font-size: 1.05rem }
 .notes :global(tbody tr) { position: relative }
 .notes :global(tr:has([aria-current])) { background: #ffffff12 }
 
+.notes :global(.marks) { margin-bottom: 6px }
+.reading { display: flex; align-items: center; justify-content: space-between }
+
 /* The button covers its whole row. */
 .link::after { content: ""; position: absolute; inset: 0 }
 

@@ -1,6 +1,7 @@
 // The table of readings, and what they've shown about the sun.
 import fields
 import extra/data_table
+import ./marks { MarkIcon, MarkKey }
 import ./notebook { Notebook, Verdict }
 import ./play
 import ./units { Spot }
@@ -47,6 +48,7 @@ pub view Notes() {
       <h2>"Notebook"</h2>
       <p class="sun">{words.sun_strength(play.notes.possible_suns())}</p>
     </header>
+    <MarkKey/>
     <data_table.Table table={@table} label="Readings" cards={false}>
       view cell(row, field) { <Cell row={row} field={field}/> }
     </data_table.Table>
@@ -55,14 +57,17 @@ pub view Notes() {
 
 view Cell(row: Row, field: Str) {
   match field {
-    "number" => <button
-      class="link"
-      aria-label="Aim at reading {row.number}"
-      aria-current={if row.spot() == play.aim { "true" }}
-      on.click={play.aim_at(row.spot())}
-    >
-      "{row.number}"
-    </button>
+    "number" => <div class="reading">
+      if play.notes.mark(row.spot()) is some(mark) { <MarkIcon mark={mark}/> }
+      <button
+        class="link"
+        aria-label="Aim at reading {row.number}"
+        aria-current={if row.spot() == play.aim { "true" }}
+        on.click={play.aim_at(row.spot())}
+      >
+        "{row.number}"
+      </button>
+    </div>
     "along" => "{words.meters(row.along)}"
     "depth" => "{row.depth} cm"
     "hour" => "{words.clock(row.hour * 60)}"

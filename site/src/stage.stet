@@ -1,6 +1,7 @@
 // The canvas, the loop that paints it, and aiming with a pointer.
 import browser
 import ./keys
+import ./marks { MarkKey }
 import ./paint/frame { Frame }
 import ./paint/motion { Motion, Target }
 import ./paint/scene { Painter, Setup }
@@ -82,6 +83,7 @@ view SunKey() {
     <span><i class="warmth"></i>"The day's warmth, sinking"</span>
     <span><i class="chill"></i>"The night's chill"</span>
     <span>"The vents are hidden in the rock."</span>
+    <MarkKey/>
   </figcaption>
 }
 

@@ -1,8 +1,9 @@
 // What's drawn over the ground to help the player: the rulers, the readings and the aim.
 import browser
-import ../notebook { Notebook }
+import ../marks
+import ../notebook { Mark, Notebook }
 import ../units { Spot }
-import ./color { hex, lerp, ramp }
+import ./color { Color, hex, lerp, ramp }
 import ./frame { Frame }
 import ./heat_colors
 import ./labels { Box, Label }
@@ -38,10 +39,15 @@ pub fn paint_aim(pen: Pen, frame: Frame, aim: Spot) {
   ring(pen, x, y, 10.0, ink, 2.0)
 }
 
-// A probed spot is a bead in the color of its steady heat. The newest sinks in as it's dug.
+data Bead { x: F64, y: F64, color: Color, mark: Mark }
+
+// A probed spot is a bead in the color of its steady heat, and the shape of its mark. The newest
+// sinks in as it's dug.
 pub fn paint_readings(pen: Pen, frame: Frame, notebook: Notebook, dug: F64) {
+  var beads = List<Bead>()
   for i, reading in notebook.readings {
     steady = notebook.steady_heat(reading.spot) else continue
+    mark = notebook.mark(reading.spot) else continue
     (x, bottom) = frame.point(reading.spot)
     top = frame.y(x, 0.0)
     is_newest = i == notebook.readings.size - 1
@@ -49,10 +55,23 @@ pub fn paint_readings(pen: Pen, frame: Frame, notebook: Notebook, dug: F64) {
     line(pen, [(x, top), (x, y)], "rgb(16 12 18 / 0.4)", 3.0)
     color = heat_colors.of(steady.middle())
     glow(pen, x, y, 34.0 * frame.scale(), color, 0.6)
-    disc(pen, x, y, 5.5, color.css())
-    ring(pen, x, y, 5.5, ink, 1.2)
+    beads.push(Bead { x, y, color, mark })
     if is_newest and dug < 1.0 { paint_flying_ash(pen, x, top, dug) }
   }
+
+  // These come last, so that no neighbor's hole or glow hides a shape.
+  for bead in beads { paint_bead(pen, bead, bead_scale(frame)) }
+}
+
+// Beads shrink on a narrow picture, where neighbors would cover each other.
+fn bead_scale(frame: Frame) -> F64 { (frame.width / 600.0).clamp(0.65, 1.0) }
+
+fn paint_bead(pen: Pen, bead: Bead, scale: F64) {
+  corners = marks.shape(bead.mark).map(((x, y)) => (bead.x + x * scale, bead.y + y * scale))
+  rim = corners + [corners[0]]
+  line(pen, rim, "rgb(16 12 18 / 0.7)", 3.5 * scale)
+  polygon(pen, corners, bead.color.css())
+  line(pen, rim, ink, scale)
 }
 
 fn paint_flying_ash(pen: Pen, x: F64, y: F64, age: F64) {
@@ -64,7 +83,8 @@ fn paint_flying_ash(pen: Pen, x: F64, y: F64, age: F64) {
 }
 
 pub fn paint_labels(pen: Pen, frame: Frame, wanted: [Label]) {
-  var taken = wanted.map(label => Box.around(frame.point(label.spot), 10.0, 10.0))
+  size = 15.0 * bead_scale(frame)
+  var taken = wanted.map(label => Box.around(frame.point(label.spot), size, size))
   for label in wanted {
     bead = frame.point(label.spot)
     width = caption_width(pen, label.text, label_size) + 12.0

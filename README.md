@@ -52,7 +52,9 @@ These are proved, for every call that returns:
   the range, ends included (`hatching.stet`, `score.stet`).
 - **The ground stays hidden until the egg is buried.** Before then, a game tells only its terrain,
   how many vents it has, and the moves so far with what they felt (`game.stet`). The page always
-  asks before it buries the egg (`app.stet`, by Stet's experimental model of a page).
+  asks before it buries the egg, and the question names and describes the spot where the egg goes
+  (`app.stet`, by Stet's experimental model of a page). That the description comes from the game
+  that's on the screen is only tested.
 - **The notebook never misleads.** A spot that it calls safe is safe, and one that it rules out
   isn't. One that it calls too cold has a steady heat under 32 °C, and one that it calls too hot has
   one over 35 °C. One that it says gets both too hot and too cold does, and one that has felt too

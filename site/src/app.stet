@@ -17,8 +17,15 @@ import ./words
 claim never uses Storage.set except [travel.make]
 
 // Burying the egg is the only way to see the ground, and it's never done without asking.
+// The question names the egg's own spot, and tells what's known of that one.
 claim before travel.make(move) {
-  if move is :bury(_) { dialog.confirm returned true }
+  if move is :bury(nest) {
+    any words.before_burying(_, spot) returned known {
+      spot == nest and any dialog.confirm(question, detail) returned is_meant {
+        is_meant and question == "Bury the egg {words.place(nest)}?" and detail == known
+      }
+    }
+  }
 }
 
 view Page() {

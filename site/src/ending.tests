@@ -56,6 +56,24 @@ test "burying asks first, says what's known, and can be called off" {
   expect tab.is_enabled(probe_button) and tab.count(css(".ending")) == 0
 }
 
+test "the question before burying is about the egg's own spot, and not the newest reading's" {
+  set_time_limit(120s)
+  tab = open_slope()
+  probe(tab, 220, 60, 7)
+  probe(tab, 200, 35, 20)
+  probe(tab, 200, 35, 8)
+  for (along, depth, question, known) in [
+    (220, 60, "Bury the egg 2.2 m along, 60 cm down?", "This spot is too hot for an egg."),
+    (200, 35, "Bury the egg 2.0 m along, 35 cm down?", "An egg would be safe all day."),
+    (200, 60, "Bury the egg 2.0 m along, 60 cm down?", "You haven't probed this spot."),
+  ] {
+    aim(tab, along, depth)
+    tab.click("Bury the egg")
+    expect tab.is_visible(question) and tab.is_visible("{known} You still have 1 vent to flag.")
+    tab.click("Cancel")
+  }
+}
+
 test "the vent's heat is hidden until the egg is buried, and then drawn where it is" {
   tab = open_slope()
   tab.type("Hour", "13")

@@ -43,7 +43,9 @@ pub view Help() {
           "The sun's strength differs from slope to slope. Probe a shallow spot at its warmest and "
           "its coolest, and the notebook works it out."
         </p>
-        <p>"A probed spot's color is its steady heat, and its shape is what your readings prove:"</p>
+        <p>
+          "A probed spot's color is its steady heat, and its shape is what your readings prove:"
+        </p>
         <MarkKey/>
       </section>
       <section>

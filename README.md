@@ -100,8 +100,11 @@ These are only tested:
 - That a click or a key makes one move, the right one, and on the slope that the address names.
 - All that the page shows. Page tests compare its sentences, table, chart and some of the canvas's
   pixels with answers worked out by hand. On sample slopes, they see that no safe spot or vent is
-  drawn during the search, and that all are afterward. The canvas's labels are tested as text, and
-  are found in its pixels, but their digits aren't read back.
+  drawn during the search, and that all are afterward. The text and place of the canvas's labels and
+  rulers are read back as they're handed to the browser (`numbers.tests`), and the labels are found
+  in its pixels. Each spot's sentence and the shape of its mark are compared with a slow model of
+  what readings prove (`reasoning.tests`), which includes saying "both too hot and too cold"
+  whenever that's proved.
 
 Nothing stops a player who sets out to cheat. The slope is made in the browser, and clearing its
 storage or using another gives a fresh try. Nor does a browser lock its storage, so if two tabs move

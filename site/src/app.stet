@@ -7,11 +7,14 @@ import ./help { Help, HelpButton }
 import ./incubating { Incubating }
 import ./keys
 import ./notes { FirstSteps, Notes }
+import ./paint/pen { CanvasLettering, Lettering }
 import ./play
 import ./stage { Stage }
 import ./trail { Brief, Trail }
 import ./travel
 import ./words
+
+with Lettering = CanvasLettering {}
 
 // The saved game changes only by a move, so no handler can wipe it and give the readings back.
 claim never uses Storage.set except [travel.make]

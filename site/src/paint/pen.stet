@@ -58,7 +58,16 @@ pub fn caption(pen: Pen, text: Str, x: F64, y: F64, fill: Str, size: Int = 12) {
   pen.text_align = :center
   pen.text_baseline = :middle
   pen.fill_style = fill
-  pen.fill_text(text, x, y)
+  Lettering.write(pen, text, x, y)
+}
+
+// All the picture's writing goes through here, so that a test can read it.
+pub port Lettering { write(pen: Pen, text: Str, x: F64, y: F64) }
+
+pub data CanvasLettering {}
+
+pub CanvasLettering is Lettering {
+  fn write(self, pen: Pen, text: Str, x: F64, y: F64) { pen.fill_text(text, x, y) }
 }
 
 pub fn caption_width(pen: Pen, text: Str, size: Int) -> F64 {

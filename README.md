@@ -26,14 +26,17 @@ moves on the last 100 slopes are kept in the browser, even if it crashes.
 
 It's written in Stet, whose pages are experimental. This one has been tried only in Chromium.
 
-## Questions for the owner
+## Its limits
 
-- **Should there be a list of saved games?** A level's button returns only to the slope that was
-  last played there, and only if it's unfinished. Any other game needs its link, or Back. The
-  oldest of 100 is forgotten without a word, even if it's unfinished.
-- **Does it matter that two tabs can lose a move?** A browser doesn't lock its storage, so of two
-  moves within a few milliseconds, one may be lost. Saving each slope apart would confine that to
-  two tabs on one slope.
+- **A vent may have no peak of its own.** Along the deepest row that's all ash, a weak vent has no
+  peak within 20 cm on 10% of Crater Rim's slopes, 1% of Palm Shade's and 0.2% of Twin Vents'. Those
+  slopes stay as they are, so that every link keeps its slope, and the page warns of a shoulder.
+- **There's no list of saved games.** A level's button returns only to the slope that was last
+  played there, and only if it's unfinished. Any other game needs its link, or Back.
+- **Only 100 games are saved.** A move on a 101st slope forgets the one that was played longest ago,
+  without a word, even if it's unfinished. The feathers that it won are kept.
+- **Two tabs that move at once can lose a move.** A browser doesn't lock its storage, so of two
+  moves within a few milliseconds, one may be lost.
 
 ## The rules that it keeps
 
@@ -107,8 +110,7 @@ These are only tested:
   whenever that's proved.
 
 Nothing stops a player who sets out to cheat. The slope is made in the browser, and clearing its
-storage or using another gives a fresh try. Nor does a browser lock its storage, so if two tabs move
-within a few milliseconds, one move may be lost.
+storage or using another gives a fresh try.
 
 ## Where the brief was silent
 

@@ -62,7 +62,9 @@ pub fn caption(pen: Pen, text: Str, x: F64, y: F64, fill: Str, size: Int = 12) {
 }
 
 // All the picture's writing goes through here, so that a test can read it.
-pub port Lettering { write(pen: Pen, text: Str, x: F64, y: F64) }
+pub port Lettering {
+  write(pen: Pen, text: Str, x: F64, y: F64)
+}
 
 pub data CanvasLettering {}
 

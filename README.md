@@ -12,12 +12,12 @@ all day.
 3. **Flag the vents.** They're at least 1 m apart, and one that's near a stronger one may show only
    as a shoulder in the steady heat.
 4. **Bury the egg.** The real temperatures are revealed, and pulse through the incubation. Afterward
-   you can look at any spot, at any hour.
+   you can look at any spot, at any hour. Your readings' beads stay on the picture.
 
-There are five levels, with 10,000 slopes each. A slope has three feathers to win: for hatching the
-egg, for flagging every vent to within 20 cm, and for hatching it within 5 cm of the shallowest safe
-depth. The page's address names the slope, so you can send it to a friend. Your best scores and your
-moves on the last 100 slopes are kept in the browser, even if it crashes.
+There are six levels, with 10,000 slopes each. On the first five, a slope has three feathers to win:
+for hatching the egg, for flagging every vent to within 20 cm, and for hatching it within 5 cm of the
+shallowest safe depth. The page's address names the slope, so you can send it to a friend. Your best
+scores and your moves on the last 100 slopes are kept in the browser, even if it crashes.
 
     stet run --watch    # serves it at http://127.0.0.1:8080
     stet prove          # proves the claims
@@ -25,6 +25,22 @@ moves on the last 100 slopes are kept in the browser, even if it crashes.
     stet release        # writes the site to site/dist
 
 It's written in Stet, whose pages are experimental. This one has been tried only in Chromium.
+
+## Laying Day
+
+The sixth level has slopes like Palm Shade's, 14 readings, three eggs and one day.
+
+- **The clock** runs from 06:00 through 05:00 next morning. A probe uses up its hour and every
+  earlier one, and the chosen hour moves to the next. You can look at a past hour, but not probe
+  then. The page asks before a wait that would leave fewer hours than readings, and never offers a
+  quiet hour that has passed. A double click takes one reading. Flags and eggs take no time.
+- **An egg** lies 40 cm down at most, and at least 50 cm along the slope from each of the others. It
+  can't be moved, changes no temperature and blocks no probe. The first two tell you nothing, and
+  the third ends the game.
+- **The feathers** are for hatching at least one egg, flagging every vent, and hatching all three. If
+  any egg fails, the page shows and names three nests that together would have worked. A slope is
+  kept only if it has three.
+- **The record** is the most readings that you've had left with all three hatched.
 
 ## Its limits
 
@@ -114,8 +130,8 @@ storage or using another gives a fresh try.
 
 ## Where the brief was silent
 
-- A probe is at a whole hour, on a grid of 10 cm by 5 cm. The hours can be taken in any order,
-  since every day is the same.
+- A probe is at a whole hour, on a grid of 10 cm by 5 cm. On the first five levels the hours can be
+  taken in any order, since every day is the same.
 - Repeating a probe costs a reading like any other, so the page asks first.
 - A vent is marked by its place along the slope, and there's one flag for each vent.
 - The heat is a plausible sketch, in tenths of a degree, and isn't measured from a real nest. The

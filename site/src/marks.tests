@@ -118,9 +118,45 @@ test "each mark has a shape of its own, which is explained wherever it's used" {
     }
   }
 
-  // The picture's beads go when the egg is buried, and the notebook stays.
   bury(tab, 100, 50)
-  expect tab.texts(css(".marks li")) == names and in_notebook(tab, 2) == in_doubt
+  for place in ["figcaption", ".notes"] { expect tab.texts(css("{place} .marks li")) == names }
+  expect in_notebook(tab, 2) == in_doubt
+}
+
+test "a bead stays on the revealed picture, even in the way of the chick or the label" {
+  set_time_limit(120s)
+  tab = open_sharp("1-4821")
+  for (depth, hour, felt) in [(40, 9, "29.3°"), (50, 5, "33.4°"), (40, 3, "31.3°")] {
+    probe(tab, 100, depth, hour)
+    expect text_of(tab, ".finding").starts_with("You felt {felt}") and tab.count(css("dialog")) == 0
+  }
+
+  probe(tab, 100, 60, 7)
+  bury(tab, 100, 50)
+  expect text_of(tab, ".story").starts_with("The nest stayed between 32.2° and 34.6°.")
+  wait(1s)
+  expect [40, 60].map(depth => on_picture(tab, 100, depth)) == [ruled_out, ruled_out]
+}
+
+test "afterward a bead is on a dark square, and has a safe spot's dot only if it's one" {
+  set_time_limit(120s)
+  tab = open_sharp("1-4821")
+  probe(tab, 130, 45, 4)
+  probe(tab, 100, 50, 23)
+  bury(tab, 300, 20)
+  wait(1s)
+  expect [1, 2].map(reading => in_notebook(tab, reading)) == [in_doubt, in_doubt]
+  expect on_picture(tab, 130, 45) == in_doubt
+
+  // The last of these is a safe spot that wasn't probed.
+  looks = [(130, 45), (100, 50), (70, 65)].map(((along, depth)) => {
+    (x, y) = point_of(tab, along, depth)
+    has_dot = tab.color_at(css("canvas"), x, y).r < 0x30
+    has_square = tab.color_at(css("canvas"), x + 7.0, y - 7.0).g < 80
+    (has_dot, has_square)
+  })
+
+  expect looks == [(false, true), (true, true), (true, false)]
 }
 
 test "the notebook's widest rows fit beside their marks, on a desktop and on a phone" {

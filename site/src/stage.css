@@ -23,6 +23,7 @@ figcaption {
 }
 
 span { display: flex; align-items: center; gap: 6px }
+.kept { display: flex; flex-wrap: wrap; gap: 2px 10px }
 i { width: 18px; height: 9px; border-radius: 2px }
 .warmth { background: #c9833c }
 .chill { background: #4577c4 }

@@ -93,5 +93,8 @@ view HeatKey() {
     <span><i class="right"></i>"{words.hatching_range()} at this hour"</span>
     <span><i class="hot"></i>"Too hot"</span>
     <span><i class="safe"></i>"Safe all day"</span>
+    if not play.game.readings.is_empty() {
+      <div class="kept">"Your readings:" <MarkKey/></div>
+    }
   </figcaption>
 }

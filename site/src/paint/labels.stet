@@ -21,14 +21,36 @@ fn Box.overlaps(self, other: Box) -> Bool {
 
 // Tries below, above, right and left. In a crowd there may be no room, and then the label is left
 // to the notebook.
-pub fn find_room(point: (F64, F64), width: F64, taken: [Box], canvas_width: F64) -> Box? {
-  (across, down) = (width / 2.0 + gap, label_height / 2.0 + gap)
+pub fn find_room(
+  point: (F64, F64),
+  width: F64,
+  taken: [Box],
+  canvas_width: F64,
+  clearance: F64 = gap,
+) -> Box? {
+  (across, down) = (width / 2.0 + clearance, label_height / 2.0 + clearance)
   [(0.0, down), (0.0, -down), (across, 0.0), (-across, 0.0)]
     .map(((dx, dy)) => Box.around((point.0 + dx, point.1 + dy), width, label_height))
     .first_where(
       box => width / 2.0 <= box.x <= canvas_width - width / 2.0
         and not taken.any(other => box.overlaps(other))
     )
+}
+
+// A label that has to be shown moves farther out until it has room.
+pub fn make_room(
+  point: (F64, F64),
+  width: F64,
+  taken: [Box],
+  canvas_width: F64,
+  clearance: F64,
+) -> Box {
+  for step in 0..20 {
+    farther = clearance + 6.0 * F64(step)
+    if find_room(point, width, taken, canvas_width, clearance: farther) is some(box) { return box }
+  }
+
+  Box.around((point.0, point.1 + clearance), width, label_height)
 }
 
 pub data Label { spot: Spot, text: Text }

@@ -21,3 +21,9 @@ test "after the search, the label follows the hour" {
   ground = one_vent()
   expect [8, 20].map(hour => for_ending(ground, at(200, 35), hour * 60).text) == ["31.9°", "35.1°"]
 }
+
+test "a label that has to be shown moves out of a crowd" {
+  crowd = Box.around((100.0, 100.0), 99.0, 99.0)
+  expect make_room((100.0, 100.0), 40.0, [], 400.0, 20.0).y == 128.5
+  expect make_room((100.0, 100.0), 40.0, [crowd], 400.0, 20.0).y == 158.5
+}

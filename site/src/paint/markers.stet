@@ -46,21 +46,43 @@ data Bead { x: F64, y: F64, color: Color, mark: Mark }
 pub fn paint_readings(pen: Pen, frame: Frame, notebook: Notebook, dug: F64) {
   var beads = List<Bead>()
   for i, reading in notebook.readings {
-    steady = notebook.steady_heat(reading.spot) else continue
-    mark = notebook.mark(reading.spot) else continue
-    (x, bottom) = frame.point(reading.spot)
+    bead = bead_at(frame, notebook, reading.spot) else continue
+    (x, bottom) = (bead.x, bead.y)
     top = frame.y(x, 0.0)
     is_newest = i == notebook.readings.size - 1
     y = if is_newest { lerp(top, bottom, ramp(dug, 0.15, 0.8)) } else { bottom }
     line(pen, [(x, top), (x, y)], "rgb(16 12 18 / 0.4)", 3.0)
-    color = heat_colors.of(steady.middle())
-    glow(pen, x, y, 34.0 * frame.scale(), color, 0.6)
-    beads.push(Bead { x, y, color, mark })
+    glow(pen, x, y, 34.0 * frame.scale(), bead.color, 0.6)
+    beads.push(Bead { ..bead, y })
     if is_newest and dug < 1.0 { paint_flying_ash(pen, x, top, dug) }
   }
 
   // These come last, so that no neighbor's hole or glow hides a shape.
   for bead in beads { paint_bead(pen, bead, bead_scale(frame)) }
+}
+
+// Once the ground is revealed, a bead has no hole or glow, which would tint the real heat.
+pub fn paint_bare_beads(pen: Pen, frame: Frame, notebook: Notebook) {
+  for reading in notebook.readings {
+    bead = bead_at(frame, notebook, reading.spot) else continue
+    paint_bead(pen, bead, bead_scale(frame))
+  }
+}
+
+// A dark square then sets each bead apart from the safe spots, and from heat of its own color.
+pub fn paint_squares(pen: Pen, frame: Frame, notebook: Notebook) {
+  for square in squares(frame, notebook) { paint_plate(pen, square, 3) }
+}
+
+fn squares(frame: Frame, notebook: Notebook) -> List<Box> {
+  side = 19.0 * bead_scale(frame)
+  notebook.readings.map(reading => Box.around(frame.point(reading.spot), side, side))
+}
+
+fn bead_at(frame: Frame, notebook: Notebook, spot: Spot) -> Bead? {
+  (x, y) = frame.point(spot)
+  steady = try notebook.steady_heat(spot)
+  Bead { x, y, color: heat_colors.of(steady.middle()), mark: try notebook.mark(spot) }
 }
 
 // Beads shrink on a narrow picture, where neighbors would cover each other.
@@ -104,17 +126,23 @@ fn paint_leader(pen: Pen, bead: (F64, F64), box: Box) {
   line(pen, ends, ink, 1.2)
 }
 
-// A single label, which clears the egg.
-pub fn paint_tag(pen: Pen, frame: Frame, label: Label) {
-  (x, y) = frame.point(label.spot)
+// A single label, which clears the egg and the beads.
+pub fn paint_tag(pen: Pen, frame: Frame, label: Label, notebook: Notebook) {
   width = caption_width(pen, "00.0°", label_size) + 12.0
-  paint_label(pen, Box { x, y: y + 17.0 * frame.scale() + 11.0, width, height: 17.0 }, label.text)
+  taken = squares(frame, notebook)
+  clearance = 17.0 * frame.scale() + 2.5
+  box = labels.make_room(frame.point(label.spot), width, taken, frame.width, clearance)
+  paint_label(pen, box, label.text)
 }
 
 fn paint_label(pen: Pen, box: Box, text: Str) {
+  paint_plate(pen, box, 9)
+  caption(pen, text, box.x, box.y + 0.5, ink, size: label_size)
+}
+
+fn paint_plate(pen: Pen, box: Box, radius: Int) {
   pen.fill_style = "rgb(18 14 20 / 0.8)"
   pen.begin_path()
-  pen.round_rect(box.x - box.width / 2.0, box.y - box.height / 2.0, box.width, box.height, 9)
+  pen.round_rect(box.x - box.width / 2.0, box.y - box.height / 2.0, box.width, box.height, radius)
   pen.fill()
-  caption(pen, text, box.x, box.y + 0.5, ink, size: label_size)
 }

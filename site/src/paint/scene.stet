@@ -50,13 +50,17 @@ pub fn Painter.paint(edit self, game: Game, aim: Spot, motion: Motion, lapse: La
   frame = @setup.frame
   light = Light { hour: motion.hour }
   revealed = lapse?.buried else 0.0
+  notebook = Notebook.of(game)
   sky.paint(@pen, frame, light, motion.seconds)
   @pen.draw_image(@earth.canvas, 0, 0, frame.width, frame.height)
   if revealed < 1.0 {
     @sun_wave.paint(@pen, frame, motion.minute(), 1.0 - revealed)
   }
 
-  if revealed > 0.0 and game.revealed() is some(slope) { @paint_truth(slope, motion, revealed) }
+  if revealed > 0.0 and game.revealed() is some(slope) {
+    @paint_truth(slope, notebook, motion, revealed)
+  }
+
   plants.paint(@pen, frame, game.terrain(), light, motion.seconds)
   markers.paint_rulers(@pen, frame)
   paint_mother(@pen, frame, motion, light)
@@ -65,11 +69,23 @@ pub fn Painter.paint(edit self, game: Game, aim: Spot, motion: Motion, lapse: La
       and score.outcome(game) is some(outcome)
       and game.revealed() is some(slope) {
     nest.paint_nest(@pen, frame, outcome, now, light, motion.seconds)
+    @paint_kept_readings(notebook, slope, revealed)
     if aim != outcome.nest { markers.paint_aim(@pen, frame, aim) }
-    markers.paint_tag(@pen, frame, labels.for_ending(slope.ground, aim, motion.minute()))
+    markers.paint_tag(@pen, frame, labels.for_ending(slope.ground, aim, motion.minute()), notebook)
   } else {
-    @paint_search(Notebook.of(game), aim, motion)
+    @paint_search(notebook, aim, motion)
   }
+}
+
+// A safe spot's dot goes over its bead, so that what was proved and what's true both show.
+fn Painter.paint_kept_readings(self, notebook: Notebook, slope: Slope, opacity: F64) {
+  markers.paint_bare_beads(@pen, @setup.frame, notebook)
+  @pen.global_alpha = opacity
+  for reading in notebook.readings {
+    if slope.safe_spots.has(reading.spot) { nest.paint_safe_spot(@pen, @setup.frame, reading.spot) }
+  }
+
+  @pen.global_alpha = 1.0
 }
 
 fn Painter.paint_search(self, notebook: Notebook, aim: Spot, motion: Motion) {
@@ -78,13 +94,14 @@ fn Painter.paint_search(self, notebook: Notebook, aim: Spot, motion: Motion) {
   markers.paint_labels(@pen, @setup.frame, labels.for_search(notebook, aim))
 }
 
-fn Painter.paint_truth(edit self, slope: Slope, motion: Motion, opacity: F64) {
+fn Painter.paint_truth(edit self, slope: Slope, notebook: Notebook, motion: Motion, opacity: F64) {
   frame = @setup.frame
   if @truth is none { @truth = Field.of_temperatures(slope.ground) }
   if edit @truth is some(field) { field.paint(@pen, frame, motion.minute(), 0.8 * opacity) }
   @pen.global_alpha = opacity
   earth.shade_rock(@pen, frame, slope.ground.terrain)
   for vent in slope.ground.vents { nest.paint_vent(@pen, frame, vent, motion.seconds) }
+  markers.paint_squares(@pen, frame, notebook)
   for spot in slope.safe_spots { nest.paint_safe_spot(@pen, frame, spot) }
   @pen.global_alpha = 1.0
 }

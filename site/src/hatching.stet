@@ -1,5 +1,6 @@
 // Whether an egg hatches, and whether a slope is worth playing.
 import ./ground { Ground, Terrain, columns }
+import ./rules { Rules, are_allowed, have_room }
 import ./sun
 import ./units { Spot, Tenths, along_step, depth_step, minutes_per_day }
 
@@ -63,21 +64,34 @@ pub fn diggable_spots(terrain: Terrain) -> List<Spot> {
   spots
 }
 
-// Ground on which an egg can be hatched. A game can only be played on one of these.
-pub type Slope { pub readonly ground: Ground, pub readonly safe_spots: List<Spot> }
+// Ground on which every egg can be hatched. A game can only be played on one of these.
+pub type Slope {
+  pub readonly ground: Ground,
+  pub readonly rules: Rules,
+  pub readonly safe_spots: List<Spot>,
+  // One way to hatch them all.
+  pub readonly good_nests: List<Spot>,
+}
   claim not @safe_spots.is_empty()
   claim every spot: Spot {
     @safe_spots.has(spot) == (@ground.terrain.is_diggable(spot) and is_safe_all_day(@ground, spot))
   }
-
-pub fn Slope.keep(ground: Ground) -> Slope? {
-  claim (result is not none) == any spot: Spot {
-    ground.terrain.is_diggable(spot) and is_safe_all_day(ground, spot)
+  claim @good_nests.size == @rules.eggs and are_allowed(@rules, @good_nests)
+  claim every nest in @good_nests {
+    @ground.terrain.is_diggable(nest) and is_safe_all_day(@ground, nest)
   }
 
-  claim if result is some(slope) { slope.ground == ground }
+pub fn Slope.keep(ground: Ground, rules: Rules) -> Slope? {
+  claim if rules == :one_egg {
+    (result is not none) == any spot: Spot {
+      ground.terrain.is_diggable(spot) and is_safe_all_day(ground, spot)
+    }
+  }
+
+  claim (result is not none) == have_room(rules, safe_spots(ground))
+  claim if result is some(slope) { slope.ground == ground and slope.rules == rules }
 
   found = safe_spots(ground)
-  if found.is_empty() { return none }
-  Slope { ground, safe_spots: found }
+  good_nests = try rules.choose_nests(found)
+  Slope { ground, rules, safe_spots: found, good_nests }
 }

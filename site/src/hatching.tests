@@ -1,4 +1,4 @@
-import ./samples { at, one_vent }
+import ./samples { at, one_vent, two_vents }
 
 test "both ends of the range are safe, and a tenth beyond either isn't" {
   expect fate_between(320, 350) == :hatched
@@ -19,13 +19,19 @@ test "an egg cooks over a vent, and chills far from one" {
 }
 
 test "a slope with no safe spot isn't kept" {
-  expect Slope.keep(one_vent()) is not none
-  expect Slope.keep(one_vent(heat: 50)) is none
+  expect Slope.keep(one_vent(), :one_egg) is not none
+  expect Slope.keep(one_vent(heat: 50), :one_egg) is none
 }
 
 test "a slope whose only safe spots are in the rock isn't kept" {
   var ground = one_vent()
   ground.terrain.ash_depths = [25; columns]
   expect fate(ground, at(130, 60)) == :hatched
-  expect Slope.keep(ground) is none
+  expect Slope.keep(ground, :one_egg) is none
+}
+
+test "a slope is kept for Laying Day only if three eggs can all hatch in it" {
+  // One vent's safe spots are far enough apart only where they're too deep.
+  expect Slope.keep(one_vent(), :laying_day) is none
+  expect Slope.keep(two_vents(), :laying_day)?.good_nests == [at(80, 40), at(130, 40), at(320, 40)]
 }

@@ -35,7 +35,7 @@ pub proof fn reads_back(address: Address) { claim Address.parse(address.code()) 
 pub fn slope_at(address: Address) -> Slope {
   var rng = random.stream(address.seed, Int(address.level))
   loop {
-    slope = Slope.keep(draft_ground(address.level, edit rng)) else continue
+    slope = Slope.keep(draft_ground(address.level, edit rng), :one_egg) else continue
     if slope.safe_spots.size >= fewest_safe_spots { return slope }
   }
 }

@@ -2,6 +2,7 @@
 import ./game { Game }
 import ./ground { Ground, Terrain, Vent, columns }
 import ./hatching { Slope }
+import ./rules { Rules }
 import ./units { Spot }
 
 pub fn at(along: Int, depth: Int) -> Spot { Spot { along, depth } }
@@ -15,8 +16,8 @@ pub fn one_vent(heat: Int = 300, sun: Int = 10) -> Ground {
   }
 }
 
-pub fn game_on(ground: Ground, readings: Size = 3) -> Game {
-  Game(Slope.keep(ground) else panic("the sample has no safe spot"), readings)
+pub fn game_on(ground: Ground, readings: Size = 3, rules: Rules = :one_egg) -> Game {
+  Game(Slope.keep(ground, rules) else panic("the sample has no safe spot"), readings)
 }
 
 pub fn two_vents() -> Ground {

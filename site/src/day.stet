@@ -5,7 +5,7 @@ import ./play
 import ./sun { Rhythm }
 import ./words
 
-// Once the egg is buried, nothing is hidden any more.
+// Once the last egg is buried, nothing is hidden any more.
 live known_days: List<Rhythm> = if play.game.revealed() is some(slope) {
   [slope.ground.rhythm(play.aim)]
 } else {
@@ -16,7 +16,7 @@ live is_known = not @known_days.is_empty()
 live days = if @is_known { @known_days } else { play.notes.possible_sun_days(play.aim) }
 live shown = if @is_known { Chart.of_temperatures(@days) } else { Chart.of_sun_alone(@days) }
 
-live title = if play.game.nest == play.aim {
+live title = if play.game.nests.has(play.aim) {
   "A day in the nest"
 } else if @is_known {
   "A day at this spot"

@@ -6,14 +6,14 @@ import ./travel
 import ./words
 
 pub view Ending(outcome: Outcome) {
-  <section class="ending" class.hatched={outcome.is_hatched()} aria-label="How it went">
-    <h2 tabindex="-1" autofocus>{words.headline(outcome.fate)}</h2>
-    <p class="story">{words.story(outcome)}</p>
+  <section class="ending" class.hatched={outcome.has_hatched_any()} aria-label="How it went">
+    <h2 tabindex="-1" autofocus>{words.headline(outcome.eggs[0].fate)}</h2>
+    <p class="story">{words.story(outcome.eggs[0])}</p>
     <ul>
       <Feather
-        is_won={outcome.is_hatched()}
+        is_won={outcome.has_hatched_any()}
         goal="Hatch the egg"
-        detail={words.hatching_detail(outcome)}
+        detail={words.hatching_detail(outcome.eggs[0])}
       />
       <Feather
         is_won={outcome.has_found_all()}
@@ -27,7 +27,7 @@ pub view Ending(outcome: Outcome) {
       />
     </ul>
     <div class="next">
-      if outcome.is_hatched() and travel.address.level.next() is some(next) {
+      if outcome.has_hatched_any() and travel.address.level.next() is some(next) {
         <button class="primary" on.click={travel.go_to_level(next)}>
           "On to {next.title}"
           <Icon name={icons.arrow_right}/>

@@ -1,6 +1,7 @@
-// One try at one slope: the readings that were taken, the vents that were marked, and the nest.
+// One try at one slope: the readings that were taken, the vents that were marked, and the nests.
 import ./ground { Ground, Terrain }
 import ./hatching { Slope }
+import ./rules { Obstacle, Rules, are_allowed }
 import ./units { Along, Hour, Spot, Tenths }
 
 pub data Reading { spot: Spot, hour: Hour, felt: Tenths }
@@ -11,7 +12,7 @@ pub type Game {
   pub readonly allowance: Size,
   pub readonly readings: List<Reading> = [],
   pub readonly flags: List<Along> = [],
-  pub readonly nest: Spot? = none,
+  pub readonly nests: List<Spot> = [],
 }
   claim @readings.size <= @allowance
   claim every reading in @readings {
@@ -23,12 +24,14 @@ pub type Game {
   claim every later in 0..@flags.size {
     every earlier in 0..later { @flags[earlier] != @flags[later] }
   }
-  claim if @nest is some(nest) { @slope.ground.terrain.is_diggable(nest) }
+  claim every nest in @nests { @slope.ground.terrain.is_diggable(nest) }
+  claim are_allowed(@slope.rules, @nests)
 
 pub fn Game.new(take slope: Slope, allowance: Size) -> Game {
-  claim result.ground() == slope.ground and result.allowance == allowance
+  claim result.ground() == slope.ground and result.rules() == slope.rules
+  claim result.allowance == allowance
   claim result.readings_left() == allowance
-  claim result.readings.is_empty() and result.flags.is_empty() and result.nest is none
+  claim result.readings.is_empty() and result.flags.is_empty() and result.nests.is_empty()
 
   Game { slope, allowance }
 }
@@ -40,25 +43,35 @@ pub fn Game.terrain(self) -> read Terrain { @slope.ground.terrain }
 
 pub fn Game.vent_count(self) -> Size { @slope.ground.vents.size }
 
+pub fn Game.rules(self) -> Rules { @slope.rules }
+
+pub fn Game.eggs_left(self) -> Int { @rules().eggs - @nests.size }
+
+pub fn Game.is_over(self) -> Bool {
+  claim result == (@nests.size == if @rules() == :laying_day { 3 } else { 1 })
+
+  @eggs_left() == 0
+}
+
 // The vents, the sun and the safe spots are given out only here.
 pub fn Game.revealed(self) -> read Slope? {
-  claim (result is none) == (@nest is none)
-  claim if result is some(slope) { slope.ground == @ground() }
+  claim (result is not none) == @is_over()
+  claim if result is some(slope) { slope.ground == @ground() and slope.rules == @rules() }
 
-  if @nest is none { return none }
+  if not @is_over() { return none }
   @slope
 }
 
 pub fn Game.readings_left(self) -> Int { @allowance - @readings.size }
 
 fn Game.can_dig(self, spot: Spot) -> Bool {
-  @nest is none and @slope.ground.terrain.is_diggable(spot)
+  not @is_over() and @slope.ground.terrain.is_diggable(spot)
 }
 
 // Returns what the beak felt, or none if it couldn't probe there.
 pub fn Game.probe(edit self, spot: Spot, hour: Hour) -> Tenths? {
   claim (result is not none)
-    == (old @readings_left() > 0 and old @nest is none and @slope.ground.terrain.is_diggable(spot))
+    == (old @readings_left() > 0 and not @is_over() and @slope.ground.terrain.is_diggable(spot))
   claim identical(self, Game { ..old self, readings: @readings })
   claim match result {
     some(felt) => @readings == old @readings + [Reading { spot, hour, felt }]
@@ -101,9 +114,9 @@ pub spec fn is_toggled(before: [Along], after: [Along], along: Along, vents: Int
   }
 }
 
-// Returns false if the egg is already buried.
+// Returns false if the game is over.
 pub fn Game.toggle_flag(edit self, along: Along) -> Bool {
-  claim result == (@nest is none)
+  claim result == not @is_over()
   claim identical(self, Game { ..old self, flags: @flags })
   claim if result {
     is_toggled(old @flags, @flags, along, @vent_count())
@@ -111,7 +124,7 @@ pub fn Game.toggle_flag(edit self, along: Along) -> Bool {
     @flags == old @flags
   }
 
-  if @nest is not none { return false }
+  if @is_over() { return false }
   match @flag_move(along) {
     :plant => @flags.push(along)
     :lift => @flags.retain(flag => flag != along)
@@ -126,22 +139,36 @@ pub fn Game.toggle_flag(edit self, along: Along) -> Bool {
 
 // During the search, a game tells only of its terrain, its number of vents and the moves so far.
 // Two that agree on those give the same answers, wherever their vents are and whatever their sun.
-pub proof fn hides_the_ground(a: Game, b: Game, along: Along) {
-  require a.nest is none and b.nest is none
+pub proof fn hides_the_ground(a: Game, b: Game, along: Along, spot: Spot) {
+  require not a.is_over() and a.rules() == b.rules() and a.nests == b.nests
   require a.slope.ground.terrain == b.slope.ground.terrain
   require a.slope.ground.vents.size == b.slope.ground.vents.size
   require a.allowance == b.allowance and a.readings == b.readings and a.flags == b.flags
   claim a.revealed() is none
   claim a.terrain() == b.terrain() and a.vent_count() == b.vent_count()
   claim a.readings_left() == b.readings_left() and a.flag_move(along) == b.flag_move(along)
+  claim not b.is_over() and a.eggs_left() == b.eggs_left() and a.obstacle(spot) == b.obstacle(spot)
 }
 
-// Returns false if there's a nest already, or the spot can't be dug.
-pub fn Game.bury(edit self, spot: Spot) -> Bool {
-  claim result == (old @nest is none and @slope.ground.terrain.is_diggable(spot))
-  claim identical(self, Game { ..old self, nest: if result { spot } else { old @nest } })
+pub fn Game.obstacle(self, spot: Spot) -> Obstacle? { @rules().obstacle(@nests, spot) }
 
-  if not @can_dig(spot) { return false }
-  @nest = spot
+// The rules leave an egg for this spot, and let it lie there.
+pub spec fn Game.has_room_at(self, spot: Spot) -> Bool {
+  @slope.ground.terrain.is_diggable(spot) and match @rules() {
+    :one_egg => @nests.is_empty()
+    :laying_day => @nests.size < 3
+      and spot.depth <= 40
+      and every nest in @nests { (nest.along - spot.along).abs() >= 50 }
+  }
+}
+
+// Returns false if no egg is left, or the next can't go there.
+pub fn Game.bury(edit self, spot: Spot) -> Bool {
+  claim result == (old self).has_room_at(spot)
+  claim identical(self, Game { ..old self, nests: @nests })
+  claim if result { @nests == old @nests + [spot] } else { @nests == old @nests }
+
+  if not @can_dig(spot) or @obstacle(spot) is not none { return false }
+  @nests.push(spot)
   true
 }

@@ -31,5 +31,23 @@ test "nothing changes once the egg is buried" {
   expect game.bury(at(130, 60))
   expect not game.bury(at(140, 60)) and game.probe(at(140, 60), 0) is none
   expect not game.toggle_flag(200)
-  expect game.nest == at(130, 60) and game.flags.is_empty()
+  expect game.nests == [at(130, 60)] and game.flags.is_empty()
+}
+
+test "three eggs go in one at a time, and only the last reveals the ground" {
+  var game = game_on(two_vents(), rules: :laying_day)
+  expect game.bury(at(100, 40))
+  expect not game.bury(at(140, 10)) and not game.bury(at(300, 45))
+  expect game.bury(at(150, 40))
+  expect game.eggs_left() == 1 and game.revealed() is none
+  expect game.bury(at(50, 5))
+  expect game.revealed() is not none and not game.bury(at(300, 40))
+  expect game.nests == [at(100, 40), at(150, 40), at(50, 5)]
+}
+
+test "an egg changes no temperature, and blocks no probe or flag" {
+  var game = game_on(two_vents(), rules: :laying_day)
+  expect game.bury(at(100, 40))
+  expect game.probe(at(100, 40), 6) == two_vents().temperature(at(100, 40), 6 * 60)
+  expect game.probe(at(100, 60), 7) is not none and game.toggle_flag(100)
 }

@@ -9,11 +9,11 @@ import ./words
 const shell = "M50 4C78 4 96 58 92 84C88 110 70 122 50 122C30 122 12 110 8 84C4 58 22 4 50 4Z"
 
 pub view Incubating(outcome: Outcome, lapse: Lapse) {
-  live temperature = outcome.day.at(play.minute)
+  live temperature = outcome.eggs[0].day.at(play.minute)
   live fate_now = hatching.fate_between(@temperature, @temperature)
 
   <section class="incubating" aria-label="Incubation">
-    <Candled growth={if outcome.is_hatched() { lapse.incubated } else { 0.0 }}/>
+    <Candled growth={if outcome.has_hatched_any() { lapse.incubated } else { 0.0 }}/>
     <div>
       <h2 tabindex="-1" autofocus>"Day {lapse.day}"</h2>
       <p class="temperature" class.cold={@fate_now == :too_cold} class.hot={@fate_now == :too_hot}>

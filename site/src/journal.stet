@@ -7,13 +7,26 @@ import ./game { Game, Reading, is_toggled }
 import ./hatching { Slope }
 import ./island { Address }
 import ./levels { Level }
+import ./rules { are_allowed }
 import ./score
 import ./units { Along, Hour, Spot }
 
 const most_visits = 100
 
 data Probe { spot: Spot, hour: Hour }
-data Visit { address: Address, probes: List<Probe>, flags: List<Along>, nest: Spot? }
+
+// `nest` is the egg that ended the game, and any others are in `earlier_nests`.
+data Visit {
+  address: Address,
+  probes: List<Probe>,
+  flags: List<Along>,
+  earlier_nests: List<Spot> = [],
+  nest: Spot?,
+}
+
+fn Visit.nests(self) -> List<Spot> {
+  if @nest is some(last) { @earlier_nests + [last] } else { @earlier_nests }
+}
 
 // The newest visit is last, and `best` is keyed by a level's name.
 pub type Journal { visits: List<Visit> = [], best: Map<Text, Int> = Map() }
@@ -24,10 +37,10 @@ pub fn Journal.new() -> Journal { Journal {} }
 pub type Move = probe(Spot, Hour) | flag(Along) | bury(Spot)
 
 spec fn is_allowed(game: Game, move: Move) -> Bool {
-  game.nest is none and match move {
+  not game.is_over() and match move {
     :probe(spot, _) => game.readings_left() > 0 and game.ground().terrain.is_diggable(spot)
     :flag(_) => true
-    :bury(spot) => game.ground().terrain.is_diggable(spot)
+    :bury(spot) => game.has_room_at(spot)
   }
 }
 
@@ -35,15 +48,16 @@ spec fn is_allowed(game: Game, move: Move) -> Bool {
 spec fn follows(before: Game, move: Move, after: Game) -> Bool {
   match move {
     :probe(spot, hour) => after.flags == before.flags
-      and after.nest is none
+      and after.nests == before.nests
       and after.readings
         == before.readings
           + [Reading { spot, hour, felt: before.ground().temperature(spot, hour * 60) }]
     :flag(along) => after.readings == before.readings
-      and after.nest is none
+      and after.nests == before.nests
       and is_toggled(before.flags, after.flags, along, before.vent_count())
-    :bury(spot) =>
-      after.readings == before.readings and after.flags == before.flags and after.nest == spot
+    :bury(spot) => after.readings == before.readings
+      and after.flags == before.flags
+      and after.nests == before.nests + [spot]
   }
 }
 
@@ -113,16 +127,19 @@ fn Journal.record(edit self, address: Address, game: Game) {
   @visits.retain(visit => visit.address != address)
   if @visits.size >= most_visits { _ = @visits.remove(0) }
   probes = game.readings.map(reading => Probe { spot: reading.spot, hour: reading.hour })
-  @visits.push(Visit { address, probes, flags: game.flags, nest: game.nest })
+  var earlier_nests = copy game.nests
+  nest = if game.is_over() { earlier_nests.pop() } else { none }
+  @visits.push(Visit { address, probes, flags: game.flags, earlier_nests, nest })
   if score.outcome(game) is some(outcome) {
     @best[address.level.name] = max(outcome.feathers(), @feathers(address.level))
   }
 }
 
 pub fn Journal.resume(self, address: Address, slope: Slope) -> Game {
-  claim result.ground() == slope.ground and result.allowance == address.level.readings
+  claim result.ground() == slope.ground and result.rules() == slope.rules
+  claim result.allowance == address.level.readings
   claim if not @has_visited(address) {
-    result.readings.is_empty() and result.flags.is_empty() and result.nest is none
+    result.readings.is_empty() and result.flags.is_empty() and result.nests.is_empty()
   }
 
   claim if @visit_to(address) is some(visit) and visit.is_fair(slope) { visit.tells(result) }
@@ -141,7 +158,13 @@ pub fn Journal.resume(self, address: Address, slope: Slope) -> Game {
     _ = game.toggle_flag(flag)
   }
 
-  if visit.nest is some(nest) { _ = game.bury(nest) }
+  nests = visit.nests()
+  for at, nest in nests {
+    invariant if visit.is_fair(slope) { game.nests == nests[..at] }
+
+    _ = game.bury(nest)
+  }
+
   game
 }
 
@@ -160,7 +183,7 @@ spec fn best_of(feathers: Int, game: Game) -> Int {
 
 // The visit has just the moves that the game has.
 spec fn Visit.tells(self, game: Game) -> Bool {
-  are_read(@probes, game.readings) and @flags == game.flags and @nest == game.nest
+  are_read(@probes, game.readings) and @flags == game.flags and @nests() == game.nests
 }
 
 spec fn are_read(probes: [Probe], readings: [Reading]) -> Bool {
@@ -177,18 +200,20 @@ spec fn Visit.is_fair(self, slope: Slope) -> Bool {
     and (every later in 0..@flags.size {
       every earlier in 0..later { @flags[earlier] != @flags[later] }
     })
-    and (if @nest is some(nest) { slope.ground.terrain.is_diggable(nest) })
+    and (every nest in @nests() { slope.ground.terrain.is_diggable(nest) })
+    and are_allowed(slope.rules, @nests())
 }
 
 // A game that's been recorded comes back as it was.
 proof fn replays(journal: Journal, address: Address, slope: Slope, game: Game) {
-  require game.ground() == slope.ground and game.allowance == address.level.readings
+  require game.ground() == slope.ground and game.rules() == slope.rules
+  require game.allowance == address.level.readings
   require journal.visit_to(address) is some(visit) and visit.tells(game)
 
   spec resumed = journal.resume(address, slope)
   claim resumed.readings == game.readings
     and resumed.flags == game.flags
-    and resumed.nest == game.nest
+    and resumed.nests == game.nests
 }
 
 pub fn Journal.feathers(self, level: Level) -> Int { @best.get(level.name) else 0 }
@@ -199,7 +224,7 @@ pub fn Journal.has_visited(self, address: Address) -> Bool {
   @visits.any(visit => visit.address == address)
 }
 
-// The slope that was last played on this level, unless its egg has been buried.
+// The slope that was last played on this level, unless its last egg has been buried.
 pub fn Journal.unfinished(self, level: Level) -> Address? {
   visit = try @visits.last_where(visit => visit.address.level == level)
   if visit.nest is none { visit.address } else { none }

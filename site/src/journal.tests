@@ -37,7 +37,7 @@ test "extra probes in the saved text buy no readings" {
   probes = List.filled(50, Probe { spot: at(0, 5), hour: 0 })
   journal = Journal { visits: [Visit { address: first, probes, flags: [], nest: at(0, 150) }] }
   game = journal.resume(first, island.slope_at(first))
-  expect game.readings.size == 10 and game.nest is none
+  expect game.readings.size == 10 and game.nests.is_empty()
 }
 
 test "a worse try doesn't lower the best score" {

@@ -1,4 +1,4 @@
-// The time-lapse that plays once the egg is buried. It only tells an outcome that's already
+// The time-lapse that plays once the last egg is buried. It only tells an outcome that's already
 // settled.
 import ./score { Outcome }
 
@@ -14,11 +14,11 @@ const days_to_fail: List<Int> = [1, 2]
 pub data Lapse { day: Int, hours: F64, buried: F64, incubated: F64, climbed: F64 }
 
 fn days_shown(outcome: Outcome) -> List<Int> {
-  if outcome.is_hatched() { days_to_hatch } else { days_to_fail }
+  if outcome.has_hatched_any() { days_to_hatch } else { days_to_fail }
 }
 
 pub fn length(outcome: Outcome) -> F64 {
-  climb = if outcome.is_hatched() { climbing_seconds } else { 0.0 }
+  climb = if outcome.has_hatched_any() { climbing_seconds } else { 0.0 }
   burying_seconds + seconds_per_day * F64(days_shown(outcome).size) + climb
 }
 
@@ -32,7 +32,7 @@ pub fn at(outcome: Outcome, seconds: F64) -> Lapse {
     hours: 24.0 * days_passed,
     buried: share(seconds, burying_seconds),
     incubated,
-    climbed: if outcome.is_hatched() {
+    climbed: if outcome.has_hatched_any() {
       share(seconds - burying_seconds - in_the_ground, climbing_seconds)
     } else {
       0.0

@@ -17,7 +17,7 @@ var wanted = first_aim
 // How many seconds of the time-lapse have played, or none if it isn't playing.
 var watched: F64? = none
 
-// The feathers from before the egg was buried, which are shown until its fate has been told.
+// The feathers from before the last egg was buried, which are shown until its fate has been told.
 var earlier_feathers: List<Int>? = none
 
 pub live game = travel.game
@@ -25,7 +25,7 @@ pub live terrain = @game.terrain()
 pub live aim = @terrain.nearest_diggable(@wanted.along, @wanted.depth)
 pub live notes = Notebook.of(@game)
 pub live outcome = score.outcome(@game)
-pub live can_probe = @game.nest is none and @game.readings_left() > 0
+pub live can_probe = not @game.is_over() and @game.readings_left() > 0
 pub live feathers_shown = @earlier_feathers else travel.feathers
 
 live lapse_length = @outcome.map(lapse.length) else 0.0
@@ -42,7 +42,7 @@ task arrive {
   probe.stop()
   bury.stop()
   end_lapse()
-  @wanted = @game.nest else first_aim
+  @wanted = @game.nests.last() else first_aim
 }
 
 task incubate {
@@ -58,7 +58,7 @@ task incubate {
 }
 
 pub fn start_lapse() {
-  @wanted = @game.nest else return
+  @wanted = @game.nests.last() else return
   @watched = 0.0
 }
 
@@ -104,7 +104,7 @@ pub fn toggle_flag() { _ = travel.make(:flag(@aim.along)) }
 pub action bury() {
   skip if running
 
-  if @game.nest is not none { return }
+  if @game.is_over() { return }
   spot = @aim
   is_meant = await dialog.confirm(
     "Bury the egg {words.place(spot)}?",
@@ -113,7 +113,7 @@ pub action bury() {
   )
   if not is_meant { return }
   feathers = travel.feathers
-  if not travel.make(:bury(spot)) { return }
+  if not travel.make(:bury(spot)) or not @game.is_over() { return }
   @earlier_feathers = feathers
   start_lapse()
   if prefers_stillness() { end_lapse() }

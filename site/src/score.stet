@@ -2,6 +2,7 @@
 import ./game { Game }
 import ./ground { Ground, Vent }
 import ./hatching { Fate }
+import ./rules { Rules }
 import ./sun { Rhythm }
 import ./units { Along, Depth, Spot }
 
@@ -10,10 +11,14 @@ pub const flag_tolerance = 20
 // A chick has to dig itself out, so a nest earns a feather for being this near the shallowest.
 pub const depth_tolerance = 5
 
+pub data Egg { nest: Spot, day: Rhythm, fate: Fate }
+
+pub fn Egg.is_hatched(self) -> Bool { @fate == :hatched }
+
 pub data Outcome {
-  nest: Spot,
-  day: Rhythm,
-  fate: Fate,
+  rules: Rules,
+  // These are in the order that they were buried.
+  eggs: List<Egg>,
   vents_found: Int,
   vents: Int,
   shallowest_safe: Depth,
@@ -23,7 +28,7 @@ pub fn is_found(vent: Vent, flags: [Along]) -> Bool {
   flags.any(flag => (flag - vent.mouth.along).abs() <= flag_tolerance)
 }
 
-// These two are the second and third feathers, as the help gives them.
+// These two are the second and third feathers, as the help gives them for one egg.
 spec fn has_flagged_all(game: Game) -> Bool {
   every vent in game.ground().vents {
     any flag in game.flags { vent.mouth.along - 20 <= flag <= vent.mouth.along + 20 }
@@ -38,29 +43,51 @@ spec fn is_shallow_enough(ground: Ground, nest: Spot) -> Bool {
   }
 }
 
-// It's none until the egg is buried.
+// These two are the first and third feathers on Laying Day.
+spec fn has_any_safe_nest(game: Game) -> Bool {
+  any nest in game.nests { hatching.is_safe_all_day(game.ground(), nest) }
+}
+
+pub spec fn has_only_safe_nests(game: Game) -> Bool {
+  every nest in game.nests { hatching.is_safe_all_day(game.ground(), nest) }
+}
+
+// It's none until the last egg is buried.
 pub fn outcome(game: Game) -> Outcome? {
-  claim (result is none) == (game.nest is none)
+  claim (result is not none) == game.is_over()
   claim if result is some(it) {
-    game.nest == it.nest and it.is_hatched() == hatching.is_safe_all_day(game.ground(), it.nest)
+    it.rules == game.rules() and it.eggs.size == game.nests.size and every i in 0..it.eggs.size {
+      it.eggs[i].nest == game.nests[i]
+        and it.eggs[i].is_hatched() == hatching.is_safe_all_day(game.ground(), game.nests[i])
+    }
   }
 
   claim if result is some(it) {
-    it.fate == hatching.fate(game.ground(), it.nest) and it.day == game.ground().rhythm(it.nest)
+    every egg in it.eggs {
+      egg.fate == hatching.fate(game.ground(), egg.nest)
+        and egg.day == game.ground().rhythm(egg.nest)
+    }
   }
 
   claim if result is some(it) {
-    it.has_found_all() == has_flagged_all(game)
-      and it.is_easy_climb() == is_shallow_enough(game.ground(), it.nest)
+    it.has_hatched_any() == has_any_safe_nest(game)
+      and it.has_hatched_all() == has_only_safe_nests(game)
+      and it.has_found_all() == has_flagged_all(game)
   }
 
-  nest = try game.nest
+  claim if result is some(it) and it.rules == :one_egg {
+    it.is_easy_climb() == is_shallow_enough(game.ground(), game.nests[0])
+  }
+
   slope = try game.revealed()
   ground = slope.ground
   Outcome {
-    nest,
-    day: ground.rhythm(nest),
-    fate: hatching.fate(ground, nest),
+    rules: slope.rules,
+    eggs: game.nests.map(nest => Egg {
+      nest,
+      day: ground.rhythm(nest),
+      fate: hatching.fate(ground, nest),
+    }),
     vents_found: ground.vents.count(vent => is_found(vent, game.flags)),
     vents: ground.vents.size,
     shallowest_safe: slope.safe_spots.map(spot => spot.depth).min()
@@ -68,18 +95,25 @@ pub fn outcome(game: Game) -> Outcome? {
   }
 }
 
-pub fn Outcome.is_hatched(self) -> Bool { @fate == :hatched }
+pub fn Outcome.has_hatched_any(self) -> Bool { @eggs.any(egg => egg.is_hatched()) }
+
+pub fn Outcome.has_hatched_all(self) -> Bool { @eggs.all(egg => egg.is_hatched()) }
 
 pub fn Outcome.has_found_all(self) -> Bool { @vents_found == @vents }
 
 pub fn Outcome.is_easy_climb(self) -> Bool {
-  @is_hatched() and @nest.depth <= @shallowest_safe + depth_tolerance
+  @eggs.all(egg => egg.is_hatched() and egg.nest.depth <= @shallowest_safe + depth_tolerance)
 }
 
 pub fn Outcome.feathers(self) -> Int {
-  claim result == one_if(@is_hatched()) + one_if(@has_found_all()) + one_if(@is_easy_climb())
+  claim result
+    == one_if(@has_hatched_any()) + one_if(@has_found_all()) + match @rules {
+      :one_egg => one_if(@is_easy_climb())
+      :laying_day => one_if(@has_hatched_all())
+    }
 
-  [@is_hatched(), @has_found_all(), @is_easy_climb()].count(is_won => is_won)
+  third = if @rules == :one_egg { @is_easy_climb() } else { @has_hatched_all() }
+  [@has_hatched_any(), @has_found_all(), third].count(is_won => is_won)
 }
 
 spec fn one_if(is_won: Bool) -> Int {

@@ -27,3 +27,21 @@ test "the third feather is for a safe nest within 5 cm of the shallowest" {
   expect play(ground, [], at(150, 45)).feathers() == 1
   expect play(ground, [200], at(200, 10)).feathers() == 1
 }
+
+fn lay(flags: [Along], nests: [Spot]) -> Outcome {
+  var game = game_on(two_vents(), rules: :laying_day)
+  for flag in flags { expect game.toggle_flag(flag) }
+  for nest in nests { expect outcome(game) is none and game.bury(nest) }
+  outcome(game) else panic("every egg was buried")
+}
+
+test "with three eggs, the feathers are for one hatching, for the vents, and for all hatching" {
+  expect lay([100, 300], [at(80, 40), at(130, 40), at(320, 40)]).feathers() == 3
+  expect lay([100], [at(80, 40), at(130, 40), at(320, 40)]).feathers() == 2
+  expect lay([], [at(80, 40), at(130, 40), at(400, 40)]).feathers() == 1
+  expect lay([100, 300], [at(0, 40), at(200, 5), at(400, 40)]).feathers() == 1
+
+  mixed = lay([], [at(300, 5), at(80, 40), at(0, 40)])
+  expect mixed.eggs.map(egg => egg.fate) == [:too_changeable, :hatched, :too_cold]
+  expect mixed.feathers() == 1
+}

@@ -9,11 +9,11 @@ import ./play
 import ./travel
 import ./words
 
-// The mother digs once for each reading and once for the nest, and then stays beside it.
+// The mother digs once for each reading and each nest, and stays beside the last.
 live target = Target {
-  along: (play.game.nest else play.aim).along,
+  along: (play.outcome?.eggs.last()?.nest else play.aim).along,
   minute: play.minute,
-  digs: play.game.readings.size + (if play.game.nest is none { 0 } else { 1 }),
+  digs: play.game.readings.size + play.game.nests.size,
   is_timed: play.is_incubating,
 }
 

@@ -2,7 +2,7 @@
 import ./game { Game }
 import ./hatching { Fate }
 import ./notebook { Notebook, Span, Verdict, span_of }
-import ./score { Outcome }
+import ./score { Egg, Outcome }
 import ./sun { Rhythm, Strength }
 import ./units { Hour, Minute, Spot, Tenths }
 
@@ -94,12 +94,12 @@ pub table headline(fate: Fate) -> Str {
   :too_changeable => "Too hot, then too cold"
 }
 
-pub fn story(outcome: Outcome) -> Text {
-  day = outcome.day
+pub fn story(egg: Egg) -> Text {
+  day = egg.day
   low = "{degrees(day.coolest())} at {clock(sun.opposite(day.peak))}"
   high = "{degrees(day.warmest())} at {clock(day.peak)}"
-  match outcome.fate {
-    :hatched => "The nest stayed between {degrees(day.coolest())} and {degrees(day.warmest())}. The chick dug up through {outcome.nest.depth} cm of ash, ready to fly."
+  match egg.fate {
+    :hatched => "The nest stayed between {degrees(day.coolest())} and {degrees(day.warmest())}. The chick dug up through {egg.nest.depth} cm of ash, ready to fly."
     :too_cold => "Each day the nest fell to {low}. {lesson(day)}"
     :too_hot => "Each day the nest rose to {high}. {lesson(day)}"
     :too_changeable => "Each day the nest rose to {high}, and fell to {low}. {lesson(day)}"
@@ -115,8 +115,8 @@ fn lesson(day: Rhythm) -> Text {
   "It needed {need} heat from the vents."
 }
 
-pub fn hatching_detail(outcome: Outcome) -> Text {
-  "Steady heat {degrees(outcome.day.steady)}, and the sun ±{degrees(outcome.day.swing)}"
+pub fn hatching_detail(egg: Egg) -> Text {
+  "Steady heat {degrees(egg.day.steady)}, and the sun ±{degrees(egg.day.swing)}"
 }
 
 pub fn vents_detail(outcome: Outcome) -> Text {
@@ -124,6 +124,7 @@ pub fn vents_detail(outcome: Outcome) -> Text {
 }
 
 pub fn climb_detail(outcome: Outcome) -> Text {
-  yours = if outcome.is_hatched() { "lay at {outcome.nest.depth} cm" } else { "didn't hatch" }
+  egg = outcome.eggs[0]
+  yours = if egg.is_hatched() { "lay at {egg.nest.depth} cm" } else { "didn't hatch" }
   "Hatch at {outcome.shallowest_safe + score.depth_tolerance} cm or less. Yours {yours}."
 }

@@ -12,16 +12,14 @@ test "temperatures, times and places read plainly" {
 }
 
 test "an egg that's both too hot and too cold is told both" {
-  outcome = Outcome {
+  egg = Egg {
     nest: Spot { along: 0, depth: 20 },
     day: Rhythm { steady: 335, swing: 40, peak: 17 * 60 },
     fate: :too_changeable,
-    vents_found: 1,
-    vents: 3,
-    shallowest_safe: 45,
   }
 
-  expect story(outcome)
+  outcome = Outcome { rules: :one_egg, eggs: [egg], vents_found: 1, vents: 3, shallowest_safe: 45 }
+  expect story(egg)
     == "Each day the nest rose to 37.5° at 17:00, and fell to 29.5° at 05:00. The sun reaches too strongly here for any egg."
   expect vents_detail(outcome) == "1 of 3 flagged to within 20 cm"
   expect climb_detail(outcome) == "Hatch at 50 cm or less. Yours didn't hatch."
@@ -89,6 +87,7 @@ test "wherever an egg is buried, a feather's numbers meet its goal just when it'
     expect (vents[0] == vents[1]) == outcome.has_found_all()
     climb = numbers_in(climb_detail(outcome))
     expect (climb is [goal, depth] and depth <= goal) == outcome.is_easy_climb()
-    expect climb_detail(outcome).ends_with("Yours lay at {spot.depth} cm.") == outcome.is_hatched()
+    expect climb_detail(outcome).ends_with("Yours lay at {spot.depth} cm.")
+      == outcome.has_hatched_any()
   }
 }

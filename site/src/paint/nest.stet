@@ -3,7 +3,7 @@ import browser
 import ../ground { Vent }
 import ../hatching { Fate }
 import ../lapse { Lapse }
-import ../score { Outcome }
+import ../score { Egg }
 import ../units { Along, Spot }
 import ./bird
 import ./color { hex, lerp, ramp }
@@ -61,12 +61,12 @@ table shell_color(fate: Fate) -> Int {
 pub fn paint_nest(
   pen: Pen,
   frame: Frame,
-  outcome: Outcome,
+  egg: Egg,
   lapse: Lapse,
   light: Light,
   seconds: F64,
 ) {
-  (x, bottom) = frame.point(outcome.nest)
+  (x, bottom) = frame.point(egg.nest)
   surface = frame.y(x, 0.0)
   scale = frame.scale()
   chick_y = lerp(bottom + 10.0 * scale, surface, ramp(lapse.climbed, 0.1, 0.95))
@@ -78,7 +78,7 @@ pub fn paint_nest(
   pen.translate(x, lerp(surface, bottom, ramp(lapse.buried, 0.1, 1.0)))
   pen.scale(scale, scale)
   oval(pen, 0.0, 0.0, 14.0, 17.0, "rgb(34 24 26 / 0.85)")
-  shell = hex(shell_color(:hatched)).mix(hex(shell_color(outcome.fate)), lapse.incubated)
+  shell = hex(shell_color(:hatched)).mix(hex(shell_color(egg.fate)), lapse.incubated)
   if lapse.climbed > 0.0 {
     paint_broken_shell(pen, shell.css())
   } else {

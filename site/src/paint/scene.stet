@@ -68,9 +68,9 @@ pub fn Painter.paint(edit self, game: Game, aim: Spot, motion: Motion, lapse: La
   if lapse is some(now)
       and score.outcome(game) is some(outcome)
       and game.revealed() is some(slope) {
-    nest.paint_nest(@pen, frame, outcome, now, light, motion.seconds)
+    for egg in outcome.eggs { nest.paint_nest(@pen, frame, egg, now, light, motion.seconds) }
     @paint_kept_readings(notebook, slope, revealed)
-    if aim != outcome.nest { markers.paint_aim(@pen, frame, aim) }
+    if not game.nests.has(aim) { markers.paint_aim(@pen, frame, aim) }
     markers.paint_tag(@pen, frame, labels.for_ending(slope.ground, aim, motion.minute()), notebook)
   } else {
     @paint_search(notebook, aim, motion)

@@ -19,6 +19,12 @@ pub type Game {
     @slope.ground.terrain.is_diggable(reading.spot)
       and reading.felt == @slope.ground.temperature(reading.spot, reading.hour * 60)
   }
+  // Against the clock, no hour is used twice, and none comes back.
+  claim if @slope.rules == :laying_day {
+    every later in 0..@readings.size {
+      every earlier in 0..later { comes_before(@readings[earlier].hour, @readings[later].hour) }
+    }
+  }
   // Nobody can find the vents by flagging the whole slope.
   claim @flags.size <= @slope.ground.vents.size
   claim every later in 0..@flags.size {
@@ -26,6 +32,11 @@ pub type Game {
   }
   claim every nest in @nests { @slope.ground.terrain.is_diggable(nest) }
   claim are_allowed(@slope.rules, @nests)
+
+// Laying Day runs from 06:00 through 05:00 next morning.
+pub spec fn comes_before(a: Hour, b: Hour) -> Bool {
+  (if a < 6 { a + 24 } else { a }) < (if b < 6 { b + 24 } else { b })
+}
 
 pub fn Game.new(take slope: Slope, allowance: Size) -> Game {
   claim result.ground() == slope.ground and result.rules() == slope.rules
@@ -64,6 +75,35 @@ pub fn Game.revealed(self) -> read Slope? {
 
 pub fn Game.readings_left(self) -> Int { @allowance - @readings.size }
 
+// It stays at 0 where there's no clock.
+pub fn Game.hours_gone(self) -> Int {
+  claim 0 <= result <= 24
+
+  if not @rules().is_timed { return 0 }
+  newest = @readings.last() else return 0
+  @rules().hours_before(newest.hour) + 1
+}
+
+// A probe uses up its hour and every earlier one.
+pub fn Game.has_passed(self, hour: Hour) -> Bool {
+  claim result
+    == (@rules() == :laying_day
+      and any reading in @readings { not comes_before(reading.hour, hour) })
+
+  @rules().hours_before(hour) < @hours_gone()
+}
+
+// A probe at this hour would skip some, and leave fewer hours than readings.
+pub fn Game.is_costly_wait(self, hour: Hour) -> Bool {
+  claim result
+    == (@rules() == :laying_day
+      and (any skipped: Hour { comes_before(skipped, hour) and not @has_passed(skipped) })
+      and (if hour < 6 { 5 - hour } else { 29 - hour }) < @readings_left() - 1)
+
+  before = @rules().hours_before(hour)
+  @rules().is_timed and before > @hours_gone() and 23 - before < @readings_left() - 1
+}
+
 fn Game.can_dig(self, spot: Spot) -> Bool {
   not @is_over() and @slope.ground.terrain.is_diggable(spot)
 }
@@ -71,7 +111,10 @@ fn Game.can_dig(self, spot: Spot) -> Bool {
 // Returns what the beak felt, or none if it couldn't probe there.
 pub fn Game.probe(edit self, spot: Spot, hour: Hour) -> Tenths? {
   claim (result is not none)
-    == (old @readings_left() > 0 and not @is_over() and @slope.ground.terrain.is_diggable(spot))
+    == (old @readings_left() > 0
+      and not old @has_passed(hour)
+      and not @is_over()
+      and @slope.ground.terrain.is_diggable(spot))
   claim identical(self, Game { ..old self, readings: @readings })
   claim match result {
     some(felt) => @readings == old @readings + [Reading { spot, hour, felt }]
@@ -80,7 +123,7 @@ pub fn Game.probe(edit self, spot: Spot, hour: Hour) -> Tenths? {
 
   claim @readings_left() == old @readings_left() - (if result is none { 0 } else { 1 })
 
-  if @readings_left() == 0 or not @can_dig(spot) { return none }
+  if @readings_left() == 0 or @has_passed(hour) or not @can_dig(spot) { return none }
   felt = @slope.ground.temperature(spot, hour * 60)
   @readings.push(Reading { spot, hour, felt })
   felt
@@ -139,7 +182,7 @@ pub fn Game.toggle_flag(edit self, along: Along) -> Bool {
 
 // During the search, a game tells only of its terrain, its number of vents and the moves so far.
 // Two that agree on those give the same answers, wherever their vents are and whatever their sun.
-pub proof fn hides_the_ground(a: Game, b: Game, along: Along, spot: Spot) {
+pub proof fn hides_the_ground(a: Game, b: Game, along: Along, spot: Spot, hour: Hour) {
   require not a.is_over() and a.rules() == b.rules() and a.nests == b.nests
   require a.slope.ground.terrain == b.slope.ground.terrain
   require a.slope.ground.vents.size == b.slope.ground.vents.size
@@ -148,6 +191,8 @@ pub proof fn hides_the_ground(a: Game, b: Game, along: Along, spot: Spot) {
   claim a.terrain() == b.terrain() and a.vent_count() == b.vent_count()
   claim a.readings_left() == b.readings_left() and a.flag_move(along) == b.flag_move(along)
   claim not b.is_over() and a.eggs_left() == b.eggs_left() and a.obstacle(spot) == b.obstacle(spot)
+  claim a.hours_gone() == b.hours_gone() and a.has_passed(hour) == b.has_passed(hour)
+  claim a.is_costly_wait(hour) == b.is_costly_wait(hour)
 }
 
 pub fn Game.obstacle(self, spot: Spot) -> Obstacle? { @rules().obstacle(@nests, spot) }

@@ -3,7 +3,7 @@
 // Temperatures aren't saved. A game is rebuilt by making its moves again, so whatever has been done
 // to the saved text, the game that comes out of it keeps the rules.
 import json { Json }
-import ./game { Game, Reading, is_toggled }
+import ./game { Game, Reading, comes_before, is_toggled }
 import ./hatching { Slope }
 import ./island { Address }
 import ./levels { Level }
@@ -38,7 +38,9 @@ pub type Move = probe(Spot, Hour) | flag(Along) | bury(Spot)
 
 spec fn is_allowed(game: Game, move: Move) -> Bool {
   not game.is_over() and match move {
-    :probe(spot, _) => game.readings_left() > 0 and game.ground().terrain.is_diggable(spot)
+    :probe(spot, hour) => game.readings_left() > 0
+      and not game.has_passed(hour)
+      and game.ground().terrain.is_diggable(spot)
     :flag(_) => true
     :bury(spot) => game.has_room_at(spot)
   }
@@ -74,6 +76,14 @@ pub fn Journal.play(edit self, address: Address, slope: Slope, move: Move) -> Bo
 
   claim @resume(address, slope).readings_left()
     == before.readings_left() - (if result and move is :probe(_, _) { 1 } else { 0 })
+
+  // No move gives back an hour or an egg.
+  claim every hour: Hour {
+    if before.has_passed(hour) { @resume(address, slope).has_passed(hour) }
+  }
+
+  claim @resume(address, slope).eggs_left()
+    == before.eggs_left() - (if result and move is :bury(_) { 1 } else { 0 })
 
   // A move on one slope gives no readings back on another, unless it's the oldest of 100 others.
   claim every other: Address {
@@ -196,6 +206,11 @@ spec fn are_read(probes: [Probe], readings: [Reading]) -> Bool {
 spec fn Visit.is_fair(self, slope: Slope) -> Bool {
   @probes.size <= @address.level.readings
     and (every probe in @probes { slope.ground.terrain.is_diggable(probe.spot) })
+    and (if slope.rules == :laying_day {
+      every later in 0..@probes.size {
+        every earlier in 0..later { comes_before(@probes[earlier].hour, @probes[later].hour) }
+      }
+    })
     and @flags.size <= slope.ground.vents.size
     and (every later in 0..@flags.size {
       every earlier in 0..later { @flags[earlier] != @flags[later] }

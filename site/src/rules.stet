@@ -1,12 +1,22 @@
-// The two ways to play, and where each lets an egg lie. None of it depends on the hidden heat.
-import ./units { Depth, Spot, deepest_ground }
+// The two ways to play: the order of their hours, and where they let an egg lie. None of it depends
+// on the hidden heat.
+import ./units { Depth, Hour, Spot, deepest_ground }
 
 // Eggs are at least this many centimeters apart along the slope, whatever their depths.
 pub const nest_spacing = 50
 
-pub table Rules | eggs: Int | deepest_nest: Depth {
-  one_egg       | 1         | deepest_ground
-  laying_day    | 3         | 40
+pub table Rules | eggs: Int | deepest_nest: Depth | is_timed: Bool | first_hour: Hour {
+  one_egg       | 1         | deepest_ground      | false          | 0
+  laying_day    | 3         | 40                  | true           | 6
+}
+
+// How many hours of the day come before this one.
+pub fn Rules.hours_before(self, hour: Hour) -> Hour {
+  claim if self == :laying_day {
+    result == if hour >= 6 { hour - 6 } else { hour + 18 }
+  }
+
+  (hour - @first_hour).floor_mod(24)
 }
 
 // This is the rule as the ticket gives it, for the nests of one game, whether or not it's over.

@@ -21,7 +21,7 @@
   gap: 8px 16px;
   margin-bottom: 12px;
 
-  hgroup { flex: 1 1 260px }
+  hgroup { flex: 1 1 200px }
   h1 { font-size: 1.7rem; letter-spacing: 0; color: #ffe7c7 }
   p { margin: 0 }
 }

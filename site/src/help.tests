@@ -22,7 +22,7 @@ test "on a slope where a vent makes no peak, the player is warned, and can flag 
 
 test "on every level, the first steps and the help both warn of a shoulder" {
   set_time_limit(120s)
-  tab = open_slope("{each(1..=5)}-24")
+  tab = open_slope("{each(1..=6)}-24")
   expect tab.has_text(css(".first-steps"), warning)
   tab.click("How to play")
   expect tab.has_text(css(".help"), warning)

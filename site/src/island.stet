@@ -5,6 +5,7 @@ import random { Rng }
 import ./ground { Ground, Terrain, Vent, columns }
 import ./hatching { Slope }
 import ./levels { Level }
+import ./rules { Rules }
 import ./sun
 import ./units { Along, Depth, Spot, along_step, depth_step }
 
@@ -33,9 +34,11 @@ pub fn Address.parse(code: Str) -> Address? {
 pub proof fn reads_back(address: Address) { claim Address.parse(address.code()) == address }
 
 pub fn slope_at(address: Address) -> Slope {
+  claim result.rules == if address.level.number() == 6 { Rules.laying_day } else { :one_egg }
+
   var rng = random.stream(address.seed, Int(address.level))
   loop {
-    slope = Slope.keep(draft_ground(address.level, edit rng), :one_egg) else continue
+    slope = Slope.keep(draft_ground(address.level, edit rng), address.level.rules()) else continue
     if slope.safe_spots.size >= fewest_safe_spots { return slope }
   }
 }

@@ -23,7 +23,20 @@ test "an address is read back from its code" (address: Address) {
 
 test "a code that names no slope is refused" {
   expect Address.parse("2-4821") == Address { level: :twins, seed: 4821 }
-  for code in ["", "2", "2-", "0-1", "6-1", "1--1", "1-10000", "a-b"] {
+  expect Address.parse("6-9999") == Address { level: :laying, seed: 9999 }
+  for code in ["", "2", "2-", "0-1", "7-1", "6-10000", "1--1", "1-10000", "a-b"] {
     expect Address.parse(code) is none
   }
+}
+
+test "a Laying Day slope has three nests that are allowed together, and hatch" (seed: Seed) {
+  slope = slope_at(Address { level: :laying, seed })
+  [a, b, c] = slope.good_nests else panic("there are three eggs")
+  expect a.along + 50 <= b.along and b.along + 50 <= c.along
+  for nest in [a, b, c] {
+    expect 5 <= nest.depth <= 40
+    for minute in 0..1440 { expect 320 <= slope.ground.temperature(nest, minute) <= 350 }
+  }
+
+  expect slope.ground != slope_at(Address { level: :palms, seed }).ground
 }

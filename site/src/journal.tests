@@ -68,3 +68,33 @@ test "only the oldest visits are forgotten" {
   expect not journal.has_visited(Address { level: :bank, seed: 0 }) and journal.has_visited(first)
   expect journal.latest()?.seed == 100
 }
+
+test "an edited Laying Day gets no hour back, and no egg where it can't lie" {
+  address = Address { level: :laying, seed: 1 }
+  visit = Visit {
+    address,
+    probes: [Hour(14), 14, 9, 2].map(hour => Probe { spot: at(0, 5), hour }),
+    flags: [],
+    earlier_nests: [at(100, 40), at(140, 5), at(300, 45)],
+    nest: at(200, 20),
+  }
+
+  game = Journal { visits: [visit] }.resume(address, island.slope_at(address))
+  expect game.readings.map(reading => Int(reading.hour)) == [14, 2]
+  expect game.nests == [at(100, 40), at(200, 20)] and game.revealed() is none
+}
+
+test "a Laying Day is unfinished until its last egg, and counts among the 100" {
+  address = Address { level: :laying, seed: 1 }
+  slope = island.slope_at(address)
+  var journal = Journal()
+  game = journal.resume(first, island.slope_at(first))
+  for seed in 0..100 { journal.record(Address { level: :bank, seed }, game) }
+  for nest in slope.good_nests {
+    expect journal.feathers(:laying) == 0 and journal.play(address, slope, :bury(nest))
+    expect (journal.unfinished(:laying) is none) == (nest == slope.good_nests[2])
+  }
+
+  expect journal.feathers(:laying) == 2 and journal.visits.size == 100
+  expect not journal.has_visited(Address { level: :bank, seed: 0 })
+}

@@ -1,4 +1,5 @@
-// The five kinds of slope, from the shore up to the crater.
+// The five kinds of slope, from the shore up to the crater, and then Laying Day.
+import ./rules { Rules }
 
 pub table Level | title: Str | vents: Int | readings: Int | trees: Int | ash: (Int, Int)
     | heat: (Int, Int) {
@@ -7,6 +8,7 @@ pub table Level | title: Str | vents: Int | readings: Int | trees: Int | ash: (I
   palms | "Palm Shade" | 2 | 11 | 2 | (40, 60) | (210, 340)
   crust | "Thin Ash"   | 1 | 7  | 1 | (35, 55) | (280, 420)
   rim   | "Crater Rim" | 3 | 13 | 1 | (40, 60) | (150, 300)
+  laying | "Laying Day" | 2 | 14 | 2 | (40, 60) | (210, 340)
 }
 
 pub table Level.advice(self) -> Str {
@@ -15,6 +17,11 @@ pub table Level.advice(self) -> Str {
   :palms => "Palms soften the sun beneath them, so a nest in their shade can lie shallower."
   :crust => "The rock is close, so there's no digging away from the sun. Learn how strong it is."
   :rim   => "Three vents, thin ash and few readings to spare. Make each one count."
+  :laying => "Three eggs, 40 cm down at most and 50 cm apart. You have one day to probe, and the clock never goes back."
+}
+
+pub fn Level.rules(self) -> Rules {
+  if self == :laying { :laying_day } else { :one_egg }
 }
 
 pub fn Level.number(self) -> Int { Int(self) + 1 }

@@ -1,14 +1,14 @@
 // A link or a saved game holds only a slope's address, so each address has to keep its meaning.
 //
-// The answers here were recorded from the page as it was first published. If one of these tests
-// fails, a change has altered what people's links and saved games open. Don't record new answers:
-// undo the change, or give the new slopes addresses of their own.
+// The answers here were recorded from the page as each level was first published. If one of these
+// tests fails, a change has altered what people's links and saved games open. Don't record new
+// answers: undo the change, or give the new slopes addresses of their own.
 import test_tabs { open_blank_tab }
 import ./ground { Ground, Vent }
 import ./hatching
 import ./island { Address, seeds, slope_at }
 import ./levels { Level }
-import ./player { crash, probe, text_of }
+import ./player { bury, crash, open_slope, probe, text_of }
 import ./samples { at }
 
 fn address_of(code: Str) -> Address { Address.parse(code) else panic("that's no address") }
@@ -31,7 +31,7 @@ fn Fingerprint.add_ground(edit self, ground: Ground) {
 
 test "each level keeps its number, its saved name and its readings" {
   expect Level.all.map(level => "{level.number()} {level.name} {level.readings}")
-    == ["1 bank 10", "2 twins 13", "3 palms 11", "4 crust 7", "5 rim 13"]
+    == ["1 bank 10", "2 twins 13", "3 palms 11", "4 crust 7", "5 rim 13", "6 laying 14"]
 }
 
 test "a link on each level opens the vents, palms and sun that it always has" {
@@ -74,7 +74,7 @@ test "every address has a slope, with the ground and the safe spots that it has 
   }
 
   expect seeds == 10_000
-  expect found == [451968104, 608701602, 2793004660, 542322822, 2705930548]
+  expect found == [451968104, 608701602, 2793004660, 542322822, 2705930548, 122220519]
 }
 
 test "each level's first 50 slopes feel as they always have, at every spot and hour" {
@@ -91,7 +91,7 @@ test "each level's first 50 slopes feel as they always have, at every spot and h
     found.push(print.hash)
   }
 
-  expect found == [542117273, 1615664965, 2453297037, 1297516499, 3286903747]
+  expect found == [542117273, 1615664965, 2453297037, 1297516499, 3286903747, 3067156879]
 }
 
 // It has a finished game on slope 2-4821, and then a search on 3-5.
@@ -133,4 +133,46 @@ test "a move carries over all that the first page saved" with test_tabs {
   expect tab.is_visible("Twin Vents, 2 of 3 feathers")
   tab.visit("/?slope=2-4821")
   expect text_of(tab, ".ending h2") == "It hatched!"
+}
+
+// The last page with five levels saved this. It has a hatch on 1-4821, a failure on 5-77, and then
+// a search on 4-0.
+const five_level_journal = [
+  `{"visits":[{"address":{"level":"bank","seed":4821},`,
+  `"probes":[{"spot":{"along":100,"depth":40},"hour":9},`,
+  `{"spot":{"along":100,"depth":50},"hour":5}],`,
+  `"flags":[50],"nest":{"along":100,"depth":50}},`,
+  `{"address":{"level":"rim","seed":77},`,
+  `"probes":[],"flags":[],"nest":{"along":200,"depth":20}},`,
+  `{"address":{"level":"crust","seed":0},`,
+  `"probes":[{"spot":{"along":140,"depth":35},"hour":14},`,
+  `{"spot":{"along":140,"depth":35},"hour":2}],`,
+  `"flags":[140]}],"best":{"bank":2,"rim":0}}`,
+].join("")
+
+test "a journal from before Laying Day keeps all its games and feathers" with test_tabs {
+  set_time_limit(120s)
+  tab = open_slope()
+  tab.store(:unsent, "journal", five_level_journal, is_heard: false)
+
+  // It's looked at as it was saved, and again once a move on the new level has rewritten it.
+  for _ in 0..2 {
+    tab.visit("/?slope=4-0")
+    expect text_of(tab, ".readings-left, .flagged") == "5 readings left | 1 of 1 vent flagged"
+    expect text_of(tab, ".toast") == "" and tab.is_visible("Warm Bank, 2 of 3 feathers")
+    tab.visit("/?slope=1-4821")
+    expect text_of(tab, ".ending h2, tbody td:nth-child(5)") == "It hatched! | 33.4° | 29.3°"
+    tab.visit("/?slope=5-77")
+    expect tab.is_visible("Try another slope")
+    tab.visit("/?slope=6-1")
+    probe(tab, 200, 20, 9)
+  }
+}
+
+test "a hatch on Crater Rim offers to go on to Laying Day" with test_tabs {
+  tab = open_slope("5-77")
+  nest = slope_at(address_of("5-77")).safe_spots[0]
+  bury(tab, nest.along, nest.depth)
+  tab.click("On to Laying Day")
+  expect tab.address().starts_with("/?slope=6-") and tab.is_visible("14 readings left")
 }

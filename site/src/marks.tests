@@ -7,6 +7,7 @@ import ./levels { Level }
 import ./player { aim, bury, open_slope, point_of, probe, text_of }
 import ./reasoning { Day, possible_days }
 import ./samples { at }
+import ./units { Hour }
 
 with test_tabs
 
@@ -77,17 +78,20 @@ test "after each reading, every probed spot is marked with just what has been pr
   var game = Game(slope, 5)
   tab = open_sharp(address.code())
 
+  hours: [Hour; 5] = if slope.rules.is_timed { [6, 7, 8, 9, 14] } else { [4, 21, 17, 14, 2] }
+
   // A spot that one reading leaves in doubt comes first, and the sun is measured last.
   unsure = hatching.diggable_spots(slope.ground.terrain).first_where(spot => {
     var trial = Game(slope, 1)
-    trial.probe(spot, 4) is not none and proved_by(possible_days(trial, spot)) == in_doubt
+    trial.probe(spot, hours[0]) is not none and proved_by(possible_days(trial, spot)) == in_doubt
   }) else panic("some spot is left in doubt")
 
   really_safe = slope.safe_spots[slope.safe_spots.size - 1]
   over_a_vent = at(slope.ground.vents[0].mouth.along, 20)
-  probes = [(unsure, 4), (really_safe, 21), (over_a_vent, 17), (at(390, 5), 14), (at(390, 5), 2)]
+  spots = [unsure, really_safe, over_a_vent, at(390, 5), at(390, 5)]
   var seen = Set<Text>()
-  for (spot, hour) in probes {
+  for turn, spot in spots {
+    hour = hours[turn]
     probe(tab, spot.along, spot.depth, hour)
     expect game.probe(spot, hour) is not none
     wait(1s)

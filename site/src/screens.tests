@@ -87,3 +87,17 @@ test "on every screen, the whole picture is in sight whenever the time-lapse sta
   tab.click("Watch again")
   expect_the_lapse_in_sight(tab, height)
 }
+
+test "on every screen, the six levels are in one row, and each is big enough to tap" {
+  tab = open_on(390, 750)
+  for (width, height) in screens + [(461, 800), (801, 800), (901, 800)] {
+    tab.resize(width, height)
+    levels = tab.bounding_boxes(css("nav button"))
+    expect levels.size == 6 and not tab.overflows_horizontally(css("nav, nav button"))
+    expect levels.all(box => box.y == levels[0].y and box.width >= 44.0)
+    expect levels[5].x + levels[5].width <= F64(width)
+
+    // Nor do they push the help onto a row of its own.
+    expect tab.bounding_box("How to play").y < levels[0].y + levels[0].height
+  }
+}

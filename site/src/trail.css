@@ -25,7 +25,17 @@ h2 { margin: 0; font: 700 1.3rem var(--font-heading); letter-spacing: 0 }
 small { font: 0.75rem var(--font-sans); color: var(--muted-foreground); white-space: nowrap }
 p { grid-column: 1 / -1; margin: 0; color: var(--muted-foreground) }
 
-@media (max-width: 700px) {
+@media (max-width: 900px) {
+  nav button { padding-inline: 5px }
+}
+
+@media (max-width: 800px) {
   nav { order: 1; flex: 1 0 100%; gap: 0 }
   nav button { padding: 5px 2px; font-size: 0.6875rem }
+}
+
+/* Six names fit a phone's row only with a line for each word. */
+@media (max-width: 460px) {
+  nav button { flex: 1 }
+  .name { width: min-content; line-height: 1.15; text-align: center; white-space: normal }
 }

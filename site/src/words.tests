@@ -77,8 +77,9 @@ test "what's said of a spot is just what its readings prove" {
 
 fn numbers_in(text: Str) -> List<Int> { text.words().list().filter_map(word => word.to_int()) }
 
-test "wherever an egg is buried, a feather's numbers meet its goal just when it's won" {
-  slope = island.slope_at(Address { level: Level.all[each(0..Level.all.size)], seed: 77 })
+test "wherever a lone egg is buried, a feather's numbers meet its goal just when it's won" {
+  levels = Level.all.filter(level => level.rules() == :one_egg)
+  slope = island.slope_at(Address { level: levels[each(0..levels.size)], seed: 77 })
   for spot in hatching.diggable_spots(slope.ground.terrain) {
     var game = Game(slope, 0)
     expect game.toggle_flag(spot.along) and game.bury(spot)

@@ -2,7 +2,7 @@
 import ./hatching
 import ./notebook { Span }
 import ./sun { Rhythm }
-import ./units { Minute, Tenths, minutes_per_day }
+import ./units { Hour, Minute, Tenths, minutes_per_day }
 
 const minutes_per_point = 20
 
@@ -25,7 +25,13 @@ fn around(days: [Rhythm], band: Span) -> Chart {
   Chart { days, band, reach: Span { low, high } }
 }
 
-pub fn x(minute: Int) -> F64 { 100.0 * F64(minute) / F64(minutes_per_day) }
+// The share of the width that this many minutes take.
+pub fn width(minutes: Int) -> F64 { 100.0 * F64(minutes) / F64(minutes_per_day) }
+
+// The day starts at `first_hour`, on the left.
+pub fn x(minute: Int, first_hour: Hour) -> F64 {
+  width((minute - first_hour * 60).floor_mod(minutes_per_day))
+}
 
 pub fn Chart.y(self, temperature: Tenths) -> F64 { @fine_y(F64(temperature)) }
 
@@ -47,12 +53,12 @@ fn Chart.edges_at(self, minute: Minute) -> (F64, F64) {
 }
 
 // The outline of all the days, out along the warmest and back along the coolest, for an SVG.
-pub fn Chart.outline(self) -> Text {
+pub fn Chart.outline(self, first_hour: Hour = 0) -> Text {
   var out = List<Text>(), back = List<Text>()
-  for minute in 0..=minutes_per_day by minutes_per_point {
-    (top, bottom) = @edges_at(minute % minutes_per_day)
-    out.push("{x(minute).to_fixed(1)},{top.to_fixed(1)}")
-    back.push("{x(minute).to_fixed(1)},{bottom.to_fixed(1)}")
+  for minutes in 0..=minutes_per_day by minutes_per_point {
+    (top, bottom) = @edges_at((first_hour * 60 + minutes) % minutes_per_day)
+    out.push("{width(minutes).to_fixed(1)},{top.to_fixed(1)}")
+    back.push("{width(minutes).to_fixed(1)},{bottom.to_fixed(1)}")
   }
 
   (out + back.reversed()).join(" ")

@@ -11,6 +11,21 @@
   .spent { background: #4a4240; scale: 0.7 }
 }
 
+.clock {
+  display: flex;
+  align-items: center;
+  gap: 10px;
+  margin: 0 0 2px;
+  white-space: nowrap;
+  font-variant-numeric: tabular-nums;
+
+  span { display: flex; flex: 1; gap: 1px }
+  i { flex: 1; height: 11px; border-radius: 1px; background: var(--cold) }
+  .gone { background: #4a4240; scale: 1 0.45 }
+  .chosen { box-shadow: 0 4px 0 -1px var(--foreground), 0 -4px 0 -1px var(--foreground) }
+  small { color: var(--muted-foreground) }
+}
+
 .slider {
   display: grid;
   grid-template-columns: 48px 1fr 48px;
@@ -35,6 +50,9 @@
 .flagged { width: 50%; margin: -2px 0 0; font-size: 0.75rem; text-align: center; color: var(--muted-foreground) }
 .shoulder { margin: 0; font-size: 0.75rem; color: var(--muted-foreground) }
 .finding { min-height: 3lh; margin: 0 }
+
+.refusals p { display: flex; gap: 6px; margin: 0; font-size: 0.8125rem; color: var(--hot) }
+.refusals :global(svg) { flex: none; margin-top: 2px }
 
 @media (min-width: 901px) {
   .when-stacked { display: none }

@@ -5,9 +5,12 @@ import ./play
 import ./units { along_step, depth_step, slope_width }
 import ./words
 
+const double_tap_ms = 400.0
+
 pub view Controls() {
   <section class="controls" aria-label="Search">
     <ReadingsLeft/>
+    if play.rules.is_timed { <HoursLeft/> }
     <Slider
       label="Along"
       shown={words.meters(play.aim.along)}
@@ -31,22 +34,14 @@ pub view Controls() {
       <Slider
         label="Time"
         shown={words.clock(play.hour * 60)}
-        min="0"
-        max="23"
-        position={play.hour}
+        min="{play.rules.first_hour}"
+        max="{play.rules.first_hour + 23}"
+        position={play.rules.unwrapped(play.hour)}
         on.slide={play.choose_hour(value)}
       />
     </div>
     <div class="actions">
-      <button
-        class="probe"
-        class.primary={play.can_probe}
-        disabled={not play.can_probe}
-        on.click={play.probe()}
-      >
-        <Icon name={icons.thermometer}/>
-        "Probe at {words.clock(play.hour * 60)}"
-      </button>
+      <ProbeButton/>
       <button on.click={play.toggle_flag()}>
         <Icon name={icons.flag_triangle_right}/>
         {flag_label(play.game.flag_move(play.aim.along))}
@@ -57,9 +52,33 @@ pub view Controls() {
       </button>
     </div>
     <p class="flagged">{words.flagged(play.game)}</p>
-    <p class="finding" role="status">{words.finding(play.notes, play.aim, play.hour)}</p>
+    <p class="finding" role="status">{words.finding(play.notes, play.aim, play.hour_felt)}</p>
+    if play.rules == :laying_day { <Refusals/> }
     if play.game.vent_count() > 1 { <p class="shoulder">{words.shoulder_warning}</p> }
   </section>
+}
+
+view ProbeButton() {
+  var last_press: F64? = none
+
+  // The clock moves on after a probe, so a double click would take the next hour's reading too.
+  // Not every browser counts taps, so those are timed.
+  fn press(click: PointerEvent) {
+    is_quick = @last_press is some(last) and click.time_stamp - last < double_tap_ms
+    @last_press = click.time_stamp
+    if play.rules.is_timed and (click.click_count > 1 or (click.touch and is_quick)) { return }
+    play.probe()
+  }
+
+  <button
+    class="probe"
+    class.primary={play.can_probe and not play.game.has_passed(play.hour)}
+    disabled={not play.can_probe}
+    on.click={press(event)}
+  >
+    <Icon name={icons.thermometer}/>
+    "Probe at {words.clock(play.hour * 60)}"
+  </button>
 }
 
 table flag_label(move: FlagMove) -> Str {
@@ -77,6 +96,28 @@ view ReadingsLeft() {
       for i in 0..play.game.allowance { <i class.spent={i >= @left}></i> }
     </span>
   </p>
+}
+
+view HoursLeft() {
+  live gone = play.game.hours_gone()
+
+  <p class="clock">
+    <strong>{words.time(play.game)}</strong>
+    <span role="img" aria-label={words.hours_gone(play.game)}>
+      for i in 0..24 {
+        <i class.gone={i < @gone} class.chosen={i == play.rules.hours_before(play.hour)}></i>
+      }
+    </span>
+    <small>"{(24 - @gone).with_noun("hour", "hours")} left"</small>
+  </p>
+}
+
+view Refusals() {
+  <div class="refusals" role="status">
+    if words.too_late(play.game, play.hour) is some(reason) {
+      <p><Icon name={icons.clock}/>{reason}</p>
+    }
+  </div>
 }
 
 view Slider(label: Str, shown: Str, position: Int, on.slide: Int, ...input) {

@@ -38,6 +38,16 @@ polygon {
 .key { margin: 0; text-align: end; color: var(--muted-foreground) }
 .key::before { content: ""; display: inline-block; width: 18px; height: 9px; margin-right: 6px }
 
+.gone {
+  inset: 0 auto 0 0;
+  container-type: inline-size;
+  border-radius: 4px 0 0 4px;
+  background: repeating-linear-gradient(135deg, #0005 0 5px, #5a514e66 5px 7px);
+}
+
+.gone span { display: none; padding: 1px 5px; color: var(--muted-foreground) }
+@container (min-width: 42px) { .gone span { display: block } }
+
 .tick { right: calc(100% + 8px); translate: 0 -50%; color: var(--muted-foreground) }
 
 .now { top: 0; bottom: -12px; border-left: 1px solid #fff8 }

@@ -24,19 +24,17 @@ live title = if play.game.nests.has(play.aim) {
   "The sun at {play.aim.depth} cm"
 }
 
-pub view Day() {
-  live quiet = notebook.quiet_hours(play.aim)
+live first_hour = play.rules.first_hour
 
+// Once the game is over, the chart is for looking at any hour.
+live hours_gone = if play.game.is_over() { 0 } else { play.game.hours_gone() }
+
+pub view Day() {
   <section class="day" aria-label="The day">
     <div class="about">
       <h2>{@title}</h2>
       <p>{words.sun_at(@days)}</p>
-      <p class="quiet">
-        "It adds nothing at "
-        <QuietHour hour={@quiet.0}/>
-        " and "
-        <QuietHour hour={@quiet.1}/>
-      </p>
+      <QuietHours/>
     </div>
     <div class="graph">
       <Plot minute={play.minute}/>
@@ -44,15 +42,17 @@ pub view Day() {
         type="range"
         aria-label="Hour"
         aria-valuetext={words.clock(play.hour * 60)}
-        min="0"
-        max="23"
+        min="{@first_hour}"
+        max="{@first_hour + 23}"
         disabled={play.is_incubating}
-        value={play.minute / 60}
+        value={play.rules.unwrapped(play.minute / 60)}
         on.input={play.choose_hour(value)}
       />
       <div class="hours" aria-hidden="true">
-        for hour in 0..24 by 6 {
-          <span style.left="{chart.x(hour * 60)}%">{words.clock(hour * 60)}</span>
+        for hours in 0..24 by 6 {
+          <span style.left="{chart.width(hours * 60)}%">
+            {words.clock((@first_hour + hours) % 24 * 60)}
+          </span>
         }
       </div>
       <p class="key">
@@ -60,6 +60,21 @@ pub view Day() {
       </p>
     </div>
   </section>
+}
+
+view QuietHours() {
+  live both = notebook.quiet_hours(play.aim)
+  live to_come = [@both.0, @both.1]
+    .filter(hour => not play.game.has_passed(hour))
+    .sorted_by(hour => play.rules.hours_before(hour))
+
+  <p class="quiet">
+    if @to_come.is_empty() { "The hours when it adds nothing here have passed." }
+    for i, hour in @to_come key i {
+      if i == 0 { "It adds nothing at " } else { " and " }
+      <QuietHour hour={hour}/>
+    }
+  </p>
 }
 
 view QuietHour(hour: Int) {
@@ -75,19 +90,22 @@ view Plot(minute: Int) {
   <div class="plot" class.sun-alone={not @is_known}>
     <div class="band" style.top="{@band_top}%" style.height="{@band_height}%"></div>
     <svg viewBox="0 0 100 100" preserveAspectRatio="none" aria-hidden="true">
-      <polygon points={@shown.outline()}/>
+      <polygon points={@shown.outline(first_hour: @first_hour)}/>
     </svg>
+    if @hours_gone > 0 {
+      <div class="gone" style.width="{chart.width(@hours_gone * 60)}%"><span>"Gone"</span></div>
+    }
     for tick in @shown.ticks() {
       <span class="tick" style.top="{@shown.y(tick)}%">
         if @is_known { {words.degrees(tick)} } else { {words.change(tick)} }
       </span>
     }
-    <div class="now" style.left="{chart.x(minute)}%"><b>{words.clock(minute)}</b></div>
+    <div class="now" style.left="{chart.x(minute, @first_hour)}%"><b>{words.clock(minute)}</b></div>
     for i, reading in play.game.readings key i {
       if reading.spot != play.aim { continue }
       <i
         class="dot"
-        style.left="{chart.x(reading.hour * 60)}%"
+        style.left="{chart.x(reading.hour * 60, @first_hour)}%"
         style.top="{@shown.y(reading.felt)}%"
       ></i>
     }

@@ -84,6 +84,19 @@ pub fn Game.hours_gone(self) -> Int {
   @rules().hours_before(newest.hour) + 1
 }
 
+// The first hour that hasn't passed. It's none once the day is over.
+pub fn Game.time(self) -> Hour? {
+  claim match result {
+    some(now) => every hour: Hour {
+      @has_passed(hour) == (@rules().hours_before(hour) < @rules().hours_before(now))
+    }
+    none => every hour: Hour { @has_passed(hour) }
+  }
+
+  if @hours_gone() == 24 { return none }
+  (@rules().first_hour + @hours_gone()) % 24
+}
+
 // A probe uses up its hour and every earlier one.
 pub fn Game.has_passed(self, hour: Hour) -> Bool {
   claim result
@@ -192,7 +205,7 @@ pub proof fn hides_the_ground(a: Game, b: Game, along: Along, spot: Spot, hour: 
   claim a.readings_left() == b.readings_left() and a.flag_move(along) == b.flag_move(along)
   claim not b.is_over() and a.eggs_left() == b.eggs_left() and a.obstacle(spot) == b.obstacle(spot)
   claim a.hours_gone() == b.hours_gone() and a.has_passed(hour) == b.has_passed(hour)
-  claim a.is_costly_wait(hour) == b.is_costly_wait(hour)
+  claim a.time() == b.time() and a.is_costly_wait(hour) == b.is_costly_wait(hour)
 }
 
 pub fn Game.obstacle(self, spot: Spot) -> Obstacle? { @rules().obstacle(@nests, spot) }

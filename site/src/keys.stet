@@ -22,8 +22,8 @@ pub fn show_help(is_open: Bool) { @is_help_open = is_open }
 pub fn press(event: KeyEvent) {
   shortcut = @listener.press(event, commands) else return
   match shortcut {
-    :earlier => play.choose_hour(play.hour - 1)
-    :later => play.choose_hour(play.hour + 1)
+    :earlier => play.step_hour(-1)
+    :later => play.step_hour(1)
     _ if event.repeat => return
     :probe => play.probe()
     :flag => play.toggle_flag()

@@ -1,5 +1,6 @@
 // All that the player can do on a slope, and the time-lapse that follows.
 import widgets/dialog
+import widgets/toasts
 import ./lapse
 import ./notebook { Notebook }
 import ./score
@@ -21,12 +22,20 @@ var watched: F64? = none
 var earlier_feathers: List<Int>? = none
 
 pub live game = travel.game
+pub live rules = @game.rules()
 pub live terrain = @game.terrain()
 pub live aim = @terrain.nearest_diggable(@wanted.along, @wanted.depth)
 pub live notes = Notebook.of(@game)
 pub live outcome = score.outcome(@game)
-pub live can_probe = not @game.is_over() and @game.readings_left() > 0
+pub live can_probe = not @game.is_over() and @game.readings_left() > 0 and @game.time() is not none
 pub live feathers_shown = @earlier_feathers else travel.feathers
+
+// The clock moves the chosen hour past each reading, so the page tells of the spot's newest instead.
+pub live hour_felt = if @rules.is_timed and @notes.felt(@aim, @hour) is none {
+  @game.readings.last_where(reading => reading.spot == @aim)?.hour else @hour
+} else {
+  @hour
+}
 
 live lapse_length = @outcome.map(lapse.length) else 0.0
 pub live time_lapse = @outcome.map(outcome => lapse.at(outcome, @watched else @lapse_length))
@@ -43,6 +52,14 @@ task arrive {
   bury.stop()
   end_lapse()
   @wanted = @game.nests.last() else first_aim
+}
+
+// The chosen hour follows the clock, whichever tab has moved it. It stops at the day's last.
+task keep_time {
+  run while @rules.is_timed
+  restart on travel.address, @game.hours_gone()
+
+  @hour = @game.time() else (@rules.first_hour + 23) % 24
 }
 
 task incubate {
@@ -73,6 +90,11 @@ pub fn choose_hour(chosen: Int) {
   if not @is_incubating { @hour = chosen.floor_mod(24) }
 }
 
+// Against the clock, a step back from the day's first hour doesn't land on its last.
+pub fn step_hour(step: Int) {
+  if not @rules.is_timed or 0 <= @rules.hours_before(@hour) + step < 24 { choose_hour(@hour + step) }
+}
+
 pub fn aim_at(spot: Spot) { @wanted = spot }
 
 pub fn aim_along(along: Int) { @wanted.along = @terrain.nearest_diggable(along, 0).along }
@@ -83,8 +105,11 @@ pub fn aim_down(depth: Int) { @wanted = @terrain.nearest_diggable(@aim.along, de
 pub action probe() {
   skip if running
 
-  if not @can_probe { return }
   (spot, chosen_hour) = (@aim, @hour)
+  if not @can_probe or @game.has_passed(chosen_hour) {
+    return explain(words.too_late(@game, chosen_hour))
+  }
+
   if @notes.felt(spot, chosen_hour) is not none {
     is_meant = await dialog.confirm(
       "Take the same reading again?",
@@ -95,7 +120,22 @@ pub action probe() {
     if not is_meant { return }
   }
 
-  _ = travel.make(:probe(spot, chosen_hour))
+  if @game.is_costly_wait(chosen_hour) {
+    is_meant = await dialog.confirm(
+      "Wait until {words.clock(chosen_hour * 60)}?",
+      detail: words.before_waiting(@game, chosen_hour),
+      accept: "Wait and probe",
+      is_destructive: true,
+    )
+    if not is_meant { return }
+  }
+
+  // Another tab may have used the hour while a question was open.
+  if not travel.make(:probe(spot, chosen_hour)) { explain(words.too_late(@game, chosen_hour)) }
+}
+
+fn explain(refusal: Text?) {
+  if refusal is some(reason) and not @game.is_over() { toasts.show(reason, kind: :warning) }
 }
 
 pub fn toggle_flag() { _ = travel.make(:flag(@aim.along)) }

@@ -29,9 +29,15 @@ pub fn aim(tab: BrowserTab, along: Int, depth: Int) {
   tab.type(slider("Depth"), "{depth}")
 }
 
+// Laying Day's slider starts at 06:00, and runs on past midnight.
+pub fn choose_hour(tab: BrowserTab, hour: Int) {
+  is_next_morning = hour < 6 and tab.address().starts_with("/?slope=6-")
+  tab.type(slider("Hour"), "{if is_next_morning { hour + 24 } else { hour }}")
+}
+
 pub fn probe(tab: BrowserTab, along: Int, depth: Int, hour: Int) {
   aim(tab, along, depth)
-  tab.type(slider("Hour"), "{hour}")
+  choose_hour(tab, hour)
   tab.click(probe_button)
 }
 

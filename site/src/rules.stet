@@ -19,6 +19,9 @@ pub fn Rules.hours_before(self, hour: Hour) -> Hour {
   (hour - @first_hour).floor_mod(24)
 }
 
+// The hours since the midnight before the day began, so that 02:00 next morning is 26.
+pub fn Rules.unwrapped(self, hour: Hour) -> Int { @first_hour + @hours_before(hour) }
+
 // This is the rule as the ticket gives it, for the nests of one game, whether or not it's over.
 pub spec fn are_allowed(rules: Rules, nests: [Spot]) -> Bool {
   match rules {

@@ -68,6 +68,34 @@ table judgment(verdict: Verdict) -> Str {
   :changeable   => "It leaves the hatching range for some of the day."
 }
 
+pub fn time(game: Game) -> Text {
+  now = game.time() else return "The day is over"
+  "It's {clock(now * 60)}"
+}
+
+pub fn hours_gone(game: Game) -> Text {
+  first = clock(game.rules().first_hour * 60)
+  match game.readings.last() {
+    none => "No hour is gone"
+    some(_) if game.hours_gone() == 1 => "{first} is gone"
+    some(newest) => "{first} to {clock(newest.hour * 60)} are gone"
+  }
+}
+
+// Why a probe at this hour is refused, if it's too late for one.
+pub fn too_late(game: Game, hour: Hour) -> Text? {
+  if not game.has_passed(hour) { return none }
+  if game.time() is none { return "The day is over. You can still place flags and eggs." }
+  "{clock(hour * 60)} has passed, so you can look but not probe. {time(game)}."
+}
+
+pub fn before_waiting(game: Game, hour: Hour) -> Text {
+  hours = 23 - game.rules().hours_before(hour)
+  readings = (game.readings_left() - 1).with_noun("reading", "readings")
+  if hours == 0 { return "That probe would end the day, with {readings} unused." }
+  "After that probe you'd have {readings}, and only {hours.with_noun("hour", "hours")} to probe in."
+}
+
 pub fn flagged(game: Game) -> Text {
   "{game.flags.size} of {game.vent_count().with_noun("vent", "vents")} flagged"
 }

@@ -1,6 +1,6 @@
 // Laying Day's clock, on the page.
 import test_tabs { BrowserTab, css, open_blank_tab, wait }
-import ./player { aim, choose_hour, crash, open_slope, probe, probe_button, slider, text_of }
+import ./player { aim, choose_hour, crash, lay, open_slope, probe, probe_button, slider, text_of }
 
 with test_tabs
 
@@ -91,7 +91,8 @@ test "a wait that leaves fewer hours than readings asks first, and 05:00 ends th
   }
 
   tab.click("Flag a vent")
-  expect tab.is_visible("1 of 2 vents flagged")
+  lay(tab, 200, 20)
+  expect text_of(tab, ".tallies p") == "1 of 2 vents flagged | 2 eggs left"
 }
 
 test "the day runs on past midnight, and only the quiet hours to come are offered" {

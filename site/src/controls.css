@@ -47,7 +47,12 @@
   .probe { grid-column: 1 / -1 }
 }
 
-.flagged { width: 50%; margin: -2px 0 0; font-size: 0.75rem; text-align: center; color: var(--muted-foreground) }
+.tallies { display: grid; grid-template-columns: 1fr 1fr; margin-top: -2px; font-size: 0.75rem; color: var(--muted-foreground) }
+.tallies p { margin: 0; text-align: center }
+
+.eggs-left i { display: inline-block; width: 8px; height: 11px; margin-right: 3px; vertical-align: -1px; border-radius: 50% / 60% 60% 40% 40%; background: #ffeedd }
+.eggs-left .laid { background: #4a4240 }
+
 .shoulder { margin: 0; font-size: 0.75rem; color: var(--muted-foreground) }
 .finding { min-height: 3lh; margin: 0 }
 

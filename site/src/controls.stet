@@ -46,12 +46,15 @@ pub view Controls() {
         <Icon name={icons.flag_triangle_right}/>
         {flag_label(play.game.flag_move(play.aim.along))}
       </button>
-      <button class.primary={not play.can_probe} on.click={play.bury()}>
+      <button class.primary={not play.can_probe and play.game.obstacle(play.aim) is none} on.click={play.bury()}>
         <Icon name={icons.egg}/>
-        "Bury the egg"
+        if play.rules == :one_egg { "Bury the egg" } else { "Bury an egg" }
       </button>
     </div>
-    <p class="flagged">{words.flagged(play.game)}</p>
+    <div class="tallies">
+      <p class="flagged">{words.flagged(play.game)}</p>
+      if play.rules == :laying_day { <EggsLeft/> }
+    </div>
     <p class="finding" role="status">{words.finding(play.notes, play.aim, play.hour_felt)}</p>
     if play.rules == :laying_day { <Refusals/> }
     if play.game.vent_count() > 1 { <p class="shoulder">{words.shoulder_warning}</p> }
@@ -98,6 +101,15 @@ view ReadingsLeft() {
   </p>
 }
 
+view EggsLeft() {
+  live left = play.game.eggs_left()
+
+  <p class="eggs-left">
+    for i in 0..play.rules.eggs { <i class.laid={i >= @left}></i> }
+    "{@left.with_noun("egg", "eggs")} left"
+  </p>
+}
+
 view HoursLeft() {
   live gone = play.game.hours_gone()
 
@@ -116,6 +128,9 @@ view Refusals() {
   <div class="refusals" role="status">
     if words.too_late(play.game, play.hour) is some(reason) {
       <p><Icon name={icons.clock}/>{reason}</p>
+    }
+    if words.no_room(play.game, play.aim) is some(reason) {
+      <p><Icon name={icons.egg_off}/>{reason}</p>
     }
   </div>
 }

@@ -3,7 +3,7 @@ import test_tabs { BrowserTab, TestColor, css, wait }
 import ./hatching { Slope }
 import ./island { Address }
 import ./notebook
-import ./player { aim, bury, color_of, open_slope, point_of, probe, slider }
+import ./player { aim, bury, color_of, lay, open_slope, point_of, probe, slider, text_of }
 import ./samples { at }
 import ./units { Spot }
 
@@ -93,4 +93,23 @@ test "afterward, just the safe spots are marked safe, and every vent is drawn" {
   expect called_safe == slope.safe_spots
   expect colors_at(tab, [at(60, 85), at(210, 87), at(340, 86)])
     .all(color => color == TestColor { r: 0xff, g: 0xf3, b: 0xc4, a: 255 })
+}
+
+test "two eggs that will hatch look and read just like two that won't" {
+  set_time_limit(120s)
+  slope = island.slope_at(Address { level: :laying, seed: 5 })
+  seen = [40, 25].map(depth => {
+    expect [120, 300].all(along => slope.safe_spots.has(at(along, depth)) == (depth == 40))
+    tab = open_slope("6-5", browser: "{depth}")
+    for along in [120, 300] { lay(tab, along, depth) }
+    tab.reload()
+    aim(tab, 400, 5)
+    eggs = colors_at(tab, [at(120, depth), at(300, depth)])
+    expect eggs.all(color => color == TestColor { r: 0xff, g: 0xee, b: 0xdd, a: 255 })
+    expect not colors_at(tab, slope.safe_spots).any(is_safe_mark)
+    expect colors_at(tab, slope.ground.vents.map(vent => vent.mouth)).all(is_dull)
+    text_of(tab, ".page")
+  })
+
+  expect seen[0] == seen[1] and seen[0].contains("1 egg left")
 }

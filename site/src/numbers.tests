@@ -2,7 +2,7 @@
 import test_tabs { BrowserTab, css, wait }
 import ./island { Address }
 import ./paint/pen { Lettering, Pen }
-import ./player { bury, open_slope, point_of, probe, slider }
+import ./player { aim, bury, lay, open_slope, point_of, probe, slider }
 import ./samples { at }
 
 with test_tabs, Lettering = NoInk {}
@@ -98,4 +98,15 @@ test "the rulers read 20 to 80 cm downward and 0 to 4 m from the left, each in i
   }
 
   for i in 0..5 { expect drawn[4 + i].x == point_of(tab, 100 * i, 0).0 }
+}
+
+test "the picture says why no egg can go where the aim is" {
+  tab = open_slope("6-5")
+  lay(tab, 100, 40)
+  notes = [(140, 10), (150, 40), (150, 45)].map(((along, depth)) => {
+    aim(tab, along, depth)
+    labels().map(it => it.text).join(" | ")
+  })
+
+  expect notes == ["No room here for another egg", "", "Too deep for an egg"]
 }

@@ -145,13 +145,20 @@ pub action bury() {
   skip if running
 
   if @game.is_over() { return }
-  spot = @aim
+  (spot, eggs_left) = (@aim, @game.eggs_left())
+  if words.no_room(@game, spot) is some(reason) { return explain(reason) }
   is_meant = await dialog.confirm(
     "Bury the egg {words.place(spot)}?",
     detail: words.before_burying(@game, spot),
     accept: "Bury it",
   )
   if not is_meant { return }
+
+  // The yes was for one egg, and the next might end the game.
+  if @game.eggs_left() != eggs_left {
+    return explain("Another tab has just buried an egg, so this one wasn't buried.")
+  }
+
   feathers = travel.feathers
   if not travel.make(:bury(spot)) or not @game.is_over() { return }
   @earlier_feathers = feathers

@@ -14,8 +14,8 @@ import ./units { Spot }
 
 pub const probe_button = css("button", showing: "Probe at")
 
-pub fn open_slope(code: Str = "1-1") -> BrowserTab {
-  tab = open_blank_tab()
+pub fn open_slope(code: Str = "1-1", browser: Str = "tab") -> BrowserTab {
+  tab = open_blank_tab(browser: browser)
   tab.set_frame_rate(4)
   tab.visit("/?slope={code}")
   tab
@@ -41,10 +41,18 @@ pub fn probe(tab: BrowserTab, along: Int, depth: Int, hour: Int) {
   tab.click(probe_button)
 }
 
-pub fn start_incubating(tab: BrowserTab, along: Int, depth: Int) {
+pub const bury_button = css(".actions button", showing: "Bury")
+
+// Buries an egg, which starts the time-lapse if it's the last.
+pub fn lay(tab: BrowserTab, along: Int, depth: Int) {
   aim(tab, along, depth)
-  tab.click("Bury the egg")
+  tab.click(bury_button)
   tab.click("Bury it")
+}
+
+pub fn start_incubating(tab: BrowserTab, along: Int, depth: Int) {
+  lay(tab, along, depth)
+  expect tab.count(css(".incubating, .ending")) == 1
 }
 
 pub fn bury(tab: BrowserTab, along: Int, depth: Int) {

@@ -27,6 +27,7 @@ span { display: flex; align-items: center; gap: 6px }
 i { width: 18px; height: 9px; border-radius: 2px }
 .warmth { background: #c9833c }
 .chill { background: #4577c4 }
+.barred { background: repeating-linear-gradient(135deg, #3a3436 0 3px, #e8a7a0 3px 4px) }
 .cold { background: linear-gradient(90deg, #272c72, #4596b0) }
 .right { background: linear-gradient(90deg, #c8f2a6, #f4f2a0) }
 .hot { background: linear-gradient(90deg, #f59e3e, #bb2030) }

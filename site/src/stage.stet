@@ -13,7 +13,8 @@ import ./words
 live target = Target {
   along: (play.outcome?.eggs.last()?.nest else play.aim).along,
   minute: play.minute,
-  digs: play.game.readings.size + play.game.nests.size,
+  probes: play.game.readings.size,
+  eggs: play.game.nests.size,
   is_timed: play.is_incubating,
 }
 
@@ -63,7 +64,7 @@ pub view Stage() {
       id="picture"
       role="application"
       tabindex="0"
-      aria-label="The slope, cut open. Your aim is {words.place(play.aim)}."
+      aria-label={words.picture(play.game, play.aim)}
       on.mount={await animate(element)}
       on.keydown={keys.press_on_canvas(event)}
       on.pointerdown={
@@ -82,7 +83,11 @@ view SunKey() {
   <figcaption>
     <span><i class="warmth"></i>"The day's warmth, sinking"</span>
     <span><i class="chill"></i>"The night's chill"</span>
-    <span>"The vents are hidden in the rock."</span>
+    if play.rules == :laying_day {
+      <span><i class="barred"></i>"The next egg can't go here"</span>
+    } else {
+      <span>"The vents are hidden in the rock."</span>
+    }
     <MarkKey/>
   </figcaption>
 }

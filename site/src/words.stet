@@ -2,6 +2,7 @@
 import ./game { Game }
 import ./hatching { Fate }
 import ./notebook { Notebook, Span, Verdict, span_of }
+import ./rules { nest_spacing }
 import ./score { Egg, Outcome }
 import ./sun { Rhythm, Strength }
 import ./units { Hour, Minute, Spot, Tenths }
@@ -105,8 +106,28 @@ pub const shoulder_warning = "A vent near a stronger one may show only as a shou
 pub fn before_burying(game: Game, spot: Spot) -> Text {
   known = judgment(Notebook.of(game).verdict(spot))
   unflagged = game.vent_count() - game.flags.size
-  if unflagged == 0 { return known }
-  "{known} You still have {unflagged.with_noun("vent", "vents")} to flag."
+  if unflagged == 0 { return "{known}{which_egg(game)}" }
+  "{known} You still have {unflagged.with_noun("vent", "vents")} to flag.{which_egg(game)}"
+}
+
+fn which_egg(game: Game) -> Text {
+  if game.rules() == :one_egg { return "" }
+  if game.eggs_left() == 1 { return " This is your last egg, and it ends the game." }
+  " This is egg {game.nests.size + 1} of {game.rules().eggs}, and it can't be moved."
+}
+
+// Why the next egg can't go in a spot, if it can't.
+pub fn no_room(game: Game, spot: Spot) -> Text? {
+  match try game.obstacle(spot) {
+    :too_deep => "Too deep for an egg. A chick can't dig out from below {game.rules().deepest_nest} cm."
+    :too_near(nest) if nest == spot => "An egg lies here. The next has to be at least {nest_spacing} cm along the slope from it."
+    :too_near(nest) => "Too near the egg at {meters(nest.along)}. Eggs have to be at least {nest_spacing} cm apart along the slope."
+  }
+}
+
+pub fn picture(game: Game, aim: Spot) -> Text {
+  eggs = if game.is_over() { [] } else { game.nests.map(nest => " An egg lies {place(nest)}.") }
+  "The slope, cut open. Your aim is {place(aim)}.{eggs.join("")}"
 }
 
 pub table comfort(fate: Fate) -> Str {

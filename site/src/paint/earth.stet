@@ -63,7 +63,7 @@ pub fn shade_rock(pen: Pen, frame: Frame, terrain: Terrain) {
   line(pen, edge, "rgb(14 10 20 / 0.7)", 2.0)
 }
 
-fn rock_edge(frame: Frame, terrain: Terrain) -> List<(F64, F64)> {
+pub fn rock_edge(frame: Frame, terrain: Terrain) -> List<(F64, F64)> {
   across(frame, x => {
     position = (frame.along(x) / F64(along_step)).clamp(0.0, F64(columns - 1))
     left = position.floor().to_int_clamped(0, columns - 2)

@@ -1,6 +1,7 @@
 // What the labels on the ground say, and where there's room for them.
 import ../ground { Ground }
 import ../notebook { Notebook }
+import ../rules { Obstacle }
 import ../units { Minute, Spot }
 import ../words
 
@@ -65,6 +66,13 @@ pub fn for_search(notebook: Notebook, aim: Spot) -> List<Label> {
   }
 
   found
+}
+
+pub fn for_obstacle(obstacle: Obstacle) -> Str {
+  match obstacle {
+    :too_deep => "Too deep for an egg"
+    :too_near(_) => "No room here for another egg"
+  }
 }
 
 // Afterward there's only the aimed spot's, with its real temperature.

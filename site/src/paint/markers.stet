@@ -43,7 +43,7 @@ data Bead { x: F64, y: F64, color: Color, mark: Mark }
 
 // A probed spot is a bead in the color of its steady heat, and the shape of its mark. The newest
 // sinks in as it's dug.
-pub fn paint_readings(pen: Pen, frame: Frame, notebook: Notebook, dug: F64) {
+pub fn paint_readings(pen: Pen, frame: Frame, notebook: Notebook, dug: F64, paint_eggs: fn()) {
   var beads = List<Bead>()
   for i, reading in notebook.readings {
     bead = bead_at(frame, notebook, reading.spot) else continue
@@ -57,7 +57,8 @@ pub fn paint_readings(pen: Pen, frame: Frame, notebook: Notebook, dug: F64) {
     if is_newest and dug < 1.0 { paint_flying_ash(pen, x, top, dug) }
   }
 
-  // These come last, so that no neighbor's hole or glow hides a shape.
+  // The beads come last, so that no egg, and no neighbor's hole or glow, hides a shape.
+  paint_eggs()
   for bead in beads { paint_bead(pen, bead, bead_scale(frame)) }
 }
 
@@ -104,9 +105,11 @@ fn paint_flying_ash(pen: Pen, x: F64, y: F64, age: F64) {
   }
 }
 
-pub fn paint_labels(pen: Pen, frame: Frame, wanted: [Label]) {
+pub fn paint_labels(pen: Pen, frame: Frame, wanted: [Label], nests: [Spot]) {
   size = 15.0 * bead_scale(frame)
   var taken = wanted.map(label => Box.around(frame.point(label.spot), size, size))
+  egg_size = min(26.0 * frame.scale(), 2.0 * labels.gap - 1.0)
+  taken.append(nests.map(nest => Box.around(frame.point(nest), egg_size, egg_size)))
   for label in wanted {
     bead = frame.point(label.spot)
     width = caption_width(pen, label.text, label_size) + 12.0
@@ -133,6 +136,12 @@ pub fn paint_tag(pen: Pen, frame: Frame, label: Label, notebook: Notebook) {
   clearance = 17.0 * frame.scale() + 2.5
   box = labels.make_room(frame.point(label.spot), width, taken, frame.width, clearance)
   paint_label(pen, box, label.text)
+}
+
+// A note in the sky, which is in sight of a finger that aims on a phone.
+pub fn paint_note(pen: Pen, frame: Frame, text: Str) {
+  width = caption_width(pen, text, label_size) + 20.0
+  paint_label(pen, Box { x: frame.width / 2.0, y: 18.0, width, height: 21.0 }, text)
 }
 
 fn paint_label(pen: Pen, box: Box, text: Str) {

@@ -11,18 +11,22 @@ pub type Motion {
   pub readonly bird_along: F64,
   facing: F64 = 1.0,
   pace: F64 = 0.0,
-  digs: Int,
+  probes: Int,
+  eggs: Int,
+  // Whether the newest hole is for an egg.
+  is_laying: Bool = false,
   since_dig: F64 = peck_seconds,
 }
 
 // Where the picture is headed. While the time-lapse runs, its clock is followed exactly.
-pub data Target { along: Along, minute: Minute, digs: Int, is_timed: Bool }
+pub data Target { along: Along, minute: Minute, probes: Int, eggs: Int, is_timed: Bool }
 
 pub fn Motion.at_rest(target: Target) -> Motion {
   var motion = Motion {
     hour: F64(target.minute) / 60.0,
     bird_along: F64(target.along),
-    digs: target.digs,
+    probes: target.probes,
+    eggs: target.eggs,
   }
 
   motion.keep_in_view()
@@ -45,8 +49,14 @@ pub fn Motion.advance(edit self, elapsed: F64, target: Target) {
   if way_to_go.abs() > 12.0 { @facing = way_to_go.sign() }
   @keep_in_view()
 
-  @since_dig = if target.digs > @digs { 0.0 } else { @since_dig + elapsed }
-  @digs = target.digs
+  @since_dig += elapsed
+  if target.probes > @probes or target.eggs > @eggs {
+    @since_dig = 0.0
+    @is_laying = target.eggs > @eggs
+  }
+
+  @probes = target.probes
+  @eggs = target.eggs
 }
 
 // The bird stands behind its aim, so at either end of the slope it faces the edge.
@@ -58,7 +68,11 @@ fn Motion.keep_in_view(edit self) {
 pub fn Motion.minute(self) -> Minute { units.minute_of(@hour) }
 
 // How far the newest hole has been dug, from 0 to 1.
-pub fn Motion.dug(self) -> F64 { min(@since_dig / peck_seconds, 1.0) }
+fn Motion.dug(self) -> F64 { min(@since_dig / peck_seconds, 1.0) }
+
+// How far the newest reading has sunk, and the newest egg.
+pub fn Motion.probed(self) -> F64 { if @is_laying { 1.0 } else { @dug() } }
+pub fn Motion.laid(self) -> F64 { if @is_laying { @dug() } else { 1.0 } }
 
 pub fn Motion.pose(self) -> Pose {
   nod = 0.03 * (@seconds * 1.7).sin()

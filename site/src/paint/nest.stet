@@ -1,4 +1,4 @@
-// The flags and the egg, and what's revealed once the egg is buried.
+// The flags and the eggs, and what's revealed once the last egg is buried.
 import browser
 import ../ground { Vent }
 import ../hatching { Fate }
@@ -74,24 +74,32 @@ pub fn paint_nest(
     line(pen, [(x, bottom), (x, min(chick_y + 4.0, bottom))], "rgb(34 24 26 / 0.55)", 9.0 * scale)
   }
 
-  pen.save()
-  pen.translate(x, lerp(surface, bottom, ramp(lapse.buried, 0.1, 1.0)))
-  pen.scale(scale, scale)
-  oval(pen, 0.0, 0.0, 14.0, 17.0, "rgb(34 24 26 / 0.85)")
   shell = hex(shell_color(:hatched)).mix(hex(shell_color(egg.fate)), lapse.incubated)
-  if lapse.climbed > 0.0 {
-    paint_broken_shell(pen, shell.css())
-  } else {
-    paint_egg(pen, shell.css())
-  }
+  paint_hollow(pen, frame, egg.nest, lapse.buried, () => {
+    if lapse.climbed > 0.0 { paint_broken_shell(pen, shell.css()) } else { paint_egg(pen, shell.css()) }
+  })
 
-  pen.restore()
   if lapse.climbed == 0.0 { return }
 
   pen.save()
   pen.translate(x, chick_y)
   pen.scale(scale, scale)
   bird.paint_chick(pen, light, lapse.climbed, seconds)
+  pen.restore()
+}
+
+// An egg that's waiting for the rest looks the same wherever it lies.
+pub fn paint_waiting_egg(pen: Pen, frame: Frame, nest: Spot, buried: F64) {
+  paint_hollow(pen, frame, nest, buried, () => paint_egg(pen, hex(shell_color(:hatched)).css()))
+}
+
+fn paint_hollow(pen: Pen, frame: Frame, nest: Spot, buried: F64, paint_inside: fn()) {
+  (x, bottom) = frame.point(nest)
+  pen.save()
+  pen.translate(x, lerp(frame.y(x, 0.0), bottom, ramp(buried, 0.1, 1.0)))
+  pen.scale(frame.scale(), frame.scale())
+  oval(pen, 0.0, 0.0, 14.0, 17.0, "rgb(34 24 26 / 0.85)")
+  paint_inside()
   pen.restore()
 }
 

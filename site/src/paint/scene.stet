@@ -13,6 +13,7 @@ import ./earth
 import ./field { Field }
 import ./frame { Frame }
 import ./labels
+import ./limits
 import ./markers
 import ./motion { Motion }
 import ./nest
@@ -61,6 +62,10 @@ pub fn Painter.paint(edit self, game: Game, aim: Spot, motion: Motion, lapse: La
     @paint_truth(slope, notebook, motion, revealed)
   }
 
+  if game.rules() == :laying_day {
+    if game.is_over() { limits.paint_floor(@pen, frame, game.rules()) } else { limits.paint(@pen, frame, game) }
+  }
+
   plants.paint(@pen, frame, game.terrain(), light, motion.seconds)
   markers.paint_rulers(@pen, frame)
   paint_mother(@pen, frame, motion, light)
@@ -73,7 +78,8 @@ pub fn Painter.paint(edit self, game: Game, aim: Spot, motion: Motion, lapse: La
     if not game.nests.has(aim) { markers.paint_aim(@pen, frame, aim) }
     markers.paint_tag(@pen, frame, labels.for_ending(slope.ground, aim, motion.minute()), notebook)
   } else {
-    @paint_search(notebook, aim, motion)
+    @paint_search(notebook, game.nests, aim, motion)
+    if game.obstacle(aim) is some(it) { markers.paint_note(@pen, frame, labels.for_obstacle(it)) }
   }
 }
 
@@ -88,10 +94,16 @@ fn Painter.paint_kept_readings(self, notebook: Notebook, slope: Slope, opacity: 
   @pen.global_alpha = 1.0
 }
 
-fn Painter.paint_search(self, notebook: Notebook, aim: Spot, motion: Motion) {
-  markers.paint_readings(@pen, @setup.frame, notebook, motion.dug())
+fn Painter.paint_search(self, notebook: Notebook, nests: [Spot], aim: Spot, motion: Motion) {
+  markers.paint_readings(@pen, @setup.frame, notebook, motion.probed(), () => {
+    for i, spot in nests {
+      buried = if i == nests.size - 1 { motion.laid() } else { 1.0 }
+      nest.paint_waiting_egg(@pen, @setup.frame, spot, buried)
+    }
+  })
+
   markers.paint_aim(@pen, @setup.frame, aim)
-  markers.paint_labels(@pen, @setup.frame, labels.for_search(notebook, aim))
+  markers.paint_labels(@pen, @setup.frame, labels.for_search(notebook, aim), nests)
 }
 
 fn Painter.paint_truth(edit self, slope: Slope, notebook: Notebook, motion: Motion, opacity: F64) {

@@ -9,6 +9,7 @@
   --cold: #7cc0ee;
   --hot: #ff9d6e;
   --sun: #ffc466;
+  --good-nest: #ff7ad9;
   --panel: #1e1a1a;
 }
 

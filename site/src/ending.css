@@ -12,5 +12,18 @@ small { display: block; color: var(--muted-foreground) }
 .won { color: var(--foreground) }
 .won :global(svg) { color: var(--sun); fill: #ffc46644 }
 
+.nests { display: grid; grid-template-columns: repeat(3, 1fr); gap: 6px }
+.nests button { display: grid; gap: 0; padding: 5px 2px; border: 1px solid #4a4240; border-radius: 10px; line-height: 1.3; text-align: center }
+.nests button:is(:hover, [aria-current]) { background: #ffffff12 }
+.nests b { font-weight: 400 }
+
+.fate-hatched { color: var(--safe) }
+.fate-too_cold { color: var(--cold) }
+.fate-too_hot, .fate-too_changeable { color: var(--hot) }
+
+.instead { margin-bottom: -4px; font-size: 0.8125rem }
+.good button { border: 2px solid var(--good-nest) }
+.good small { color: var(--foreground) }
+
 .next { display: grid; grid-template-columns: 1fr auto; gap: 6px; margin-top: 4px }
 .next button { min-height: 38px; padding-inline: 8px }

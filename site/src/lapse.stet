@@ -1,6 +1,6 @@
 // The time-lapse that plays once the last egg is buried. It only tells an outcome that's already
 // settled.
-import ./score { Outcome }
+import ./score { Egg, Outcome }
 
 const burying_seconds = 1.5
 const seconds_per_day = 3.2
@@ -37,6 +37,16 @@ pub fn at(outcome: Outcome, seconds: F64) -> Lapse {
     } else {
       0.0
     },
+  }
+}
+
+// The time-lapse as one egg has it. Those before the last are in the ground already, and no chick
+// climbs out of one that fails.
+pub fn Lapse.of_egg(self, outcome: Outcome, egg: Egg) -> Lapse {
+  Lapse {
+    ..self,
+    buried: if outcome.eggs.last() == egg { @buried } else { 1.0 },
+    climbed: if egg.is_hatched() { @climbed } else { 0.0 },
   }
 }
 

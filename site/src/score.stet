@@ -2,7 +2,7 @@
 import ./game { Game }
 import ./ground { Ground, Vent }
 import ./hatching { Fate }
-import ./rules { Rules }
+import ./rules { Rules, are_allowed }
 import ./sun { Rhythm }
 import ./units { Along, Depth, Spot }
 
@@ -22,6 +22,8 @@ pub data Outcome {
   vents_found: Int,
   vents: Int,
   shallowest_safe: Depth,
+  // Nests that together would have hatched every egg.
+  good_nests: List<Spot>,
 }
 
 pub fn is_found(vent: Vent, flags: [Along]) -> Bool {
@@ -79,6 +81,14 @@ pub fn outcome(game: Game) -> Outcome? {
     it.is_easy_climb() == is_shallow_enough(game.ground(), game.nests[0])
   }
 
+  claim if result is some(it) {
+    it.good_nests.size == game.nests.size
+      and are_allowed(game.rules(), it.good_nests)
+      and every nest in it.good_nests {
+        game.ground().terrain.is_diggable(nest) and hatching.is_safe_all_day(game.ground(), nest)
+      }
+  }
+
   slope = try game.revealed()
   ground = slope.ground
   Outcome {
@@ -92,12 +102,21 @@ pub fn outcome(game: Game) -> Outcome? {
     vents: ground.vents.size,
     shallowest_safe: slope.safe_spots.map(spot => spot.depth).min()
       else panic("a slope always has a safe spot"),
+    good_nests: slope.good_nests,
   }
 }
 
 pub fn Outcome.has_hatched_any(self) -> Bool { @eggs.any(egg => egg.is_hatched()) }
 
 pub fn Outcome.has_hatched_all(self) -> Bool { @eggs.all(egg => egg.is_hatched()) }
+
+// Laying Day shows how it could have been done, unless it was.
+pub fn Outcome.nests_to_show(self) -> List<Spot> {
+  if @rules == :laying_day and not @has_hatched_all() { @good_nests } else { [] }
+}
+
+// The panels list the eggs as the picture has them.
+pub fn Outcome.eggs_from_the_left(self) -> List<Egg> { @eggs.sorted_by(egg => egg.nest.along) }
 
 pub fn Outcome.has_found_all(self) -> Bool { @vents_found == @vents }
 

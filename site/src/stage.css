@@ -32,6 +32,8 @@ i { width: 18px; height: 9px; border-radius: 2px }
 .right { background: linear-gradient(90deg, #c8f2a6, #f4f2a0) }
 .hot { background: linear-gradient(90deg, #f59e3e, #bb2030) }
 .safe { width: 9px; border: 1px solid #fff; border-radius: 50%; background: #176b34 }
+.floor { height: 0; border-top: 2px dashed #e8a7a0 }
+.good { width: 12px; height: 12px; border: 2px solid var(--good-nest); border-radius: 50% }
 
 @media (max-width: 900px) {
   canvas { height: clamp(290px, 62vw, 460px) }

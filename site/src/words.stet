@@ -86,14 +86,20 @@ pub fn hours_gone(game: Game) -> Text {
 // Why a probe at this hour is refused, if it's too late for one.
 pub fn too_late(game: Game, hour: Hour) -> Text? {
   if not game.has_passed(hour) { return none }
-  if game.time() is none { return "The day is over. You can still place flags and eggs." }
+  if game.time() is none {
+    return "The day is over. You can still place flags and eggs."
+  }
+
   "{clock(hour * 60)} has passed, so you can look but not probe. {time(game)}."
 }
 
 pub fn before_waiting(game: Game, hour: Hour) -> Text {
   hours = 23 - game.rules().hours_before(hour)
   readings = (game.readings_left() - 1).with_noun("reading", "readings")
-  if hours == 0 { return "That probe would end the day, with {readings} unused." }
+  if hours == 0 {
+    return "That probe would end the day, with {readings} unused."
+  }
+
   "After that probe you'd have {readings}, and only {hours.with_noun("hour", "hours")} to probe in."
 }
 
@@ -119,8 +125,10 @@ fn which_egg(game: Game) -> Text {
 // Why the next egg can't go in a spot, if it can't.
 pub fn no_room(game: Game, spot: Spot) -> Text? {
   match try game.obstacle(spot) {
-    :too_deep => "Too deep for an egg. A chick can't dig out from below {game.rules().deepest_nest} cm."
-    :too_near(nest) if nest == spot => "An egg lies here. The next has to be at least {nest_spacing} cm along the slope from it."
+    :too_deep =>
+      "Too deep for an egg. A chick can't dig out from below {game.rules().deepest_nest} cm."
+    :too_near(nest) if nest == spot =>
+      "An egg lies here. The next has to be at least {nest_spacing} cm along the slope from it."
     :too_near(nest) => "Too near the egg at {meters(nest.along)}. Eggs have to be at least {nest_spacing} cm apart along the slope."
   }
 }
@@ -141,6 +149,24 @@ pub table headline(fate: Fate) -> Str {
   :too_cold       => "The egg went cold"
   :too_hot        => "The egg overheated"
   :too_changeable => "Too hot, then too cold"
+}
+
+pub table clutch_headline(hatched: Int) -> Str {
+  0    => "No egg hatched"
+  1    => "One egg hatched"
+  2    => "Two eggs hatched"
+  else => "All three hatched!"
+}
+
+pub table fate_name(fate: Fate) -> Str {
+  :hatched        => "Hatched"
+  :too_cold       => "Too cold"
+  :too_hot        => "Too hot"
+  :too_changeable => "Hot and cold"
+}
+
+pub fn extremes(day: Rhythm) -> Text {
+  degrees_between(Span { low: day.coolest(), high: day.warmest() })
 }
 
 pub fn story(egg: Egg) -> Text {

@@ -18,7 +18,15 @@ test "an egg that's both too hot and too cold is told both" {
     fate: :too_changeable,
   }
 
-  outcome = Outcome { rules: :one_egg, eggs: [egg], vents_found: 1, vents: 3, shallowest_safe: 45 }
+  outcome = Outcome {
+    rules: :one_egg,
+    eggs: [egg],
+    vents_found: 1,
+    vents: 3,
+    shallowest_safe: 45,
+    good_nests: [],
+  }
+
   expect story(egg)
     == "Each day the nest rose to 37.5° at 17:00, and fell to 29.5° at 05:00. The sun reaches too strongly here for any egg."
   expect vents_detail(outcome) == "1 of 3 flagged to within 20 cm"

@@ -50,6 +50,14 @@ pub fn paint_safe_spot(pen: Pen, frame: Frame, spot: Spot) {
   ring(pen, x, y, radius, "#fff", 1.0)
 }
 
+// A nest that would have worked is ringed, in a color that the heat never takes.
+pub fn paint_good_nest(pen: Pen, frame: Frame, spot: Spot) {
+  (x, y) = frame.point(spot)
+  radius = max(15.0 * frame.scale(), 10.0)
+  ring(pen, x, y, radius, "rgb(16 12 18 / 0.7)", 5.5)
+  ring(pen, x, y, radius, "#ff7ad9", 3.0)
+}
+
 table shell_color(fate: Fate) -> Int {
   :hatched        => 0xffeedd
   :too_cold       => 0xa9bdd6

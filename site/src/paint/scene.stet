@@ -73,7 +73,14 @@ pub fn Painter.paint(edit self, game: Game, aim: Spot, motion: Motion, lapse: La
   if lapse is some(now)
       and score.outcome(game) is some(outcome)
       and game.revealed() is some(slope) {
-    for egg in outcome.eggs { nest.paint_nest(@pen, frame, egg, now, light, motion.seconds) }
+    for egg in outcome.eggs {
+      nest.paint_nest(@pen, frame, egg, now.of_egg(outcome, egg), light, motion.seconds)
+    }
+
+    if now.incubated == 1.0 {
+      for spot in outcome.nests_to_show() { nest.paint_good_nest(@pen, frame, spot) }
+    }
+
     @paint_kept_readings(notebook, slope, revealed)
     if not game.nests.has(aim) { markers.paint_aim(@pen, frame, aim) }
     markers.paint_tag(@pen, frame, labels.for_ending(slope.ground, aim, motion.minute()), notebook)

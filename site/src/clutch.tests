@@ -1,0 +1,87 @@
+// How Laying Day ends.
+//
+// Slope 6-5 has vents at 1.5 m and 2.7 m, palms at 1.5 m and 2.9 m, and a sun of 10°.
+import test_tabs { BrowserTab, TestColor, css, wait }
+import ./island { Address }
+import ./player { aim, bury, color_of, lay, open_slope, point_of, start_incubating, text_of }
+import ./samples { at }
+
+with test_tabs
+
+fn is_ringed(tab: BrowserTab, along: Int, depth: Int) -> Bool {
+  wait(1s)
+  (x, y) = point_of(tab, along, depth)
+  tab.color_at(css("canvas"), x + 14.0, y) == TestColor { r: 0xff, g: 0x7a, b: 0xd9, a: 255 }
+}
+
+// The lowest and highest of a nest's 1,440 minutes.
+fn extremes(along: Int, depth: Int) -> Text {
+  ground = island.slope_at(Address { level: :laying, seed: 5 }).ground
+  day = List.filled_by(1440, minute => ground.temperature(at(along, depth), minute)).sorted()
+  "{day[0] / 10}.{day[0] % 10}–{day[1439] / 10}.{day[1439] % 10}°"
+}
+
+test "each egg has its own fate, and a failure shows and names three nests that would have worked" {
+  set_time_limit(120s)
+  tab = open_slope("6-5")
+  lay(tab, 100, 40)
+  lay(tab, 150, 40)
+  bury(tab, 50, 5)
+  expect text_of(tab, ".ending h2") == "No egg hatched"
+  expect tab.texts(css(".fates button")) == [
+    "Too cold {extremes(50, 5)} 0.5 m along, 5 cm down",
+    "Too cold {extremes(100, 40)} 1.0 m along, 40 cm down",
+    "Too hot {extremes(150, 40)} 1.5 m along, 40 cm down",
+  ]
+  expect text_of(tab, ".ending li:last-child") == "Missed: Hatch all three 0 of 3 hatched"
+  expect text_of(tab, ".good button")
+    == "1.2 m along, 40 cm down | 1.7 m along, 35 cm down | 3.0 m along, 40 cm down"
+  expect is_ringed(tab, 120, 40) and is_ringed(tab, 170, 35) and is_ringed(tab, 300, 40)
+  expect not is_ringed(tab, 230, 40)
+  expect color_of(tab, 270, 89) == TestColor { r: 0xff, g: 0xf3, b: 0xc4, a: 255 }
+  tab.click(css(".good button:last-child"))
+  expect tab.name_of(css("canvas")).ends_with("Your aim is 3.0 m along, 40 cm down.")
+}
+
+test "eggs in the nests that were named all hatch, and with both vents win three feathers" {
+  set_time_limit(120s)
+  tab = open_slope("6-5")
+  for along in [150, 270] {
+    aim(tab, along, 20)
+    tab.click("Flag a vent")
+  }
+
+  lay(tab, 120, 40)
+  lay(tab, 170, 35)
+  bury(tab, 300, 40)
+  expect text_of(tab, ".ending h2, .fates strong")
+    == "All three hatched! | Hatched | Hatched | Hatched"
+  expect tab.count(css(".ending .won")) == 3 and tab.is_visible("Laying Day, 3 of 3 feathers")
+  expect tab.count(css(".good")) == 0 and not is_ringed(tab, 120, 40)
+  tab.click("Try another slope")
+  expect tab.address().starts_with("/?slope=6-") and text_of(tab, ".eggs-left") == "3 eggs left"
+}
+
+test "all three incubate in one time-lapse, each at its own temperature" {
+  set_time_limit(120s)
+  tab = open_slope("6-5")
+  lay(tab, 220, 40)
+  lay(tab, 150, 40)
+  start_incubating(tab, 0, 40)
+  expect text_of(tab, ".incubating small") == "0.0 m along | 1.5 m along | 2.2 m along"
+  expect not is_ringed(tab, 170, 35)
+  var seen = Set<(Int, Text)>()
+  while tab.count(css(".incubating")) == 1 {
+    expect tab.count(css("nav .won, .good")) == 0
+    for i, text in tab.texts(css(".temperature")) { seen.add((i, text.cut(' ').1 else "")) }
+    wait(500ms)
+  }
+
+  expect seen.size == 4 and seen.has((0, "Too cold")) and seen.has((2, "Just right"))
+  expect seen.has((1, "Too hot")) and seen.has((1, "Just right"))
+  expect text_of(tab, ".ending h2, .won strong") == "One egg hatched | Won: Hatch at least one egg"
+  expect is_ringed(tab, 170, 35)
+
+  // The cold egg is still whole, and has turned blue.
+  expect color_of(tab, 0, 40) == TestColor { r: 0xa9, g: 0xbd, b: 0xd6, a: 255 }
+}

@@ -94,7 +94,7 @@ view ReadingsLeft() {
   live left = play.game.readings_left()
 
   <p class="readings-left">
-    <strong>"{@left.with_noun("reading", "readings")} left"</strong>
+    <strong>{words.readings_left(@left)}</strong>
     <span aria-hidden="true">
       for i in 0..play.game.allowance { <i class.spent={i >= @left}></i> }
     </span>

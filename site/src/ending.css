@@ -21,6 +21,9 @@ small { display: block; color: var(--muted-foreground) }
 .fate-too_cold { color: var(--cold) }
 .fate-too_hot, .fate-too_changeable { color: var(--hot) }
 
+.spared { display: flex; align-items: center; gap: 8px }
+.spared.new { font-weight: 600; color: var(--sun) }
+
 .instead { margin-bottom: -4px; font-size: 0.8125rem }
 .good button { border: 2px solid var(--good-nest) }
 .good small { color: var(--foreground) }

@@ -57,6 +57,7 @@ view Clutch(outcome: Outcome) {
       </Nest>
     }
   </div>
+  if score.spared(play.game) is some(left) { <Spared left={left}/> }
   if not outcome.nests_to_show().is_empty() {
     <p class="instead">"Eggs in these three nests would all have hatched:"</p>
     <div class="nests good">
@@ -68,6 +69,15 @@ view Clutch(outcome: Outcome) {
     <VentsFeather outcome={outcome}/>
     <Feather is_won={outcome.has_hatched_all()} goal="Hatch all three" detail={@tally}/>
   </ul>
+}
+
+view Spared(left: Int) {
+  record = travel.record else return
+  if record.address == travel.address and record.readings_left == left {
+    <p class="spared new"><Icon name={icons.trophy}/>{words.new_record(left, record.beaten)}</p>
+  } else {
+    <p class="spared">"You had {words.readings_left(left)}. Your record is {record.readings_left}."</p>
+  }
 }
 
 // Pressing it takes the aim there, so that the chart shows its day.

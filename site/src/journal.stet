@@ -1,4 +1,5 @@
-// What's kept between visits: the moves made on recent slopes, and the best score on each level.
+// What's kept between visits: the moves made on recent slopes, the best score on each level, and
+// Laying Day's record.
 //
 // Temperatures aren't saved. A game is rebuilt by making its moves again, so whatever has been done
 // to the saved text, the game that comes out of it keeps the rules.
@@ -28,8 +29,16 @@ fn Visit.nests(self) -> List<Spot> {
   if @nest is some(last) { @earlier_nests + [last] } else { @earlier_nests }
 }
 
+// The most readings left with all three eggs hatched, where that was, and the record that it beat.
+pub data Record { readings_left: Int, address: Address, beaten: Int? }
+
 // The newest visit is last, and `best` is keyed by a level's name.
-pub type Journal { visits: List<Visit> = [], best: Map<Text, Int> = Map() }
+pub type Journal {
+  visits: List<Visit> = [],
+  best: Map<Text, Int> = Map(),
+  pub readonly best_clutch: Record? = none,
+}
+
 pub Journal is Json
 
 pub fn Journal.new() -> Journal { Journal {} }
@@ -104,6 +113,10 @@ pub fn Journal.play(edit self, address: Address, slope: Slope, move: Move) -> Bo
       }
   }
 
+  claim if result {
+    is_kept(old @best_clutch, address, @resume(address, slope), @best_clutch)
+  }
+
   var game = @resume(address, slope)
   match move {
     :probe(spot, hour) => if game.probe(spot, hour) is none { return false }
@@ -134,6 +147,8 @@ fn Journal.record(edit self, address: Address, game: Game) {
       }
   }
 
+  claim is_kept(old @best_clutch, address, game, @best_clutch)
+
   @visits.retain(visit => visit.address != address)
   if @visits.size >= most_visits { _ = @visits.remove(0) }
   probes = game.readings.map(reading => Probe { spot: reading.spot, hour: reading.hour })
@@ -143,6 +158,21 @@ fn Journal.record(edit self, address: Address, game: Game) {
   if score.outcome(game) is some(outcome) {
     @best[address.level.name] = max(outcome.feathers(), @feathers(address.level))
   }
+
+  readings_left = score.spared(game) else return
+  beaten = @best_clutch?.readings_left
+  if beaten is some(most) and readings_left <= most { return }
+  @best_clutch = Record { readings_left, address, beaten }
+}
+
+// The record goes to a full clutch that has more readings left, and nothing else changes it.
+spec fn is_kept(before: Record?, address: Address, game: Game, after: Record?) -> Bool {
+  left = score.spared(game) else return after == before
+  if before is some(record) and record.readings_left >= left { return after == before }
+  after is some(new)
+    and new.readings_left == left
+    and new.address == address
+    and new.beaten == before?.readings_left
 }
 
 pub fn Journal.resume(self, address: Address, slope: Slope) -> Game {

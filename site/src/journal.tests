@@ -98,3 +98,27 @@ test "a Laying Day is unfinished until its last egg, and counts among the 100" {
   expect journal.feathers(:laying) == 2 and journal.visits.size == 100
   expect not journal.has_visited(Address { level: :bank, seed: 0 })
 }
+
+fn lay_clutch(edit journal: Journal, seed: Int, readings: Int, good_eggs: Int) {
+  address = Address { level: :laying, seed }
+  slope = island.slope_at(address)
+  for i in 0..readings { expect journal.play(address, slope, :probe(at(0, 5), 6 + i)) }
+  for i, nest in slope.good_nests {
+    expect journal.play(address, slope, :bury(if i < good_eggs { nest } else { at(nest.along, 5) }))
+  }
+}
+
+test "the record can be 0, isn't beaten by a tie, and outlasts the game that set it" {
+  var journal = Journal()
+  expect journal.play(first, island.slope_at(first), :bury(at(200, 35)))
+  lay_clutch(edit journal, 1, 0, 2)
+  expect journal.best_clutch is none
+  lay_clutch(edit journal, 2, 14, 3)
+  lay_clutch(edit journal, 3, 14, 3)
+  holder = Address { level: :laying, seed: 2 }
+  expect journal.best_clutch == Record { readings_left: 0, address: holder, beaten: none }
+  lay_clutch(edit journal, 4, 13, 3)
+  for seed in 100..200 { lay_clutch(edit journal, seed, 0, 0) }
+  kept = json.decode<Journal>(json.encode(journal)).best_clutch
+  expect kept?.readings_left == 1 and kept?.beaten == 0
+}

@@ -165,6 +165,7 @@ test "a journal from before Laying Day keeps all its games and feathers" with te
     tab.visit("/?slope=5-77")
     expect tab.is_visible("Try another slope")
     tab.visit("/?slope=6-1")
+    expect text_of(tab, ".record, .toast") == ""
     probe(tab, 200, 20, 9)
   }
 }

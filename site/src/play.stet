@@ -18,8 +18,11 @@ var wanted = first_aim
 // How many seconds of the time-lapse have played, or none if it isn't playing.
 var watched: F64? = none
 
-// The feathers from before the last egg was buried, which are shown until its fate has been told.
-var earlier_feathers: List<Int>? = none
+pub data Scores { feathers: List<Int>, record: Int? }
+
+// The scores from before the last egg was buried, which are shown until its fate has been told.
+var earlier_scores: Scores? = none
+live scores = Scores { feathers: travel.feathers, record: travel.record?.readings_left }
 
 pub live game = travel.game
 pub live rules = @game.rules()
@@ -28,7 +31,7 @@ pub live aim = @terrain.nearest_diggable(@wanted.along, @wanted.depth)
 pub live notes = Notebook.of(@game)
 pub live outcome = score.outcome(@game)
 pub live can_probe = not @game.is_over() and @game.readings_left() > 0 and @game.time() is not none
-pub live feathers_shown = @earlier_feathers else travel.feathers
+pub live scores_shown = @earlier_scores else @scores
 
 // The clock moves the chosen hour past each reading, so the page tells of the spot's newest instead.
 pub live hour_felt = if @rules.is_timed and @notes.felt(@aim, @hour) is none {
@@ -81,7 +84,7 @@ pub fn start_lapse() {
 
 pub fn end_lapse() {
   @watched = none
-  @earlier_feathers = none
+  @earlier_scores = none
 }
 
 pub fn prefers_stillness() -> Bool { Window.matches_media("(prefers-reduced-motion: reduce)") }
@@ -159,9 +162,9 @@ pub action bury() {
     return explain("Another tab has just buried an egg, so this one wasn't buried.")
   }
 
-  feathers = travel.feathers
+  before = @scores
   if not travel.make(:bury(spot)) or not @game.is_over() { return }
-  @earlier_feathers = feathers
+  @earlier_scores = before
   start_lapse()
   if prefers_stillness() { end_lapse() }
 }

@@ -50,7 +50,7 @@ spec fn has_any_safe_nest(game: Game) -> Bool {
   any nest in game.nests { hatching.is_safe_all_day(game.ground(), nest) }
 }
 
-pub spec fn has_only_safe_nests(game: Game) -> Bool {
+spec fn has_only_safe_nests(game: Game) -> Bool {
   every nest in game.nests { hatching.is_safe_all_day(game.ground(), nest) }
 }
 
@@ -104,6 +104,16 @@ pub fn outcome(game: Game) -> Outcome? {
       else panic("a slope always has a safe spot"),
     good_nests: slope.good_nests,
   }
+}
+
+// The readings that were left, if all three eggs hatched. Laying Day's record is the most of these.
+pub fn spared(game: Game) -> Int? {
+  claim (result is not none)
+    == (game.rules() == :laying_day and game.nests.size == 3 and has_only_safe_nests(game))
+  claim if result is some(left) { left == game.allowance - game.readings.size }
+
+  ending = try outcome(game)
+  if ending.rules == :laying_day and ending.has_hatched_all() { game.readings_left() } else { none }
 }
 
 pub fn Outcome.has_hatched_any(self) -> Bool { @eggs.any(egg => egg.is_hatched()) }

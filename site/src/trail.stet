@@ -3,11 +3,12 @@ import icons { Icon }
 import ./levels { Level }
 import ./play
 import ./travel
+import ./words
 
 pub view Trail() {
   <nav aria-label="Levels">
     for level in Level.all {
-      feathers = play.feathers_shown[Int(level)]
+      feathers = play.scores_shown.feathers[Int(level)]
       <button
         class="plain"
         aria-label="{level.title}, {feathers} of 3 feathers"
@@ -37,5 +38,11 @@ pub view Brief() {
       <Icon name={icons.link}/>
     </button>
     <p>{travel.address.level.advice()}</p>
+    if play.rules == :laying_day and play.scores_shown.record is some(record) {
+      <p class="record">
+        <Icon name={icons.trophy}/>
+        "Record: {words.readings_left(record)}, with all three hatched"
+      </p>
+    }
   </header>
 }

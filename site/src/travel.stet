@@ -37,6 +37,7 @@ live slope = island.slope_at(@address)
 // The game is read from the journal, so reloading or opening a second tab gives no readings back.
 pub live game = @saved.value.resume(@address, @slope)
 pub live feathers = Level.all.map(level => @saved.value.feathers(level))
+pub live record = @saved.value.best_clutch
 
 task name_the_slope {
   run while @linked is none

@@ -69,6 +69,13 @@ table judgment(verdict: Verdict) -> Str {
   :changeable   => "It leaves the hatching range for some of the day."
 }
 
+pub fn readings_left(count: Int) -> Text { "{count.with_noun("reading", "readings")} left" }
+
+pub fn new_record(left: Int, beaten: Int?) -> Text {
+  most = beaten else return "Your first record: {readings_left(left)}."
+  "A new record: {readings_left(left)}. It was {most}."
+}
+
 pub fn time(game: Game) -> Text {
   now = game.time() else return "The day is over"
   "It's {clock(now * 60)}"

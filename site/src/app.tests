@@ -1,5 +1,5 @@
 import test_tabs { css }
-import ./player { bury, open_slope, probe, probe_button, text_of }
+import ./player { bury, lay, open_slope, probe, probe_button, text_of }
 
 with test_tabs
 
@@ -25,4 +25,11 @@ test "on a phone, the picture and the controls fit on the first screen" {
 test "random clicks, keys and reloads break nothing" {
   set_time_limit(120s)
   open_slope("5-1").run_random_steps(40)
+}
+
+test "random clicks, keys and reloads break nothing on Laying Day" {
+  set_time_limit(120s)
+  tab = open_slope("6-1")
+  lay(tab, 100, 20)
+  tab.run_random_steps(40)
 }

@@ -62,3 +62,7 @@
 @media (min-width: 901px) {
   .when-stacked { display: none }
 }
+
+@media (max-width: 350px) {
+  .readings-left span { gap: 2px }
+}

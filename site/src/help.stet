@@ -4,6 +4,8 @@ import widgets/dialog
 import widgets/shortcuts
 import ./keys
 import ./marks { MarkKey }
+import ./play
+import ./rules { Rules, nest_spacing }
 import ./score
 import ./words
 
@@ -22,6 +24,8 @@ pub view Help() {
       <b>"every minute of the day"</b>
       " is within {words.hatching_range()}. Each slope has somewhere that will do."
     </p>
+    // On Laying Day itself, its rules come first.
+    if play.rules == :laying_day { <LayingDay/> }
     <div class="topics">
       <section>
         <h3>"Two kinds of heat"</h3>
@@ -49,7 +53,7 @@ pub view Help() {
         <MarkKey/>
       </section>
       <section>
-        <h3>"Three feathers"</h3>
+        <h3>"Three feathers, on the first five levels"</h3>
         <ul>
           <li>"Hatch the egg."</li>
           <li>"Flag every vent, to within {score.flag_tolerance} cm."</li>
@@ -63,8 +67,38 @@ pub view Help() {
         <p>"On the picture, the arrows aim and Enter probes."</p>
       </section>
     </div>
+    if play.rules == :one_egg { <LayingDay/> }
     <footer>
       <button class="primary" on.click={keys.show_help(false)}>"Back to the slope"</button>
     </footer>
   </dialog.Dialog>
+}
+
+view LayingDay() {
+  <div class="topics laying-day">
+    <section>
+      <h3>"Laying Day: one day"</h3>
+      <p>
+        "On the sixth level you probe from 06:00 through 05:00 next morning. A probe uses up its hour "
+        "and every earlier one. You can wait for a later hour, and look at a past one, but never go "
+        "back. Flags and eggs take no time."
+      </p>
+      <p>
+        "The feathers are for hatching at least one egg, flagging every vent, and hatching all three. "
+        "Your record is the most readings that you've had left with all three hatched."
+      </p>
+    </section>
+    <section>
+      <h3>"Laying Day: three eggs"</h3>
+      <p>
+        "An egg may lie {Rules.laying_day.deepest_nest} cm down at most, though you can probe deeper. "
+        "Eggs must be at least {nest_spacing} cm apart along the slope, whatever their depths. Stripes "
+        "show where the next can't go."
+      </p>
+      <p>
+        "You can probe and flag between eggs, but can't move one. The first two tell you nothing, and "
+        "the third ends the game."
+      </p>
+    </section>
+  </div>
 }

@@ -1,4 +1,4 @@
-// What the page says about finding vents.
+// What the page says about finding vents, and about Laying Day.
 import test_tabs { css }
 import ./levels { Level }
 import ./player { aim, bury, open_slope, probe, probe_button, text_of }
@@ -36,5 +36,29 @@ test "wherever there are several vents, the warning stays by the flags throughou
   for button in [probe_button, "Flag a vent"] {
     tab.click(button)
     expect tab.has_text(css(".controls"), warning) == (level.vents > 1)
+  }
+}
+
+test "Laying Day's rules are on its own level, and in the help on every level" {
+  is_laying_day = each(true, false)
+  tab = open_slope(if is_laying_day { "6-1" } else { "1-1" })
+  for rule in [
+    "three nests",
+    "40 cm down at most",
+    "50 cm apart",
+    "its hour and every earlier one",
+  ] {
+    expect tab.has_text(css(".page"), rule) == is_laying_day
+  }
+
+  tab.click("How to play")
+  for rule in [
+    "06:00 through 05:00",
+    "40 cm down at most",
+    "50 cm apart",
+    "hatching all three",
+    "record",
+  ] {
+    expect tab.has_text(css(".help .laying-day"), rule)
   }
 }

@@ -56,3 +56,23 @@ test "the help opens and closes, and keys don't play behind it" {
   tab.click("Back to the slope")
   expect not tab.is_visible("Telling them apart") and tab.is_visible("10 readings left")
 }
+
+test "Laying Day can be played from the keyboard" {
+  set_time_limit(120s)
+  tab = open_slope("6-5")
+  tab.focus(css("canvas"))
+  for key in ["enter", ",", "enter"] { tab.press(key) }
+  expect tab.has_text(css(".toast"), "06:00 has passed") and tab.is_visible("13 readings left")
+
+  // The aim starts 2.0 m along and 30 cm down, and each egg is 50 cm on from the last.
+  for key in ["down", "down"] { tab.press(key) }
+  for steps in [0, 5, 5] {
+    for _ in 0..steps { tab.press("right") }
+    for key in ["b", "tab", "enter"] { tab.press(key) }
+  }
+
+  for key in ["tab", "enter"] { tab.press(key) }
+  expect tab.is_focused(css(".ending h2", text: "All three hatched!"))
+  for key in ["tab", "enter"] { tab.press(key) }
+  expect tab.name_of(css("canvas")).ends_with("Your aim is 2.0 m along, 40 cm down.")
+}

@@ -17,7 +17,7 @@ pub table Level.advice(self) -> Str {
   :palms => "Palms soften the sun beneath them, so a nest in their shade can lie shallower."
   :crust => "The rock is close, so there's no digging away from the sun. Learn how strong it is."
   :rim   => "Three vents, thin ash and few readings to spare. Make each one count."
-  :laying => "Three eggs, 40 cm down at most and 50 cm apart. You have one day to probe, and the clock never goes back."
+  :laying => "Three eggs, 40 cm down at most, and at least 50 cm apart. The clock never goes back."
 }
 
 pub fn Level.rules(self) -> Rules {

@@ -1,4 +1,4 @@
-.notes { --background: var(--panel); min-height: 0; overflow: auto; padding: 12px 14px; border-radius: 14px; background: var(--panel) }
+.notes { --background: var(--panel); min-height: 130px; overflow: auto; padding: 12px 14px; border-radius: 14px; background: var(--panel) }
 
 header { display: flex; align-items: baseline; justify-content: space-between; gap: 8px; margin-bottom: 6px }
 h2 { margin: 0; font-size: 1.05rem }

@@ -81,20 +81,43 @@ view Cell(row: Row, field: Str) {
 
 pub view FirstSteps() {
   <section class="notes first-steps" aria-label="How to begin">
-    <ol>
-      <li>
-        <b>"Aim"</b>
-        " anywhere in the ash, choose an hour, and probe. A beak feels the vents and the sun together."
-      </li>
-      <li>
-        <b>"Take away the sun."</b>
-        " Probe when it adds nothing, or probe one spot at two hours to measure it."
-      </li>
-      <li>
-        <b>"Flag each vent,"</b>
-        " where the steady heat at one depth is highest. {words.shoulder_warning}"
-      </li>
-      <li><b>"Bury the egg"</b>" as shallow as is safe. The chick has to dig itself out."</li>
-    </ol>
+    if play.rules == :one_egg { <OneEggSteps/> } else { <LayingDaySteps/> }
   </section>
+}
+
+view OneEggSteps() {
+  <ol>
+    <li>
+      <b>"Aim"</b>
+      " anywhere in the ash, choose an hour, and probe. A beak feels the vents and the sun together."
+    </li>
+    <li>
+      <b>"Take away the sun."</b>
+      " Probe when it adds nothing, or probe one spot at two hours to measure it."
+    </li>
+    <FlagStep/>
+    <li><b>"Bury the egg"</b>" as shallow as is safe. The chick has to dig itself out."</li>
+  </ol>
+}
+
+view LayingDaySteps() {
+  <ol>
+    <li>
+      <b>"Probe from 06:00 to 05:00."</b>
+      " Each probe uses up its hour and every earlier one. Flags and eggs take no time."
+    </li>
+    <FlagStep/>
+    <li>
+      <b>"Bury three eggs"</b>
+      " outside the stripes. You learn their fates only with the third. Hatch them all, with "
+      "readings to spare, to set a record."
+    </li>
+  </ol>
+}
+
+view FlagStep() {
+  <li>
+    <b>"Flag each vent,"</b>
+    " where the steady heat at one depth is highest. {words.shoulder_warning}"
+  </li>
 }

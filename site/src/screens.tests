@@ -1,6 +1,6 @@
 // The page on touch screens of many sizes.
 import test_tabs { BrowserTab, css, open_blank_tab, wait }
-import ./player { point_of, start_incubating }
+import ./player { lay, point_of, probe, start_incubating }
 
 with test_tabs
 
@@ -100,4 +100,28 @@ test "on every screen, the six levels are in one row, and each is big enough to 
     // Nor do they push the help onto a row of its own.
     expect tab.bounding_box("How to play").y < levels[0].y + levels[0].height
   }
+}
+
+fn expect_to_fit(tab: BrowserTab, panels: Str) {
+  for (width, height) in screens {
+    tab.resize(width, height)
+    expect not tab.overflows_horizontally(css("html, {panels}"))
+    expect tab.bounding_box(css(".notes")).height >= 130.0
+  }
+}
+
+test "Laying Day fits every screen, from its first probe to its ending" {
+  set_time_limit(120s)
+  tab = open_on(390, 750)
+  tab.visit("/?slope=6-5")
+  expect_to_fit(tab, ".controls, .clock, .actions button")
+  probe(tab, 200, 45, 5)
+  tab.click("Wait and probe")
+  expect_to_fit(tab, ".controls, .clock")
+  lay(tab, 100, 40)
+  lay(tab, 150, 5)
+  start_incubating(tab, 300, 40)
+  expect_to_fit(tab, ".incubating")
+  tab.click("Skip to the end")
+  expect_to_fit(tab, ".ending, .nests button")
 }

@@ -2,7 +2,7 @@
 import ./game { Game }
 import ./hatching { Fate }
 import ./notebook { Notebook, Span, Verdict, span_of }
-import ./rules { nest_spacing }
+import ./rules { Rules, nest_spacing }
 import ./score { Egg, Outcome }
 import ./sun { Rhythm, Strength }
 import ./units { Hour, Minute, Spot, Tenths }
@@ -33,6 +33,13 @@ fn degrees_in_prose(span: Span) -> Text {
 }
 
 pub fn hatching_range() -> Text { "{hatching.lowest / 10}–{hatching.highest / 10} °C" }
+
+pub fn goal(rules: Rules) -> Text {
+  match rules {
+    :one_egg => "Find ash that stays at {hatching_range()} all day, and bury your egg there."
+    :laying_day => "You have one day to find three nests that stay at {hatching_range()}."
+  }
+}
 
 pub fn clock(minute: Minute) -> Text { "{(minute / 60).zero_pad(2)}:{(minute % 60).zero_pad(2)}" }
 

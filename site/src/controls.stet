@@ -46,7 +46,10 @@ pub view Controls() {
         <Icon name={icons.flag_triangle_right}/>
         {flag_label(play.game.flag_move(play.aim.along))}
       </button>
-      <button class.primary={not play.can_probe and play.game.obstacle(play.aim) is none} on.click={play.bury()}>
+      <button
+        class.primary={not play.can_probe and play.game.obstacle(play.aim) is none}
+        on.click={play.bury()}
+      >
         <Icon name={icons.egg}/>
         if play.rules == :one_egg { "Bury the egg" } else { "Bury an egg" }
       </button>

@@ -73,10 +73,13 @@ view Clutch(outcome: Outcome) {
 
 view Spared(left: Int) {
   record = travel.record else return
+
   if record.address == travel.address and record.readings_left == left {
     <p class="spared new"><Icon name={icons.trophy}/>{words.new_record(left, record.beaten)}</p>
   } else {
-    <p class="spared">"You had {words.readings_left(left)}. Your record is {record.readings_left}."</p>
+    <p class="spared">
+      "You had {words.readings_left(left)}. Your record is {record.readings_left}."
+    </p>
   }
 }
 

@@ -33,7 +33,8 @@ pub live outcome = score.outcome(@game)
 pub live can_probe = not @game.is_over() and @game.readings_left() > 0 and @game.time() is not none
 pub live scores_shown = @earlier_scores else @scores
 
-// The clock moves the chosen hour past each reading, so the page tells of the spot's newest instead.
+// The clock moves the chosen hour past each reading, so the page tells of the spot's newest
+// instead.
 pub live hour_felt = if @rules.is_timed and @notes.felt(@aim, @hour) is none {
   @game.readings.last_where(reading => reading.spot == @aim)?.hour else @hour
 } else {
@@ -95,7 +96,9 @@ pub fn choose_hour(chosen: Int) {
 
 // Against the clock, a step back from the day's first hour doesn't land on its last.
 pub fn step_hour(step: Int) {
-  if not @rules.is_timed or 0 <= @rules.hours_before(@hour) + step < 24 { choose_hour(@hour + step) }
+  if not @rules.is_timed or 0 <= @rules.hours_before(@hour) + step < 24 {
+    choose_hour(@hour + step)
+  }
 }
 
 pub fn aim_at(spot: Spot) { @wanted = spot }

@@ -99,7 +99,9 @@ view HeatKey() {
     <span><i class="hot"></i>"Too hot"</span>
     <span><i class="safe"></i>"Safe all day"</span>
     if play.rules == :laying_day { <span><i class="floor"></i>"No egg below this"</span> }
-    if play.outcome is some(outcome) and not play.is_incubating and not outcome.nests_to_show().is_empty() {
+    if play.outcome is some(outcome)
+        and not play.is_incubating
+        and not outcome.nests_to_show().is_empty() {
       <span><i class="good"></i>"Three nests that would have worked"</span>
     }
     if not play.game.readings.is_empty() {

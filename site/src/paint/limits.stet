@@ -1,4 +1,5 @@
-// Where the next egg can't go. The edges lie half a step outside the nearest spots that are allowed.
+// Where the next egg can't go. The edges lie half a step outside the nearest spots that are
+// allowed.
 import browser
 import ../game { Game }
 import ../rules { Rules, nest_spacing }
@@ -41,7 +42,10 @@ pub fn paint(pen: Pen, frame: Frame, game: Game) {
 fn add_block(pen: Pen, frame: Frame, sides: (F64, F64), depths: (F64, F64)) {
   ((left, right), (top, bottom)) = (sides, depths)
   pen.move_to(left, frame.y(left, top))
-  for (x, depth) in [(right, top), (right, bottom), (left, bottom)] { pen.line_to(x, frame.y(x, depth)) }
+  for (x, depth) in [(right, top), (right, bottom), (left, bottom)] {
+    pen.line_to(x, frame.y(x, depth))
+  }
+
   pen.close_path()
 }
 

@@ -71,8 +71,13 @@ pub fn Motion.minute(self) -> Minute { units.minute_of(@hour) }
 fn Motion.dug(self) -> F64 { min(@since_dig / peck_seconds, 1.0) }
 
 // How far the newest reading has sunk, and the newest egg.
-pub fn Motion.probed(self) -> F64 { if @is_laying { 1.0 } else { @dug() } }
-pub fn Motion.laid(self) -> F64 { if @is_laying { @dug() } else { 1.0 } }
+pub fn Motion.probed(self) -> F64 {
+  if @is_laying { 1.0 } else { @dug() }
+}
+
+pub fn Motion.laid(self) -> F64 {
+  if @is_laying { @dug() } else { 1.0 }
+}
 
 pub fn Motion.pose(self) -> Pose {
   nod = 0.03 * (@seconds * 1.7).sin()

@@ -66,14 +66,7 @@ table shell_color(fate: Fate) -> Int {
 }
 
 // The egg sinks to its place. Then it loses its color, or breaks and lets the chick climb out.
-pub fn paint_nest(
-  pen: Pen,
-  frame: Frame,
-  egg: Egg,
-  lapse: Lapse,
-  light: Light,
-  seconds: F64,
-) {
+pub fn paint_nest(pen: Pen, frame: Frame, egg: Egg, lapse: Lapse, light: Light, seconds: F64) {
   (x, bottom) = frame.point(egg.nest)
   surface = frame.y(x, 0.0)
   scale = frame.scale()
@@ -84,7 +77,11 @@ pub fn paint_nest(
 
   shell = hex(shell_color(:hatched)).mix(hex(shell_color(egg.fate)), lapse.incubated)
   paint_hollow(pen, frame, egg.nest, lapse.buried, () => {
-    if lapse.climbed > 0.0 { paint_broken_shell(pen, shell.css()) } else { paint_egg(pen, shell.css()) }
+    if lapse.climbed > 0.0 {
+      paint_broken_shell(pen, shell.css())
+    } else {
+      paint_egg(pen, shell.css())
+    }
   })
 
   if lapse.climbed == 0.0 { return }

@@ -63,7 +63,11 @@ pub fn Painter.paint(edit self, game: Game, aim: Spot, motion: Motion, lapse: La
   }
 
   if game.rules() == :laying_day {
-    if game.is_over() { limits.paint_floor(@pen, frame, game.rules()) } else { limits.paint(@pen, frame, game) }
+    if game.is_over() {
+      limits.paint_floor(@pen, frame, game.rules())
+    } else {
+      limits.paint(@pen, frame, game)
+    }
   }
 
   plants.paint(@pen, frame, game.terrain(), light, motion.seconds)

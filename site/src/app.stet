@@ -3,6 +3,7 @@ import widgets/toasts
 import ./controls { Controls }
 import ./day { Day }
 import ./ending { Ending }
+import ./game
 import ./help { Help, HelpButton }
 import ./incubating { Incubating }
 import ./keys
@@ -12,6 +13,7 @@ import ./play
 import ./stage { Stage }
 import ./trail { Brief, Trail }
 import ./travel
+import ./units { Hour }
 import ./words
 
 with Lettering = CanvasLettering {}
@@ -19,7 +21,7 @@ with Lettering = CanvasLettering {}
 // The saved game changes only by a move, so no handler can wipe it and give the readings back.
 claim never uses Storage.set except [travel.make]
 
-// Burying the egg is the only way to see the ground, and it's never done without asking.
+// Burying the last egg is the only way to see the ground, and no egg is buried without asking.
 // The question names the egg's own spot, and tells what's known of that one.
 claim before travel.make(move) {
   if move is :bury(nest) {
@@ -31,12 +33,28 @@ claim before travel.make(move) {
   }
 }
 
+// A wait that would waste readings is never made without asking.
+claim before travel.make(move) {
+  if move is :probe(_, hour) {
+    any game.Game.is_costly_wait(_, waited) returned is_costly {
+      waited == hour
+        and (not is_costly or any dialog.confirm(question) returned is_meant {
+          is_meant and asks_to_wait(question, hour)
+        })
+    }
+  }
+}
+
+spec fn asks_to_wait(question: Str, hour: Hour) -> Bool {
+  question == "Wait until {words.clock(hour * 60)}?"
+}
+
 view Page() {
   <div class="page dark" on.keydown={keys.press(event)}>
     <header class="masthead">
       <hgroup>
         <h1>"A Nest in Warm Ash"</h1>
-        <p>"Find ash that stays at {words.hatching_range()} all day, and bury your egg there."</p>
+        <p>{words.goal(play.rules)}</p>
       </hgroup>
       <Trail/>
       <HelpButton/>

@@ -220,6 +220,24 @@ pub spec fn Game.has_room_at(self, spot: Spot) -> Bool {
   }
 }
 
+// No two eggs can leave the third with nowhere to go.
+pub proof fn never_gets_stuck(game: Game) {
+  require not game.is_over()
+  require every depth in game.ground().terrain.ash_depths { depth >= 5 }
+  claim any spot: Spot { game.has_room_at(spot) }
+
+  // There are at most two eggs so far, and each is near at most one of these three places.
+  if game.nests.all(nest => nest.along >= 50) {
+    prove game.has_room_at(Spot { along: 0, depth: 5 })
+  } else if game.nests.all(nest => nest.along <= 350) {
+    prove game.has_room_at(Spot { along: 400, depth: 5 })
+  } else {
+    prove game.nests.size == 2
+    prove (game.nests[0].along - 200).abs() > 150 and (game.nests[1].along - 200).abs() > 150
+    prove game.has_room_at(Spot { along: 200, depth: 5 })
+  }
+}
+
 // Returns false if no egg is left, or the next can't go there.
 pub fn Game.bury(edit self, spot: Spot) -> Bool {
   claim result == (old self).has_room_at(spot)

@@ -25,7 +25,7 @@ data Visit {
   nest: Spot?,
 }
 
-fn Visit.nests(self) -> List<Spot> {
+spec fn Visit.nests(self) -> [Spot] {
   if @nest is some(last) { @earlier_nests + [last] } else { @earlier_nests }
 }
 
@@ -198,13 +198,13 @@ pub fn Journal.resume(self, address: Address, slope: Slope) -> Game {
     _ = game.toggle_flag(flag)
   }
 
-  nests = visit.nests()
-  for at, nest in nests {
-    invariant if visit.is_fair(slope) { game.nests == nests[..at] }
+  for at, nest in visit.earlier_nests {
+    invariant if visit.is_fair(slope) { game.nests == visit.earlier_nests[..at] }
 
     _ = game.bury(nest)
   }
 
+  if visit.nest is some(nest) { _ = game.bury(nest) }
   game
 }
 

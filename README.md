@@ -53,25 +53,41 @@ The sixth level has slopes like Palm Shade's, 14 readings, three eggs and one da
   without a word, even if it's unfinished. The feathers that it won are kept.
 - **Two tabs that move at once can lose a move.** A browser doesn't lock its storage, so of two
   moves within a few milliseconds, one may be lost.
+- **A tab that has been open since before Laying Day has to be reloaded.** It can't read a journal
+  that has that level in it, and says so. A move there would start a fresh journal, and leave the
+  real one under the key `journal.unread`.
+- **Laying Day's sun is mostly weak,** since a strong one seldom leaves three safe nests at 40 cm or
+  less. About three slopes in four have a sun of 12° or less, out of 8–20°.
 
 ## The rules that it keeps
 
 These are proved, for every call that returns:
 
 - **Each probe spends exactly one reading.** A probe is refused, and costs nothing, just when no
-  reading is left, the spot can't be dug, or the egg is already buried. That holds for the saved
-  game, from which the page is drawn. It has its level's readings, each move has its own effect and
-  no other, and a refused move changes nothing. A move leaves the other slopes' games alone, except
-  that the oldest of 100 others is forgotten (`game.stet`, `journal.stet`).
+  reading is left, the spot can't be dug, its hour has passed, or the last egg is buried. That holds
+  for the saved game, from which the page is drawn. It has its level's readings, each move has its
+  own effect and no other, and a refused move changes nothing. A move leaves the other slopes' games
+  alone, except that the oldest of 100 others is forgotten (`game.stet`, `journal.stet`).
+- **No move gives back an hour, a reading or an egg,** short of forgetting that oldest game. An hour
+  has passed just when it's Laying Day and there's been a probe then or later, counting from 06:00.
+  A wait is called costly just when it skips an hour and leaves fewer hours than readings, and the
+  page never makes one without asking (`game.stet`, `journal.stet`, `app.stet`). That it asks about
+  no other wait is only tested.
+- **An egg is buried just when the rules allow it,** and never moves. A lone egg can go in any
+  diggable spot. Laying Day's three lie 40 cm down at most and at least 50 cm apart, and wherever
+  there's ash all along the slope, two never leave the third with nowhere to go (`rules.stet`,
+  `game.stet`).
 - **The same place and hour always give the same temperature.** Every reading in a game is the
   ground's temperature there and then, and no move changes the ground (`game.stet`).
 - **A slope is kept only if some diggable spot stays within 32–35 °C all day.** A game can't be made
-  from any other, and its egg can be buried in any diggable spot (`hatching.stet`, `game.stet`).
+  from any other. A Laying Day slope is kept only if it has three such spots that are allowed
+  together, and the nests that an ending has to offer are three of those (`hatching.stet`,
+  `island.stet`, `score.stet`). That they're shown just when an egg has failed is only tested.
 - **Hatching is judged over the whole day.** An egg hatches just when all 1,440 minutes are within
   the range, ends included (`hatching.stet`, `score.stet`).
-- **The ground stays hidden until the egg is buried.** Before then, a game tells only its terrain,
-  how many vents it has, and the moves so far with what they felt (`game.stet`). The page always
-  asks before it buries the egg, and the question names and describes the spot where the egg goes
+- **The ground stays hidden until the last egg is buried.** Before then, a game tells only its rules,
+  its terrain, how many vents it has, and the moves so far with what they felt (`game.stet`). The
+  page always asks before it buries an egg, and the question names and describes the egg's own spot
   (`app.stet`, by Stet's experimental model of a page). That the description comes from the game
   that's on the screen is only tested.
 - **The notebook never misleads.** A spot that it calls safe is safe, and one that it rules out
@@ -86,7 +102,8 @@ These are proved, for every call that returns:
   then, or two that are twelve hours apart, give the steady heat exactly. Once the sun is known, no
   probed spot is left in doubt. That two shallow readings measure the sun is only tested.
 - **The feathers are won just as the top of this page says.** A level's best score rises to what a
-  burial there has won, and no other move changes it (`score.stet`, `journal.stet`).
+  finished game there has won, and no other move changes it. Laying Day's record rises just when
+  all three eggs hatch with more readings left, or for the first time (`score.stet`, `journal.stet`).
 - **A slope's code, such as 2-4821, is read back as that slope's address** (`island.stet`).
 
 The compiler checks these:
@@ -98,10 +115,10 @@ The compiler checks these:
 
 These are only tested:
 
-- **A link or a saved game always opens the same slope.** The ground and safe spots of all 50,000
-  addresses are compared with recorded fingerprints, and so are the temperatures of 250 slopes. Each
+- **A link or a saved game always opens the same slope.** The ground and safe spots of all 60,000
+  addresses are compared with recorded fingerprints, and so are the temperatures of 300 slopes. Each
   slope has at least eight safe spots, and its vents at least 1 m apart. The levels' readings and
-  one saved journal are recorded too (`links.tests`).
+  two saved journals are recorded too (`links.tests`).
 - The model of the heat: that the sun's wave is a cosine that lags and fades with depth, and how a
   vent's heat and a palm's shade spread. The proofs take its temperatures as given, and likewise
   which spots can be dug.
@@ -117,6 +134,10 @@ These are only tested:
 - That the picture fits ten sizes of touch screen, leaves room to scroll by, and is in sight when the
   time-lapse starts (`screens.tests`).
 - That a click or a key makes one move, the right one, and on the slope that the address names.
+- Laying Day on the page: that the chosen hour follows the clock in every tab, that a double click or
+  tap takes one reading, that no quiet hour is offered once it has passed, that each refusal gives
+  its reason, and that the stripes lie where no egg can go (`clock.tests`, `eggs.tests`). Two eggs
+  that will hatch are seen to look and read like two that won't (`hidden.tests`).
 - All that the page shows. Page tests compare its sentences, table, chart and some of the canvas's
   pixels with answers worked out by hand. On sample slopes, they see that no safe spot or vent is
   drawn during the search, and that all are afterward. The text and place of the canvas's labels and
@@ -133,6 +154,16 @@ storage or using another gives a fresh try.
 - A probe is at a whole hour, on a grid of 10 cm by 5 cm. On the first five levels the hours can be
   taken in any order, since every day is the same.
 - Repeating a probe costs a reading like any other, so the page asks first.
+- On Laying Day the chart and the sliders run from 06:00, and the keys stop at either end of the day.
+  After a probe at 05:00 the chosen hour stays there. A quiet hour that has passed isn't offered even
+  once the game is over. Two taps on Probe within 0.4 s count as a double click.
+- If another tab buries an egg while this one is asking, the yes buries nothing, since it might now
+  end the game.
+- A record can be 0 readings, and a tie doesn't beat it. The ending of the game that holds it says so.
+- The three nests that an ending names are the two allowed ones that are farthest apart, and one
+  between. They take no account of where your own eggs lay.
+- On the revealed picture a bead lies on a dark square, or on its egg, and still shows only what the
+  readings proved. If its spot is really safe, that spot's dot is drawn on top.
 - A vent is marked by its place along the slope, and there's one flag for each vent.
 - The heat is a plausible sketch, in tenths of a degree, and isn't measured from a real nest. The
   heat map's hatching band fades out over the half degree beyond each of its ends.
@@ -143,8 +174,8 @@ It's all in site/src.
 
 | Part | Files |
 |-|-|
-| The rules, with no vars or views | `units`, `sun`, `ground`, `hatching`, `game`, `notebook`, `score`, `levels`, `island`, `journal` |
-| The state | `travel` for the slope and its saved game, `play` for the aim and the time-lapse, and `keys` |
+| The rules, with no vars or views | `units`, `sun`, `ground`, `rules`, `hatching`, `game`, `notebook`, `score`, `levels`, `island`, `journal` |
+| The state | `travel` for the slope and its saved game, `play` for the aim, the hour and the time-lapse, and `keys` |
 | The views | `app`, `stage`, `day`, `controls`, `notes`, `marks`, `incubating`, `ending`, `trail`, `help` |
 | Their words, layout and timing | `words`, `chart`, `lapse` |
 | The canvas | `paint/`, beginning with `scene` |
@@ -154,4 +185,5 @@ slopes behind old links and saved games. `links.tests` fails if it does.
 
 The page uses Stet's look, icons, dialog, toasts, shortcuts and data table. The day's chart is drawn
 by hand, since Stet has no part for charts here. The row of levels doesn't use widgets/tabs, whose
-arrow keys would open a slope, and add to the history, for each level that they passed.
+arrow keys would open a slope, and add to the history, for each level that they passed. Laying Day's
+three fates are buttons that move the aim, and not a table.

@@ -71,8 +71,8 @@ These are proved, for every call that returns:
 - **No move gives back an hour, a reading or an egg,** short of forgetting that oldest game. An hour
   has passed just when it's Laying Day and there's been a probe then or later, counting from 06:00.
   A wait is called costly just when it skips an hour and leaves fewer hours than readings, and the
-  page never makes one without asking (`game.stet`, `journal.stet`, `app.stet`). That it asks about
-  no other wait is only tested.
+  page never makes one without asking (`game.stet`, `journal.stet`, `app.stet`). That it goes by
+  the game that's on the screen, and asks about no other wait, is only tested.
 - **An egg is buried just when the rules allow it,** and never moves. A lone egg can go in any
   diggable spot. Laying Day's three lie 40 cm down at most and at least 50 cm apart, and wherever
   there's ash all along the slope, two never leave the third with nowhere to go (`rules.stet`,

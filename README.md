@@ -26,6 +26,21 @@ scores and your moves on the last 100 slopes are kept in the browser, even if it
 
 It's written in Stet, whose pages are experimental. This one has been tried only in Chromium.
 
+## A spot's low and high
+
+Aim at a spot that you've probed, and the page adds "Over a day it runs from 32.2° to 34.6°." It then
+sets those against 32–35 °C: so much to spare at the nearer end, nothing to spare, or so much too
+cold, too hot or both. The question before you bury an egg there says the same. They're the numbers
+that the ending gives, whatever hour is chosen, and looking costs nothing.
+
+**They're told only once your readings fix them both.** That's at every probed spot once the sun is
+measured, and sooner at one so deep that the suns still possible all swing it alike. Until then the
+page says "Measure the sun to learn its low and high." The real numbers would give away the hidden
+sun for one reading, and a guess wouldn't match the ending.
+
+**A question for the owner:** the ticket asked for one low and one high at every probed spot. Would
+you like bounds on them in the meantime, as the steady heat has?
+
 ## Laying Day
 
 The sixth level has slopes like Palm Shade's, 14 readings, three eggs and one day.
@@ -164,6 +179,8 @@ storage or using another gives a fresh try.
   between. They take no account of where your own eggs lay.
 - On the revealed picture a bead lies on a dark square, or on its egg, and still shows only what the
   readings proved. If its spot is really safe, that spot's dot is drawn on top.
+- A label that would hide the ring of your aim moves to another side of its bead, or farther out.
+  The other labels stay where they are.
 - A vent is marked by its place along the slope, and there's one flag for each vent.
 - The heat is a plausible sketch, in tenths of a degree, and isn't measured from a real nest. The
   heat map's hatching band fades out over the half degree beyond each of its ends.

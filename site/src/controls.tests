@@ -10,10 +10,10 @@ test "a probe spends one reading, and says what it felt and what that proves" {
   probe(tab, 200, 35, 20)
   expect text_of(tab, ".readings-left") == "9 readings left" and tab.count(css(".spent")) == 1
   expect text_of(tab, ".finding")
-    == "You felt 34.9° at 20:00. The steady heat here is 31.7° to 33.7°. It may be safe, depending on how strong the sun is."
+    == "You felt 34.9° at 20:00. The steady heat here is 31.7° to 33.7°. It may be safe, depending on how strong the sun is. Measure the sun to learn its low and high."
   probe(tab, 200, 35, 8)
   expect text_of(tab, ".finding")
-    == "You felt 32.1° at 08:00. The steady heat here is 33.5°. An egg would be safe all day."
+    == "You felt 32.1° at 08:00. The steady heat here is 33.5°. An egg would be safe all day. Over a day it runs from 32.1° to 34.9°. That's 0.1° to spare."
 }
 
 test "a repeated probe asks first, costs a reading and feels the same" {
@@ -51,5 +51,5 @@ test "a spot that has just felt too hot isn't called too cold" {
   tab = open_slope("5-77")
   probe(tab, 400, 5, 14)
   expect text_of(tab, ".finding")
-    == "You felt 37.9° at 14:00. The steady heat here is 22.5° to 31.8°. It gets both too hot and too cold for an egg."
+    == "You felt 37.9° at 14:00. The steady heat here is 22.5° to 31.8°. It gets both too hot and too cold for an egg. Measure the sun to learn its low and high."
 }

@@ -42,7 +42,9 @@ test "a spot that's marked safe still gives the reason that no egg can go there"
   probe(tab, 200, 5, 6)
   probe(tab, 200, 5, 14)
   probe(tab, 110, 45, 15)
-  expect text_of(tab, ".finding").ends_with("An egg would be safe all day.")
+  expect text_of(tab, ".finding").ends_with(
+    "An egg would be safe all day. Over a day it runs from 32.8° to 34.0°. That's 0.8° to spare."
+  )
   expect_refusal(tab, 110, 45, too_deep)
 }
 

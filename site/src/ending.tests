@@ -51,7 +51,9 @@ test "burying asks first, says what's known, and can be called off" {
   probe(tab, 220, 60, 7)
   tab.click("Bury the egg")
   expect tab.is_visible("Bury the egg 2.2 m along, 60 cm down?")
-  expect tab.is_visible("This spot is too hot for an egg. You still have 1 vent to flag.")
+  expect tab.is_visible(
+    "This spot is too hot for an egg. Measure the sun to learn its low and high. You still have 1 vent to flag."
+  )
   tab.press("escape")
   expect tab.is_enabled(probe_button) and tab.count(css(".ending")) == 0
 }
@@ -63,8 +65,18 @@ test "the question before burying is about the egg's own spot, and not the newes
   probe(tab, 200, 35, 20)
   probe(tab, 200, 35, 8)
   for (along, depth, question, known) in [
-    (220, 60, "Bury the egg 2.2 m along, 60 cm down?", "This spot is too hot for an egg."),
-    (200, 35, "Bury the egg 2.0 m along, 35 cm down?", "An egg would be safe all day."),
+    (
+      220,
+      60,
+      "Bury the egg 2.2 m along, 60 cm down?",
+      "This spot is too hot for an egg. Over a day it runs from 45.1° to 45.7°. That's 10.7° too hot.",
+    ),
+    (
+      200,
+      35,
+      "Bury the egg 2.0 m along, 35 cm down?",
+      "An egg would be safe all day. Over a day it runs from 32.1° to 34.9°. That's 0.1° to spare.",
+    ),
     (200, 60, "Bury the egg 2.0 m along, 60 cm down?", "You haven't probed this spot."),
   ] {
     aim(tab, along, depth)

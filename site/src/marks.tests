@@ -56,13 +56,17 @@ test "a spot that's ruled out doesn't look like a safe one of the same steady he
   probe(tab, 100, 40, 9)
   wait(1s)
   expect text_of(tab, ".sun") == "Sun at the surface: ±17°"
-  expect text_of(tab, ".finding").ends_with("This spot is too cold for an egg.")
+  expect text_of(tab, ".finding").ends_with(
+    "This spot is too cold for an egg. Over a day it runs from 29.3° to 33.3°. That's 2.7° too cold."
+  )
   expect [on_picture(tab, 100, 50), on_picture(tab, 130, 45), on_picture(tab, 100, 40)]
     == [safe, ruled_out, ruled_out]
   expect [1, 2, 3, 4].map(reading => in_notebook(tab, reading))
     == [safe, ruled_out, ruled_out, ruled_out]
   aim(tab, 130, 45)
-  expect text_of(tab, ".finding").ends_with("It gets both too hot and too cold for an egg.")
+  expect text_of(tab, ".finding").ends_with(
+    "It gets both too hot and too cold for an egg. Over a day it runs from 31.9° to 35.1°. That's 0.1° too cold and 0.1° too hot."
+  )
 }
 
 fn proved_by(days: [Day]) -> Str {

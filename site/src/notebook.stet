@@ -222,6 +222,14 @@ pub proof fn shows_the_real_heat(game: Game, spot: Spot) {
   keeps_the_truth(game, spot)
 }
 
+// A spot's lowest and highest temperatures of the day. It's none until the readings fix them both.
+pub fn Notebook.extremes(self, spot: Spot) -> Span? {
+  days = @possible_days(spot)
+  day = try days.first()
+  if days.any(other => other != day) { return none }
+  Span { low: day.coolest(), high: day.warmest() }
+}
+
 // A notebook that doubted everything would never mislead. So these say that it does narrow things
 // down, in the ways that the help promises.
 

@@ -55,3 +55,19 @@ test "a shallow spot's warmest and coolest hours measure any sun, even under a p
     }
   }
 }
+
+test "a spot's low and high wait for the sun, even if its steady heat or one of them is known" {
+  for hour in [14, 20, 8] { expect after([(nest, hour)]).extremes(nest) is none }
+  measured = after([(nest, 14), (at(0, 5), 14), (at(0, 5), 2)])
+  expect measured.extremes(nest) == Span { low: 335 - 16, high: 335 + 16 }
+  expect measured.extremes(at(210, 35)) is none
+}
+
+// At 60 cm, suns of 10° and 11° both swing the ash by 0.4°.
+test "a deep spot's low and high can be fixed before the sun is" {
+  deep = at(200, 60)
+  notebook = after([(deep, 1), (deep, 13), (nest, 14)])
+  expect notebook.possible_suns() == [10, 11]
+  expect notebook.extremes(deep) == Span { low: 436, high: 444 }
+  expect notebook.extremes(nest) is none
+}

@@ -6,7 +6,7 @@ import ./sun { Rhythm, Strength }
 import ./units { Spot }
 
 // What a spot does in the course of one day.
-pub data Day { steady: Int, gets_hot: Bool, gets_cold: Bool }
+pub data Day { steady: Int, low: Int, high: Int, gets_hot: Bool, gets_cold: Bool }
 
 // Tries every sun with every steady heat, and keeps those that would have felt the same.
 pub fn possible_days(game: Game, spot: Spot) -> List<Day> {
@@ -17,6 +17,8 @@ pub fn possible_days(game: Game, spot: Spot) -> List<Day> {
       temperatures = List.filled_by(24, hour => rhythm.at(hour * 60))
       days.push(Day {
         steady: rhythm.steady,
+        low: temperatures.min() else panic("a day has hours"),
+        high: temperatures.max() else panic("a day has hours"),
         gets_hot: temperatures.any(it => it > 350),
         gets_cold: temperatures.any(it => it < 320),
       })

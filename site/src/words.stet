@@ -61,9 +61,30 @@ pub fn sun_strength(possible: [Strength]) -> Text {
 // What the player knows about a spot, which may include a reading at this very hour.
 pub fn finding(notebook: Notebook, spot: Spot, hour: Hour) -> Text {
   steady = notebook.steady_heat(spot) else return judgment(:untested)
-  heat = "The steady heat here is {degrees_in_prose(steady)}. {judgment(notebook.verdict(spot))}"
+  heat = "The steady heat here is {degrees_in_prose(steady)}. {prospects(notebook, spot)}"
   felt = notebook.felt(spot, hour) else return heat
   "You felt {degrees(felt)} at {clock(hour * 60)}. {heat}"
+}
+
+// What the readings prove of an egg's day in a spot.
+fn prospects(notebook: Notebook, spot: Spot) -> Text {
+  verdict = notebook.verdict(spot)
+  if verdict == :untested { return judgment(verdict) }
+  day = notebook.extremes(spot)
+    else return "{judgment(verdict)} Measure the sun to learn its low and high."
+  "{judgment(verdict)} Over a day it runs from {degrees(day.low)} to {degrees(day.high)}. That's {margin(day)}."
+}
+
+// How a day's low and high stand against the hatching range.
+fn margin(day: Span) -> Text {
+  (below, above) = (hatching.lowest - day.low, day.high - hatching.highest)
+  match hatching.fate_between(day.low, day.high) {
+    :hatched if below == 0 or above == 0 => "nothing to spare"
+    :hatched => "{degrees(min(-below, -above))} to spare"
+    :too_cold => "{degrees(below)} too cold"
+    :too_hot => "{degrees(above)} too hot"
+    :too_changeable => "{degrees(below)} too cold and {degrees(above)} too hot"
+  }
 }
 
 table judgment(verdict: Verdict) -> Str {
@@ -124,7 +145,7 @@ pub fn flagged(game: Game) -> Text {
 pub const shoulder_warning = "A vent near a stronger one may show only as a shoulder, with no peak of its own. Vents are at least 1 m apart."
 
 pub fn before_burying(game: Game, spot: Spot) -> Text {
-  known = judgment(Notebook.of(game).verdict(spot))
+  known = prospects(Notebook.of(game), spot)
   unflagged = game.vent_count() - game.flags.size
   if unflagged == 0 { return "{known}{which_egg(game)}" }
   "{known} You still have {unflagged.with_noun("vent", "vents")} to flag.{which_egg(game)}"

@@ -41,13 +41,48 @@ test "each verdict is put in its own words" {
   for hour in [14, 2] { _ = game.probe(at(0, 5), hour) }
   expect game.toggle_flag(200)
   expect (probed[..] + [at(10, 60)]).map(spot => before_burying(game, spot)) == [
-    "This spot is too cold for an egg.",
-    "This spot is too hot for an egg.",
-    "An egg would be safe all day.",
-    "It gets both too hot and too cold for an egg.",
-    "It leaves the hatching range for some of the day.",
+    "This spot is too cold for an egg. Over a day it runs from 26.9° to 27.7°. That's 5.1° too cold.",
+    "This spot is too hot for an egg. Over a day it runs from 43.6° to 44.4°. That's 9.4° too hot.",
+    "An egg would be safe all day. Over a day it runs from 32.6° to 33.4°. That's 0.6° to spare.",
+    "It gets both too hot and too cold for an egg. Over a day it runs from 31.9° to 35.1°. That's 0.1° too cold and 0.1° too hot.",
+    "It leaves the hatching range for some of the day. Over a day it runs from 31.3° to 34.5°. That's 0.7° too cold.",
     "You haven't probed this spot.",
   ]
+}
+
+test "a margin is measured to the nearer end, and the ends themselves are within the range" {
+  for (low, high, said) in [
+    (322, 346, "0.2° to spare"),
+    (326, 349, "0.1° to spare"),
+    (335, 335, "1.5° to spare"),
+    (320, 330, "nothing to spare"),
+    (342, 350, "nothing to spare"),
+    (320, 350, "nothing to spare"),
+    (319, 350, "0.1° too cold"),
+    (250, 270, "7.0° too cold"),
+    (320, 351, "0.1° too hot"),
+    (400, 420, "7.0° too hot"),
+    (137, 397, "18.3° too cold and 4.7° too hot"),
+  ] {
+    expect margin(Span { low, high }) == said
+  }
+}
+
+fn in_tenths(tenths: Int) -> Text { "{(F64(tenths) / 10.0).to_fixed(1)}°" }
+
+fn low_and_high_for(days: [Day]) -> Text {
+  (low, high) = (days[0].low, days[0].high)
+  if days.any(day => day.low != low or day.high != high) {
+    return "Measure the sun to learn its low and high."
+  }
+
+  var parts = List<Text>()
+  if low < 320 { parts.push("{in_tenths(320 - low)} too cold") }
+  if high > 350 { parts.push("{in_tenths(high - 350)} too hot") }
+  spare = min(low - 320, 350 - high)
+  if spare == 0 { parts.push("nothing to spare") }
+  if spare > 0 { parts.push("{in_tenths(spare)} to spare") }
+  "Over a day it runs from {in_tenths(low)} to {in_tenths(high)}. That's {parts.join(" and ")}."
 }
 
 fn sentence_for(days: [Day]) -> Text {
@@ -70,17 +105,20 @@ fn sentence_for(days: [Day]) -> Text {
 
 test "what's said of a spot is just what its readings prove" {
   set_time_limit(120s)
-  var said = Set<Text>()
+  var said = Set<Text>(), last_words = Set<Text>()
   for level in Level.all {
     for_each_search(Address { level, seed: 77 }, (game, spot) => {
-      sentence = sentence_for(possible_days(game, spot))
-      expect finding(Notebook.of(game), spot, 0).ends_with(sentence)
-      expect before_burying(game, spot).starts_with(sentence)
-      said.add(sentence)
+      days = possible_days(game, spot)
+      known = "{sentence_for(days)} {low_and_high_for(days)}"
+      expect finding(Notebook.of(game), spot, 0).ends_with(known)
+      expect before_burying(game, spot).starts_with("{known} You still have")
+      said.add(sentence_for(days))
+      last_words.add(known.cut_last(' ').1 else "")
     })
   }
 
   expect said.size == 6
+  expect ["high.", "spare.", "cold.", "hot."].all(word => last_words.has(word))
 }
 
 fn numbers_in(text: Str) -> List<Int> { text.words().list().filter_map(word => word.to_int()) }

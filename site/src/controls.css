@@ -54,7 +54,9 @@
 .eggs-left .laid { background: #4a4240 }
 
 .shoulder { margin: 0; font-size: 0.75rem; color: var(--muted-foreground) }
-.finding { min-height: 3lh; margin: 0 }
+
+/* There's room for the longest text, so that the page keeps its height as the aim moves. */
+.finding { min-height: 4lh; margin: 0 }
 
 .refusals p { display: flex; gap: 6px; margin: 0; font-size: 0.8125rem; color: var(--hot) }
 .refusals :global(svg) { flex: none; margin-top: 2px }
@@ -63,6 +65,11 @@
   .when-stacked { display: none }
 }
 
+@media (max-width: 460px) {
+  .finding { min-height: 5lh }
+}
+
 @media (max-width: 350px) {
+  .finding { min-height: 6lh }
   .readings-left span { gap: 2px }
 }

@@ -1,6 +1,6 @@
 // The page on touch screens of many sizes.
-import test_tabs { BrowserTab, css, open_blank_tab, wait }
-import ./player { lay, point_of, probe, start_incubating }
+import test_tabs { BoundingBox, BrowserTab, css, open_blank_tab, wait }
+import ./player { aim, lay, point_of, probe, start_incubating, text_of }
 
 with test_tabs
 
@@ -124,4 +124,58 @@ test "Laying Day fits every screen, from its first probe to its ending" {
   expect_to_fit(tab, ".incubating")
   tab.click("Skip to the end")
   expect_to_fit(tab, ".ending, .nests button")
+}
+
+// Its sentences are as long as any spot's.
+fn open_at_wordy_spot() -> BrowserTab {
+  tab = open_on(390, 800)
+  tab.visit("/?slope=1-4821")
+  for hour in [14, 2] { probe(tab, 200, 5, hour) }
+  expect text_of(tab, ".finding").ends_with("That's 18.3° too cold and 4.7° too hot.")
+  tab
+}
+
+fn buttons_in_sight(tab: BrowserTab) -> List<BoundingBox> {
+  buttons = tab.bounding_boxes(css(".actions button"))
+  expect buttons.size == 3 and buttons.all(box => 0.0 <= box.y and box.y + box.height <= 800.0)
+  buttons
+}
+
+test "on a phone, the buttons stay put as a spot's text comes and goes" {
+  set_time_limit(120s)
+  tab = open_at_wordy_spot()
+  tab.scroll_by(css(".finding"), 0.0, -2000.0)
+  at_the_top = buttons_in_sight(tab)
+  for (along, depth) in [(300, 30), (200, 5)] {
+    aim(tab, along, depth)
+    expect buttons_in_sight(tab) == at_the_top
+  }
+}
+
+// A text that shrank would shorten the page, and so pull the buttons down the screen.
+test "the buttons stay put even when the page is scrolled to its foot" {
+  set_time_limit(120s)
+  tab = open_at_wordy_spot()
+  tab.resize(390, 900)
+  tab.focus(canvas)
+  tab.scroll_by(css(".finding"), 0.0, 2000.0)
+  at_the_foot = buttons_in_sight(tab)
+  for (key, ending) in [("right", "You haven't probed this spot."), ("left", "4.7° too hot.")] {
+    tab.press(key)
+    expect text_of(tab, ".finding").ends_with(ending) and buttons_in_sight(tab) == at_the_foot
+  }
+}
+
+test "on every screen, a spot's longest text fits the room that's kept for it" {
+  set_time_limit(120s)
+  tab = open_at_wordy_spot()
+  for (width, height) in screens + [(351, 640), (390, 800), (461, 800), (1280, 800)] {
+    tab.resize(width, height)
+    aim(tab, 300, 30)
+    kept = tab.bounding_box(css(".finding")).height
+    aim(tab, 200, 5)
+    (text, panel) = (tab.bounding_box(css(".finding")), tab.bounding_box(css(".controls")))
+    expect text.height == kept and text.y + text.height <= panel.y + panel.height
+    expect not tab.overflows_horizontally(css("html, .controls, .finding"))
+  }
 }

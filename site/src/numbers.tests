@@ -110,3 +110,19 @@ test "the picture says why no egg can go where the aim is" {
 
   expect notes == ["No room here for another egg", "", "Too deep for an egg"]
 }
+
+test "a label that gives way to the aim's ring is still written, and the others stay put" {
+  set_time_limit(120s)
+  tab = open_slope("6-5")
+  for i, along in [40, 120, 200, 280] { probe(tab, along, 40, 6 + i) }
+  probe(tab, 200, 5, 10)
+  lay(tab, 100, 40)
+  aim(tab, 130, 10)
+  before = labels()
+  for depth in [30, 35] {
+    aim(tab, 130, depth)
+    after = labels()
+    expect after.map(it => it.text) == before.map(it => it.text)
+    expect after.filter(it => not before.has(it)).map(it => it.text) == ["33.1–33.8°"]
+  }
+}

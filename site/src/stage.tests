@@ -1,5 +1,6 @@
+import math { tau }
 import test_tabs { BrowserTab, css, wait }
-import ./player { bury, color_of, open_slope, point_of, probe }
+import ./player { aim, bury, color_of, lay, open_slope, point_of, probe }
 
 with test_tabs
 
@@ -90,4 +91,37 @@ test "a label is drawn under each probed spot, and afterward under just the aime
   tab.pointer_down()
   tab.pointer_up()
   expect has_label(tab, 350, 30, 27.0) and not has_label(tab, 40, 30, 27.0)
+}
+
+// Whether the ring's pale line can be seen all the way around.
+fn shows_whole_ring(tab: BrowserTab, along: Int, depth: Int) -> Bool {
+  wait(1s)
+  (x, y) = point_of(tab, along, depth)
+  angles = List.filled_by(24, i => F64(i) * tau / 24.0)
+  angles.all(angle => tab.color_at(canvas, x + 10.0 * angle.cos(), y + 10.0 * angle.sin()).b > 200)
+}
+
+test "no reading's label hides the ring of the aim" {
+  set_time_limit(120s)
+  tab = open_slope("6-5")
+  tab.resize(1280, 800, pixel_ratio: 2.0)
+  for i, along in [40, 120, 200, 280] { probe(tab, along, 40, 6 + i) }
+  probe(tab, 200, 5, 10)
+  lay(tab, 100, 40)
+  for (along, depth) in [(130, 30), (130, 35), (120, 40), (200, 45)] {
+    aim(tab, along, depth)
+    expect shows_whole_ring(tab, along, depth)
+  }
+}
+
+test "nor does the revealed picture's label, even on a small screen" {
+  set_time_limit(120s)
+  tab = open_slope()
+  bury(tab, 200, 35)
+  tab.resize(568, 260, pixel_ratio: 2.0)
+  (x, y) = point_of(tab, 100, 30)
+  tab.point_at(canvas, x, y)
+  tab.pointer_down()
+  tab.pointer_up()
+  expect shows_whole_ring(tab, 100, 30)
 }

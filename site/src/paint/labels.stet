@@ -8,6 +8,9 @@ import ../words
 const label_height = 17.0
 pub const gap = 12.0
 
+// An egg or the aim's ring takes up this much at most, which leaves its own spot's label in place.
+pub const widest_mark = 2.0 * gap - 1.0
+
 // x and y are its middle.
 pub data Box { x: F64, y: F64, width: F64, height: F64 }
 
@@ -52,6 +55,20 @@ pub fn make_room(
   }
 
   Box.around((point.0, point.1 + clearance), width, label_height)
+}
+
+// A label's box, and the middle of the bead that it belongs to.
+pub data Placed { text: Text, bead: (F64, F64), box: Box }
+
+// Only a label that would hide the aim's ring moves, so none is lost as the aim goes by.
+pub fn clear_the_ring(edit placed: [Placed], aim: (F64, F64), marks: [Box], canvas_width: F64) {
+  ring = Box.around(aim, widest_mark, widest_mark)
+  for i in 0..placed.size {
+    if not placed[i].box.overlaps(ring) { continue }
+    others = (placed[..i] + placed[i + 1..]).map(other => other.box)
+    taken = others + marks + [ring]
+    placed[i].box = make_room(placed[i].bead, placed[i].box.width, taken, canvas_width, gap)
+  }
 }
 
 pub data Label { spot: Spot, text: Text }

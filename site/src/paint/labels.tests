@@ -27,3 +27,43 @@ test "a label that has to be shown moves out of a crowd" {
   expect make_room((100.0, 100.0), 40.0, [], 400.0, 20.0).y == 128.5
   expect make_room((100.0, 100.0), 40.0, [crowd], 400.0, 20.0).y == 158.5
 }
+
+fn placed_at(x: F64, y: F64, taken: [Box]) -> Placed {
+  box = find_room((x, y), 40.0, taken, 400.0) else panic("there's room")
+  Placed { text: "33.5°", bead: (x, y), box }
+}
+
+test "a label gives way to the ring, on another side or farther out, and its neighbor stays" {
+  (near, far) = (placed_at(100.0, 100.0, []), placed_at(300.0, 100.0, []))
+  roof: List<Box> = [Box.around((100.0, 75.0), 200.0, 40.0)]
+  for (aim, marks, middle) in [
+    ((100.0, 100.0), List<Box>(), (100.0, 120.5)),
+    ((100.0, 110.0), List<Box>(), (100.0, 79.5)),
+    ((100.0, 110.0), roof, (100.0, 132.5)),
+  ] {
+    var placed = [near, far]
+    clear_the_ring(edit placed, aim, marks, 400.0)
+    expect (placed[0].box.x, placed[0].box.y) == middle and placed[1] == far
+  }
+}
+
+test "in any crowd, no label covers the ring, a bead or another label" (
+  points: [(u8, u8); 14],
+  aim_at: (u8, u8),
+) {
+  // They're all within 128 by 64 pixels, as they might be on a phone.
+  beads = points.map(((x, y)) => (100.0 + F64(x) / 2.0, 150.0 + F64(y) / 4.0))
+  aim = (100.0 + F64(aim_at.0) / 2.0, 150.0 + F64(aim_at.1) / 4.0)
+  marks = beads.map(bead => Box.around(bead, 10.0, 10.0))
+  var placed = List<Placed>()
+  for bead in beads {
+    box = find_room(bead, 78.0, marks + placed.map(it => it.box), 300.0) else continue
+    placed.push(Placed { text: "31.9–33.9°", bead, box })
+  }
+
+  clear_the_ring(edit placed, aim, marks, 300.0)
+  for i, label in placed {
+    others = marks + placed[..i].map(it => it.box) + [Box.around(aim, 22.0, 22.0)]
+    expect not others.any(other => label.box.overlaps(other))
+  }
+}

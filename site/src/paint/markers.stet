@@ -6,7 +6,7 @@ import ../units { Spot }
 import ./color { Color, hex, lerp, ramp }
 import ./frame { Frame }
 import ./heat_colors
-import ./labels { Box, Label }
+import ./labels { Box, Label, Placed }
 import ./pen { Pen, caption, caption_width, disc, glow, line, polygon, ring }
 
 const label_size = 11
@@ -105,35 +105,40 @@ fn paint_flying_ash(pen: Pen, x: F64, y: F64, age: F64) {
   }
 }
 
-pub fn paint_labels(pen: Pen, frame: Frame, wanted: [Label], nests: [Spot]) {
+pub fn paint_labels(pen: Pen, frame: Frame, wanted: [Label], nests: [Spot], aim: Spot) {
   size = 15.0 * bead_scale(frame)
-  var taken = wanted.map(label => Box.around(frame.point(label.spot), size, size))
-  egg_size = min(26.0 * frame.scale(), 2.0 * labels.gap - 1.0)
-  taken.append(nests.map(nest => Box.around(frame.point(nest), egg_size, egg_size)))
+  egg_size = min(26.0 * frame.scale(), labels.widest_mark)
+  beads_and_eggs = wanted.map(label => Box.around(frame.point(label.spot), size, size))
+    + nests.map(nest => Box.around(frame.point(nest), egg_size, egg_size))
+  var taken = copy beads_and_eggs, placed = List<Placed>()
   for label in wanted {
     bead = frame.point(label.spot)
     width = caption_width(pen, label.text, label_size) + 12.0
     box = labels.find_room(bead, width, taken, frame.width) else continue
     taken.push(box)
-    paint_leader(pen, bead, box)
-    paint_label(pen, box, label.text)
+    placed.push(Placed { text: label.text, bead, box })
   }
+
+  labels.clear_the_ring(edit placed, frame.point(aim), beads_and_eggs, frame.width)
+  for label in placed { paint_leader(pen, label.bead, label.box) }
+  for label in placed { paint_label(pen, label.box, label.text) }
 }
 
-// A short line from the rim of a bead to its label, which tells whose it is in a crowd.
+// A line from the rim of a bead to its label, which tells whose it is in a crowd.
 fn paint_leader(pen: Pen, bead: (F64, F64), box: Box) {
   distance = (box.x - bead.0).hypot(box.y - bead.1)
-  ends = [6.0, labels.gap].map(
+  to_edge = distance - (if box.x == bead.0 { box.height } else { box.width }) / 2.0
+  ends = [6.0, to_edge].map(
     reach => (lerp(bead.0, box.x, reach / distance), lerp(bead.1, box.y, reach / distance))
   )
   line(pen, ends, ink, 1.2)
 }
 
-// A single label, which clears the egg and the beads.
+// A single label, which clears the egg, the ring and the beads.
 pub fn paint_tag(pen: Pen, frame: Frame, label: Label, notebook: Notebook) {
   width = caption_width(pen, "00.0°", label_size) + 12.0
   taken = squares(frame, notebook)
-  clearance = 17.0 * frame.scale() + 2.5
+  clearance = max(17.0 * frame.scale() + 2.5, labels.gap)
   box = labels.make_room(frame.point(label.spot), width, taken, frame.width, clearance)
   paint_label(pen, box, label.text)
 }

@@ -114,7 +114,7 @@ fn Painter.paint_search(self, notebook: Notebook, nests: [Spot], aim: Spot, moti
   })
 
   markers.paint_aim(@pen, @setup.frame, aim)
-  markers.paint_labels(@pen, @setup.frame, labels.for_search(notebook, aim), nests)
+  markers.paint_labels(@pen, @setup.frame, labels.for_search(notebook, aim), nests, aim)
 }
 
 fn Painter.paint_truth(edit self, slope: Slope, notebook: Notebook, motion: Motion, opacity: F64) {

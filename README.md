@@ -116,6 +116,13 @@ These are proved, for every call that returns:
 - **The notebook narrows things down.** At a spot's two quiet hours the sun adds nothing. One reading
   then, or two that are twelve hours apart, give the steady heat exactly. Once the sun is known, no
   probed spot is left in doubt. That two shallow readings measure the sun is only tested.
+- **A spot's low and high are the real ones.** The ground reaches both and passes neither, and an
+  egg that's buried there has that same low and high at the end. They're told just when the spot has
+  been probed and every sun that's still possible swings it alike. The panel, at any hour, and the
+  question before burying then have the same two sentences. The margin is measured as the top of
+  this page says, and ends in "to spare" just when the spot is safe all day (`notebook.stet`,
+  `words.stet`). How a number is written, that the ending's words quote the egg's own low and high,
+  and what's said before they're fixed, are only tested.
 - **The feathers are won just as the top of this page says.** A level's best score rises to what a
   finished game there has won, and no other move changes it. Laying Day's record rises just when
   all three eggs hatch with more readings left, or for the first time (`score.stet`, `journal.stet`).
@@ -147,7 +154,9 @@ These are only tested:
   starts afresh, or from what the first version saved if that can be read. Only a move replaces the
   damaged text, so a reload before then tells you again (`unreadable.tests`).
 - That the picture fits ten sizes of touch screen, leaves room to scroll by, and is in sight when the
-  time-lapse starts (`screens.tests`).
+  time-lapse starts. A spot's longest text fits too, and doesn't move the buttons (`screens.tests`).
+- That no label hides the ring of the aim, and none is lost by giving way to it (`stage.tests`,
+  `numbers.tests`, `paint/labels.tests`).
 - That a click or a key makes one move, the right one, and on the slope that the address names.
 - Laying Day on the page: that the chosen hour follows the clock in every tab, that a double click or
   tap takes one reading, that no quiet hour is offered once it has passed, that each refusal gives
@@ -157,9 +166,9 @@ These are only tested:
   pixels with answers worked out by hand. On sample slopes, they see that no safe spot or vent is
   drawn during the search, and that all are afterward. The text and place of the canvas's labels and
   rulers are read back as they're handed to the browser (`numbers.tests`), and the labels are found
-  in its pixels. Each spot's sentence and the shape of its mark are compared with a slow model of
+  in its pixels. Each spot's sentences and the shape of its mark are compared with a slow model of
   what readings prove (`reasoning.tests`), which includes saying "both too hot and too cold"
-  whenever that's proved.
+  whenever that's proved, and giving a low and high just when they're fixed.
 
 Nothing stops a player who sets out to cheat. The slope is made in the browser, and clearing its
 storage or using another gives a fresh try.

@@ -230,6 +230,44 @@ pub fn Notebook.extremes(self, spot: Spot) -> Span? {
   Span { low: day.coolest(), high: day.warmest() }
 }
 
+// A low and high that are told are the real ones: the ground reaches both, and passes neither.
+pub proof fn shows_the_real_extremes(game: Game, spot: Spot) {
+  spec ground = game.ground()
+  spec told = Notebook.of(game).extremes(spot)
+  claim if told is some(day) {
+    has_probed(game, spot)
+      and day.low == ground.rhythm(spot).coolest()
+      and day.high == ground.rhythm(spot).warmest()
+  }
+
+  claim if told is some(day) {
+    (every minute in 0..minutes_per_day { day.low <= ground.temperature(spot, minute) <= day.high })
+      and (any minute in 0..minutes_per_day { ground.temperature(spot, minute) == day.low })
+      and any minute in 0..minutes_per_day { ground.temperature(spot, minute) == day.high }
+  }
+
+  keeps_the_truth(game, spot)
+  prove ground.temperature(spot, ground.rhythm(spot).peak) == ground.rhythm(spot).warmest()
+  prove ground.temperature(spot, sun.opposite(ground.rhythm(spot).peak))
+    == ground.rhythm(spot).coolest()
+}
+
+// A probed spot's low and high are held back just while the suns that are still possible would
+// swing it differently, and so never once the sun is known.
+pub proof fn tells_the_extremes_once_fixed(game: Game, spot: Spot) {
+  require has_probed(game, spot)
+
+  spec notebook = Notebook.of(game)
+  spec swing = game.ground().rhythm(spot).swing
+  claim (notebook.extremes(spot) is not none) == every strength in notebook.possible_suns() {
+    game.terrain().sun_rhythm(spot, strength).swing == swing
+  }
+
+  claim if notebook.possible_suns().size == 1 { notebook.extremes(spot) is not none }
+
+  keeps_the_truth(game, spot)
+}
+
 // A notebook that doubted everything would never mislead. So these say that it does narrow things
 // down, in the ways that the help promises.
 

@@ -77,6 +77,15 @@ fn prospects(notebook: Notebook, spot: Spot) -> Text {
 
 // How a day's low and high stand against the hatching range.
 fn margin(day: Span) -> Text {
+  spec spare = min(day.low - 320, 350 - day.high)
+  claim if spare > 0 { result == "{degrees(spare)} to spare" }
+  claim if spare == 0 { result == "nothing to spare" }
+  claim if day.low < 320 and day.high <= 350 { result == "{degrees(320 - day.low)} too cold" }
+  claim if day.low >= 320 and day.high > 350 { result == "{degrees(day.high - 350)} too hot" }
+  claim if day.low < 320 and day.high > 350 {
+    result == "{degrees(320 - day.low)} too cold and {degrees(day.high - 350)} too hot"
+  }
+
   (below, above) = (hatching.lowest - day.low, day.high - hatching.highest)
   match hatching.fate_between(day.low, day.high) {
     :hatched if below == 0 or above == 0 => "nothing to spare"
@@ -85,6 +94,37 @@ fn margin(day: Span) -> Text {
     :too_hot => "{degrees(above)} too hot"
     :too_changeable => "{degrees(below)} too cold and {degrees(above)} too hot"
   }
+}
+
+// The panel and the question give the same low and high, at any hour. They're those of an egg that
+// lies there at the end of any game on that ground.
+pub proof fn agrees_with_the_ending(game: Game, spot: Spot, hour: Hour, ended: Game, egg: Egg) {
+  require score.outcome(ended) is some(outcome) and outcome.eggs.has(egg)
+  require ended.ground() == game.ground() and egg.nest == spot
+  require Notebook.of(game).extremes(spot) is not none
+
+  spec day = Span { low: egg.day.coolest(), high: egg.day.warmest() }
+  spec told =
+    "Over a day it runs from {degrees(day.low)} to {degrees(day.high)}. That's {margin(day)}."
+  claim finding(Notebook.of(game), spot, hour).ends_with(told)
+  claim before_burying(game, spot).contains(told)
+
+  notebook.shows_the_real_extremes(game, spot)
+  prove egg.day == game.ground().rhythm(spot)
+  prove Notebook.of(game).extremes(spot) == day
+  prove Notebook.of(game).verdict(spot) != :untested
+  spec known = prospects(Notebook.of(game), spot)
+  prove known == "{judgment(Notebook.of(game).verdict(spot))} {told}"
+  prove finding(Notebook.of(game), spot, hour).ends_with(known)
+  prove before_burying(game, spot).starts_with(known)
+}
+
+// Nobody is told of room to spare in a spot that would kill an egg, or of a miss in a safe one.
+pub proof fn spares_only_safe_spots(game: Game, spot: Spot, day: Span) {
+  require Notebook.of(game).extremes(spot) == day
+  claim margin(day).ends_with("to spare") == hatching.is_safe_all_day(game.ground(), spot)
+
+  notebook.shows_the_real_extremes(game, spot)
 }
 
 table judgment(verdict: Verdict) -> Str {

@@ -6,9 +6,10 @@ depth. With a few readings, you have to tell the two apart and find a spot that 
 all day.
 
 1. **Aim** by pointing at the ash, or with the sliders or the arrow keys. Choose an hour, and probe.
-2. **Take away the sun.** Probe at an hour when it adds nothing at that depth, or probe one spot at
-   two hours to measure it. The notebook and the chart show what your readings prove. A probed spot
-   is marked with a disc if it's safe, a triangle if it's in doubt, and a cross if it's ruled out.
+2. **Take away the sun.** Probe at an hour when it adds nothing at that depth, or measure it by
+   probing a shallow spot at its warmest and coolest hours. The notebook and the chart show what your
+   readings prove. A probed spot is marked with a disc if it's safe, a triangle if it's in doubt, and
+   a cross if it's ruled out.
 3. **Flag the vents.** They're at least 1 m apart, and one that's near a stronger one may show only
    as a shoulder in the steady heat.
 4. **Bury the egg.** The real temperatures are revealed, and pulse through the incubation. Afterward
@@ -69,64 +70,66 @@ The sixth level has slopes like Palm Shade's, 14 readings, three eggs and one da
 - **Two tabs that move at once can lose a move.** A browser doesn't lock its storage, so of two
   moves within a few milliseconds, one may be lost.
 - **A tab that has been open since before Laying Day has to be reloaded.** It can't read a journal
-  that has that level in it, and says so. A move there would start a fresh journal, and leave the
-  real one under the key `journal.unread`.
+  that has that level in it, and says so. Moves made there aren't saved, which it also says, and
+  the saved games are left as they were.
 - **Laying Day's sun is mostly weak,** since a strong one seldom leaves three safe nests at 40 cm or
   less. About three slopes in four have a sun of 12° or less, out of 8–20°.
 
 ## The rules that it keeps
 
-These are proved, for every call that returns:
+The rules below are proved, with four gaps that they all share:
+
+- The proofs are about the answers that the game works out. That the page asks about the right game,
+  spot and hour, and then shows the right words, digits and shapes, is only tested.
+- They take the ground's temperatures as given, and likewise which spots can be dug.
+- They assume that the browser gives back what was saved. "Its limits" says when it may not.
+- They don't rule out the code stopping with an error, or never finishing.
+
+The rules:
 
 - **Each probe spends exactly one reading.** A probe is refused, and costs nothing, just when no
-  reading is left, the spot can't be dug, its hour has passed, or the last egg is buried. That holds
-  for the saved game, from which the page is drawn. It has its level's readings, each move has its
-  own effect and no other, and a refused move changes nothing. A move leaves the other slopes' games
-  alone, except that the oldest of 100 others is forgotten (`game.stet`, `journal.stet`).
-- **No move gives back an hour, a reading or an egg,** short of forgetting that oldest game. An hour
-  has passed just when it's Laying Day and there's been a probe then or later, counting from 06:00.
-  A wait is called costly just when it skips an hour and leaves fewer hours than readings, and the
-  page never makes one without asking (`game.stet`, `journal.stet`, `app.stet`). That it goes by
-  the game that's on the screen, and asks about no other wait, is only tested.
+  reading is left, the spot can't be dug, its hour has passed, or the last egg is buried
+  (`game.stet`, `journal.stet`).
+- **A move does one thing.** A probe, a flag or an egg changes nothing else in its game, and a
+  refused move changes nothing at all. No move gives back an hour, a reading or an egg. Other slopes'
+  games are left alone, except that a 101st game pushes out the oldest (`journal.stet`).
+- **On Laying Day, a probe uses up its hour and every earlier one,** counting from 06:00. No other
+  level has a clock. The page asks before a wait that skips an hour and leaves fewer hours than
+  readings (`game.stet`, `app.stet`). That it asks about no other wait is only tested.
 - **An egg is buried just when the rules allow it,** and never moves. A lone egg can go in any
-  diggable spot. Laying Day's three lie 40 cm down at most and at least 50 cm apart, and wherever
-  there's ash all along the slope, two never leave the third with nowhere to go (`rules.stet`,
-  `game.stet`).
-- **The same place and hour always give the same temperature.** Every reading in a game is the
-  ground's temperature there and then, and no move changes the ground (`game.stet`).
-- **A slope is kept only if some diggable spot stays within 32–35 °C all day.** A game can't be made
-  from any other. A Laying Day slope is kept only if it has three such spots that are allowed
-  together, and the nests that an ending has to offer are three of those (`hatching.stet`,
-  `island.stet`, `score.stet`). That they're shown just when an egg has failed is only tested.
+  diggable spot. Laying Day's three lie 40 cm down at most and at least 50 cm apart. If there's ash
+  all along the slope, the first two always leave room for the third (`rules.stet`, `game.stet`).
+- **The page asks before it buries an egg,** and the question names and describes that egg's own spot
+  (`app.stet`). This proof, and that of asking before a wait, rest on Stet's experimental model of
+  a page.
+- **The same place and hour always give the same temperature.** Every reading is the ground's
+  temperature there and then, and no move changes the ground (`game.stet`).
+- **A slope is kept only if some diggable spot stays within 32–35 °C all day.** A Laying Day slope
+  has three such spots where all three eggs can lie together, and the nests that its ending suggests
+  are three of those (`hatching.stet`, `island.stet`, `score.stet`).
 - **Hatching is judged over the whole day.** An egg hatches just when all 1,440 minutes are within
   the range, ends included (`hatching.stet`, `score.stet`).
 - **The ground stays hidden until the last egg is buried.** Before then, a game tells only its rules,
-  its terrain, how many vents it has, and the moves so far with what they felt (`game.stet`). The
-  page always asks before it buries an egg, and the question names and describes the egg's own spot
-  (`app.stet`, by Stet's experimental model of a page). That the description comes from the game
-  that's on the screen is only tested.
-- **The notebook never misleads.** A spot that it calls safe is safe, and one that it rules out
-  isn't. One that it calls too cold has a steady heat under 32 °C, and one that it calls too hot has
-  one over 35 °C. One that it says gets both too hot and too cold does, and one that has felt too
-  hot is never just called cold, or the reverse. Each probed spot's range of steady heat contains
-  the real one, and the real sun is always among those that it thinks possible (`notebook.stet`).
-- **A spot's mark is true.** Every probed spot has one. A spot that's marked safe is safe, one that's
-  ruled out isn't, and none is in doubt once the sun is known (`notebook.stet`). Drawing the right
-  shape for it is only tested.
-- **The notebook narrows things down.** At a spot's two quiet hours the sun adds nothing. One reading
-  then, or two that are twelve hours apart, give the steady heat exactly. Once the sun is known, no
-  probed spot is left in doubt. That two shallow readings measure the sun is only tested.
-- **A spot's low and high are the real ones.** The ground reaches both and passes neither, and an
-  egg that's buried there has that same low and high at the end. They're told just when the spot has
-  been probed and every sun that's still possible swings it alike. The panel, at any hour, and the
-  question before burying then have the same two sentences. The margin is measured as the top of
-  this page says, and ends in "to spare" just when the spot is safe all day (`notebook.stet`,
-  `words.stet`). How a number is written, that the ending's words quote the egg's own low and high,
-  and what's said before they're fixed, are only tested.
-- **The feathers are won just as the top of this page says.** A level's best score rises to what a
-  finished game there has won, and no other move changes it. Laying Day's record rises just when
-  all three eggs hatch with more readings left, or for the first time (`score.stet`, `journal.stet`).
-- **A slope's code, such as 2-4821, is read back as that slope's address** (`island.stet`).
+  its ash and palms, how many vents it has, and your moves with what they felt (`game.stet`).
+- **The notebook never misleads.** A spot that it calls or marks safe is safe, and one that it rules
+  out isn't. "Too cold" means a steady heat under 32 °C, "too hot" means one over 35 °C, and a spot
+  that it calls both really gets both. A spot that has felt too hot is never called only cold, or the
+  reverse. The real steady heat and the real sun are within the ranges that it gives
+  (`notebook.stet`).
+- **The notebook narrows things down.** At two hours of the day the sun adds nothing to a spot. One
+  reading then, or two there that are twelve hours apart, give its steady heat exactly. Every probed
+  spot has a mark, and none is in doubt once the sun is known (`notebook.stet`). How the sun comes to
+  be known is only tested: two readings 5 cm down, at 14:00 and 02:00, measure it. Other pairs may not.
+- **A spot's low and high are the real ones,** and an egg that's buried there has the same two.
+  You're told them for every probed spot once the sun is known, or sooner if all the suns that the
+  notebook still allows would give the same two. The panel and the question before burying then have
+  the same sentences. The margin is measured as "A spot's low and high" says, and is "to spare" just
+  when the spot is safe all day (`notebook.stet`, `words.stet`).
+- **The feathers are won just as this page says.** A level's best score rises to what a finished game
+  there has won, and no other move changes it. Laying Day's record is set the first time that all
+  three eggs hatch, and rises just when they do so with more readings left (`score.stet`,
+  `journal.stet`).
+- **A slope's code, such as 2-4821, is read back as that level and slope** (`island.stet`).
 
 The compiler checks these:
 
@@ -142,8 +145,7 @@ These are only tested:
   slope has at least eight safe spots, and its vents at least 1 m apart. The levels' readings and
   two saved journals are recorded too (`links.tests`).
 - The model of the heat: that the sun's wave is a cosine that lags and fades with depth, and how a
-  vent's heat and a palm's shade spread. The proofs take its temperatures as given, and likewise
-  which spots can be dug.
+  vent's heat and a palm's shade spread.
 - That the journal comes back from the browser's storage as it was saved, including in two tabs and
   after a crash. The tests only imitate a crash. The first version of the page saved in another
   place, and its journal is carried over once, at the first move.
@@ -155,8 +157,9 @@ These are only tested:
   damaged text, so a reload before then tells you again (`unreadable.tests`).
 - That the picture fits ten sizes of touch screen, leaves room to scroll by, and is in sight when the
   time-lapse starts. A spot's longest text fits too, and doesn't move the buttons (`screens.tests`).
-- That no label hides the ring of the aim, and none is lost by giving way to it (`stage.tests`,
-  `numbers.tests`, `paint/labels.tests`).
+- That no label hides the ring of the aim (`stage.tests`, `numbers.tests`, `paint/labels.tests`).
+  None should be lost by giving way to it, but on a phone one can fall off the foot of the picture.
+  REVIEWS.md has that bug.
 - That a click or a key makes one move, the right one, and on the slope that the address names.
 - Laying Day on the page: that the chosen hour follows the clock in every tab, that a double click or
   tap takes one reading, that no quiet hour is offered once it has passed, that each refusal gives

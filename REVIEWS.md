@@ -45,3 +45,57 @@ I played the released page in Chromium, by mouse, keys and touch, on screens 320
 4. **Laying Day's refusals can move the buttons on a phone.** At 412 by 915 on 6-5, probe 2.0 m, 5 cm
    at 06:00 and 14:00, and 1.1 m, 50 cm at 15:00. Scroll to the foot of the page, and move the aim up
    to 40 cm. The buttons drop 38 px. At the top of the page they stay put.
+
+## 2027-01-09, a second look, at c38672d
+
+One new bug: the picture doesn't survive a restart of the browser's graphics. I found no wrong
+number and no lost data. The program hasn't changed since the review above, so its bug is still open.
+
+### What I tried
+
+I played the released page in Chromium, where the review above hadn't looked.
+
+- Twenty-four games, four on each level, against a separate copy of the heat model and the scoring,
+  at pixel ratios of 1 to 1.5. Flags stood 0, 20 and 30 cm from their vents. The readings, feathers,
+  best scores, endings, suggested nests and revealed temperatures that I compared all agreed.
+- The fingerprints of all 60,000 slopes, run as JavaScript, which is what the page runs. They match.
+- Storage that's blocked, and storage that fills up and is then freed. The page warns and plays on,
+  and saves the missed moves with the next one once there's room.
+- A tab that's frozen, or has gone to another site, while a second tab plays. It catches up.
+- Double clicks and taps on "On to…" with the next slope's Probe button beneath. None spent a reading.
+- Caps Lock, Ctrl+F, keys on a slider, a drag that ends off the picture, the sliders across thin ash
+  and between levels, a full notebook, the help over the time-lapse, and reduced motion.
+- Screens 320 to 2560 px wide, larger text, high contrast, pinching, and a restart of the graphics.
+
+### Bug: the picture stays broken after the browser restarts its graphics
+
+- **Input.** On a touch screen of 390 by 800 with a pixel ratio of 2, open 1-4821 and probe 1.0 m,
+  50 cm at 05:00. Then have the browser lose its canvases and give them back, as it may when a phone
+  is short of memory or a graphics driver resets. I forced that with DevTools' command
+  `Browser.crashGpuProcess`, and haven't seen how often it happens unaided. Headless Chromium was
+  given `--enable-gpu --use-angle=swiftshader --enable-unsafe-swiftshader --ignore-gpu-blocklist
+  --enable-gpu-rasterization`. Wait a few seconds, and tap the reading's bead.
+- **Right answer.** The picture is as it was, since the browser has restored the canvas and the page
+  is drawing on it again. The tap aims at 1.0 m, 50 cm, since README.md says to aim by pointing.
+- **What it did.** The picture is drawn at half size in its top left corner, with sea in place of the
+  ash and the rock. Tapping the bead aims at 0.2 m, 5 cm, and the page says "You haven't probed this
+  spot." So a player who goes by the picture would probe the wrong place. It was still so half a
+  minute later, and it stays half size through more probes and the ending. Nothing tells the player
+  what to do. A reload or turning the phone mends it, and the game is kept.
+- **Also seen** at 1280 by 800 with a pixel ratio of 1. The size and the aim stay right there, but the
+  ash, the rock and the sun's wave are gone.
+
+### For the owner to decide
+
+1. **On the ticket's phone, the low and high are a scroll away.** Play case 1 by touch at 390 by 800.
+   The spot's text runs from 761 to 875 px down, so the screen ends at "too hot and too cold for an".
+   Both new sentences can be read by scrolling. Is that what case 6 means by "can be read"?
+2. **A refusal covers the buttons that are needed next.** On that phone, open 6-5, aim at 2.0 m, 50 cm,
+   and tap "Bury an egg". The warning lies over Flag and Bury for five seconds, unless it's closed.
+3. **Pinching the picture to zoom also moves the aim.** On that phone, a pinch around the first aim on
+   1-4821 took it from 2.0 m to 1.2 m. It costs nothing unless the player then probes without looking.
+4. **A light high-contrast theme all but hides the chart and the notebook's marks.** With forced colors
+   on, open 6-9 and probe 1.0 m, 40 cm. The curve and the marks are near white on white, and the
+   hatching range's band is gone. The picture and the sentences can still be read.
+5. **Larger text overflows a small phone.** With the browser's font at 20 px on a touch screen 360 px
+   wide, the ending of 1-4821 is 23 px wider than the screen after a hatch at 1.0 m, 50 cm.

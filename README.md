@@ -20,10 +20,10 @@ for hatching the egg, for flagging every vent to within 20 cm, and for hatching 
 shallowest safe depth. The page's address names the slope, so you can send it to a friend. Your best
 scores and your moves on the last 100 slopes are kept in the browser, even if it crashes.
 
-    stet run --watch    # serves it at http://127.0.0.1:8080
-    stet prove          # proves the claims
-    stet test           # runs the tests, for which the page needs Chromium
-    stet release        # writes the site to site/dist
+    stet run --watch       # serves it at http://127.0.0.1:8080
+    stet prove             # proves the claims
+    stet test --scripts    # runs the tests, which need Chromium, and Python for those in test/
+    stet release           # writes the site to site/dist
 
 It's written in Stet, whose pages are experimental. This one has been tried only in Chromium.
 
@@ -157,6 +157,9 @@ These are only tested:
   damaged text, so a reload before then tells you again (`unreadable.tests`).
 - That the picture fits ten sizes of touch screen, leaves room to scroll by, and is in sight when the
   time-lapse starts. A spot's longest text fits too, and doesn't move the buttons (`screens.tests`).
+- That the picture is whole again within two seconds of the browser giving its canvas back, after a
+  real restart of Chromium's graphics (`test/graphics.py`). It also comes back, pixel for pixel, if
+  any one of its canvases is wiped in the search, the time-lapse or the ending (`test/canvases.py`).
 - That no label hides the ring of the aim (`stage.tests`, `numbers.tests`, `paint/labels.tests`).
   None should be lost by giving way to it, but on a phone one can fall off the foot of the picture.
   REVIEWS.md has that bug.

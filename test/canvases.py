@@ -51,6 +51,9 @@ def try_each_canvas(tab, story):
         tab.run(f"canvasesInUse().then(all => takeAway(all[{index}]))")
         assert tab.look(box) == before, f"{story}: the picture is wrong once canvas {index} is back"
 
+    # Making them all anew for each frame would mend the picture too, but be far too slow.
+    assert tab.run("(async () => (await canvasesInUse())[1] == (await canvasesInUse())[1])()"), story
+
 
 with open_browser() as browser:
     for code, nests, width, height, pixel_ratio in [

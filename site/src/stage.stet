@@ -4,6 +4,7 @@ import ./keys
 import ./marks { MarkKey }
 import ./paint/frame { Frame }
 import ./paint/motion { Motion, Target }
+import ./paint/pen { is_lost }
 import ./paint/scene { Painter, Setup }
 import ./play
 import ./travel
@@ -31,9 +32,9 @@ fn animate(canvas: HTMLCanvasElement) {
     if play.prefers_stillness() { motion = Motion.at_rest(@target) }
     last_frame = now
     frame = Frame { width: F64(canvas.client_width), height: F64(canvas.client_height) }
-    if min(frame.width, frame.height) < 100.0 { continue }
+    if min(frame.width, frame.height) < 100.0 or is_lost(pen) { continue }
     setup = Setup { frame, pixel_ratio: window.device_pixel_ratio, address: travel.address }
-    if painter?.setup != setup {
+    if painter?.setup != setup or painter?.is_intact() == false {
       painter = Painter(pen, setup, play.terrain)
       motion = Motion.at_rest(@target)
     }

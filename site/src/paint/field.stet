@@ -6,7 +6,7 @@ import ../units { Minute, Spot, Tenths, slope_width }
 import ./color { Color, hex }
 import ./frame { Frame, incline }
 import ./heat_colors
-import ./pen { Pen, spare_pen }
+import ./pen { Pen, is_intact, spare_pen }
 
 // The map runs past both ends of the slope, to fill the canvas's margins.
 const overhang = 80
@@ -61,6 +61,8 @@ fn pixel(color: Color, opacity: F64) -> Pixel {
 }
 
 fn byte(value: F64) -> u8 { u8(value.round().to_int_clamped(0, 255)) }
+
+pub fn Field.is_intact(self) -> Bool { is_intact(@pen) }
 
 fn Field.show(edit self, minute: Minute) {
   if @painted == minute { return }

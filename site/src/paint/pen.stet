@@ -81,8 +81,26 @@ fn font(size: Int) -> Text { "600 {size}px system-ui, sans-serif" }
 
 // A canvas that's never shown, for what's drawn once and then copied in each frame.
 pub fn spare_pen(width: Int, height: Int) -> Pen {
-  canvas = document.create_element("canvas")
-  canvas.width = width
-  canvas.height = height
-  canvas.get_context("2d") else panic("a new canvas has no other context")
+  pen = document.create_element("canvas").get_context("2d")
+    else panic("a new canvas has no other context")
+  prepare(pen, width, height)
+  pen
 }
+
+// A browser may take any canvas away, and give it back blank with all its pen's settings undone.
+// Nothing here has a mitered corner, so that setting serves as a seal, which a wipe breaks.
+const seal = 11.0
+
+pub fn prepare(pen: Pen, width: Int, height: Int) {
+  pen.canvas.width = width
+  pen.canvas.height = height
+  pen.miter_limit = seal
+}
+
+// Not every browser can be asked.
+pub fn is_lost(pen: Pen) -> Bool {
+  pen.is_context_lost() catch _ { false }
+}
+
+// Whether a canvas has kept all that it's been given since it was prepared.
+pub fn is_intact(pen: Pen) -> Bool { not is_lost(pen) and pen.miter_limit == seal }

@@ -17,11 +17,11 @@ import ./limits
 import ./markers
 import ./motion { Motion }
 import ./nest
-import ./pen { Pen, spare_pen }
+import ./pen { Pen, is_intact, prepare, spare_pen }
 import ./plants
 import ./sky { Light }
 
-// A new painter is made whenever any of this changes.
+// A new painter is made whenever any of this changes, or the browser wipes one of its canvases.
 pub data Setup { frame: Frame, pixel_ratio: F64, address: Address }
 
 pub type Painter {
@@ -36,8 +36,7 @@ pub type Painter {
 pub fn Painter.new(pen: Pen, setup: Setup, terrain: Terrain) -> Painter {
   width = (setup.frame.width * setup.pixel_ratio).round().to_int_clamped(1, 8192)
   height = (setup.frame.height * setup.pixel_ratio).round().to_int_clamped(1, 8192)
-  pen.canvas.width = width
-  pen.canvas.height = height
+  prepare(pen, width, height)
   face = spare_pen(width, height)
   for each in [pen, face] {
     each.scale(F64(width) / setup.frame.width, F64(height) / setup.frame.height)
@@ -45,6 +44,10 @@ pub fn Painter.new(pen: Pen, setup: Setup, terrain: Terrain) -> Painter {
 
   earth.paint(face, setup.frame, terrain, setup.address.seed)
   Painter { setup, pen, earth: face, sun_wave: Field.of_sun_alone(terrain) }
+}
+
+pub fn Painter.is_intact(self) -> Bool {
+  is_intact(@pen) and is_intact(@earth) and @sun_wave.is_intact() and @truth?.is_intact() != false
 }
 
 pub fn Painter.paint(edit self, game: Game, aim: Spot, motion: Motion, lapse: Lapse?) {

@@ -106,3 +106,53 @@ test "a low and high that would give away the sun aren't told until it's measure
   aim(tab, 100, 50)
   expect finding(tab).ends_with("Over a day it runs from 32.2° to 34.6°. That's 0.2° to spare.")
 }
+
+const measure = "Measure the sun to learn its low and high."
+const unknown = "Your readings leave its low and high unknown."
+
+test "the first steps say how to measure the sun, and what's learned outlasts the readings" {
+  set_time_limit(120s)
+  tab = open_slope("1-4821")
+  expect tab.texts(css(".first-steps li"))[1]
+    == "Take away the sun. Probe when it adds nothing, or measure it: probe one spot 5 cm down at 14:00 and 02:00."
+  measure_the_sun(tab, [14, 2])
+  expect text_of(tab, ".sun") == "Sun at the surface: ±17°"
+  for along in 60..=130 by 10 { probe(tab, along, 50, 5) }
+  aim(tab, 100, 50)
+  expect text_of(tab, ".readings-left") == "0 readings left"
+  expect finding(tab).ends_with("Over a day it runs from 32.2° to 34.6°. That's 0.2° to spare.")
+}
+
+test "the advice to measure the sun lasts just until the last reading is spent" {
+  set_time_limit(120s)
+  tab = open_slope("1-4821")
+  for along in 60..=140 by 10 { probe(tab, along, 50, 5) }
+  aim(tab, 100, 50)
+  expect text_of(tab, ".readings-left") == "1 reading left" and finding(tab).ends_with(measure)
+  probe(tab, 150, 50, 5)
+  aim(tab, 100, 50)
+  unsure = "An egg would be safe all day. {unknown}"
+  expect finding(tab) == "You felt 33.4° at 05:00. The steady heat here is 33.4°. {unsure}"
+  expect_question(tab, 100, 50, "{unsure} You still have 1 vent to flag.")
+}
+
+test "nor is it given once Laying Day's day is over" {
+  tab = open_slope("6-77")
+  probe(tab, 200, 30, 5)
+  tab.click("Wait and probe")
+  expect text_of(tab, ".readings-left, .clock strong") == "13 readings left | The day is over"
+  expect finding(tab)
+    == "You felt 28.9° at 05:00. The steady heat here is 30.2° to 32.4°. It leaves the hatching range for some of the day. {unknown}"
+}
+
+test "Thin Ash stops saying to learn the sun's strength too, and the buttons stay put" {
+  set_time_limit(120s)
+  tab = open_slope("4-1")
+  for along in 50..=300 by 50 { probe(tab, along, 35, 2) }
+  advice = "The rock is close, so there's no digging away from the sun."
+  expect text_of(tab, ".brief p") == "{advice} Learn how strong it is."
+  buttons = tab.bounding_boxes(css(".actions button"))
+  probe(tab, 350, 35, 2)
+  expect text_of(tab, ".brief p") == advice
+  expect tab.bounding_boxes(css(".actions button")) == buttons
+}

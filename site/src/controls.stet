@@ -58,7 +58,7 @@ pub view Controls() {
       <p class="flagged">{words.flagged(play.game)}</p>
       if play.rules == :laying_day { <EggsLeft/> }
     </div>
-    <p class="finding" role="status">{words.finding(play.notes, play.aim, play.hour_felt)}</p>
+    <p class="finding" role="status">{words.finding(play.game, play.aim, play.hour_felt)}</p>
     if play.rules == :laying_day { <Refusals/> }
     if play.game.vent_count() > 1 { <p class="shoulder">{words.shoulder_warning}</p> }
   </section>

@@ -48,9 +48,10 @@ test "a shallow spot's warmest and coolest hours measure any sun, even under a p
   for strength in 8..=20 {
     var ground = one_vent(sun: strength)
     ground.terrain.trees = [0]
-    for shallow in [at(0, 5), at(400, 5)] {
-      var game = game_on(ground)
-      for hour in [14, 2] { expect game.probe(shallow, hour) is not none }
+    fresh = game_on(ground)
+    for along in 0..=400 by 10 {
+      var game = copy fresh
+      for hour in [14, 2] { expect game.probe(at(along, 5), hour) is not none }
       expect Notebook.of(game).possible_suns() == [strength]
     }
   }

@@ -59,15 +59,17 @@ pub fn sun_strength(possible: [Strength]) -> Text {
 }
 
 // What the player knows about a spot, which may include a reading at this very hour.
-pub fn finding(notebook: Notebook, spot: Spot, hour: Hour) -> Text {
+pub fn finding(game: Game, spot: Spot, hour: Hour) -> Text {
+  notebook = Notebook.of(game)
   steady = notebook.steady_heat(spot) else return judgment(:untested)
-  heat = "The steady heat here is {degrees_in_prose(steady)}. {prospects(notebook, spot)}"
+  heat = "The steady heat here is {degrees_in_prose(steady)}. {prospects(game, spot)}"
   felt = notebook.felt(spot, hour) else return heat
   "You felt {degrees(felt)} at {clock(hour * 60)}. {heat}"
 }
 
 // What the readings prove of an egg's day in a spot.
-fn prospects(notebook: Notebook, spot: Spot) -> Text {
+fn prospects(game: Game, spot: Spot) -> Text {
+  notebook = Notebook.of(game)
   verdict = notebook.verdict(spot)
   if verdict == :untested { return judgment(verdict) }
   day = notebook.extremes(spot)
@@ -106,17 +108,38 @@ pub proof fn agrees_with_the_ending(game: Game, spot: Spot, hour: Hour, ended: G
   spec day = Span { low: egg.day.coolest(), high: egg.day.warmest() }
   spec told =
     "Over a day it runs from {degrees(day.low)} to {degrees(day.high)}. That's {margin(day)}."
-  claim finding(Notebook.of(game), spot, hour).ends_with(told)
+  claim finding(game, spot, hour).ends_with(told)
   claim before_burying(game, spot).contains(told)
 
   notebook.shows_the_real_extremes(game, spot)
   prove egg.day == game.ground().rhythm(spot)
   prove Notebook.of(game).extremes(spot) == day
   prove Notebook.of(game).verdict(spot) != :untested
-  spec known = prospects(Notebook.of(game), spot)
+  spec known = prospects(game, spot)
   prove known == "{judgment(Notebook.of(game).verdict(spot))} {told}"
-  prove finding(Notebook.of(game), spot, hour).ends_with(known)
+  prove finding(game, spot, hour).ends_with(known)
   prove before_burying(game, spot).starts_with(known)
+}
+
+// While a spot's low and high are unknown, a player is sent to measure the sun just when there's a
+// reading and an hour to do it with. Running out of either changes that one sentence.
+pub proof fn advises_only_what_can_be_done(game: Game, spot: Spot, hour: Hour) {
+  require Notebook.of(game).verdict(spot) != :untested and Notebook.of(game).extremes(spot) is none
+
+  spec is_possible = not game.is_over()
+    and game.readings.size < game.allowance
+    and any later: Hour { not game.has_passed(later) }
+  spec advice = if is_possible {
+    "Measure the sun to learn its low and high."
+  } else {
+    "Your readings leave its low and high unknown."
+  }
+
+  spec told = "{judgment(Notebook.of(game).verdict(spot))} {advice}"
+  claim finding(game, spot, hour).ends_with(told)
+  claim before_burying(game, spot).starts_with(told)
+
+  prove prospects(game, spot) == told
 }
 
 // Nobody is told of room to spare in a spot that would kill an egg, or of a miss in a safe one.
@@ -185,7 +208,7 @@ pub fn flagged(game: Game) -> Text {
 pub const shoulder_warning = "A vent near a stronger one may show only as a shoulder, with no peak of its own. Vents are at least 1 m apart."
 
 pub fn before_burying(game: Game, spot: Spot) -> Text {
-  known = prospects(Notebook.of(game), spot)
+  known = prospects(game, spot)
   unflagged = game.vent_count() - game.flags.size
   if unflagged == 0 { return "{known}{which_egg(game)}" }
   "{known} You still have {unflagged.with_noun("vent", "vents")} to flag.{which_egg(game)}"

@@ -70,10 +70,21 @@ test "a margin is measured to the nearer end, and the ends themselves are within
 
 fn in_tenths(tenths: Int) -> Text { "{(F64(tenths) / 10.0).to_fixed(1)}°" }
 
-fn low_and_high_for(days: [Day]) -> Text {
+// It tries every hour, on a copy of the game.
+fn takes_a_probe(game: Game, spot: Spot) -> Bool {
+  var trial = copy game
+  for hour in 0..24 {
+    if trial.probe(spot, hour) is not none { return true }
+  }
+
+  false
+}
+
+fn low_and_high_for(days: [Day], can_probe: Bool) -> Text {
   (low, high) = (days[0].low, days[0].high)
   if days.any(day => day.low != low or day.high != high) {
-    return "Measure the sun to learn its low and high."
+    if can_probe { return "Measure the sun to learn its low and high." }
+    return "Your readings leave its low and high unknown."
   }
 
   var parts = List<Text>()
@@ -109,8 +120,8 @@ test "what's said of a spot is just what its readings prove" {
   for level in Level.all {
     for_each_search(Address { level, seed: 77 }, (game, spot) => {
       days = possible_days(game, spot)
-      known = "{sentence_for(days)} {low_and_high_for(days)}"
-      expect finding(Notebook.of(game), spot, 0).ends_with(known)
+      known = "{sentence_for(days)} {low_and_high_for(days, takes_a_probe(game, spot))}"
+      expect finding(game, spot, 0).ends_with(known)
       expect before_burying(game, spot).starts_with("{known} You still have")
       said.add(sentence_for(days))
       last_words.add(known.cut_last(' ').1 else "")
@@ -118,7 +129,7 @@ test "what's said of a spot is just what its readings prove" {
   }
 
   expect said.size == 6
-  expect ["high.", "spare.", "cold.", "hot."].all(word => last_words.has(word))
+  expect ["high.", "unknown.", "spare.", "cold.", "hot."].all(word => last_words.has(word))
 }
 
 fn numbers_in(text: Str) -> List<Int> { text.words().list().filter_map(word => word.to_int()) }

@@ -7,7 +7,7 @@ all day.
 
 1. **Aim** by pointing at the ash, or with the sliders or the arrow keys. Choose an hour, and probe.
 2. **Take away the sun.** Probe at an hour when it adds nothing at that depth, or measure it by
-   probing a shallow spot at its warmest and coolest hours. The notebook and the chart show what your
+   probing one spot 5 cm down at 14:00 and 02:00. The notebook and the chart show what your
    readings prove. A probed spot is marked with a disc if it's safe, a triangle if it's in doubt, and
    a cross if it's ruled out.
 3. **Flag the vents.** They're at least 1 m apart, and one that's near a stronger one may show only
@@ -39,8 +39,9 @@ measured, and sooner at one so deep that the suns still possible all swing it al
 page says "Measure the sun to learn its low and high." The real numbers would give away the hidden
 sun for one reading, and a guess wouldn't match the ending.
 
-**A question for the owner:** the ticket asked for one low and one high at every probed spot. Would
-you like bounds on them in the meantime, as the steady heat has?
+With no reading left, or once Laying Day's day is over, that sentence is "Your readings leave its low
+and high unknown." Thin Ash's brief likewise says "Learn how strong it is" only while you can probe.
+The help, which is about any game, always explains how the sun is measured.
 
 ## Laying Day
 
@@ -125,6 +126,9 @@ The rules:
   notebook still allows would give the same two. The panel and the question before burying then have
   the same sentences. The margin is measured as "A spot's low and high" says, and is "to spare" just
   when the spot is safe all day (`notebook.stet`, `words.stet`).
+- **A spot sends you to measure the sun only while you can probe.** Where its low and high aren't
+  fixed, the panel and the question say so just when you have a reading and an hour left, and
+  otherwise that they're unknown (`words.stet`). Thin Ash's brief is only tested.
 - **The feathers are won just as this page says.** A level's best score rises to what a finished game
   there has won, and no other move changes it. Laying Day's record is set the first time that all
   three eggs hatch, and rises just when they do so with more readings left (`score.stet`,

@@ -106,6 +106,11 @@ pub fn Game.has_passed(self, hour: Hour) -> Bool {
   @rules().hours_before(hour) < @hours_gone()
 }
 
+// There's still a reading to spend, and an hour to spend it in.
+pub fn Game.can_probe(self) -> Bool {
+  not @is_over() and @readings_left() > 0 and @time() is not none
+}
+
 // A probe at this hour would skip some, and leave fewer hours than readings.
 pub fn Game.is_costly_wait(self, hour: Hour) -> Bool {
   claim result
@@ -206,6 +211,7 @@ pub proof fn hides_the_ground(a: Game, b: Game, along: Along, spot: Spot, hour: 
   claim not b.is_over() and a.eggs_left() == b.eggs_left() and a.obstacle(spot) == b.obstacle(spot)
   claim a.hours_gone() == b.hours_gone() and a.has_passed(hour) == b.has_passed(hour)
   claim a.time() == b.time() and a.is_costly_wait(hour) == b.is_costly_wait(hour)
+  claim a.can_probe() == b.can_probe()
 }
 
 pub fn Game.obstacle(self, spot: Spot) -> Obstacle? { @rules().obstacle(@nests, spot) }

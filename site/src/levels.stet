@@ -15,7 +15,7 @@ pub table Level.advice(self) -> Str {
   :bank   => "One vent lies under deep ash. Feel for its warmth, then find the edge that suits an egg."
   :twins  => "Two vents, and their heat adds up. The dip between them may be just right."
   :palms  => "Palms soften the sun beneath them, so a nest in their shade can lie shallower."
-  :crust  => "The rock is close, so there's no digging away from the sun. Learn how strong it is."
+  :crust  => "The rock is close, so there's no digging away from the sun."
   :rim    => "Three vents, thin ash and few readings to spare. Make each one count."
   :laying => "Three eggs, 40 cm down at most, and at least 50 cm apart. The clock never goes back."
 }

@@ -93,7 +93,7 @@ view OneEggSteps() {
     </li>
     <li>
       <b>"Take away the sun."</b>
-      " Probe when it adds nothing, or probe one spot at two hours to measure it."
+      " Probe when it adds nothing, or measure it: probe one spot 5 cm down at 14:00 and 02:00."
     </li>
     <FlagStep/>
     <li><b>"Bury the egg"</b>" as shallow as is safe. The chick has to dig itself out."</li>

@@ -30,7 +30,7 @@ pub live terrain = @game.terrain()
 pub live aim = @terrain.nearest_diggable(@wanted.along, @wanted.depth)
 pub live notes = Notebook.of(@game)
 pub live outcome = score.outcome(@game)
-pub live can_probe = not @game.is_over() and @game.readings_left() > 0 and @game.time() is not none
+pub live can_probe = @game.can_probe()
 pub live scores_shown = @earlier_scores else @scores
 
 // The clock moves the chosen hour past each reading, so the page tells of the spot's newest

@@ -166,16 +166,28 @@ test "the buttons stay put even when the page is scrolled to its foot" {
   }
 }
 
-test "on every screen, a spot's longest text fits the room that's kept for it" {
-  set_time_limit(120s)
-  tab = open_at_wordy_spot()
+fn expect_room_for_the_text(tab: BrowserTab, along: Int, depth: Int) {
   for (width, height) in screens + [(351, 640), (390, 800), (461, 800), (1280, 800)] {
     tab.resize(width, height)
     aim(tab, 300, 30)
     kept = tab.bounding_box(css(".finding")).height
-    aim(tab, 200, 5)
+    aim(tab, along, depth)
     (text, panel) = (tab.bounding_box(css(".finding")), tab.bounding_box(css(".controls")))
     expect text.height == kept and text.y + text.height <= panel.y + panel.height
     expect not tab.overflows_horizontally(css("html, .controls, .finding"))
   }
+}
+
+test "on every screen, a spot's longest text fits the room that's kept for it" {
+  set_time_limit(120s)
+  expect_room_for_the_text(open_at_wordy_spot(), 200, 5)
+}
+
+test "so does its longest text once the readings have run out" {
+  set_time_limit(120s)
+  tab = open_on(390, 800)
+  for along in 110..=200 by 10 { probe(tab, along, 35, 20) }
+  expect text_of(tab, ".finding")
+    == "You felt 34.9° at 20:00. The steady heat here is 31.7° to 33.7°. It may be safe, depending on how strong the sun is. Your readings leave its low and high unknown."
+  expect_room_for_the_text(tab, 200, 35)
 }

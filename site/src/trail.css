@@ -24,6 +24,10 @@ nav button[aria-current] { background: #33292a; color: var(--foreground) }
 h2 { margin: 0; font: 700 1.3rem var(--font-heading); letter-spacing: 0 }
 small { font: 0.75rem var(--font-sans); color: var(--muted-foreground); white-space: nowrap }
 p { grid-column: 1 / -1; margin: 0; color: var(--muted-foreground) }
+
+/* It keeps its room, so that the buttons don't move under the last probe's click. */
+.too-late { visibility: hidden }
+
 .record { display: flex; align-items: center; gap: 6px; font-size: 0.8125rem; color: var(--sun) }
 
 @media (max-width: 900px) {

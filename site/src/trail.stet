@@ -37,7 +37,12 @@ pub view Brief() {
     >
       <Icon name={icons.link}/>
     </button>
-    <p>{travel.address.level.advice()}</p>
+    <p>
+      {travel.address.level.advice()}
+      if travel.address.level == :crust {
+        <span class.too-late={not play.can_probe}>" Learn how strong it is."</span>
+      }
+    </p>
     if play.rules == :laying_day and play.scores_shown.record is some(record) {
       <p class="record">
         <Icon name={icons.trophy}/>

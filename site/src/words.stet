@@ -72,9 +72,13 @@ fn prospects(game: Game, spot: Spot) -> Text {
   notebook = Notebook.of(game)
   verdict = notebook.verdict(spot)
   if verdict == :untested { return judgment(verdict) }
-  day = notebook.extremes(spot)
-    else return "{judgment(verdict)} Measure the sun to learn its low and high."
+  day = notebook.extremes(spot) else return "{judgment(verdict)} {unfixed(game.can_probe())}"
   "{judgment(verdict)} Over a day it runs from {degrees(day.low)} to {degrees(day.high)}. That's {margin(day)}."
+}
+
+table unfixed(can_probe: Bool) -> Str {
+  true  => "Measure the sun to learn its low and high."
+  false => "Your readings leave its low and high unknown."
 }
 
 // How a day's low and high stand against the hatching range.

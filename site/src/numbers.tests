@@ -2,7 +2,7 @@
 import test_tabs { BrowserTab, css, wait }
 import ./island { Address }
 import ./paint/pen { Lettering, Pen }
-import ./player { aim, bury, lay, open_slope, point_of, probe, slider }
+import ./player { aim, bury, lay, open_slope, point_of, probe, shows_whole_ring, slider }
 import ./samples { at }
 
 with test_tabs, Lettering = NoInk {}
@@ -125,4 +125,33 @@ test "a label that gives way to the aim's ring is still written, and the others 
     expect after.map(it => it.text) == before.map(it => it.text)
     expect after.filter(it => not before.has(it)).map(it => it.text) == ["33.1–33.8°"]
   }
+}
+
+// These labels are 17 pixels tall and over 70 wide, and are written half a pixel low.
+fn labels_in_the_picture(tab: BrowserTab) -> List<Text> {
+  picture = tab.bounding_box(css("canvas"))
+  labels()
+    .filter(it => 35.0 <= it.x <= picture.width - 35.0 and 9.0 <= it.y <= picture.height - 8.0)
+    .map(it => it.text)
+    .sorted()
+}
+
+test "on a phone, a deep reading's label gives way to the ring without leaving the picture" {
+  set_time_limit(120s)
+  tab = open_slope("1-2")
+  tab.resize(390, 800, pixel_ratio: 2.0)
+  for (along, depth) in [(70, 65), (90, 65), (30, 70), (140, 50)] { probe(tab, along, depth, 12) }
+  aim(tab, 130, 60)
+  expect labels_in_the_picture(tab) == ["34.5–34.7°", "34.6–35.5°", "41.5–41.9°", "45.4–45.8°"]
+  expect shows_whole_ring(tab, 130, 60)
+}
+
+test "nor does one leave it on a phone that's held sideways" {
+  set_time_limit(120s)
+  tab = open_slope("1-2")
+  tab.resize(568, 260, pixel_ratio: 2.0)
+  for along in [50, 30] { probe(tab, along, 70, 12) }
+  aim(tab, 80, 55)
+  expect labels_in_the_picture(tab) == ["34.5–34.7°", "38.3–38.5°"]
+  expect shows_whole_ring(tab, 80, 55)
 }

@@ -8,6 +8,7 @@
 //     2.2 m   35 cm   34.1°         1.4°    20:00
 //     2.2 m   60 cm   45.4°         0.3°    01:00
 //     1.0 m   50 cm   28.9°         0.6°    23:00
+import math { tau }
 import test_tabs { BrowserTab, TabStorageArea, TestColor, css, open_blank_tab, wait }
 import ./paint/frame { Frame }
 import ./units { Spot }
@@ -89,4 +90,12 @@ pub fn color_of(tab: BrowserTab, along: Int, depth: Int) -> TestColor {
   wait(1s)
   (x, y) = point_of(tab, along, depth)
   tab.color_at(css("canvas"), x, y)
+}
+
+// Whether the ring's pale line can be seen all the way around.
+pub fn shows_whole_ring(tab: BrowserTab, along: Int, depth: Int) -> Bool {
+  wait(1s)
+  (x, y) = point_of(tab, along, depth)
+  angles = List.filled_by(24, i => F64(i) * tau / 24.0)
+  angles.all(angle => tab.color_at(css("canvas"), x + 10.0 * angle.cos(), y + 10.0 * angle.sin()).b > 200)
 }

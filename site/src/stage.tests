@@ -1,6 +1,5 @@
-import math { tau }
 import test_tabs { BrowserTab, css, wait }
-import ./player { aim, bury, color_of, lay, open_slope, point_of, probe }
+import ./player { aim, bury, color_of, lay, open_slope, point_of, probe, shows_whole_ring }
 
 with test_tabs
 
@@ -91,14 +90,6 @@ test "a label is drawn under each probed spot, and afterward under just the aime
   tab.pointer_down()
   tab.pointer_up()
   expect has_label(tab, 350, 30, 27.0) and not has_label(tab, 40, 30, 27.0)
-}
-
-// Whether the ring's pale line can be seen all the way around.
-fn shows_whole_ring(tab: BrowserTab, along: Int, depth: Int) -> Bool {
-  wait(1s)
-  (x, y) = point_of(tab, along, depth)
-  angles = List.filled_by(24, i => F64(i) * tau / 24.0)
-  angles.all(angle => tab.color_at(canvas, x + 10.0 * angle.cos(), y + 10.0 * angle.sin()).b > 200)
 }
 
 test "no reading's label hides the ring of the aim" {

@@ -4,6 +4,7 @@ import ../notebook { Notebook }
 import ../rules { Obstacle }
 import ../units { Minute, Spot }
 import ../words
+import ./frame { Frame }
 
 const label_height = 17.0
 pub const gap = 12.0
@@ -21,6 +22,11 @@ pub fn Box.around(point: (F64, F64), width: F64, height: F64) -> Box {
 fn Box.overlaps(self, other: Box) -> Bool {
   2.0 * (@x - other.x).abs() < @width + other.width
     and 2.0 * (@y - other.y).abs() < @height + other.height
+}
+
+fn Box.lies_within(self, frame: Frame) -> Bool {
+  @width / 2.0 <= @x <= frame.width - @width / 2.0
+    and @height / 2.0 <= @y <= frame.height - @height / 2.0
 }
 
 // Tries below, above, right and left. In a crowd there may be no room, and then the label is left
@@ -69,6 +75,27 @@ pub fn clear_the_ring(edit placed: [Placed], aim: (F64, F64), marks: [Box], canv
     taken = others + marks + [ring]
     placed[i].box = make_room(placed[i].bead, placed[i].box.width, taken, canvas_width, gap)
   }
+}
+
+// A label that has been measured, and has yet to be placed.
+pub data Measured { text: Text, bead: (F64, F64), width: F64 }
+
+// `marks` are the beads and the eggs.
+pub fn lay_out(wanted: [Measured], marks: [Box], aim: (F64, F64), frame: Frame) -> List<Placed> {
+  claim every label in result { label.box.lies_within(frame) }
+  claim every label in result {
+    not label.box.overlaps(Box.around(aim, widest_mark, widest_mark))
+  }
+
+  var placed = List<Placed>()
+  for label in wanted {
+    taken = marks + placed.map(other => other.box)
+    box = find_room(label.bead, label.width, taken, frame.width) else continue
+    placed.push(Placed { text: label.text, bead: label.bead, box })
+  }
+
+  clear_the_ring(edit placed, aim, marks, frame.width)
+  placed
 }
 
 pub data Label { spot: Spot, text: Text }

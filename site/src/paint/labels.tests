@@ -67,3 +67,59 @@ test "in any crowd, no label covers the ring, a bead or another label" (
     expect not others.any(other => label.box.overlaps(other))
   }
 }
+
+// The picture on a small phone and a large one, upright and sideways, in a tiny window and on a
+// desk.
+const frames = [
+  Frame { width: 300.0, height: 290.0 },
+  Frame { width: 370.0, height: 290.0 },
+  Frame { width: 548.0, height: 195.0 },
+  Frame { width: 824.0, height: 292.0 },
+  Frame { width: 300.0, height: 120.0 },
+  Frame { width: 860.0, height: 488.0 },
+]
+
+fn point_in(frame: Frame, drawn: (u8, u8)) -> (F64, F64) {
+  frame.point(at(Int(drawn.0) % 41 * 10, 70 - Int(drawn.1) % 14 * 5))
+}
+
+// Each label is as wide as the longest.
+fn laid_out(beads: [(F64, F64)], aim: (F64, F64), frame: Frame) -> List<Placed> {
+  wanted = beads.map(bead => Measured { text: "31.9–33.9°", bead, width: 78.0 })
+  lay_out(wanted, beads.map(bead => Box.around(bead, 10.0, 10.0)), aim, frame)
+}
+
+// It walks the shortest way from a label's bead to its middle stretch, in a hundred steps.
+fn has_line_through(label: Placed, box: Box) -> Bool {
+  (x, y) = label.bead
+  end = (x.clamp(label.box.x - 30.5, label.box.x + 30.5), label.box.y)
+  List
+    .filled_by(101, i => F64(i) / 100.0)
+    .any(
+      share => box.overlaps(
+        Box.around((x + (end.0 - x) * share, y + (end.1 - y) * share), 0.0, 0.0)
+      )
+    )
+}
+
+test "for any readings and aim, each label is whole, and can't be taken for another bead's" (
+  spots: [(u8, u8); 14],
+  count: u8,
+  aim_at: (u8, u8),
+) {
+  for frame in frames {
+    var beads = List<(F64, F64)>()
+    for spot in spots[..=Int(count) % 14] {
+      if not beads.has(point_in(frame, spot)) { beads.push(point_in(frame, spot)) }
+    }
+
+    aim = point_in(frame, aim_at)
+    placed = laid_out(beads, aim, frame)
+    expect not placed.is_empty()
+    for label in placed {
+      expect 39.0 <= label.box.x <= frame.width - 39.0 and 8.5 <= label.box.y <= frame.height - 8.5
+      expect not label.box.overlaps(Box.around(aim, 22.0, 22.0))
+      expect not placed.any(other => other != label and has_line_through(other, label.box))
+    }
+  }
+}

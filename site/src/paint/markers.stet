@@ -6,7 +6,7 @@ import ../units { Spot }
 import ./color { Color, hex, lerp, ramp }
 import ./frame { Frame }
 import ./heat_colors
-import ./labels { Box, Label, Placed }
+import ./labels { Box, Label, Measured }
 import ./pen { Pen, caption, caption_width, disc, glow, line, polygon, ring }
 
 const label_size = 11
@@ -110,16 +110,13 @@ pub fn paint_labels(pen: Pen, frame: Frame, wanted: [Label], nests: [Spot], aim:
   egg_size = min(26.0 * frame.scale(), labels.widest_mark)
   beads_and_eggs = wanted.map(label => Box.around(frame.point(label.spot), size, size))
     + nests.map(nest => Box.around(frame.point(nest), egg_size, egg_size))
-  var taken = copy beads_and_eggs, placed = List<Placed>()
-  for label in wanted {
-    bead = frame.point(label.spot)
-    width = caption_width(pen, label.text, label_size) + 12.0
-    box = labels.find_room(bead, width, taken, frame.width) else continue
-    taken.push(box)
-    placed.push(Placed { text: label.text, bead, box })
-  }
+  measured = wanted.map(label => Measured {
+    text: label.text,
+    bead: frame.point(label.spot),
+    width: caption_width(pen, label.text, label_size) + 12.0,
+  })
 
-  labels.clear_the_ring(edit placed, frame.point(aim), beads_and_eggs, frame.width)
+  placed = labels.lay_out(measured, beads_and_eggs, frame.point(aim), frame)
   for label in placed { paint_leader(pen, label.bead, label.box) }
   for label in placed { paint_label(pen, label.box, label.text) }
 }

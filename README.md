@@ -64,6 +64,11 @@ The sixth level has slopes like Palm Shade's, 14 readings, three eggs and one da
 - **A vent may have no peak of its own.** Along the deepest row that's all ash, a weak vent has no
   peak within 20 cm on 10% of Crater Rim's slopes, 1% of Palm Shade's and 0.2% of Twin Vents'. Those
   slopes stay as they are, so that every link keeps its slope, and the page warns of a shoulder.
+- **A crowded picture leaves some labels out.** A label has to lie wholly within the picture and
+  near its bead. It can't cover the ring, a bead, an egg or another label, and its line can't run
+  through another bead or label. One that finds no such place is left out, line and all, and its
+  number is in the notebook. The aimed spot's gets room first, and then the newest. On a phone that's
+  rare with up to five readings, and usual with ten close together.
 - **There's no list of saved games.** A level's button returns only to the slope that was last
   played there, and only if it's unfinished. Any other game needs its link, or Back.
 - **Only 100 games are saved.** A move on a 101st slope forgets the one that was played longest ago,
@@ -133,6 +138,8 @@ The rules:
   there has won, and no other move changes it. Laying Day's record is set the first time that all
   three eggs hatch, and rises just when they do so with more readings left (`score.stet`,
   `journal.stet`).
+- **A label that's shown lies wholly within the picture,** and during the search it's clear of the
+  aim's ring (`paint/labels.stet`). That doesn't say that any label is shown.
 - **A slope's code, such as 2-4821, is read back as that level and slope** (`island.stet`).
 
 The compiler checks these:
@@ -164,9 +171,9 @@ These are only tested:
 - That the picture is whole again within two seconds of the browser giving its canvas back, after a
   real restart of Chromium's graphics (`test/graphics.py`). It also comes back, pixel for pixel, if
   any one of its canvases is wiped in the search, the time-lapse or the ending (`test/canvases.py`).
-- That no label hides the ring of the aim (`stage.tests`, `numbers.tests`, `paint/labels.tests`).
-  None should be lost by giving way to it, but on a phone one can fall off the foot of the picture.
-  REVIEWS.md has that bug.
+- That labels do find room, that they cover no bead or other label, and that no line runs through
+  another bead or its label (`paint/labels.tests`). The ring is seen whole on the page too
+  (`stage.tests`, `numbers.tests`).
 - That a click or a key makes one move, the right one, and on the slope that the address names.
 - Laying Day on the page: that the chosen hour follows the clock in every tab, that a double click or
   tap takes one reading, that no quiet hour is offered once it has passed, that each refusal gives
@@ -199,7 +206,7 @@ storage or using another gives a fresh try.
 - On the revealed picture a bead lies on a dark square, or on its egg, and still shows only what the
   readings proved. If its spot is really safe, that spot's dot is drawn on top.
 - A label that would hide the ring of your aim moves to another side of its bead, or farther out.
-  The other labels stay where they are.
+  The other labels stay where they are, unless one has to move for another to fit.
 - A vent is marked by its place along the slope, and there's one flag for each vent.
 - The heat is a plausible sketch, in tenths of a degree, and isn't measured from a real nest. The
   heat map's hatching band fades out over the half degree beyond each of its ends.

@@ -122,7 +122,7 @@ test "a label that gives way to the aim's ring is still written, and the others 
   for depth in [30, 35] {
     aim(tab, 130, depth)
     after = labels()
-    expect after.map(it => it.text) == before.map(it => it.text)
+    expect after.map(it => it.text).sorted() == before.map(it => it.text).sorted()
     expect after.filter(it => not before.has(it)).map(it => it.text) == ["33.1–33.8°"]
   }
 }

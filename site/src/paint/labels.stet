@@ -9,6 +9,9 @@ import ./frame { Frame }
 const label_height = 17.0
 pub const gap = 12.0
 
+// A line may graze a bead, since neighbors touch on a phone, but not cross this much of its middle.
+const bead_core = 7.0
+
 // An egg or the aim's ring takes up this much at most, which leaves its own spot's label in place.
 pub const widest_mark = 2.0 * gap - 1.0
 
@@ -29,72 +32,107 @@ fn Box.lies_within(self, frame: Frame) -> Bool {
     and @height / 2.0 <= @y <= frame.height - @height / 2.0
 }
 
-// Tries below, above, right and left. In a crowd there may be no room, and then the label is left
-// to the notebook.
-pub fn find_room(
-  point: (F64, F64),
-  width: F64,
-  taken: [Box],
-  canvas_width: F64,
-  clearance: F64 = gap,
-) -> Box? {
-  (across, down) = (width / 2.0 + clearance, label_height / 2.0 + clearance)
-  [(0.0, down), (0.0, -down), (across, 0.0), (-across, 0.0)]
-    .map(((dx, dy)) => Box.around((point.0 + dx, point.1 + dy), width, label_height))
-    .first_where(
-      box => width / 2.0 <= box.x <= canvas_width - width / 2.0
-        and not taken.any(other => box.overlaps(other))
+// A label that has yet to be placed, and the middle of the bead that it belongs to.
+pub data Measured { text: Text, bead: (F64, F64), width: F64 }
+
+pub data Placed { text: Text, bead: (F64, F64), box: Box }
+
+// Where the line from its bead is headed: straight for the label, or for the nearer of its round
+// ends.
+pub fn Placed.anchor(self) -> (F64, F64) {
+  reach = (@box.width - @box.height) / 2.0
+  (max(@box.x - reach, min(@bead.0, @box.x + reach)), @box.y)
+}
+
+// The box has to lie beside that line, and reach across it.
+fn Placed.has_line_through(self, box: Box) -> Bool {
+  (across, down) = (@anchor().0 - @bead.0, @anchor().1 - @bead.1)
+  span = Box.around((@bead.0 + across / 2.0, @bead.1 + down / 2.0), across.abs(), down.abs())
+  offset = across * (box.y - @bead.1) - down * (box.x - @bead.0)
+  span.overlaps(box) and 2.0 * offset.abs() < across.abs() * box.height + down.abs() * box.width
+}
+
+fn Placed.clashes_with(self, other: Placed) -> Bool {
+  @box.overlaps(other.box) or @has_line_through(other.box) or other.has_line_through(@box)
+}
+
+// Below, above, right and left, and then the corners.
+const sides = [
+  (0.0, 1.0), (0.0, -1.0), (1.0, 0.0), (-1.0, 0.0), (1.0, 1.0), (-1.0, 1.0), (1.0, -1.0),
+  (-1.0, -1.0),
+]
+
+// A label lies within the frame and covers none of the marks. Its line runs through no other bead,
+// whose label it would seem to be.
+pub data Room { frame: Frame, marks: List<Box> = [], beads: List<(F64, F64)> = [] }
+
+fn Room.allows(self, label: Placed) -> Bool {
+  label.box.lies_within(@frame)
+    and not @marks.any(mark => label.box.overlaps(mark))
+    and not @beads.any(
+      bead => bead != label.bead and label.has_line_through(Box.around(bead, bead_core, bead_core))
     )
 }
 
-// A label that has to be shown moves farther out until it has room.
-pub fn make_room(
-  point: (F64, F64),
-  width: F64,
-  taken: [Box],
-  canvas_width: F64,
-  clearance: F64,
-) -> Box {
+// Tries each side of the bead, farther and farther out.
+pub fn Room.find(self, label: Measured, others: [Placed], clearance: F64 = gap) -> Placed? {
+  claim if result is some(found) { @allows(found) }
+
+  Measured { text, bead, width } = label
   for step in 0..20 {
     farther = clearance + 6.0 * F64(step)
-    if find_room(point, width, taken, canvas_width, clearance: farther) is some(box) { return box }
+    (across, down) = (width / 2.0 + farther, label_height / 2.0 + farther)
+    for (dx, dy) in sides {
+      box = Box.around((bead.0 + dx * across, bead.1 + dy * down), width, label_height)
+      placed = Placed { text, bead, box }
+      if not others.any(other => placed.clashes_with(other)) and @allows(placed) { return placed }
+    }
   }
 
-  Box.around((point.0, point.1 + clearance), width, label_height)
+  none
 }
 
-// A label's box, and the middle of the bead that it belongs to.
-pub data Placed { text: Text, bead: (F64, F64), box: Box }
+// A label that's hemmed in may take a neighbor's place, if that one can go somewhere else.
+fn Room.squeeze_in(self, label: Measured, edit placed: List<Placed>) {
+  claim every it in placed {
+    @allows(it) or any was in old placed { identical(was, it) }
+  }
 
-// Only a label that would hide the aim's ring moves, so none is lost as the aim goes by.
-pub fn clear_the_ring(edit placed: [Placed], aim: (F64, F64), marks: [Box], canvas_width: F64) {
-  ring = Box.around(aim, widest_mark, widest_mark)
-  for i in 0..placed.size {
-    if not placed[i].box.overlaps(ring) { continue }
-    others = (placed[..i] + placed[i + 1..]).map(other => other.box)
-    taken = others + marks + [ring]
-    placed[i].box = make_room(placed[i].bead, placed[i].box.width, taken, canvas_width, gap)
+  if @find(label, placed) is some(found) { return placed.push(found) }
+  for i in reverse 0..placed.size {
+    rest = placed[..i] + placed[i + 1..]
+    found = @find(label, rest) else continue
+    neighbor = Measured { text: placed[i].text, bead: placed[i].bead, width: placed[i].box.width }
+    placed[i] = @find(neighbor, rest + [found]) else continue
+    return placed.push(found)
   }
 }
 
-// A label that has been measured, and has yet to be placed.
-pub data Measured { text: Text, bead: (F64, F64), width: F64 }
-
-// `marks` are the beads and the eggs.
+// The labels get room in their order. Then those that would hide the aim's ring move, so that the
+// others stay put as it goes by. One that finds no room is left to the notebook.
 pub fn lay_out(wanted: [Measured], marks: [Box], aim: (F64, F64), frame: Frame) -> List<Placed> {
   claim every label in result { label.box.lies_within(frame) }
   claim every label in result {
     not label.box.overlaps(Box.around(aim, widest_mark, widest_mark))
   }
 
+  var room = Room { frame, marks, beads: wanted.map(label => label.bead) }
   var placed = List<Placed>()
   for label in wanted {
-    taken = marks + placed.map(other => other.box)
-    box = find_room(label.bead, label.width, taken, frame.width) else continue
-    placed.push(Placed { text: label.text, bead: label.bead, box })
+    invariant every it in placed { it.box.lies_within(frame) }
+
+    if room.find(label, placed) is some(found) { placed.push(found) }
   }
 
-  clear_the_ring(edit placed, aim, marks, frame.width)
+  ring = Box.around(aim, widest_mark, widest_mark)
+  room.marks.push(ring)
+  placed.retain(label => not label.box.overlaps(ring))
+  for label in wanted {
+    invariant every it in placed { it.box.lies_within(frame) and not it.box.overlaps(ring) }
+
+    if not placed.any(other => other.bead == label.bead) { room.squeeze_in(label, edit placed) }
+  }
+
   placed
 }
 

@@ -1,11 +1,18 @@
 import ../samples { at, game_on, one_vent }
 
+const picture = Frame { width: 400.0, height: 300.0 }
+const empty = Room { frame: picture }
+
+fn label_at(x: F64, y: F64) -> Measured { Measured { text: "33.5°", bead: (x, y), width: 40.0 } }
+
 test "labels go around each other, and stay on the canvas" {
-  below = find_room((100.0, 100.0), 40.0, [], 400.0) else panic("there's room")
-  expect below.y > 100.0
-  expect find_room((110.0, 100.0), 40.0, [below], 400.0)?.y == 79.5
-  expect find_room((395.0, 100.0), 40.0, [], 400.0)?.x == 363.0
-  expect find_room((100.0, 100.0), 40.0, [Box.around((100.0, 100.0), 99.0, 99.0)], 400.0) is none
+  below = empty.find(label_at(100.0, 100.0), []) else panic("there's room")
+  expect below.box.y > 100.0
+  expect empty.find(label_at(110.0, 100.0), [below])?.box.y == 79.5
+  expect empty.find(label_at(395.0, 100.0), [])?.box.x == 363.0
+  expect empty.find(label_at(100.0, 272.0), [])?.box.y == 251.5
+  crowd = Box.around((100.0, 100.0), 260.0, 260.0)
+  expect Room { ..empty, marks: [crowd] }.find(label_at(100.0, 100.0), []) is none
 }
 
 test "each probed spot is labeled once, with its own steady heat" {
@@ -22,28 +29,23 @@ test "after the search, the label follows the hour" {
   expect [8, 20].map(hour => for_ending(ground, at(200, 35), hour * 60).text) == ["31.9°", "35.1°"]
 }
 
-test "a label that has to be shown moves out of a crowd" {
-  crowd = Box.around((100.0, 100.0), 99.0, 99.0)
-  expect make_room((100.0, 100.0), 40.0, [], 400.0, 20.0).y == 128.5
-  expect make_room((100.0, 100.0), 40.0, [crowd], 400.0, 20.0).y == 158.5
-}
-
-fn placed_at(x: F64, y: F64, taken: [Box]) -> Placed {
-  box = find_room((x, y), 40.0, taken, 400.0) else panic("there's room")
-  Placed { text: "33.5°", bead: (x, y), box }
+test "a label moves out of a crowd" {
+  (label, crowd) = (label_at(100.0, 100.0), Box.around((100.0, 100.0), 99.0, 99.0))
+  expect empty.find(label, [], clearance: 20.0)?.box.y == 128.5
+  expect Room { ..empty, marks: [crowd] }.find(label, [], clearance: 20.0)?.box.y == 158.5
 }
 
 test "a label gives way to the ring, on another side or farther out, and its neighbor stays" {
-  (near, far) = (placed_at(100.0, 100.0, []), placed_at(300.0, 100.0, []))
   roof: List<Box> = [Box.around((100.0, 75.0), 200.0, 40.0)]
+  walls: List<Box> = [50.0, 150.0].map(x => Box.around((x, 100.0), 20.0, 99.0))
   for (aim, marks, middle) in [
     ((100.0, 100.0), List<Box>(), (100.0, 120.5)),
     ((100.0, 110.0), List<Box>(), (100.0, 79.5)),
-    ((100.0, 110.0), roof, (100.0, 132.5)),
+    ((100.0, 110.0), roof, (132.0, 120.5)),
+    ((100.0, 110.0), walls + roof, (100.0, 132.5)),
   ] {
-    var placed = [near, far]
-    clear_the_ring(edit placed, aim, marks, 400.0)
-    expect (placed[0].box.x, placed[0].box.y) == middle and placed[1] == far
+    placed = lay_out([label_at(100.0, 100.0), label_at(300.0, 100.0)], marks, aim, picture)
+    expect placed.map(it => (it.box.x, it.box.y)).sorted() == [middle, (300.0, 120.5)]
   }
 }
 
@@ -55,13 +57,7 @@ test "in any crowd, no label covers the ring, a bead or another label" (
   beads = points.map(((x, y)) => (100.0 + F64(x) / 2.0, 150.0 + F64(y) / 4.0))
   aim = (100.0 + F64(aim_at.0) / 2.0, 150.0 + F64(aim_at.1) / 4.0)
   marks = beads.map(bead => Box.around(bead, 10.0, 10.0))
-  var placed = List<Placed>()
-  for bead in beads {
-    box = find_room(bead, 78.0, marks + placed.map(it => it.box), 300.0) else continue
-    placed.push(Placed { text: "31.9–33.9°", bead, box })
-  }
-
-  clear_the_ring(edit placed, aim, marks, 300.0)
+  placed = laid_out(beads, aim, Frame { width: 300.0, height: 290.0 })
   for i, label in placed {
     others = marks + placed[..i].map(it => it.box) + [Box.around(aim, 22.0, 22.0)]
     expect not others.any(other => label.box.overlaps(other))
@@ -120,6 +116,20 @@ test "for any readings and aim, each label is whole, and can't be taken for anot
       expect 39.0 <= label.box.x <= frame.width - 39.0 and 8.5 <= label.box.y <= frame.height - 8.5
       expect not label.box.overlaps(Box.around(aim, 22.0, 22.0))
       expect not placed.any(other => other != label and has_line_through(other, label.box))
+      expect not beads.any(
+        bead => bead != label.bead and has_line_through(label, Box.around(bead, 6.0, 6.0))
+      )
+    }
+  }
+}
+
+test "four deep readings close together keep all their labels, wherever the aim is" {
+  for frame in frames.filter(frame => frame.height > 120.0) {
+    beads = [at(140, 50), at(30, 70), at(90, 65), at(70, 65)].map(spot => frame.point(spot))
+    for along in 0..=400 by 10 {
+      for depth in 5..=70 by 5 {
+        expect laid_out(beads, frame.point(at(along, depth)), frame).size == 4
+      }
     }
   }
 }

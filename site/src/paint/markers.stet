@@ -6,7 +6,7 @@ import ../units { Spot }
 import ./color { Color, hex, lerp, ramp }
 import ./frame { Frame }
 import ./heat_colors
-import ./labels { Box, Label, Measured }
+import ./labels { Box, Label, Measured, Placed, Room }
 import ./pen { Pen, caption, caption_width, disc, glow, line, polygon, ring }
 
 const label_size = 11
@@ -116,17 +116,18 @@ pub fn paint_labels(pen: Pen, frame: Frame, wanted: [Label], nests: [Spot], aim:
     width: caption_width(pen, label.text, label_size) + 12.0,
   })
 
-  placed = labels.lay_out(measured, beads_and_eggs, frame.point(aim), frame)
-  for label in placed { paint_leader(pen, label.bead, label.box) }
+  taken = beads_and_eggs + [note_box(frame, frame.width)]
+  placed = labels.lay_out(measured, taken, frame.point(aim), frame)
+  for label in placed { paint_leader(pen, label) }
   for label in placed { paint_label(pen, label.box, label.text) }
 }
 
 // A line from the rim of a bead to its label, which tells whose it is in a crowd.
-fn paint_leader(pen: Pen, bead: (F64, F64), box: Box) {
-  distance = (box.x - bead.0).hypot(box.y - bead.1)
-  to_edge = distance - (if box.x == bead.0 { box.height } else { box.width }) / 2.0
-  ends = [6.0, to_edge].map(
-    reach => (lerp(bead.0, box.x, reach / distance), lerp(bead.1, box.y, reach / distance))
+fn paint_leader(pen: Pen, label: Placed) {
+  ((x, y), (to_x, to_y)) = (label.bead, label.anchor())
+  distance = (to_x - x).hypot(to_y - y)
+  ends = [6.0, distance - label.box.height / 2.0].map(
+    reach => (lerp(x, to_x, reach / distance), lerp(y, to_y, reach / distance))
   )
   line(pen, ends, ink, 1.2)
 }
@@ -134,16 +135,20 @@ fn paint_leader(pen: Pen, bead: (F64, F64), box: Box) {
 // A single label, which clears the egg, the ring and the beads.
 pub fn paint_tag(pen: Pen, frame: Frame, label: Label, notebook: Notebook) {
   width = caption_width(pen, "00.0°", label_size) + 12.0
-  taken = squares(frame, notebook)
+  tag = Measured { text: label.text, bead: frame.point(label.spot), width }
   clearance = max(17.0 * frame.scale() + 2.5, labels.gap)
-  box = labels.make_room(frame.point(label.spot), width, taken, frame.width, clearance)
-  paint_label(pen, box, label.text)
+  room = Room { frame, marks: squares(frame, notebook) }
+  placed = room.find(tag, [], clearance: clearance) else return
+  paint_label(pen, placed.box, placed.text)
 }
 
 // A note in the sky, which is in sight of a finger that aims on a phone.
 pub fn paint_note(pen: Pen, frame: Frame, text: Str) {
-  width = caption_width(pen, text, label_size) + 20.0
-  paint_label(pen, Box { x: frame.width / 2.0, y: 18.0, width, height: 21.0 }, text)
+  paint_label(pen, note_box(frame, caption_width(pen, text, label_size) + 20.0), text)
+}
+
+fn note_box(frame: Frame, width: F64) -> Box {
+  Box { x: frame.width / 2.0, y: 18.0, width, height: 21.0 }
 }
 
 fn paint_label(pen: Pen, box: Box, text: Str) {

@@ -21,6 +21,9 @@ with Lettering = CanvasLettering {}
 // The saved game changes only by a move, so no handler can wipe it and give the readings back.
 claim never uses Storage.set except [travel.make]
 
+// A toast lies in a corner, over whatever is there. So it may bring good news, but no refusal.
+claim before toasts.show(_, kind) { kind == :success }
+
 // Burying the last egg is the only way to see the ground, and no egg is buried without asking.
 // The question names the egg's own spot, and tells what's known of that one.
 claim before travel.make(move) {

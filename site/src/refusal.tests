@@ -1,10 +1,12 @@
 // A refusal can be read at once, and is in the way of nothing.
-import test_tabs { BrowserTab, css, open_blank_tab }
-import ./player { aim, bury_button, probe_button, text_of }
+import test_tabs { BrowserTab, css, open_blank_tab, role, wait }
+import ./player { aim, bury_button, lay, probe, probe_button, text_of }
+import ./screens { screens }
 
 with test_tabs
 
 const too_deep = "Too deep for an egg. A chick can't dig out from below 40 cm."
+const too_near = "Too near the egg at 1.0 m. Eggs have to be at least 50 cm apart along the slope."
 
 fn open_on(width: Int, height: Int, code: Str = "6-5") -> BrowserTab {
   tab = open_blank_tab()
@@ -49,4 +51,58 @@ test "on a phone, an egg that's too deep is refused without covering what's need
   tab.tap("Bury it")
   expect text_of(tab, ".readings-left, .tallies p")
     == "13 readings left | 1 of 2 vents flagged | 2 eggs left"
+}
+
+fn scroll_by(tab: BrowserTab, pixels: Int) { tab.scroll_by(css("body"), 0.0, F64(pixels)) }
+
+test "on any screen, however it's scrolled, the longest refusal is in sight and covers nothing" {
+  set_time_limit(120s)
+  (width, height) = (screens + [(1280, 800)])[each(0..=screens.size)]
+  tab = open_on(width, height)
+  for hour in 6..9 { probe(tab, 200, 30, hour) }
+  lay(tab, 100, 40)
+  aim(tab, 120, 40)
+  scroll_by(tab, -2000)
+  for _ in 0..20 {
+    tab.press("b")
+    expect_in_sight(tab, too_near, width, height)
+    scroll_by(tab, 55)
+    expect_in_the_clear(tab, too_near)
+  }
+}
+
+test "every other refusal is too, during the search and after it" {
+  set_time_limit(120s)
+  (width, height) = each((320, 460), (568, 260), (1280, 800))
+  tab = open_on(width, height, code: "nowhere")
+  expect_in_sight(tab, "That link names no slope", width, height)
+  tab.visit("/?slope=6-5")
+  for _ in 0..2 { probe(tab, 200, 30, 6) }
+  expect_in_sight(tab, "06:00 has passed", width, height)
+  for along in [100, 200] { lay(tab, along, 40) }
+  aim(tab, 120, 40)
+  tab.tap(bury_button)
+  expect_in_sight(tab, too_near, width, height)
+
+  // The page changes under a refusal that's still showing.
+  lay(tab, 300, 40)
+  for button in ["Skip to the end", "Watch again", "Skip to the end", "New slope"] {
+    wait(250ms)
+    expect_in_the_clear(tab, too_near)
+    tab.click(button)
+  }
+}
+
+test "a screen reader is told of each refusal, which takes the last one's place for five seconds" {
+  tab = open_on(390, 800)
+  lay(tab, 100, 40)
+  for (depth, reason) in [(50, too_deep), (40, too_near)] {
+    aim(tab, 120, depth)
+    tab.tap(bury_button)
+    wait(4s)
+    expect tab.texts(css(".toast")) == [reason] and tab.has_text(role(:alert), reason)
+  }
+
+  wait(2s)
+  expect tab.count(css(".toast")) == 0
 }

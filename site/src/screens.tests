@@ -7,7 +7,7 @@ with test_tabs
 const canvas = css("canvas")
 
 // What a browser's bars leave of phones and tablets, upright and then sideways.
-const screens: List<(Int, Int)> = [
+pub const screens: List<(Int, Int)> = [
   (320, 460), (375, 550), (390, 750), (768, 950),
   (568, 260), (667, 330), (844, 390), (900, 340), (932, 400), (1024, 690),
 ]

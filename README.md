@@ -140,6 +140,9 @@ The rules:
   `journal.stet`).
 - **A label that's shown lies wholly within the picture,** and during the search it's clear of the
   aim's ring (`paint/labels.stet`). That doesn't say that any label is shown.
+- **The place that's chosen for a refusal overlaps none of the controls that were measured**
+  (`clearing.stet`), and `toasts.show` is used only for good news (`app.stet`). Measuring the
+  controls, and that the place is in sight, are only tested.
 - **A slope's code, such as 2-4821, is read back as that level and slope** (`island.stet`).
 
 The compiler checks these:
@@ -174,6 +177,9 @@ These are only tested:
 - That labels do find room, that they cover no bead or other label, and that no line runs through
   another bead or its label (`paint/labels.tests`). The ring is seen whole on the page too
   (`stage.tests`, `numbers.tests`).
+- That a refusal is in sight, is announced, and covers no button or slider, on eleven screens and
+  however they're scrolled, and on into the ending (`refusal.tests`, `clearing.tests`). A browser's
+  refusal to copy a link is shown in the same way, but no test causes one.
 - That a click or a key makes one move, the right one, and on the slope that the address names.
 - Laying Day on the page: that the chosen hour follows the clock in every tab, that a double click or
   tap takes one reading, that no quiet hour is offered once it has passed, that each refusal gives
@@ -207,6 +213,11 @@ storage or using another gives a fresh try.
   readings proved. If its spot is really safe, that spot's dot is drawn on top.
 - A label that would hide the ring of your aim moves to another side of its bead, or farther out.
   The other labels stay where they are, unless one has to move for another to fit.
+- A refusal shows for five seconds, or until the next. It lies over the picture's key, or if that's
+  out of sight, in the nearest place on the screen that has no button or slider. If there's no such
+  place, the page scrolls just far enough to show it. A link that names no slope, or that can't be
+  copied, is told of in the same way. Notices about saving and "Link copied" aren't refusals, and
+  may lie over a button.
 - A vent is marked by its place along the slope, and there's one flag for each vent.
 - The heat is a plausible sketch, in tenths of a degree, and isn't measured from a real nest. The
   heat map's hatching band fades out over the half degree beyond each of its ends.
@@ -219,8 +230,8 @@ It's all in site/src.
 |-|-|
 | The rules, with no vars or views | `units`, `sun`, `ground`, `rules`, `hatching`, `game`, `notebook`, `score`, `levels`, `island`, `journal` |
 | The state | `travel` for the slope and its saved game, `play` for the aim, the hour and the time-lapse, and `keys` |
-| The views | `app`, `stage`, `day`, `controls`, `notes`, `marks`, `incubating`, `ending`, `trail`, `help` |
-| Their words, layout and timing | `words`, `chart`, `lapse` |
+| The views | `app`, `stage`, `day`, `controls`, `notes`, `marks`, `incubating`, `ending`, `trail`, `help`, `refusal` |
+| Their words, layout and timing | `words`, `chart`, `clearing`, `lapse` |
 | The canvas | `paint/`, beginning with `scene` |
 
 A slope is rebuilt from its seed, so changing `island` or the model of the heat would change the
@@ -229,4 +240,6 @@ slopes behind old links and saved games. `links.tests` fails if it does.
 The page uses Stet's look, icons, dialog, toasts, shortcuts and data table. The day's chart is drawn
 by hand, since Stet has no part for charts here. The row of levels doesn't use widgets/tabs, whose
 arrow keys would open a slope, and add to the history, for each level that they passed. Laying Day's
-three fates are buttons that move the aim, and not a table.
+three fates are buttons that move the aim, and not a table. A refusal isn't in widgets/toasts, whose
+warnings pile up in a fixed corner, or in widgets/floating, which keeps to the window but takes no
+account of what it covers.

@@ -28,6 +28,7 @@
 }
 
 .board {
+  position: relative;
   display: grid;
   grid-template: "stage panel" auto "day panel" auto / minmax(0, 1fr) 360px;
   gap: 12px 20px;

@@ -10,6 +10,7 @@ import ./keys
 import ./notes { FirstSteps, Notes }
 import ./paint/pen { CanvasLettering, Lettering }
 import ./play
+import ./refusal { Refusal }
 import ./stage { Stage }
 import ./trail { Brief, Trail }
 import ./travel
@@ -64,6 +65,7 @@ view Page() {
     </header>
     <main class="board">
       <Stage/>
+      <Refusal/>
       <Day/>
       <div class="panel">
         <Brief/>

@@ -1,8 +1,8 @@
 // All that the player can do on a slope, and the time-lapse that follows.
 import widgets/dialog
-import widgets/toasts
 import ./lapse
 import ./notebook { Notebook }
+import ./refusal
 import ./score
 import ./travel
 import ./units { Hour, Spot }
@@ -140,8 +140,8 @@ pub action probe() {
   if not travel.make(:probe(spot, chosen_hour)) { explain(words.too_late(@game, chosen_hour)) }
 }
 
-fn explain(refusal: Text?) {
-  if refusal is some(reason) and not @game.is_over() { toasts.show(reason, kind: :warning) }
+fn explain(reason: Text?) {
+  if reason is some(text) and not @game.is_over() { refusal.show(text) }
 }
 
 pub fn toggle_flag() { _ = travel.make(:flag(@aim.along)) }

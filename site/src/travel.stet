@@ -8,6 +8,7 @@ import widgets/toasts
 import ./island { Address }
 import ./journal { Journal, Move }
 import ./levels { Level }
+import ./refusal
 
 // Only :unsent outlasts a crash of the browser. Earlier pages saved in :local, so a journal that's
 // there stands in until the first move carries it over.
@@ -43,7 +44,7 @@ task name_the_slope {
   run while @linked is none
 
   if router.query("slope") is not none {
-    toasts.show("That link names no slope, so here's another.", kind: :warning)
+    refusal.show("That link names no slope, so here's another.")
   }
 
   router.replace("?slope={@home.code()}")
@@ -104,6 +105,6 @@ pub action copy_link() {
   if await Clipboard.write(window.location.href) {
     toasts.show("Link copied. A friend who opens it gets this same slope.", kind: :success)
   } else {
-    toasts.show("This browser wouldn't copy it. The link is in the address bar.", kind: :warning)
+    refusal.show("This browser wouldn't copy it. The link is in the address bar.")
   }
 }

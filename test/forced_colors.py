@@ -5,6 +5,12 @@ import sys
 sys.dont_write_bytecode = True
 from chromium import open_browser
 
+SWATCH_WIDTH = 18
+NAMED = [
+    ".plot polygon", ".band", "tbody polygon", ".notes .marks polygon", ".stage polygon",
+    ".warmth", ".chill", ".barred", ".key::before",
+]
+
 
 def luminance(pixel):
     linear = [c / 3294.6 if c <= 10 else ((c / 255 + 0.055) / 1.055) ** 2.4 for c in pixel]
@@ -29,8 +35,34 @@ def stands_out(tab, selector):
     }}""")
     behind = tab.look(box)
     tab.run("document.adoptedStyleSheets = []")
-    length = max(box["width"], box["height"]) if element == selector else 18
-    return sum(a != b and contrast(a, b) >= 3 for a, b in zip(shown, behind)) >= length
+
+    # Part of a line may lie under something else, as the hour's does under the slider.
+    length = max(box["width"], box["height"]) if element == selector else SWATCH_WIDTH
+    return sum(a != b and contrast(a, b) >= 3 for a, b in zip(shown, behind)) >= 0.75 * length
+
+
+# A shape is a drawing, a part of the chart, or an element with nothing in it. This names one of each
+# kind that no earlier look has found.
+FIND_SHAPES = """{
+    const own = it => it.localName + [...it.classList].map(name => '.' + name).join('')
+    window.tried ??= new Map()
+    const found = []
+    for (const it of document.querySelectorAll('.page :is(svg, .plot > div, :empty):not(svg *, input, canvas)')) {
+        const box = it.getBoundingClientRect()
+        const kind = [it.parentElement.parentElement, it.parentElement, it].map(own).join(' ')
+            + (it.closest('[aria-current]') ? ' (current)' : '')
+        if (!box.width || !box.height || !it.checkVisibility({ opacityProperty: true }) || tried.has(kind)) continue
+        tried.set(kind, it.dataset.shape = tried.size)
+        found.push([kind, `[data-shape="${it.dataset.shape}"]`])
+    }
+    found
+}"""
+
+
+def faint_shapes(tab):
+    shapes = tab.run(FIND_SHAPES)
+    assert shapes, "Each look should find a new kind of shape."
+    return [kind for kind, selector in shapes if not stands_out(tab, selector)]
 
 
 faint = []
@@ -38,12 +70,14 @@ with open_browser() as browser:
     for theme in ["light", "dark"]:
         media = {"forced-colors": "active", "prefers-color-scheme": theme}
         with browser.open_slope("6-9", 1280, 800, media=media) as tab:
+            found = faint_shapes(tab)
             tab.probe(100, 40, 6)
-            for selector in [
-                ".plot polygon", ".band", "tbody polygon", ".notes .marks polygon", ".stage polygon",
-                ".warmth", ".chill", ".barred", ".key::before",
-            ]:
-                if not stands_out(tab, selector):
-                    faint.append(f"{theme}: {selector}")
+            found += [selector for selector in NAMED if not stands_out(tab, selector)]
+            tab.lay(100, 40)
+            found += faint_shapes(tab)
+            tab.lay(200, 40)
+            tab.lay(300, 20)
+            found += faint_shapes(tab)
+        faint += [f"{theme}: {shape}" for shape in found]
 
-assert not faint, f"These are too faint: {', '.join(faint)}"
+assert not faint, "These are too faint:\n" + "\n".join(faint)

@@ -174,6 +174,9 @@ These are only tested:
 - That the picture is whole again within two seconds of the browser giving its canvas back, after a
   real restart of Chromium's graphics (`test/graphics.py`). It also comes back, pixel for pixel, if
   any one of its canvases is wiped in the search, the time-lapse or the ending (`test/canvases.py`).
+- That with forced colors on, in Chromium's light theme and its dark one, the chart, the marks, the
+  swatches and the other shapes of a search and its ending have a contrast of 3 with what's behind
+  them (`test/forced_colors.py`). The picture keeps its own colors.
 - That labels do find room, that they cover no bead or other label, and that no line runs through
   another bead or its label (`paint/labels.tests`). The ring is seen whole on the page too
   (`stage.tests`, `numbers.tests`).

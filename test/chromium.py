@@ -167,13 +167,12 @@ class Tab:
         They come from a screenshot, since reading a canvas would take it off the GPU.
         """
         self.settle()
-        shot = self.call("Page.captureScreenshot", optimizeForSpeed=True)["data"]
+        clip = {**box, "y": box["y"] + self.run("scrollY"), "scale": 1}
+        shot = self.call("Page.captureScreenshot", clip=clip, optimizeForSpeed=True)["data"]
         pixels = base64.b64decode(self.run(f"""(async () => {{
             const image = await createImageBitmap(new Blob([Uint8Array.fromBase64("{shot}")]))
-            const [x, y, width, height] = {[box[side] for side in ("x", "y", "width", "height")]}
-                .map(length => Math.round(length * devicePixelRatio))
-            const pen = new OffscreenCanvas(width, height).getContext('2d', {{ willReadFrequently: true }})
-            pen.drawImage(image, -x, -y)
-            return new Uint8Array(pen.getImageData(0, 0, width, height).data).toBase64()
+            const pen = new OffscreenCanvas(image.width, image.height).getContext('2d', {{ willReadFrequently: true }})
+            pen.drawImage(image, 0, 0)
+            return new Uint8Array(pen.getImageData(0, 0, image.width, image.height).data).toBase64()
         }})()"""))
         return list(zip(pixels[0::4], pixels[1::4], pixels[2::4]))

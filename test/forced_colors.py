@@ -10,6 +10,7 @@ NAMED = [
     ".plot polygon", ".band", "tbody polygon", ".notes .marks polygon", ".stage polygon",
     ".warmth", ".chill", ".barred", ".key::before",
 ]
+CHOSEN_NEST = [f".nests [aria-current] {part}" for part in ["strong", "b", "small"]]
 
 
 def luminance(pixel):
@@ -27,13 +28,16 @@ def stands_out(tab, selector):
     element = selector.removesuffix("::before")
     tab.run(f"document.querySelector('{element}').scrollIntoView({{ block: 'nearest' }})")
     box = tab.box(element)
-    shown = tab.look(box)
+
+    # An outline lies just outside the box.
+    around = {"x": box["x"] - 1, "y": box["y"] - 1, "width": box["width"] + 2, "height": box["height"] + 2}
+    shown = tab.look(around)
     tab.run(f"""{{
         const sheet = new CSSStyleSheet()
-        sheet.replaceSync('{selector} {{ visibility: hidden }} {element} > :is(b, span) {{ visibility: visible }}')
+        sheet.replaceSync('{selector} {{ visibility: hidden; transition: none !important }} {element} > :is(b, span) {{ visibility: visible }}')
         document.adoptedStyleSheets = [sheet]
     }}""")
-    behind = tab.look(box)
+    behind = tab.look(around)
     tab.run("document.adoptedStyleSheets = []")
 
     # Part of a line may lie under something else, as the hour's does under the slider.
@@ -77,6 +81,7 @@ with open_browser() as browser:
             found += faint_shapes(tab)
             tab.lay(200, 40)
             tab.lay(300, 20)
+            found += [selector for selector in CHOSEN_NEST if not stands_out(tab, selector)]
             found += faint_shapes(tab)
         faint += [f"{theme}: {shape}" for shape in found]
 

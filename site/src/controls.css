@@ -73,3 +73,10 @@
   .finding { min-height: 6lh }
   .readings-left span { gap: 2px }
 }
+
+/* What's left is solid, and what's used is hollow. */
+@media (forced-colors: active) {
+  :is(.readings-left, .clock, .eggs-left) i { forced-color-adjust: none; border: 1px solid CanvasText; background: CanvasText }
+  :is(.readings-left, .clock, .eggs-left) i:is(.spent, .gone, .laid) { background: none; scale: none }
+  .clock .chosen { box-shadow: 0 4px 0 -1px Highlight, 0 -4px 0 -1px Highlight }
+}

@@ -70,3 +70,14 @@ polygon {
   .graph { padding-left: 40px }
   .plot { height: 80px }
 }
+
+/* The band is halfway between the theme's two colors, so that a curve shows both on it and off it. */
+@media (forced-colors: active) {
+  .band, .key::before, .gone, .dot { forced-color-adjust: none; color: CanvasText }
+  .band, .key::before { background: color-mix(in srgb, CanvasText, Canvas); outline: 1px dashed }
+  .plot polygon { fill: color-mix(in srgb, CanvasText 15%, transparent); stroke: CanvasText; stroke-width: 2 }
+  .gone { background: repeating-linear-gradient(135deg, transparent 0 9px, CanvasText 9px 10px) }
+  .gone span { width: fit-content; background: Canvas; color: inherit }
+  .now { border-left: 2px solid CanvasText; translate: -1px }
+  .dot { width: 13px; height: 13px; border-color: Canvas; background: CanvasText }
+}

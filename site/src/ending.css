@@ -30,3 +30,10 @@ small { display: block; color: var(--muted-foreground) }
 
 .next { display: grid; grid-template-columns: 1fr auto; gap: 6px; margin-top: 4px }
 .next button { min-height: 38px; padding-inline: 8px }
+
+@media (forced-colors: active) {
+  li :global(svg) { color: CanvasText }
+  .won :global(svg) { color: CanvasText; fill: currentColor }
+  .nests button[aria-current] { background: Highlight; color: HighlightText }
+  .nests [aria-current] * { color: inherit }
+}

@@ -38,3 +38,9 @@ i { width: 18px; height: 9px; border-radius: 2px }
 @media (max-width: 900px) {
   canvas { height: clamp(290px, 62vw, 460px) }
 }
+
+/* The picture keeps its colors, so its swatches do too. */
+@media (forced-colors: active) {
+  i { forced-color-adjust: none; outline: 1px solid CanvasText }
+  .floor { outline: none; border-color: CanvasText }
+}

@@ -44,3 +44,8 @@ p { grid-column: 1 / -1; margin: 0; color: var(--muted-foreground) }
   nav button { flex: 1 }
   .name { width: min-content; line-height: 1.15; text-align: center; white-space: normal }
 }
+
+@media (forced-colors: active) {
+  .feathers, .feathers span, .feathers .won { color: inherit }
+  .won :global(svg) { fill: currentColor }
+}

@@ -69,6 +69,10 @@ The sixth level has slopes like Palm Shade's, 14 readings, three eggs and one da
   through another bead or label. One that finds no such place is left out, line and all, and its
   number is in the notebook. The aimed spot's gets room first, and then the newest. On a phone that's
   rare with up to five readings, and usual with ten close together.
+- **A pinch on the picture also moves the aim.** That costs nothing, but look before you probe.
+- **Laying Day's reasons can shift the buttons** as they come and go, on a phone that's scrolled to
+  the foot of the page.
+- **Large text can overflow a narrow phone's ending,** as a 20 px font does at 360 px wide.
 - **There's no list of saved games.** A level's button returns only to the slope that was last
   played there, and only if it's unfinished. Any other game needs its link, or Back.
 - **Only 100 games are saved.** A move on a 101st slope forgets the one that was played longest ago,
@@ -227,7 +231,7 @@ storage or using another gives a fresh try.
 
 ## The code
 
-It's all in site/src.
+It's all in site/src, apart from the scripts in test/, which drive Chromium where a page test can't.
 
 | Part | Files |
 |-|-|

@@ -1,5 +1,8 @@
 # Reviews
 
+The bugs below have since been fixed, and the owner has settled the questions. README.md says what
+holds today.
+
 ## 2027-01-09, at 2b38c0b
 
 One small bug, in the picture's labels. I found no wrong number, and no data lost beyond the limits

@@ -17,9 +17,9 @@ pub fn find(wanted: Band, window: Band, controls: [Band]) -> Band {
   tops = controls.flat_map(control => [control.top - height, control.bottom])
     + [wanted.top, window.top, window.bottom - height]
   tops
-    .map(top => Band { top, bottom: top + height })
-    .filter(place => place.is_clear_of(controls))
-    .min_by(place => (overhang(place, window), (place.top - wanted.top).abs()))
+      .map(top => Band { top, bottom: top + height })
+      .filter(place => place.is_clear_of(controls))
+      .min_by(place => (overhang(place, window), (place.top - wanted.top).abs()))
     else panic("there's room below the lowest control")
 }
 

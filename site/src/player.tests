@@ -97,5 +97,7 @@ pub fn shows_whole_ring(tab: BrowserTab, along: Int, depth: Int) -> Bool {
   wait(1s)
   (x, y) = point_of(tab, along, depth)
   angles = List.filled_by(24, i => F64(i) * tau / 24.0)
-  angles.all(angle => tab.color_at(css("canvas"), x + 10.0 * angle.cos(), y + 10.0 * angle.sin()).b > 200)
+  angles.all(
+    angle => tab.color_at(css("canvas"), x + 10.0 * angle.cos(), y + 10.0 * angle.sin()).b > 200
+  )
 }

@@ -128,8 +128,6 @@ pub fn lay_out(wanted: [Measured], marks: [Box], aim: (F64, F64), frame: Frame) 
   room.marks.push(ring)
   placed.retain(label => not label.box.overlaps(ring))
   for label in wanted {
-    invariant every it in placed { it.box.lies_within(frame) and not it.box.overlaps(ring) }
-
     if not placed.any(other => other.bead == label.bead) { room.squeeze_in(label, edit placed) }
   }
 

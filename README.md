@@ -136,8 +136,8 @@ The rules:
   the same sentences. The margin is measured as "A spot's low and high" says, and is "to spare" just
   when the spot is safe all day (`notebook.stet`, `words.stet`).
 - **A spot sends you to measure the sun only while you can probe.** Where its low and high aren't
-  fixed, the panel and the question say so just when you have a reading and an hour left, and
-  otherwise that they're unknown (`words.stet`). Thin Ash's brief is only tested.
+  fixed, the panel and the question say to measure it just when you have a reading and an hour left.
+  Otherwise they say that the two are unknown (`words.stet`). Thin Ash's brief is only tested.
 - **The feathers are won just as this page says.** A level's best score rises to what a finished game
   there has won, and no other move changes it. Laying Day's record is set the first time that all
   three eggs hatch, and rises just when they do so with more readings left (`score.stet`,
@@ -145,8 +145,8 @@ The rules:
 - **A label that's shown lies wholly within the picture,** and during the search it's clear of the
   aim's ring (`paint/labels.stet`). That doesn't say that any label is shown.
 - **The place that's chosen for a refusal overlaps none of the controls that were measured**
-  (`clearing.stet`), and `toasts.show` is used only for good news (`app.stet`). Measuring the
-  controls, and that the place is in sight, are only tested.
+  (`clearing.stet`), and the page shows no passing warning as a toast in the corner (`app.stet`).
+  Measuring the controls, and that the place is in sight, are only tested.
 - **A slope's code, such as 2-4821, is read back as that level and slope** (`island.stet`).
 
 The compiler checks these:

@@ -79,6 +79,8 @@ The sixth level has slopes like Palm Shade's, 14 readings, three eggs and one da
   without a word, even if it's unfinished. The feathers that it won are kept.
 - **Two tabs that move at once can lose a move.** A browser doesn't lock its storage, so of two
   moves within a few milliseconds, one may be lost.
+- **A move just after a crash can be lost, or lose others.** A move that's made just before a
+  crashed journal comes back isn't merged with it, so one of the two may be lost.
 - **A tab that has been open since before Laying Day has to be reloaded.** It can't read a journal
   that has that level in it, and says so. Moves made there aren't saved, which it also says, and
   the saved games are left as they were.

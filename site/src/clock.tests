@@ -1,5 +1,5 @@
 // Laying Day's clock, on the page.
-import test_tabs { BrowserTab, css, open_blank_tab, wait }
+import test_tabs { BrowserTab, css, wait }
 import ./player { aim, choose_hour, crash, lay, open_slope, probe, probe_button, slider, text_of }
 
 with test_tabs
@@ -49,10 +49,7 @@ test "a probe uses up its hour and those before, in every tab and after a reload
 }
 
 test "a double tap takes one reading too" {
-  tab = open_blank_tab()
-  tab.set_frame_rate(4)
-  tab.add_touch_screen()
-  tab.visit("/?slope=6-1")
+  tab = open_slope("6-1", touch_screen: (1280, 800))
   tab.tap(probe_button)
   tab.tap(probe_button)
   expect tab.is_visible("13 readings left")

@@ -3,7 +3,9 @@
 // Slope 6-5 has vents at 1.5 m and 2.7 m, palms at 1.5 m and 2.9 m, and a sun of 10°.
 import test_tabs { BrowserTab, TestColor, css, wait }
 import ./island { Address }
-import ./player { aim, bury, color_of, lay, open_slope, point_of, start_incubating, text_of }
+import ./player {
+  bury, canvas, color_of, flag, lay, open_slope, point_of, start_incubating, text_of,
+}
 import ./samples { at }
 
 with test_tabs
@@ -11,7 +13,7 @@ with test_tabs
 fn is_ringed(tab: BrowserTab, along: Int, depth: Int) -> Bool {
   wait(1s)
   (x, y) = point_of(tab, along, depth)
-  tab.color_at(css("canvas"), x + 14.0, y) == TestColor { r: 0xff, g: 0x7a, b: 0xd9, a: 255 }
+  tab.color_at(canvas, x + 14.0, y) == TestColor { r: 0xff, g: 0x7a, b: 0xd9, a: 255 }
 }
 
 // The lowest and highest of a nest's 1,440 minutes.
@@ -40,16 +42,13 @@ test "each egg has its own fate, and a failure shows and names three nests that 
   expect not is_ringed(tab, 230, 40)
   expect color_of(tab, 270, 89) == TestColor { r: 0xff, g: 0xf3, b: 0xc4, a: 255 }
   tab.click(css(".good button:last-child"))
-  expect tab.name_of(css("canvas")).ends_with("Your aim is 3.0 m along, 40 cm down.")
+  expect tab.name_of(canvas).ends_with("Your aim is 3.0 m along, 40 cm down.")
 }
 
 test "eggs in the nests that were named all hatch, and with both vents win three feathers" {
   set_time_limit(120s)
   tab = open_slope("6-5")
-  for along in [150, 270] {
-    aim(tab, along, 20)
-    tab.click("Flag a vent")
-  }
+  for along in [150, 270] { flag(tab, along, 20) }
 
   lay(tab, 120, 40)
   lay(tab, 170, 35)

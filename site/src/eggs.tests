@@ -1,6 +1,8 @@
 // Laying Day's eggs, until the last is buried.
 import test_tabs { BrowserTab, css, wait }
-import ./player { aim, bury_button, color_of, crash, lay, open_slope, point_of, probe, text_of }
+import ./player {
+  aim, bury_button, canvas, color_of, crash, lay, open_slope, point_of, probe, text_of,
+}
 
 with test_tabs
 
@@ -29,7 +31,7 @@ test "an egg is refused where it's too deep or too near, and those that are buri
   if each(true, false) { tab.reload() } else { crash(tab) }
   expect text_of(tab, ".readings-left, .clock strong, .eggs-left")
     == "13 readings left | It's 07:00 | 1 egg left"
-  expect tab.name_of(css("canvas"))
+  expect tab.name_of(canvas)
     .ends_with(" An egg lies 1.0 m along, 40 cm down. An egg lies 1.5 m along, 40 cm down.")
   expect tab.count(css(".ending, .incubating, nav .won")) == 0
 
@@ -77,7 +79,7 @@ test "a yes to the second egg doesn't bury the last, if another tab got there fi
 // The stripes are 9 pixels apart. One that falls between pixels adds only 27 to their red.
 fn is_striped(tab: BrowserTab, along: Int, depth: Int) -> Bool {
   (x, y) = point_of(tab, along, depth)
-  reds = List.filled_by(11, i => Int(tab.color_at(css("canvas"), x + F64(i - 5), y + 3.0).r))
+  reds = List.filled_by(11, i => Int(tab.color_at(canvas, x + F64(i - 5), y + 3.0).r))
   (reds.max() else 0) - (reds.min() else 0) > 22
 }
 

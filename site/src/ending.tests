@@ -1,12 +1,14 @@
 import test_tabs { TestColor, css }
-import ./player { aim, bury, color_of, open_slope, point_of, probe, probe_button, text_of }
+import ./player {
+  aim, bury, canvas, choose_hour, color_of, flag, open_slope, point_of, point_to, probe,
+  probe_button, text_of,
+}
 
 with test_tabs
 
 test "a flagged vent and a shallow, safe nest win all three feathers" {
   tab = open_slope()
-  aim(tab, 240, 35)
-  tab.click("Flag a vent")
+  flag(tab, 240, 35)
   bury(tab, 200, 35)
   expect text_of(tab, ".ending h2") == "It hatched!"
   expect text_of(tab, ".story")
@@ -32,8 +34,7 @@ test "an egg that's fine when it's buried still fails at another hour" {
 
 test "a cold egg can still earn the feather for vents, with a flag that was moved" {
   tab = open_slope()
-  aim(tab, 50, 35)
-  tab.click("Flag a vent")
+  flag(tab, 50, 35)
   expect text_of(tab, ".flagged") == "1 of 1 vent flagged"
   tab.click("Remove flag")
   expect text_of(tab, ".flagged") == "0 of 1 vent flagged"
@@ -88,7 +89,7 @@ test "the question before burying is about the egg's own spot, and not the newes
 
 test "the vent's heat is hidden until the egg is buried, and then drawn where it is" {
   tab = open_slope()
-  tab.type("Hour", "13")
+  choose_hour(tab, 13)
   expect color_of(tab, 225, 55).r < 110
   bury(tab, 100, 50)
   (hot, right, cold) = (color_of(tab, 225, 55), color_of(tab, 155, 53), color_of(tab, 35, 55))
@@ -101,14 +102,12 @@ test "the vent's heat is hidden until the egg is buried, and then drawn where it
 
 test "the flag, the egg and the vent are each drawn in their own place" {
   tab = open_slope()
-  aim(tab, 330, 35)
-  tab.click("Flag a vent")
+  flag(tab, 330, 35)
   bury(tab, 100, 50)
   expect color_of(tab, 220, 85) == TestColor { r: 0xff, g: 0xf3, b: 0xc4, a: 255 }
   expect color_of(tab, 100, 50) == TestColor { r: 0xa9, g: 0xbd, b: 0xd6, a: 255 }
   (x, y) = point_of(tab, 330, 0)
-  expect tab.color_at(css("canvas"), x + 6.0, y - 31.0)
-    == TestColor { r: 0xff, g: 0x5a, b: 0x3c, a: 255 }
+  expect tab.color_at(canvas, x + 6.0, y - 31.0) == TestColor { r: 0xff, g: 0x5a, b: 0x3c, a: 255 }
 }
 
 test "a shallow egg is lost to the sun, and afterward any spot's day can be seen" {
@@ -118,10 +117,7 @@ test "a shallow egg is lost to the sun, and afterward any spot's day can be seen
   expect text_of(tab, ".story")
     == "Each day the nest fell to 30.7° at 07:00. The sun reaches too strongly here for any egg."
   expect text_of(tab, ".day h2") == "A day in the nest"
-  (x, y) = point_of(tab, 220, 60)
-  tab.point_at(css("canvas"), x, y)
-  tab.pointer_down()
-  tab.pointer_up()
+  point_to(tab, 220, 60)
   expect text_of(tab, ".day h2") == "A day at this spot"
   expect text_of(tab, ".tick") == "32.0° | 35.0° | 45.7°"
 }

@@ -1,7 +1,7 @@
 // What the page says about finding vents, and about Laying Day.
 import test_tabs { css }
 import ./levels { Level }
-import ./player { aim, bury, open_slope, probe, probe_button, text_of }
+import ./player { bury, flag, open_slope, probe, probe_button, text_of }
 
 with test_tabs
 
@@ -11,10 +11,7 @@ test "on a slope where a vent makes no peak, the player is warned, and can flag 
   tab = open_slope("5-24")
   probe(tab, 60, 40, 3)
   expect tab.has_text(css("main"), warning)
-  for along in [60, 160, 300] {
-    aim(tab, along, 30)
-    tab.click("Flag a vent")
-  }
+  for along in [60, 160, 300] { flag(tab, along, 30) }
 
   bury(tab, 200, 20)
   expect text_of(tab, ".won small") == "3 of 3 flagged to within 20 cm"

@@ -3,7 +3,7 @@ import test_tabs { BrowserTab, TestColor, css, wait }
 import ./hatching { Slope }
 import ./island { Address }
 import ./notebook
-import ./player { aim, bury, color_of, lay, open_slope, point_of, probe, slider, text_of }
+import ./player { aim, bury, choose_hour, color_of, colors_at, lay, open_slope, probe, text_of }
 import ./samples { at }
 import ./units { Spot }
 
@@ -21,21 +21,13 @@ fn marked(tab: BrowserTab, slope: Slope) -> List<Spot> {
   for hour in 0..12 {
     spots = secrets(slope).filter(spot => notebook.quiet_hours(spot).0 == hour)
     if spots.is_empty() { continue }
-    tab.type(slider("Hour"), "{hour}")
+    choose_hour(tab, hour)
     for i, color in colors_at(tab, spots) {
       if not is_dull(color) { found.push(spots[i]) }
     }
   }
 
   found
-}
-
-fn colors_at(tab: BrowserTab, spots: [Spot]) -> List<TestColor> {
-  wait(1s)
-  spots.map(spot => {
-    (x, y) = point_of(tab, spot.along, spot.depth)
-    tab.color_at(css("canvas"), x, y)
-  })
 }
 
 fn secrets(slope: Slope) -> List<Spot> {

@@ -1,11 +1,11 @@
 import test_tabs { css }
-import ./player { open_slope, slider, text_of }
+import ./player { canvas, choose_hour, open_slope, slider, text_of }
 
 with test_tabs
 
 test "a whole game can be played from the keyboard" {
   tab = open_slope()
-  tab.focus(css("canvas"))
+  tab.focus(canvas)
   for key in ["right", "right", "f", "left", "left", "down", "down", "up", ",", "enter"] {
     tab.press(key)
   }
@@ -28,7 +28,7 @@ test "a whole game can be played from the keyboard" {
 
 test "a key that's held down spends only one reading" {
   tab = open_slope()
-  tab.focus(css("canvas"))
+  tab.focus(canvas)
   for key in ["p", "enter"] {
     tab.press(".")
     tab.key_down(key)
@@ -41,7 +41,7 @@ test "a key that's held down spends only one reading" {
 
 test "the hour wraps at midnight, and the arrows on a slider move only that slider" {
   tab = open_slope()
-  tab.type("Hour", "0")
+  choose_hour(tab, 0)
   tab.press(",")
   expect tab.value("Hour") == "23"
   tab.press_in(slider("Depth"), "right")
@@ -60,7 +60,7 @@ test "the help opens and closes, and keys don't play behind it" {
 test "Laying Day can be played from the keyboard" {
   set_time_limit(120s)
   tab = open_slope("6-5")
-  tab.focus(css("canvas"))
+  tab.focus(canvas)
   for key in ["enter", ",", "enter"] { tab.press(key) }
   expect tab.has_text(css(".toast"), "06:00 has passed") and tab.is_visible("13 readings left")
 
@@ -74,5 +74,5 @@ test "Laying Day can be played from the keyboard" {
   for key in ["tab", "enter"] { tab.press(key) }
   expect tab.is_focused(css(".ending h2", text: "All three hatched!"))
   for key in ["tab", "enter"] { tab.press(key) }
-  expect tab.name_of(css("canvas")).ends_with("Your aim is 2.0 m along, 40 cm down.")
+  expect tab.name_of(canvas).ends_with("Your aim is 2.0 m along, 40 cm down.")
 }

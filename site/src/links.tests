@@ -3,12 +3,12 @@
 // The answers here were recorded from the page as each level was first published. If one of these
 // tests fails, a change has altered what people's links and saved games open. Don't record new
 // answers: undo the change, or give the new slopes addresses of their own.
-import test_tabs { open_blank_tab }
+import test_tabs { BrowserTab }
 import ./ground { Ground, Vent }
 import ./hatching
 import ./island { Address, seeds, slope_at }
 import ./levels { Level }
-import ./player { bury, crash, open_slope, probe, text_of }
+import ./player { blank_tab, bury, crash, open_slope, probe, text_of }
 import ./samples { at }
 
 fn address_of(code: Str) -> Address { Address.parse(code) else panic("that's no address") }
@@ -105,11 +105,15 @@ const old_journal = [
   `"flags":[260]}],"best":{"twins":2}}`,
 ].join("")
 
-test "games that the first page saved open in a browser as they were left" with test_tabs {
-  tab = open_blank_tab()
-  tab.set_frame_rate(4)
+fn open_with_the_old_journal() -> BrowserTab {
+  tab = blank_tab()
   tab.store(:local, "journal", old_journal)
   tab.visit("/")
+  tab
+}
+
+test "games that the first page saved open in a browser as they were left" with test_tabs {
+  tab = open_with_the_old_journal()
   expect tab.address() == "/?slope=3-5"
   expect text_of(tab, ".readings-left, .flagged") == "9 readings left | 1 of 2 vents flagged"
   expect text_of(tab, "tbody td:nth-child(5)") == "36.0° | 30.6°"
@@ -123,10 +127,7 @@ test "games that the first page saved open in a browser as they were left" with 
 }
 
 test "a move carries over all that the first page saved" with test_tabs {
-  tab = open_blank_tab()
-  tab.set_frame_rate(4)
-  tab.store(:local, "journal", old_journal)
-  tab.visit("/")
+  tab = open_with_the_old_journal()
   probe(tab, 200, 20, 5)
   crash(tab)
   expect text_of(tab, ".readings-left, .flagged") == "8 readings left | 1 of 2 vents flagged"

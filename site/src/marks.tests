@@ -4,7 +4,7 @@ import ./game { Game }
 import ./hatching
 import ./island { Address }
 import ./levels { Level }
-import ./player { aim, bury, open_slope, point_of, probe, text_of }
+import ./player { aim, bury, canvas, open_slope, point_of, probe, text_of }
 import ./reasoning { Day, possible_days }
 import ./samples { at }
 import ./units { Hour }
@@ -25,9 +25,9 @@ fn open_sharp(code: Str) -> BrowserTab {
 // Goes by the bead's shape alone: a disc, a triangle or a cross, of whatever color.
 fn on_picture(tab: BrowserTab, along: Int, depth: Int) -> Str {
   (x, y) = point_of(tab, along, depth)
-  middle = tab.color_at(css("canvas"), x, y)
+  middle = tab.color_at(canvas, x, y)
   covered = [(3.0, -3.0), (0.0, 3.5), (-3.0, 3.0)].map(
-    ((across, down)) => tab.color_at(css("canvas"), x + across, y + down) == middle
+    ((across, down)) => tab.color_at(canvas, x + across, y + down) == middle
   )
   match covered {
     [true, true, true] => safe
@@ -159,8 +159,8 @@ test "afterward a bead is on a dark square, and has a safe spot's dot only if it
   // The last of these is a safe spot that wasn't probed.
   looks = [(130, 45), (100, 50), (70, 65)].map(((along, depth)) => {
     (x, y) = point_of(tab, along, depth)
-    has_dot = tab.color_at(css("canvas"), x, y).r < 0x30
-    has_square = tab.color_at(css("canvas"), x + 7.0, y - 7.0).g < 80
+    has_dot = tab.color_at(canvas, x, y).r < 0x30
+    has_square = tab.color_at(canvas, x + 7.0, y - 7.0).g < 80
     (has_dot, has_square)
   })
 

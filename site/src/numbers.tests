@@ -2,7 +2,9 @@
 import test_tabs { BrowserTab, css, wait }
 import ./island { Address }
 import ./paint/pen { Lettering, Pen }
-import ./player { aim, bury, lay, open_slope, point_of, probe, shows_whole_ring, slider }
+import ./player {
+  aim, bury, canvas, choose_hour, lay, open_slope, point_of, point_to, probe, shows_whole_ring,
+}
 import ./samples { at }
 
 with test_tabs, Lettering = NoInk {}
@@ -40,13 +42,6 @@ fn label_of(tab: BrowserTab, along: Int, depth: Int) -> Text {
   labels().filter(it => it.x == x and y < it.y < y + 30.0).map(it => it.text).join(" | ")
 }
 
-fn point_to(tab: BrowserTab, along: Int, depth: Int) {
-  (x, y) = point_of(tab, along, depth)
-  tab.point_at(css("canvas"), x, y)
-  tab.pointer_down()
-  tab.pointer_up()
-}
-
 test "a label reads the steady heat during the search, and afterward the hour's temperature" {
   set_time_limit(120s)
   tab = open_slope()
@@ -54,7 +49,7 @@ test "a label reads the steady heat during the search, and afterward the hour's 
   expect label_of(tab, 200, 35) == "33.5°"
   bury(tab, 200, 35)
   for (hour, temperature) in [(20, "34.9°"), (8, "32.1°")] {
-    tab.type(slider("Hour"), "{hour}")
+    choose_hour(tab, hour)
     expect label_of(tab, 200, 35) == temperature
   }
 }
@@ -79,7 +74,7 @@ test "afterward, the one label is the ground's temperature, at any spot and hour
   for hour in 0..24 by 3 {
     spot = at(hour * 70 % 410, 5 + hour % 8 * 5)
     point_to(tab, spot.along, spot.depth)
-    tab.type(slider("Hour"), "{hour}")
+    choose_hour(tab, hour)
     tenths = ground.temperature(spot, hour * 60)
     expect label_of(tab, spot.along, spot.depth) == "{tenths / 10}.{tenths % 10}°"
   }
@@ -129,7 +124,7 @@ test "a label that gives way to the aim's ring is still written, and the others 
 
 // These labels are 17 pixels tall and over 70 wide, and are written half a pixel low.
 fn labels_in_the_picture(tab: BrowserTab) -> List<Text> {
-  picture = tab.bounding_box(css("canvas"))
+  picture = tab.bounding_box(canvas)
   labels()
     .filter(it => 35.0 <= it.x <= picture.width - 35.0 and 9.0 <= it.y <= picture.height - 8.0)
     .map(it => it.text)

@@ -13,11 +13,29 @@ import test_tabs { BrowserTab, TabStorageArea, TestColor, css, open_blank_tab, w
 import ./paint/frame { Frame }
 import ./units { Spot }
 
+pub const canvas = css("canvas")
 pub const probe_button = css("button", showing: "Probe at")
+pub const bury_button = css(".actions button", showing: "Bury")
 
-pub fn open_slope(code: Str = "1-1", browser: Str = "tab") -> BrowserTab {
+// Every frame has to be painted, so a low rate keeps the tests quick.
+pub fn blank_tab(browser: Str = "tab") -> BrowserTab {
   tab = open_blank_tab(browser: browser)
   tab.set_frame_rate(4)
+  tab
+}
+
+// `touch_screen` is a width and a height. Without one, it's a desktop with a mouse.
+pub fn open_slope(
+  code: Str = "1-1",
+  browser: Str = "tab",
+  touch_screen: (Int, Int)? = none,
+) -> BrowserTab {
+  tab = blank_tab(browser: browser)
+  if touch_screen is some((width, height)) {
+    tab.add_touch_screen()
+    tab.resize(width, height)
+  }
+
   tab.visit("/?slope={code}")
   tab
 }
@@ -28,6 +46,14 @@ pub fn slider(name: Str) -> Text { css("input[aria-label={name}]") }
 pub fn aim(tab: BrowserTab, along: Int, depth: Int) {
   tab.type(slider("Along"), "{along}")
   tab.type(slider("Depth"), "{depth}")
+}
+
+// Aims with the mouse, which also works once the game is over and the sliders have gone.
+pub fn point_to(tab: BrowserTab, along: Int, depth: Int) {
+  (x, y) = point_of(tab, along, depth)
+  tab.point_at(canvas, x, y)
+  tab.pointer_down()
+  tab.pointer_up()
 }
 
 // Laying Day's slider starts at 06:00, and runs on past midnight.
@@ -42,7 +68,11 @@ pub fn probe(tab: BrowserTab, along: Int, depth: Int, hour: Int) {
   tab.click(probe_button)
 }
 
-pub const bury_button = css(".actions button", showing: "Bury")
+// Plants a spare flag. The depth only moves the aim.
+pub fn flag(tab: BrowserTab, along: Int, depth: Int) {
+  aim(tab, along, depth)
+  tab.click("Flag a vent")
+}
 
 // Buries an egg, which starts the time-lapse if it's the last.
 pub fn lay(tab: BrowserTab, along: Int, depth: Int) {
@@ -81,15 +111,21 @@ pub fn crash(tab: BrowserTab) {
 pub fn text_of(tab: BrowserTab, selector: Str) -> Text { tab.texts(css(selector)).join(" | ") }
 
 pub fn point_of(tab: BrowserTab, along: Int, depth: Int) -> (F64, F64) {
-  box = tab.bounding_box(css("canvas"))
+  box = tab.bounding_box(canvas)
   Frame { width: box.width, height: box.height }.point(Spot { along, depth })
 }
 
 // It waits for the picture to settle first.
-pub fn color_of(tab: BrowserTab, along: Int, depth: Int) -> TestColor {
+pub fn colors_at(tab: BrowserTab, spots: [Spot]) -> List<TestColor> {
   wait(1s)
-  (x, y) = point_of(tab, along, depth)
-  tab.color_at(css("canvas"), x, y)
+  spots.map(spot => {
+    (x, y) = point_of(tab, spot.along, spot.depth)
+    tab.color_at(canvas, x, y)
+  })
+}
+
+pub fn color_of(tab: BrowserTab, along: Int, depth: Int) -> TestColor {
+  colors_at(tab, [Spot { along, depth }])[0]
 }
 
 // Whether the ring's pale line can be seen all the way around.
@@ -97,7 +133,5 @@ pub fn shows_whole_ring(tab: BrowserTab, along: Int, depth: Int) -> Bool {
   wait(1s)
   (x, y) = point_of(tab, along, depth)
   angles = List.filled_by(24, i => F64(i) * tau / 24.0)
-  angles.all(
-    angle => tab.color_at(css("canvas"), x + 10.0 * angle.cos(), y + 10.0 * angle.sin()).b > 200
-  )
+  angles.all(angle => tab.color_at(canvas, x + 10.0 * angle.cos(), y + 10.0 * angle.sin()).b > 200)
 }

@@ -1,7 +1,7 @@
 // Laying Day's record, on the page.
 import test_tabs { BrowserTab }
 import ./island { Address }
-import ./player { aim, crash, lay, open_slope, probe_button, text_of }
+import ./player { crash, flag, lay, open_slope, probe_button, text_of }
 
 with test_tabs
 
@@ -10,10 +10,7 @@ fn play(tab: BrowserTab, seed: Int, readings: Int, good_eggs: Int) {
   slope = island.slope_at(Address { level: :laying, seed })
   tab.visit("/?slope=6-{seed}")
   for _ in 0..readings { tab.click(probe_button) }
-  for vent in slope.ground.vents {
-    aim(tab, vent.mouth.along, 5)
-    tab.click("Flag a vent")
-  }
+  for vent in slope.ground.vents { flag(tab, vent.mouth.along, 5) }
 
   for i, nest in slope.good_nests {
     lay(tab, nest.along, if i < good_eggs { nest.depth } else { 5 })

@@ -1,21 +1,12 @@
 // A refusal can be read at once, and is in the way of nothing.
-import test_tabs { BrowserTab, css, open_blank_tab, role, wait }
-import ./player { aim, bury_button, lay, probe, probe_button, text_of }
+import test_tabs { BrowserTab, css, role, wait }
+import ./player { aim, bury_button, lay, open_slope, probe, probe_button, text_of }
 import ./screens { screens }
 
 with test_tabs
 
 const too_deep = "Too deep for an egg. A chick can't dig out from below 40 cm."
 const too_near = "Too near the egg at 1.0 m. Eggs have to be at least 50 cm apart along the slope."
-
-fn open_on(width: Int, height: Int, code: Str = "6-5") -> BrowserTab {
-  tab = open_blank_tab()
-  tab.set_frame_rate(4)
-  tab.add_touch_screen()
-  tab.resize(width, height)
-  tab.visit("/?slope={code}")
-  tab
-}
 
 // A row of the notebook is all one button.
 const controls = css(".masthead button, .board button, .board input, .board tbody tr")
@@ -35,7 +26,7 @@ fn expect_in_sight(tab: BrowserTab, reason: Str, width: Int, height: Int) {
 test "on a phone, an egg that's too deep is refused without covering what's needed next" {
   set_time_limit(120s)
   (width, height) = each((390, 800), (360, 740))
-  tab = open_on(width, height)
+  tab = open_slope("6-5", touch_screen: (width, height))
   aim(tab, 200, 50)
   tab.tap(bury_button)
   expect_in_sight(tab, too_deep, width, height)
@@ -58,7 +49,7 @@ fn scroll_by(tab: BrowserTab, pixels: Int) { tab.scroll_by(css("body"), 0.0, F64
 test "on any screen, however it's scrolled, the longest refusal is in sight and covers nothing" {
   set_time_limit(120s)
   (width, height) = (screens + [(1280, 800)])[each(0..=screens.size)]
-  tab = open_on(width, height)
+  tab = open_slope("6-5", touch_screen: (width, height))
   for hour in 6..9 { probe(tab, 200, 30, hour) }
   lay(tab, 100, 40)
   aim(tab, 120, 40)
@@ -74,7 +65,7 @@ test "on any screen, however it's scrolled, the longest refusal is in sight and 
 test "every other refusal is too, during the search and after it" {
   set_time_limit(120s)
   (width, height) = each((320, 460), (568, 260), (1280, 800))
-  tab = open_on(width, height, code: "nowhere")
+  tab = open_slope("nowhere", touch_screen: (width, height))
   expect_in_sight(tab, "That link names no slope", width, height)
   tab.visit("/?slope=6-5")
   for _ in 0..2 { probe(tab, 200, 30, 6) }
@@ -94,7 +85,7 @@ test "every other refusal is too, during the search and after it" {
 }
 
 test "a screen reader is told of each refusal, which takes the last one's place for five seconds" {
-  tab = open_on(390, 800)
+  tab = open_slope("6-5", touch_screen: (390, 800))
   lay(tab, 100, 40)
   for (depth, reason) in [(50, too_deep), (40, too_near)] {
     aim(tab, 120, depth)

@@ -1,10 +1,8 @@
 // The page on touch screens of many sizes.
-import test_tabs { BoundingBox, BrowserTab, css, open_blank_tab, wait }
-import ./player { aim, lay, point_of, probe, start_incubating, text_of }
+import test_tabs { BoundingBox, BrowserTab, css, wait }
+import ./player { aim, canvas, lay, open_slope, point_of, probe, start_incubating, text_of }
 
 with test_tabs
-
-const canvas = css("canvas")
 
 // What a browser's bars leave of phones and tablets, upright and then sideways.
 pub const screens: List<(Int, Int)> = [
@@ -12,17 +10,8 @@ pub const screens: List<(Int, Int)> = [
   (568, 260), (667, 330), (844, 390), (900, 340), (932, 400), (1024, 690),
 ]
 
-fn open_on(width: Int, height: Int) -> BrowserTab {
-  tab = open_blank_tab()
-  tab.set_frame_rate(4)
-  tab.add_touch_screen()
-  tab.resize(width, height)
-  tab.visit("/?slope=1-1")
-  tab
-}
-
 test "on a phone that's held sideways, a finger can scroll on past the picture" {
-  tab = open_on(844, 390)
+  tab = open_slope(touch_screen: (844, 390))
   tab.scroll_by(canvas, 0.0, tab.bounding_box(canvas).y)
   top = tab.bounding_box(canvas).y
 
@@ -35,7 +24,7 @@ test "on a phone that's held sideways, a finger can scroll on past the picture" 
 }
 
 test "two fingers on the picture are left to the browser, to zoom and pan with" {
-  tab = open_on(390, 750)
+  tab = open_slope(touch_screen: (390, 750))
   tab.finger_down(canvas, 150.0, 180.0)
   tab.finger_down(canvas, 200.0, 180.0, finger: 2)
   tab.finger_move(canvas, 260.0, 180.0, finger: 2)
@@ -45,7 +34,7 @@ test "two fingers on the picture are left to the browser, to zoom and pan with" 
 }
 
 test "on every screen, the picture fits and leaves a finger's room to scroll by" {
-  tab = open_on(390, 750)
+  tab = open_slope(touch_screen: (390, 750))
   for (width, height) in screens {
     tab.resize(width, height)
     expect 180.0 <= tab.bounding_box(canvas).height <= F64(height) - 60.0
@@ -54,7 +43,7 @@ test "on every screen, the picture fits and leaves a finger's room to scroll by"
 }
 
 test "one finger on the picture aims, and doesn't scroll" {
-  tab = open_on(844, 390)
+  tab = open_slope(touch_screen: (844, 390))
   top = tab.bounding_box(canvas).y
   (from, to) = (point_of(tab, 100, 60), point_of(tab, 120, 10))
   tab.finger_down(canvas, from.0, from.1)
@@ -72,7 +61,7 @@ fn expect_the_lapse_in_sight(tab: BrowserTab, screen_height: Int) {
 }
 
 test "on a phone that's held sideways, the incubation plays in sight" {
-  tab = open_on(844, 390)
+  tab = open_slope(touch_screen: (844, 390))
   start_incubating(tab, 200, 35)
   expect_the_lapse_in_sight(tab, 390)
 }
@@ -80,7 +69,7 @@ test "on a phone that's held sideways, the incubation plays in sight" {
 test "on every screen, the whole picture is in sight whenever the time-lapse starts" {
   set_time_limit(120s)
   (width, height) = screens[each(0..screens.size)]
-  tab = open_on(width, height)
+  tab = open_slope(touch_screen: (width, height))
   start_incubating(tab, 200, 35)
   expect_the_lapse_in_sight(tab, height)
   tab.click("Skip to the end")
@@ -89,7 +78,7 @@ test "on every screen, the whole picture is in sight whenever the time-lapse sta
 }
 
 test "on every screen, the six levels are in one row, and each is big enough to tap" {
-  tab = open_on(390, 750)
+  tab = open_slope(touch_screen: (390, 750))
   for (width, height) in screens + [(461, 800), (801, 800), (901, 800)] {
     tab.resize(width, height)
     levels = tab.bounding_boxes(css("nav button"))
@@ -112,8 +101,7 @@ fn expect_to_fit(tab: BrowserTab, panels: Str) {
 
 test "Laying Day fits every screen, from its first probe to its ending" {
   set_time_limit(120s)
-  tab = open_on(390, 750)
-  tab.visit("/?slope=6-5")
+  tab = open_slope("6-5", touch_screen: (390, 750))
   expect_to_fit(tab, ".controls, .clock, .actions button")
   probe(tab, 200, 45, 5)
   tab.click("Wait and probe")
@@ -128,8 +116,7 @@ test "Laying Day fits every screen, from its first probe to its ending" {
 
 // Its sentences are as long as any spot's.
 fn open_at_wordy_spot() -> BrowserTab {
-  tab = open_on(390, 800)
-  tab.visit("/?slope=1-4821")
+  tab = open_slope("1-4821", touch_screen: (390, 800))
   for hour in [14, 2] { probe(tab, 200, 5, hour) }
   expect text_of(tab, ".finding").ends_with("That's 18.3° too cold and 4.7° too hot.")
   tab
@@ -185,7 +172,7 @@ test "on every screen, a spot's longest text fits the room that's kept for it" {
 
 test "so does its longest text once the readings have run out" {
   set_time_limit(120s)
-  tab = open_on(390, 800)
+  tab = open_slope(touch_screen: (390, 800))
   for along in 110..=200 by 10 { probe(tab, along, 35, 20) }
   expect text_of(tab, ".finding")
     == "You felt 34.9° at 20:00. The steady heat here is 31.7° to 33.7°. It may be safe, depending on how strong the sun is. Your readings leave its low and high unknown."

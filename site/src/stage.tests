@@ -1,16 +1,17 @@
 import test_tabs { BrowserTab, css, wait }
-import ./player { aim, bury, color_of, lay, open_slope, point_of, probe, shows_whole_ring }
+import ./player {
+  aim, bury, canvas, choose_hour, color_of, lay, open_slope, point_of, point_to, probe,
+  shows_whole_ring,
+}
 
 with test_tabs
 
-const canvas = css("canvas")
-
 test "the sky follows the chosen hour" {
   tab = open_slope()
-  tab.type("Hour", "12")
+  choose_hour(tab, 12)
   wait(1s)
   expect tab.color_at(canvas, 15.0, 15.0).b > 180
-  tab.type("Hour", "0")
+  choose_hour(tab, 0)
   wait(1s)
   expect tab.color_at(canvas, 15.0, 15.0).b < 60
 }
@@ -51,10 +52,10 @@ test "a reading leaves a bead in the color of its steady heat" {
 
 test "the sun's wave is drawn sinking: warm on top by day, and warm below by night" {
   tab = open_slope()
-  tab.type("Hour", "13")
+  choose_hour(tab, 13)
   by_day = color_of(tab, 300, 3)
   expect by_day.r > by_day.b + 80
-  tab.type("Hour", "23")
+  choose_hour(tab, 23)
   (top, below) = (color_of(tab, 300, 3), color_of(tab, 300, 45))
   expect top.b > top.r + 80 and below.r > below.b + 15
 }
@@ -62,7 +63,7 @@ test "the sun's wave is drawn sinking: warm on top by day, and warm below by nig
 test "the sun's wave is drawn weaker under a palm" {
   // Slope 3-5 has palms at 1.1 m and 2.7 m.
   tab = open_slope("3-5")
-  tab.type("Hour", "14")
+  choose_hour(tab, 14)
   for palm in [110, 270] {
     expect color_of(tab, palm, 6).r < color_of(tab, 190, 6).r - 20
   }
@@ -85,10 +86,7 @@ test "a label is drawn under each probed spot, and afterward under just the aime
 
   bury(tab, 40, 30)
   expect has_label(tab, 40, 30, 27.0) and not has_label(tab, 350, 30, 27.0)
-  (x, y) = point_of(tab, 350, 30)
-  tab.point_at(canvas, x, y)
-  tab.pointer_down()
-  tab.pointer_up()
+  point_to(tab, 350, 30)
   expect has_label(tab, 350, 30, 27.0) and not has_label(tab, 40, 30, 27.0)
 }
 
@@ -110,9 +108,6 @@ test "nor does the revealed picture's label, even on a small screen" {
   tab = open_slope()
   bury(tab, 200, 35)
   tab.resize(568, 260, pixel_ratio: 2.0)
-  (x, y) = point_of(tab, 100, 30)
-  tab.point_at(canvas, x, y)
-  tab.pointer_down()
-  tab.pointer_up()
+  point_to(tab, 100, 30)
   expect shows_whole_ring(tab, 100, 30)
 }

@@ -1,6 +1,6 @@
 // What the page does with a journal that it can't read.
 import test_tabs { TabStorageArea, css, wait }
-import ./player { bury, open_slope, probe, probe_button, text_of }
+import ./player { bury, canvas, open_slope, probe, probe_button, text_of }
 
 with test_tabs
 
@@ -72,7 +72,7 @@ test "the notice stays in sight until it's dismissed or a move is made, even one
   tab.click("Bury the egg")
   tab.click("Cancel")
   wait(1m)
-  tab.scroll_by(css("canvas"), 0.0, 2000.0)
+  tab.scroll_by(canvas, 0.0, 2000.0)
   box = tab.bounding_box(css(".toast", showing: notice))
   expect 0.0 <= box.y and box.y + box.height <= 750.0
 

@@ -64,7 +64,7 @@ with open_browser() as browser:
             tab.probe(200, 30, 6)
             try_each_canvas(tab, f"{code}'s search")
             for nest in nests:
-                tab.lay(*nest)
+                tab.bury_an_egg(*nest)
             try_each_canvas(tab, f"{code}'s ending")
             tab.click("Watch again")
             tab.wait_until("isStopped = document.querySelector('.incubating h2').textContent != 'Day 1'")

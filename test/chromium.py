@@ -151,7 +151,7 @@ class Tab:
         self.slide("Hour", hour)
         self.click("Probe at")
 
-    def lay(self, along, depth):
+    def bury_an_egg(self, along, depth):
         self.aim(along, depth)
         self.click("Bury")
         self.click("Bury it")

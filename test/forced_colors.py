@@ -77,10 +77,10 @@ with open_browser() as browser:
             found = faint_shapes(tab)
             tab.probe(100, 40, 6)
             found += [selector for selector in NAMED if not stands_out(tab, selector)]
-            tab.lay(100, 40)
+            tab.bury_an_egg(100, 40)
             found += faint_shapes(tab)
-            tab.lay(200, 40)
-            tab.lay(300, 20)
+            tab.bury_an_egg(200, 40)
+            tab.bury_an_egg(300, 20)
             found += [selector for selector in CHOSEN_NEST if not stands_out(tab, selector)]
             found += faint_shapes(tab)
         faint += [f"{theme}: {shape}" for shape in found]

@@ -56,7 +56,7 @@ def the_search_on_a_phone(browser):
 
 def the_ending_twice(browser):
     with browser.open_slope("1-4821", 1280, 800) as tab:
-        tab.lay(100, 50)
+        tab.bury_an_egg(100, 50)
         before = picture(tab)
         for story in ["the ending", "the ending, restarted again"]:
             restart_graphics(tab)

@@ -1,5 +1,5 @@
 import test_tabs { css }
-import ./player { bury, lay, open_slope, probe, probe_button, text_of }
+import ./player { bury_an_egg, bury_and_skip, open_slope, probe, probe_button, text_of }
 
 with test_tabs
 
@@ -18,7 +18,7 @@ test "on a phone, the picture and the controls fit on the first screen" {
   expect button.y + button.height < 800.0
   probe(tab, 200, 35, 20)
   expect not tab.overflows_horizontally(css("html"))
-  bury(tab, 200, 35)
+  bury_and_skip(tab, 200, 35)
   expect not tab.overflows_horizontally(css("html"))
 }
 
@@ -30,6 +30,6 @@ test "random clicks, keys and reloads break nothing" {
 test "random clicks, keys and reloads break nothing on Laying Day" {
   set_time_limit(120s)
   tab = open_slope("6-1")
-  lay(tab, 100, 20)
+  bury_an_egg(tab, 100, 20)
   tab.run_random_steps(40)
 }

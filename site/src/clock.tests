@@ -1,6 +1,8 @@
 // Laying Day's clock, on the page.
 import test_tabs { BrowserTab, css, wait }
-import ./player { aim, choose_hour, crash, lay, open_slope, probe, probe_button, slider, text_of }
+import ./player {
+  aim, bury_an_egg, choose_hour, crash, open_slope, probe, probe_button, slider, text_of,
+}
 
 with test_tabs
 
@@ -8,7 +10,7 @@ fn progress(tab: BrowserTab) -> Text {
   text_of(tab, ".readings-left, .clock strong, .clock small, .probe")
 }
 
-fn expect_refusal(tab: BrowserTab, hour: Int, reason: Str) {
+fn expect_probe_refused(tab: BrowserTab, hour: Int, reason: Str) {
   left = text_of(tab, ".readings-left")
   probe(tab, 200, 5, hour)
   expect text_of(tab, ".refusals") == reason and tab.has_text(css(".toast"), reason)
@@ -44,8 +46,8 @@ test "a probe uses up its hour and those before, in every tab and after a reload
   }
 
   expect progress(seen) == "12 readings left | It's 15:00 | 15 hours left | Probe at 15:00"
-  expect_refusal(seen, 10, "10:00 has passed, so you can look but not probe. It's 15:00.")
-  expect_refusal(seen, 14, "14:00 has passed, so you can look but not probe. It's 15:00.")
+  expect_probe_refused(seen, 10, "10:00 has passed, so you can look but not probe. It's 15:00.")
+  expect_probe_refused(seen, 14, "14:00 has passed, so you can look but not probe. It's 15:00.")
 }
 
 test "a double tap takes one reading too" {
@@ -88,7 +90,7 @@ test "a wait that leaves fewer hours than readings asks first, and 05:00 ends th
   }
 
   tab.click("Flag a vent")
-  lay(tab, 200, 20)
+  bury_an_egg(tab, 200, 20)
   expect text_of(tab, ".tallies p") == "1 of 2 vents flagged | 2 eggs left"
 }
 
@@ -100,8 +102,8 @@ test "the day runs on past midnight, and only the quiet hours to come are offere
   probe(tab, 200, 35, 23)
   tab.click("Wait and probe")
   expect progress(tab) == "13 readings left | It's 00:00 | 6 hours left | Probe at 00:00"
-  expect_refusal(tab, 22, "22:00 has passed, so you can look but not probe. It's 00:00.")
-  expect_refusal(tab, 7, "07:00 has passed, so you can look but not probe. It's 00:00.")
+  expect_probe_refused(tab, 22, "22:00 has passed, so you can look but not probe. It's 00:00.")
+  expect_probe_refused(tab, 7, "07:00 has passed, so you can look but not probe. It's 00:00.")
   aim(tab, 200, 35)
   expect text_of(tab, ".quiet") == "It adds nothing at 02:00"
   tab.click("02:00")

@@ -4,7 +4,7 @@
 import test_tabs { BrowserTab, TestColor, css, wait }
 import ./island { Address }
 import ./player {
-  bury, canvas, color_of, flag, lay, open_slope, point_of, start_incubating, text_of,
+  bury_an_egg, bury_and_skip, bury_and_watch, canvas, color_of, flag, open_slope, point_of, text_of,
 }
 import ./samples { at }
 
@@ -26,9 +26,9 @@ fn extremes(along: Int, depth: Int) -> Text {
 test "each egg has its own fate, and a failure shows and names three nests that would have worked" {
   set_time_limit(120s)
   tab = open_slope("6-5")
-  lay(tab, 100, 40)
-  lay(tab, 150, 40)
-  bury(tab, 50, 5)
+  bury_an_egg(tab, 100, 40)
+  bury_an_egg(tab, 150, 40)
+  bury_and_skip(tab, 50, 5)
   expect text_of(tab, ".ending h2") == "No egg hatched"
   expect tab.texts(css(".fates button")) == [
     "Too cold {extremes(50, 5)} 0.5 m along, 5 cm down",
@@ -50,9 +50,9 @@ test "eggs in the nests that were named all hatch, and with both vents win three
   tab = open_slope("6-5")
   for along in [150, 270] { flag(tab, along, 20) }
 
-  lay(tab, 120, 40)
-  lay(tab, 170, 35)
-  bury(tab, 300, 40)
+  bury_an_egg(tab, 120, 40)
+  bury_an_egg(tab, 170, 35)
+  bury_and_skip(tab, 300, 40)
   expect text_of(tab, ".ending h2, .fates strong")
     == "All three hatched! | Hatched | Hatched | Hatched"
   expect tab.count(css(".ending .won")) == 3 and tab.is_visible("Laying Day, 3 of 3 feathers")
@@ -64,9 +64,9 @@ test "eggs in the nests that were named all hatch, and with both vents win three
 test "all three incubate in one time-lapse, each at its own temperature" {
   set_time_limit(120s)
   tab = open_slope("6-5")
-  lay(tab, 220, 40)
-  lay(tab, 150, 40)
-  start_incubating(tab, 0, 40)
+  bury_an_egg(tab, 220, 40)
+  bury_an_egg(tab, 150, 40)
+  bury_and_watch(tab, 0, 40)
   expect text_of(tab, ".incubating small") == "0.0 m along | 1.5 m along | 2.2 m along"
   expect not is_ringed(tab, 170, 35)
   var seen = Set<(Int, Text)>()

@@ -1,7 +1,7 @@
 // Laying Day's eggs, until the last is buried.
 import test_tabs { BrowserTab, css, wait }
 import ./player {
-  aim, bury_button, canvas, color_of, crash, lay, open_slope, point_of, probe, text_of,
+  aim, bury_an_egg, bury_button, canvas, color_of, crash, open_slope, point_of, probe, text_of,
 }
 
 with test_tabs
@@ -9,7 +9,7 @@ with test_tabs
 const too_deep = "Too deep for an egg. A chick can't dig out from below 40 cm."
 const too_near = "Too near the egg at 1.0 m. Eggs have to be at least 50 cm apart along the slope."
 
-fn expect_refusal(tab: BrowserTab, along: Int, depth: Int, reason: Str) {
+fn expect_egg_refused(tab: BrowserTab, along: Int, depth: Int, reason: Str) {
   left = text_of(tab, ".eggs-left")
   aim(tab, along, depth)
   expect text_of(tab, ".refusals") == reason
@@ -22,11 +22,11 @@ test "an egg is refused where it's too deep or too near, and those that are buri
   set_time_limit(120s)
   tab = open_slope("6-5")
   expect text_of(tab, ".eggs-left") == "3 eggs left"
-  lay(tab, 100, 40)
+  bury_an_egg(tab, 100, 40)
   expect text_of(tab, ".refusals").starts_with("An egg lies here.")
-  expect_refusal(tab, 140, 10, too_near)
-  for along in [100, 250] { expect_refusal(tab, along, 45, too_deep) }
-  lay(tab, 150, 40)
+  expect_egg_refused(tab, 140, 10, too_near)
+  for along in [100, 250] { expect_egg_refused(tab, along, 45, too_deep) }
+  bury_an_egg(tab, 150, 40)
   probe(tab, 100, 40, 6)
   if each(true, false) { tab.reload() } else { crash(tab) }
   expect text_of(tab, ".readings-left, .clock strong, .eggs-left")
@@ -47,7 +47,7 @@ test "a spot that's marked safe still gives the reason that no egg can go there"
   expect text_of(tab, ".finding").ends_with(
     "An egg would be safe all day. Over a day it runs from 32.8° to 34.0°. That's 0.8° to spare."
   )
-  expect_refusal(tab, 110, 45, too_deep)
+  expect_egg_refused(tab, 110, 45, too_deep)
 }
 
 test "each egg gets the usual question, which says whether it's the last" {
@@ -67,10 +67,10 @@ test "each egg gets the usual question, which says whether it's the last" {
 
 test "a yes to the second egg doesn't bury the last, if another tab got there first" {
   (tab, other) = (open_slope("6-5"), open_slope("6-5"))
-  lay(tab, 0, 20)
+  bury_an_egg(tab, 0, 20)
   aim(tab, 100, 20)
   tab.click(bury_button)
-  lay(other, 200, 20)
+  bury_an_egg(other, 200, 20)
   tab.click("Bury it")
   expect tab.is_visible("Another tab has just buried an egg, so this one wasn't buried.")
   for each in [tab, other] { expect text_of(each, ".eggs-left") == "1 egg left" }
@@ -89,7 +89,7 @@ test "the picture is striped just where the next egg can't go" {
   spots = [(50, 20), (60, 20), (140, 35), (150, 35), (200, 40), (200, 45), (260, 25), (340, 25)]
   var seen = List<List<(Int, Int)>>()
   for along in [400, 100, 300] {
-    if along < 400 { lay(tab, along, 10) }
+    if along < 400 { bury_an_egg(tab, along, 10) }
     aim(tab, 400, 5)
     wait(1s)
     seen.push(spots.filter(((x, y)) => is_striped(tab, x, y)))

@@ -1,6 +1,6 @@
 import test_tabs { TestColor, css }
 import ./player {
-  aim, bury, canvas, choose_hour, color_of, flag, open_slope, point_of, point_to, probe,
+  aim, bury_and_skip, canvas, choose_hour, color_of, flag, open_slope, point_of, point_to, probe,
   probe_button, text_of,
 }
 
@@ -9,7 +9,7 @@ with test_tabs
 test "a flagged vent and a shallow, safe nest win all three feathers" {
   tab = open_slope()
   flag(tab, 240, 35)
-  bury(tab, 200, 35)
+  bury_and_skip(tab, 200, 35)
   expect text_of(tab, ".ending h2") == "It hatched!"
   expect text_of(tab, ".story")
     == "The nest stayed between 32.1° and 34.9°. The chick dug up through 35 cm of ash, ready to fly."
@@ -25,7 +25,7 @@ test "an egg that's fine when it's buried still fails at another hour" {
   tab = open_slope()
   probe(tab, 220, 35, 14)
   expect text_of(tab, ".finding").starts_with("You felt 34.1° at 14:00.")
-  bury(tab, 220, 35)
+  bury_and_skip(tab, 220, 35)
   expect text_of(tab, ".ending h2") == "The egg overheated"
   expect text_of(tab, ".story")
     == "Each day the nest rose to 35.5° at 20:00. It needed less heat from the vents."
@@ -41,7 +41,7 @@ test "a cold egg can still earn the feather for vents, with a flag that was move
   tab.click("Flag a vent")
   aim(tab, 200, 35)
   tab.click("Move flag here")
-  bury(tab, 100, 50)
+  bury_and_skip(tab, 100, 50)
   expect text_of(tab, ".story")
     == "Each day the nest fell to 28.3° at 11:00. It needed more heat from the vents."
   expect text_of(tab, ".won small") == "1 of 1 flagged to within 20 cm"
@@ -91,7 +91,7 @@ test "the vent's heat is hidden until the egg is buried, and then drawn where it
   tab = open_slope()
   choose_hour(tab, 13)
   expect color_of(tab, 225, 55).r < 110
-  bury(tab, 100, 50)
+  bury_and_skip(tab, 100, 50)
   (hot, right, cold) = (color_of(tab, 225, 55), color_of(tab, 155, 53), color_of(tab, 35, 55))
   expect hot.r > 150 and hot.g < 80
   expect right.g > 200 and right.r > 170
@@ -103,7 +103,7 @@ test "the vent's heat is hidden until the egg is buried, and then drawn where it
 test "the flag, the egg and the vent are each drawn in their own place" {
   tab = open_slope()
   flag(tab, 330, 35)
-  bury(tab, 100, 50)
+  bury_and_skip(tab, 100, 50)
   expect color_of(tab, 220, 85) == TestColor { r: 0xff, g: 0xf3, b: 0xc4, a: 255 }
   expect color_of(tab, 100, 50) == TestColor { r: 0xa9, g: 0xbd, b: 0xd6, a: 255 }
   (x, y) = point_of(tab, 330, 0)
@@ -113,7 +113,7 @@ test "the flag, the egg and the vent are each drawn in their own place" {
 test "a shallow egg is lost to the sun, and afterward any spot's day can be seen" {
   // At 30 cm down, over the vent, the steady heat is 32.5°, with a swing of 1.8°.
   tab = open_slope()
-  bury(tab, 220, 30)
+  bury_and_skip(tab, 220, 30)
   expect text_of(tab, ".story")
     == "Each day the nest fell to 30.7° at 07:00. The sun reaches too strongly here for any egg."
   expect text_of(tab, ".day h2") == "A day in the nest"
@@ -124,7 +124,7 @@ test "a shallow egg is lost to the sun, and afterward any spot's day can be seen
 
 test "a failed egg that lay shallow enough isn't told that it met the goal" {
   tab = open_slope("5-77")
-  bury(tab, 200, 20)
+  bury_and_skip(tab, 200, 20)
   expect text_of(tab, ".ending li:last-child")
     == "Missed: Spare the chick a long dig Hatch at 35 cm or less. Yours didn't hatch."
 }

@@ -1,6 +1,6 @@
 // A probed spot's low and high, and how near a miss it is, on the page.
 import test_tabs { BrowserTab, css }
-import ./player { aim, bury_button, choose_hour, lay, open_slope, probe, text_of }
+import ./player { aim, bury_an_egg, bury_button, choose_hour, open_slope, probe, text_of }
 
 with test_tabs
 
@@ -80,7 +80,7 @@ test "Laying Day tells them too, even where no egg can go, and its ending agrees
   tab.click("Bury it")
   expect finding(tab).ends_with(on_the_edge)
   expect text_of(tab, ".refusals").starts_with("An egg lies here.")
-  lay(tab, 150, 40)
+  bury_an_egg(tab, 150, 40)
   expect_question(
     tab,
     200,

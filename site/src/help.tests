@@ -1,7 +1,7 @@
 // What the page says about finding vents, and about Laying Day.
 import test_tabs { css }
 import ./levels { Level }
-import ./player { bury, flag, open_slope, probe, probe_button, text_of }
+import ./player { bury_and_skip, flag, open_slope, probe, probe_button, text_of }
 
 with test_tabs
 
@@ -13,7 +13,7 @@ test "on a slope where a vent makes no peak, the player is warned, and can flag 
   expect tab.has_text(css("main"), warning)
   for along in [60, 160, 300] { flag(tab, along, 30) }
 
-  bury(tab, 200, 20)
+  bury_and_skip(tab, 200, 20)
   expect text_of(tab, ".won small") == "3 of 3 flagged to within 20 cm"
 }
 

@@ -3,7 +3,9 @@ import test_tabs { BrowserTab, TestColor, css, wait }
 import ./hatching { Slope }
 import ./island { Address }
 import ./notebook
-import ./player { aim, bury, choose_hour, color_of, colors_at, lay, open_slope, probe, text_of }
+import ./player {
+  aim, bury_an_egg, bury_and_skip, choose_hour, color_of, colors_at, open_slope, probe, text_of,
+}
 import ./samples { at }
 import ./units { Spot }
 
@@ -50,14 +52,14 @@ test "no safe spot or vent shows until the egg is buried, and then they all do" 
   tab.click("Cancel")
   expect marked(tab, slope).is_empty()
 
-  bury(tab, 400, 5)
+  bury_and_skip(tab, 400, 5)
   expect marked(tab, slope).size == secrets(slope).size
 }
 
 test "a new slope is hidden, though the last one was revealed" {
   set_time_limit(120s)
   tab = open_slope("4-0")
-  bury(tab, 400, 5)
+  bury_and_skip(tab, 400, 5)
   expect not is_dull(color_of(tab, 140, 80))
   tab.click("New slope")
   address = Address.parse(tab.address().cut('=').1 else "") else panic("it names its slope")
@@ -75,7 +77,7 @@ test "afterward, just the safe spots are marked safe, and every vent is drawn" {
   set_time_limit(120s)
   slope = island.slope_at(Address { level: :rim, seed: 9999 })
   tab = open_slope("5-9999")
-  bury(tab, 400, 5)
+  bury_and_skip(tab, 400, 5)
   spots = hatching.diggable_spots(slope.ground.terrain)
   var called_safe = List<Spot>()
   for i, color in colors_at(tab, spots) {
@@ -93,7 +95,7 @@ test "two eggs that will hatch look and read just like two that won't" {
   seen = [40, 25].map(depth => {
     expect [120, 300].all(along => slope.safe_spots.has(at(along, depth)) == (depth == 40))
     tab = open_slope("6-5", browser: "{depth}")
-    for along in [120, 300] { lay(tab, along, depth) }
+    for along in [120, 300] { bury_an_egg(tab, along, depth) }
     tab.reload()
     aim(tab, 400, 5)
     eggs = colors_at(tab, [at(120, depth), at(300, depth)])

@@ -1,12 +1,12 @@
 import test_tabs { css, wait }
-import ./player { color_of, open_slope, start_incubating, text_of }
+import ./player { bury_and_watch, color_of, open_slope, text_of }
 
 with test_tabs
 
 test "the nest's temperature pulses through the day, and then the story is told" {
   set_time_limit(120s)
   tab = open_slope()
-  start_incubating(tab, 220, 35)
+  bury_and_watch(tab, 220, 35)
   expect text_of(tab, ".incubating h2") == "Day 1" and tab.is_disabled("Hour")
   var seen = Set<Text>()
   while tab.count(css(".incubating")) == 1 {
@@ -28,7 +28,7 @@ test "the nest's temperature pulses through the day, and then the story is told"
 
 test "the ground's colors pulse too, and it can all be watched again" {
   tab = open_slope()
-  start_incubating(tab, 200, 35)
+  bury_and_watch(tab, 200, 35)
   tab.click("Skip to the end")
   tab.click("Watch again")
   expect text_of(tab, ".incubating h2") == "Day 1"
@@ -43,14 +43,14 @@ test "the ground's colors pulse too, and it can all be watched again" {
 test "someone who asks for less motion goes straight to the result" {
   tab = open_slope()
   tab.set_reduced_motion(true)
-  start_incubating(tab, 200, 35)
+  bury_and_watch(tab, 200, 35)
   expect text_of(tab, ".ending h2") == "It hatched!"
 }
 
 test "the ground's heat fades in while the egg sinks" {
   tab = open_slope()
   hidden = color_of(tab, 225, 55).r
-  start_incubating(tab, 100, 50)
+  bury_and_watch(tab, 100, 50)
   sinking = color_of(tab, 225, 55).r
   expect hidden + 20 < sinking < color_of(tab, 225, 55).r - 20
 }

@@ -4,7 +4,7 @@ import ./game { Game }
 import ./hatching
 import ./island { Address }
 import ./levels { Level }
-import ./player { aim, bury, canvas, open_slope, point_of, probe, text_of }
+import ./player { aim, bury_and_skip, canvas, open_slope, point_of, probe, text_of }
 import ./reasoning { Day, possible_days }
 import ./samples { at }
 import ./units { Hour }
@@ -126,7 +126,7 @@ test "each mark has a shape of its own, which is explained wherever it's used" {
     }
   }
 
-  bury(tab, 100, 50)
+  bury_and_skip(tab, 100, 50)
   for place in ["figcaption", ".notes"] { expect tab.texts(css("{place} .marks li")) == names }
   expect in_notebook(tab, 2) == in_doubt
 }
@@ -140,7 +140,7 @@ test "a bead stays on the revealed picture, even in the way of the chick or the 
   }
 
   probe(tab, 100, 60, 7)
-  bury(tab, 100, 50)
+  bury_and_skip(tab, 100, 50)
   expect text_of(tab, ".story").starts_with("The nest stayed between 32.2° and 34.6°.")
   wait(1s)
   expect [40, 60].map(depth => on_picture(tab, 100, depth)) == [ruled_out, ruled_out]
@@ -151,7 +151,7 @@ test "afterward a bead is on a dark square, and has a safe spot's dot only if it
   tab = open_sharp("1-4821")
   probe(tab, 130, 45, 4)
   probe(tab, 100, 50, 23)
-  bury(tab, 300, 20)
+  bury_and_skip(tab, 300, 20)
   wait(1s)
   expect [1, 2].map(reading => in_notebook(tab, reading)) == [in_doubt, in_doubt]
   expect on_picture(tab, 130, 45) == in_doubt

@@ -3,7 +3,8 @@ import test_tabs { BrowserTab, css, wait }
 import ./island { Address }
 import ./paint/pen { Lettering, Pen }
 import ./player {
-  aim, bury, canvas, choose_hour, lay, open_slope, point_of, point_to, probe, shows_whole_ring,
+  aim, bury_an_egg, bury_and_skip, canvas, choose_hour, open_slope, point_of, point_to, probe,
+  shows_whole_ring,
 }
 import ./samples { at }
 
@@ -47,7 +48,7 @@ test "a label reads the steady heat during the search, and afterward the hour's 
   tab = open_slope()
   probe(tab, 200, 35, 14)
   expect label_of(tab, 200, 35) == "33.5°"
-  bury(tab, 200, 35)
+  bury_and_skip(tab, 200, 35)
   for (hour, temperature) in [(20, "34.9°"), (8, "32.1°")] {
     choose_hour(tab, hour)
     expect label_of(tab, 200, 35) == temperature
@@ -70,7 +71,7 @@ test "afterward, the one label is the ground's temperature, at any spot and hour
   set_time_limit(120s)
   ground = island.slope_at(Address { level: :rim, seed: 77 }).ground
   tab = open_slope("5-77")
-  bury(tab, 200, 20)
+  bury_and_skip(tab, 200, 20)
   for hour in 0..24 by 3 {
     spot = at(hour * 70 % 410, 5 + hour % 8 * 5)
     point_to(tab, spot.along, spot.depth)
@@ -97,7 +98,7 @@ test "the rulers read 20 to 80 cm downward and 0 to 4 m from the left, each in i
 
 test "the picture says why no egg can go where the aim is" {
   tab = open_slope("6-5")
-  lay(tab, 100, 40)
+  bury_an_egg(tab, 100, 40)
   notes = [(140, 10), (150, 40), (150, 45)].map(((along, depth)) => {
     aim(tab, along, depth)
     labels().map(it => it.text).join(" | ")
@@ -111,7 +112,7 @@ test "a label that gives way to the aim's ring is still written, and the others 
   tab = open_slope("6-5")
   for i, along in [40, 120, 200, 280] { probe(tab, along, 40, 6 + i) }
   probe(tab, 200, 5, 10)
-  lay(tab, 100, 40)
+  bury_an_egg(tab, 100, 40)
   aim(tab, 130, 10)
   before = labels()
   for depth in [30, 35] {

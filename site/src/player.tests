@@ -74,20 +74,22 @@ pub fn flag(tab: BrowserTab, along: Int, depth: Int) {
   tab.click("Flag a vent")
 }
 
-// Buries an egg, which starts the time-lapse if it's the last.
-pub fn lay(tab: BrowserTab, along: Int, depth: Int) {
+// Buries any egg, and says yes to the question.
+pub fn bury_an_egg(tab: BrowserTab, along: Int, depth: Int) {
   aim(tab, along, depth)
   tab.click(bury_button)
   tab.click("Bury it")
 }
 
-pub fn start_incubating(tab: BrowserTab, along: Int, depth: Int) {
-  lay(tab, along, depth)
+// Buries the last egg, and leaves the time-lapse playing.
+pub fn bury_and_watch(tab: BrowserTab, along: Int, depth: Int) {
+  bury_an_egg(tab, along, depth)
   expect tab.count(css(".incubating, .ending")) == 1
 }
 
-pub fn bury(tab: BrowserTab, along: Int, depth: Int) {
-  start_incubating(tab, along, depth)
+// Buries the last egg, and skips to the ending.
+pub fn bury_and_skip(tab: BrowserTab, along: Int, depth: Int) {
+  bury_and_watch(tab, along, depth)
   tab.click("Skip to the end")
 }
 

@@ -1,7 +1,7 @@
 // Laying Day's record, on the page.
 import test_tabs { BrowserTab }
 import ./island { Address }
-import ./player { crash, flag, lay, open_slope, probe_button, text_of }
+import ./player { bury_an_egg, crash, flag, open_slope, probe_button, text_of }
 
 with test_tabs
 
@@ -13,7 +13,7 @@ fn play(tab: BrowserTab, seed: Int, readings: Int, good_eggs: Int) {
   for vent in slope.ground.vents { flag(tab, vent.mouth.along, 5) }
 
   for i, nest in slope.good_nests {
-    lay(tab, nest.along, if i < good_eggs { nest.depth } else { 5 })
+    bury_an_egg(tab, nest.along, if i < good_eggs { nest.depth } else { 5 })
   }
 }
 

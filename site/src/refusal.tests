@@ -1,6 +1,6 @@
 // A refusal can be read at once, and is in the way of nothing.
 import test_tabs { BrowserTab, css, role, wait }
-import ./player { aim, bury_button, lay, open_slope, probe, probe_button, text_of }
+import ./player { aim, bury_an_egg, bury_button, open_slope, probe, probe_button, text_of }
 import ./screens { screens }
 
 with test_tabs
@@ -51,7 +51,7 @@ test "on any screen, however it's scrolled, the longest refusal is in sight and 
   (width, height) = (screens + [(1280, 800)])[each(0..=screens.size)]
   tab = open_slope("6-5", touch_screen: (width, height))
   for hour in 6..9 { probe(tab, 200, 30, hour) }
-  lay(tab, 100, 40)
+  bury_an_egg(tab, 100, 40)
   aim(tab, 120, 40)
   scroll_by(tab, -2000)
   for _ in 0..20 {
@@ -70,13 +70,13 @@ test "every other refusal is too, during the search and after it" {
   tab.visit("/?slope=6-5")
   for _ in 0..2 { probe(tab, 200, 30, 6) }
   expect_in_sight(tab, "06:00 has passed", width, height)
-  for along in [100, 200] { lay(tab, along, 40) }
+  for along in [100, 200] { bury_an_egg(tab, along, 40) }
   aim(tab, 120, 40)
   tab.tap(bury_button)
   expect_in_sight(tab, too_near, width, height)
 
   // The page changes under a refusal that's still showing.
-  lay(tab, 300, 40)
+  bury_an_egg(tab, 300, 40)
   for button in ["Skip to the end", "Watch again", "Skip to the end", "New slope"] {
     wait(250ms)
     expect_in_the_clear(tab, too_near)
@@ -86,7 +86,7 @@ test "every other refusal is too, during the search and after it" {
 
 test "a screen reader is told of each refusal, which takes the last one's place for five seconds" {
   tab = open_slope("6-5", touch_screen: (390, 800))
-  lay(tab, 100, 40)
+  bury_an_egg(tab, 100, 40)
   for (depth, reason) in [(50, too_deep), (40, too_near)] {
     aim(tab, 120, depth)
     tab.tap(bury_button)

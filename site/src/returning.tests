@@ -1,6 +1,6 @@
 // Which slope the page is on, when a player comes back to it.
 import test_tabs { BrowserTab, css, wait }
-import ./player { aim, bury, open_after_crash, open_slope, probe, probe_button }
+import ./player { aim, bury_and_skip, open_after_crash, open_slope, probe, probe_button }
 
 with test_tabs
 
@@ -54,7 +54,7 @@ fn choose(tab: BrowserTab, choice: Choice) {
     }
     :probe => tab.click(probe_button)
     :flag => tab.click("Flag a vent")
-    :bury => bury(tab, 200, 35)
+    :bury => bury_and_skip(tab, 200, 35)
     :other_tab => {
       address = tab.address()
       open_slope("2-7").click(probe_button)

@@ -1,6 +1,6 @@
 // The page on touch screens of many sizes.
 import test_tabs { BoundingBox, BrowserTab, css, wait }
-import ./player { aim, canvas, lay, open_slope, point_of, probe, start_incubating, text_of }
+import ./player { aim, bury_an_egg, bury_and_watch, canvas, open_slope, point_of, probe, text_of }
 
 with test_tabs
 
@@ -62,7 +62,7 @@ fn expect_the_lapse_in_sight(tab: BrowserTab, screen_height: Int) {
 
 test "on a phone that's held sideways, the incubation plays in sight" {
   tab = open_slope(touch_screen: (844, 390))
-  start_incubating(tab, 200, 35)
+  bury_and_watch(tab, 200, 35)
   expect_the_lapse_in_sight(tab, 390)
 }
 
@@ -70,7 +70,7 @@ test "on every screen, the whole picture is in sight whenever the time-lapse sta
   set_time_limit(120s)
   (width, height) = screens[each(0..screens.size)]
   tab = open_slope(touch_screen: (width, height))
-  start_incubating(tab, 200, 35)
+  bury_and_watch(tab, 200, 35)
   expect_the_lapse_in_sight(tab, height)
   tab.click("Skip to the end")
   tab.click("Watch again")
@@ -106,9 +106,9 @@ test "Laying Day fits every screen, from its first probe to its ending" {
   probe(tab, 200, 45, 5)
   tab.click("Wait and probe")
   expect_to_fit(tab, ".controls, .clock")
-  lay(tab, 100, 40)
-  lay(tab, 150, 5)
-  start_incubating(tab, 300, 40)
+  bury_an_egg(tab, 100, 40)
+  bury_an_egg(tab, 150, 5)
+  bury_and_watch(tab, 300, 40)
   expect_to_fit(tab, ".incubating")
   tab.click("Skip to the end")
   expect_to_fit(tab, ".ending, .nests button")

@@ -1,7 +1,7 @@
 import test_tabs { BrowserTab, css, wait }
 import ./player {
-  aim, bury, canvas, choose_hour, color_of, lay, open_slope, point_of, point_to, probe,
-  shows_whole_ring,
+  aim, bury_an_egg, bury_and_skip, canvas, choose_hour, color_of, open_slope, point_of, point_to,
+  probe, shows_whole_ring,
 }
 
 with test_tabs
@@ -84,7 +84,7 @@ test "a label is drawn under each probed spot, and afterward under just the aime
   probe(tab, 220, 60, 7)
   expect has_label(tab, 100, 50, 20.0) and has_label(tab, 220, 60, 20.0)
 
-  bury(tab, 40, 30)
+  bury_and_skip(tab, 40, 30)
   expect has_label(tab, 40, 30, 27.0) and not has_label(tab, 350, 30, 27.0)
   point_to(tab, 350, 30)
   expect has_label(tab, 350, 30, 27.0) and not has_label(tab, 40, 30, 27.0)
@@ -96,7 +96,7 @@ test "no reading's label hides the ring of the aim" {
   tab.resize(1280, 800, pixel_ratio: 2.0)
   for i, along in [40, 120, 200, 280] { probe(tab, along, 40, 6 + i) }
   probe(tab, 200, 5, 10)
-  lay(tab, 100, 40)
+  bury_an_egg(tab, 100, 40)
   for (along, depth) in [(130, 30), (130, 35), (120, 40), (200, 45)] {
     aim(tab, along, depth)
     expect shows_whole_ring(tab, along, depth)
@@ -106,7 +106,7 @@ test "no reading's label hides the ring of the aim" {
 test "nor does the revealed picture's label, even on a small screen" {
   set_time_limit(120s)
   tab = open_slope()
-  bury(tab, 200, 35)
+  bury_and_skip(tab, 200, 35)
   tab.resize(568, 260, pixel_ratio: 2.0)
   point_to(tab, 100, 30)
   expect shows_whole_ring(tab, 100, 30)

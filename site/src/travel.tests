@@ -1,5 +1,7 @@
 import test_tabs { BrowserTab, TabStorageArea, css, open_tab }
-import ./player { aim, bury, crash, open_slope, probe, probe_button, start_incubating, text_of }
+import ./player {
+  aim, bury_and_skip, bury_and_watch, crash, open_slope, probe, probe_button, text_of,
+}
 
 with test_tabs
 
@@ -53,14 +55,14 @@ test "an egg that's buried in another tab can't be buried again" {
   (tab, other) = (open_slope(), open_slope())
   aim(tab, 100, 50)
   tab.click("Bury the egg")
-  bury(other, 200, 35)
+  bury_and_skip(other, 200, 35)
   tab.click("Bury it")
   expect text_of(tab, ".ending h2") == "It hatched!"
 }
 
 test "feathers are shown once they're told, and are kept" {
   tab = open_slope()
-  start_incubating(tab, 200, 35)
+  bury_and_watch(tab, 200, 35)
   expect tab.is_visible("Warm Bank, 0 of 3 feathers")
   tab.click("Skip to the end")
   expect tab.count(css("nav .won")) == 2
@@ -98,7 +100,7 @@ test "a new slope is never one that's in the journal" {
 
 test "leaving in the middle of the time-lapse stops it, and keeps the result" {
   tab = open_slope()
-  start_incubating(tab, 100, 50)
+  bury_and_watch(tab, 100, 50)
   tab.click("New slope")
   expect tab.is_enabled("Hour") and tab.is_enabled(probe_button)
   tab.back()
@@ -137,7 +139,7 @@ test "the game goes on when the journal is unreadable, or can't be saved" {
 test "a finished game and its feathers outlast a crash of the browser" {
   tab = open_slope()
   probe(tab, 200, 35, 14)
-  bury(tab, 200, 35)
+  bury_and_skip(tab, 200, 35)
   crash(tab)
   expect text_of(tab, ".ending h2, tbody b") == "It hatched! | 33.5°"
   expect tab.is_visible("Warm Bank, 2 of 3 feathers")
@@ -160,6 +162,6 @@ test "a crash after any kind of move, on any level, takes nothing back" {
     expect_to_outlast_a_crash(tab)
   }
 
-  bury(tab, 200, 35)
+  bury_and_skip(tab, 200, 35)
   expect_to_outlast_a_crash(tab)
 }

@@ -1,6 +1,6 @@
 // What the page does with a journal that it can't read.
 import test_tabs { TabStorageArea, css, wait }
-import ./player { bury, canvas, open_slope, probe, probe_button, text_of }
+import ./player { bury_and_skip, canvas, open_slope, probe, probe_button, text_of }
 
 with test_tabs
 
@@ -8,7 +8,7 @@ const notice = "Your saved games couldn't be read, so the page has started afres
 
 test "feathers that can't be read aren't lost without a word" {
   tab = open_slope()
-  bury(tab, 200, 35)
+  bury_and_skip(tab, 200, 35)
   tab.store(:unsent, "journal", "not a journal")
   tab.reload()
   expect tab.is_visible(notice) and tab.count(css("nav .won")) == 0
@@ -80,7 +80,7 @@ test "the notice stays in sight until it's dismissed or a move is made, even one
     "dismiss" => tab.click("Dismiss")
     "probe" => tab.click(probe_button)
     "flag" => tab.click("Flag a vent")
-    "bury" => bury(tab, 200, 35)
+    "bury" => bury_and_skip(tab, 200, 35)
     else => {
       tab.set_storage_full(true)
       tab.click(probe_button)

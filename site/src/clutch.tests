@@ -1,7 +1,8 @@
 // How Laying Day ends.
 //
 // Slope 6-5 has vents at 1.5 m and 2.7 m, palms at 1.5 m and 2.9 m, and a sun of 10°.
-import test_tabs { BrowserTab, TestColor, css, wait }
+import test_tabs { BrowserTab, css, wait }
+import ./expected { cold_egg_color, good_nest_color, vent_color }
 import ./island { Address }
 import ./player {
   bury_an_egg, bury_and_skip, bury_and_watch, canvas, color_of, flag, open_slope, point_of, text_of,
@@ -13,7 +14,7 @@ with test_tabs
 fn is_ringed(tab: BrowserTab, along: Int, depth: Int) -> Bool {
   wait(1s)
   (x, y) = point_of(tab, along, depth)
-  tab.color_at(canvas, x + 14.0, y) == TestColor { r: 0xff, g: 0x7a, b: 0xd9, a: 255 }
+  tab.color_at(canvas, x + 14.0, y) == good_nest_color
 }
 
 // The lowest and highest of a nest's 1,440 minutes.
@@ -40,7 +41,7 @@ test "each egg has its own fate, and a failure shows and names three nests that 
     == "1.2 m along, 40 cm down | 1.7 m along, 35 cm down | 3.0 m along, 40 cm down"
   expect is_ringed(tab, 120, 40) and is_ringed(tab, 170, 35) and is_ringed(tab, 300, 40)
   expect not is_ringed(tab, 230, 40)
-  expect color_of(tab, 270, 89) == TestColor { r: 0xff, g: 0xf3, b: 0xc4, a: 255 }
+  expect color_of(tab, 270, 89) == vent_color
   tab.click(css(".good button:last-child"))
   expect tab.name_of(canvas).ends_with("Your aim is 3.0 m along, 40 cm down.")
 }
@@ -82,5 +83,5 @@ test "all three incubate in one time-lapse, each at its own temperature" {
   expect is_ringed(tab, 170, 35)
 
   // The cold egg is still whole, and has turned blue.
-  expect color_of(tab, 0, 40) == TestColor { r: 0xa9, g: 0xbd, b: 0xd6, a: 255 }
+  expect color_of(tab, 0, 40) == cold_egg_color
 }

@@ -1,13 +1,11 @@
 // Laying Day's eggs, until the last is buried.
 import test_tabs { BrowserTab, css, wait }
+import ./expected { too_deep, too_near }
 import ./player {
   aim, bury_an_egg, bury_button, canvas, color_of, crash, open_slope, point_of, probe, text_of,
 }
 
 with test_tabs
-
-const too_deep = "Too deep for an egg. A chick can't dig out from below 40 cm."
-const too_near = "Too near the egg at 1.0 m. Eggs have to be at least 50 cm apart along the slope."
 
 fn expect_egg_refused(tab: BrowserTab, along: Int, depth: Int, reason: Str) {
   left = text_of(tab, ".eggs-left")

@@ -1,4 +1,5 @@
-import test_tabs { TestColor, css }
+import test_tabs { css }
+import ./expected { cold_egg_color, flag_color, safe_dot_color, vent_color }
 import ./player {
   aim, bury_and_skip, canvas, choose_hour, color_of, flag, open_slope, point_of, point_to, probe,
   probe_button, text_of,
@@ -96,18 +97,17 @@ test "the vent's heat is hidden until the egg is buried, and then drawn where it
   expect hot.r > 150 and hot.g < 80
   expect right.g > 200 and right.r > 170
   expect cold.b > 140 and cold.r < 70
-  safe_spot = color_of(tab, 280, 50)
-  expect (safe_spot.r, safe_spot.g, safe_spot.b) == (0x17, 0x6b, 0x34)
+  expect color_of(tab, 280, 50) == safe_dot_color
 }
 
 test "the flag, the egg and the vent are each drawn in their own place" {
   tab = open_slope()
   flag(tab, 330, 35)
   bury_and_skip(tab, 100, 50)
-  expect color_of(tab, 220, 85) == TestColor { r: 0xff, g: 0xf3, b: 0xc4, a: 255 }
-  expect color_of(tab, 100, 50) == TestColor { r: 0xa9, g: 0xbd, b: 0xd6, a: 255 }
+  expect color_of(tab, 220, 85) == vent_color
+  expect color_of(tab, 100, 50) == cold_egg_color
   (x, y) = point_of(tab, 330, 0)
-  expect tab.color_at(canvas, x + 6.0, y - 31.0) == TestColor { r: 0xff, g: 0x5a, b: 0x3c, a: 255 }
+  expect tab.color_at(canvas, x + 6.0, y - 31.0) == flag_color
 }
 
 test "a shallow egg is lost to the sun, and afterward any spot's day can be seen" {

@@ -1,5 +1,6 @@
 // A probed spot's low and high, and how near a miss it is, on the page.
 import test_tabs { BrowserTab, css }
+import ./expected { too_deep }
 import ./player { aim, bury_an_egg, bury_button, choose_hour, open_slope, probe, text_of }
 
 with test_tabs
@@ -68,7 +69,7 @@ test "Laying Day tells them too, even where no egg can go, and its ending agrees
     expect finding(tab).ends_with(told)
   }
 
-  expect text_of(tab, ".refusals") == "Too deep for an egg. A chick can't dig out from below 40 cm."
+  expect text_of(tab, ".refusals") == too_deep
   expect text_of(tab, ".readings-left, .clock strong") == "9 readings left | It's 18:00"
 
   expect_question(

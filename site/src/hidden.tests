@@ -1,5 +1,6 @@
 // Until the egg is buried, the picture shows nothing of the vents, their heat or the safe spots.
 import test_tabs { BrowserTab, TestColor, css, wait }
+import ./expected { egg_color, vent_color }
 import ./hatching { Slope }
 import ./island { Address }
 import ./notebook
@@ -85,8 +86,7 @@ test "afterward, just the safe spots are marked safe, and every vent is drawn" {
   }
 
   expect called_safe == slope.safe_spots
-  expect colors_at(tab, [at(60, 85), at(210, 87), at(340, 86)])
-    .all(color => color == TestColor { r: 0xff, g: 0xf3, b: 0xc4, a: 255 })
+  expect colors_at(tab, [at(60, 85), at(210, 87), at(340, 86)]).all(color => color == vent_color)
 }
 
 test "two eggs that will hatch look and read just like two that won't" {
@@ -99,7 +99,7 @@ test "two eggs that will hatch look and read just like two that won't" {
     tab.reload()
     aim(tab, 400, 5)
     eggs = colors_at(tab, [at(120, depth), at(300, depth)])
-    expect eggs.all(color => color == TestColor { r: 0xff, g: 0xee, b: 0xdd, a: 255 })
+    expect eggs.all(color => color == egg_color)
     expect not colors_at(tab, slope.safe_spots).any(is_safe_mark)
     expect colors_at(tab, slope.ground.vents.map(vent => vent.mouth)).all(is_dull)
     text_of(tab, ".page")

@@ -1,12 +1,10 @@
 // A refusal can be read at once, and is in the way of nothing.
 import test_tabs { BrowserTab, css, role, wait }
+import ./expected { too_deep, too_near }
 import ./player { aim, bury_an_egg, bury_button, open_slope, probe, probe_button, text_of }
 import ./screens { screens }
 
 with test_tabs
-
-const too_deep = "Too deep for an egg. A chick can't dig out from below 40 cm."
-const too_near = "Too near the egg at 1.0 m. Eggs have to be at least 50 cm apart along the slope."
 
 // A row of the notebook is all one button.
 const controls = css(".masthead button, .board button, .board input, .board tbody tr")

@@ -6,7 +6,7 @@ test "a chart holds both the day and the hatching range" {
   expect points.has("25.0,70.0") and points.has("75.0,90.0")
 }
 
-test "the outline encloses every day that's possible" {
+test "a chart's outline encloses every day that's possible" {
   chart = Chart.of_sun_alone([10, 40].map(swing => Rhythm { steady: 0, swing, peak: 0 }))
   expect chart.edges_at(0) == (chart.y(40), chart.y(10))
   expect chart.edges_at(720) == (chart.y(-10), chart.y(-40))

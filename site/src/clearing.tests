@@ -16,7 +16,7 @@ test "a notice takes the nearest clear place in the window, whenever there is on
   }
 }
 
-test "in a window with no room, it goes where it takes least scrolling" {
+test "in a window with no room, a notice goes where it takes least scrolling" {
   expect find(band(-90, 40), band(0, 260), [band(20, 210)]) == band(230, 40)
   expect find(band(-90, 40), band(0, 260), [band(30, 210)]) == band(-10, 40)
 }

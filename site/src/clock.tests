@@ -50,7 +50,7 @@ test "a probe uses up its hour and those before, in every tab and after a reload
   expect_probe_refused(seen, 14, "14:00 has passed, so you can look but not probe. It's 15:00.")
 }
 
-test "a double tap takes one reading too" {
+test "on Laying Day, a double tap on Probe takes one reading" {
   tab = open_slope("6-1", touch_screen: (1280, 800))
   tab.tap(probe_button)
   tab.tap(probe_button)

@@ -46,7 +46,7 @@ test "each egg has its own fate, and a failure shows and names three nests that 
   expect tab.name_of(canvas).ends_with("Your aim is 3.0 m along, 40 cm down.")
 }
 
-test "eggs in the nests that were named all hatch, and with both vents win three feathers" {
+test "eggs in the nests that an ending names all hatch, and with both vents win three feathers" {
   set_time_limit(120s)
   tab = open_slope("6-5")
   for along in [150, 270] { flag(tab, along, 20) }
@@ -62,7 +62,7 @@ test "eggs in the nests that were named all hatch, and with both vents win three
   expect tab.address().starts_with("/?slope=6-") and text_of(tab, ".eggs-left") == "3 eggs left"
 }
 
-test "all three incubate in one time-lapse, each at its own temperature" {
+test "three eggs incubate in one time-lapse, each at its own temperature" {
   set_time_limit(120s)
   tab = open_slope("6-5")
   bury_an_egg(tab, 220, 40)

@@ -28,7 +28,7 @@ test "a repeated probe asks first, costs a reading and feels the same" {
   expect text_of(tab, ".finding").starts_with("You felt 28.9° at 05:00.")
 }
 
-test "the readings run out" {
+test "Probe is disabled once the readings have run out" {
   tab = open_slope()
   for hour in 0..10 {
     expect tab.is_enabled(probe_button)

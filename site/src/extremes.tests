@@ -55,7 +55,7 @@ test "a probed spot tells its low and high at any hour, for free, and the ending
   expect text_of(tab, ".story").starts_with("The nest stayed between 32.2° and 34.6°.")
 }
 
-test "Laying Day tells them too, even where no egg can go, and its ending agrees" {
+test "Laying Day tells a spot's low and high even where no egg can go, and its ending agrees" {
   set_time_limit(120s)
   tab = open_slope("6-5")
   measure_the_sun(tab, [6, 14])
@@ -137,7 +137,7 @@ test "the advice to measure the sun lasts just until the last reading is spent" 
   expect_question(tab, 100, 50, "{unsure} You still have 1 vent to flag.")
 }
 
-test "nor is it given once Laying Day's day is over" {
+test "the advice to measure the sun stops once Laying Day's day is over" {
   tab = open_slope("6-77")
   probe(tab, 200, 30, 5)
   tab.click("Wait and probe")
@@ -146,7 +146,7 @@ test "nor is it given once Laying Day's day is over" {
     == "You felt 28.9° at 05:00. The steady heat here is 30.2° to 32.4°. It leaves the hatching range for some of the day. {unknown}"
 }
 
-test "Thin Ash stops saying to learn the sun's strength too, and the buttons stay put" {
+test "Thin Ash's brief stops advising on the sun with the last reading, and the buttons stay put" {
   set_time_limit(120s)
   tab = open_slope("4-1")
   for along in 50..=300 by 50 { probe(tab, along, 35, 2) }

@@ -7,7 +7,7 @@ test "both ends of the range are safe, and a tenth beyond either isn't" {
   expect fate_between(319, 351) == :too_changeable
 }
 
-test "a perfect average isn't enough" {
+test "a perfect average isn't enough to hatch an egg" {
   // The steady heat here is 33.5°, and the sun swings it by 1.6° or by 1.4°.
   expect fate(one_vent(sun: 10), at(200, 35)) == :too_changeable
   expect fate(one_vent(sun: 9), at(200, 35)) == :hatched

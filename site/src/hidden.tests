@@ -74,7 +74,7 @@ fn is_safe_mark(color: TestColor) -> Bool {
   0x17 <= color.r <= 0x2c and 0x6b <= color.g <= 0x79 and 0x34 <= color.b <= 0x47
 }
 
-test "afterward, just the safe spots are marked safe, and every vent is drawn" {
+test "on the revealed picture, just the safe spots have a dot, and every vent is drawn" {
   set_time_limit(120s)
   slope = island.slope_at(Address { level: :rim, seed: 9999 })
   tab = open_slope("5-9999")

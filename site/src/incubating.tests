@@ -26,7 +26,7 @@ test "the nest's temperature pulses through the day, and then the story is told"
   expect tab.value("Hour") == "9" and tab.is_enabled("Hour")
 }
 
-test "the ground's colors pulse too, and it can all be watched again" {
+test "the time-lapse can be watched again, and the ground's colors pulse through it" {
   tab = open_slope()
   bury_and_watch(tab, 200, 35)
   tab.click("Skip to the end")

@@ -146,7 +146,7 @@ test "a bead stays on the revealed picture, even in the way of the chick or the 
   expect [40, 60].map(depth => on_picture(tab, 100, depth)) == [ruled_out, ruled_out]
 }
 
-test "afterward a bead is on a dark square, and has a safe spot's dot only if it's one" {
+test "on the revealed picture a bead is on a dark square, and has a dot only if its spot is safe" {
   set_time_limit(120s)
   tab = open_sharp("1-4821")
   probe(tab, 130, 45, 4)

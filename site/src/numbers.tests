@@ -67,7 +67,7 @@ test "during the search, each probed spot has what's proved of it, and nothing e
   expect labels().size == 4
 }
 
-test "afterward, the one label is the ground's temperature, at any spot and hour" {
+test "the revealed picture's one label is the ground's temperature, at any spot and hour" {
   set_time_limit(120s)
   ground = island.slope_at(Address { level: :rim, seed: 77 }).ground
   tab = open_slope("5-77")
@@ -142,7 +142,7 @@ test "on a phone, a deep reading's label gives way to the ring without leaving t
   expect shows_whole_ring(tab, 130, 60)
 }
 
-test "nor does one leave it on a phone that's held sideways" {
+test "on a phone that's held sideways, a label gives way to the ring without leaving the picture" {
   set_time_limit(120s)
   tab = open_slope("1-2")
   tab.resize(568, 260, pixel_ratio: 2.0)

@@ -60,7 +60,7 @@ test "on any screen, however it's scrolled, the longest refusal is in sight and 
   }
 }
 
-test "every other refusal is too, during the search and after it" {
+test "a bad link, a past hour and a near egg are refused in the clear, even as the page changes" {
   set_time_limit(120s)
   (width, height) = each((320, 460), (568, 260), (1280, 800))
   tab = open_slope("nowhere", touch_screen: (width, height))

@@ -140,7 +140,7 @@ test "on a phone, the buttons stay put as a spot's text comes and goes" {
 }
 
 // A text that shrank would shorten the page, and so pull the buttons down the screen.
-test "the buttons stay put even when the page is scrolled to its foot" {
+test "the buttons stay put as a spot's text changes, even with the page scrolled to its foot" {
   set_time_limit(120s)
   tab = open_at_wordy_spot()
   tab.resize(390, 900)
@@ -170,7 +170,7 @@ test "on every screen, a spot's longest text fits the room that's kept for it" {
   expect_room_for_the_text(open_at_wordy_spot(), 200, 5)
 }
 
-test "so does its longest text once the readings have run out" {
+test "on every screen, a spot's longest text fits its room once the readings have run out" {
   set_time_limit(120s)
   tab = open_slope(touch_screen: (390, 800))
   for along in 110..=200 by 10 { probe(tab, along, 35, 20) }

@@ -103,7 +103,7 @@ test "no reading's label hides the ring of the aim" {
   }
 }
 
-test "nor does the revealed picture's label, even on a small screen" {
+test "the revealed picture's label doesn't hide the ring of the aim, even on a small screen" {
   set_time_limit(120s)
   tab = open_slope()
   bury_and_skip(tab, 200, 35)

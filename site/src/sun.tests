@@ -1,6 +1,6 @@
 import math { tau }
 
-test "the wave follows a cosine all day" (peak: Minute, minute: Minute) {
+test "the sun's wave follows a cosine all day" (peak: Minute, minute: Minute) {
   expected = 1000.0 * (tau * F64(minute - peak) / 1440.0).cos()
   expect F64(wave(peak, minute)).is_near(expected, 3.0)
 }

@@ -19,7 +19,7 @@ test "feathers that can't be read aren't lost without a word" {
 
 const one_feather = `{"best":{"bank":1}}`
 
-test "whatever the damage, and wherever the journal was saved, the page tells of it" {
+test "the page tells of a damaged journal, whatever the damage and wherever it was saved" {
   set_time_limit(120s)
   tab = open_slope()
   expect text_of(tab, ".toast") == ""
@@ -61,7 +61,7 @@ test "what the first page saved matters only if it has to stand in" {
   expect tab.count(css("nav .won")) == 1
 }
 
-test "the notice stays in sight until it's dismissed or a move is made, even one that isn't saved" {
+test "the notice of an unreadable journal stays until it's dismissed or a move is made, saved or not" {
   set_time_limit(120s)
   tab = open_slope()
   tab.set_frame_rate(1)

@@ -1,8 +1,9 @@
 import test_tabs { css }
-import ./expected { cold_egg_color, flag_color, safe_dot_color, vent_color }
+import ./expected { cold_egg_color, flag_color, vent_color }
+import ./island { Address }
 import ./player {
-  aim, bury_and_skip, canvas, choose_hour, color_of, flag, open_slope, point_of, point_to, probe,
-  probe_button, text_of,
+  aim, bury_and_skip, canvas, color_of, flag, open_slope, point_of, point_to, probe, probe_button,
+  text_of,
 }
 
 with test_tabs
@@ -88,18 +89,6 @@ test "the question before burying is about the egg's own spot, and not the newes
   }
 }
 
-test "the vent's heat is hidden until the egg is buried, and then drawn where it is" {
-  tab = open_slope()
-  choose_hour(tab, 13)
-  expect color_of(tab, 225, 55).r < 110
-  bury_and_skip(tab, 100, 50)
-  (hot, right, cold) = (color_of(tab, 225, 55), color_of(tab, 155, 53), color_of(tab, 35, 55))
-  expect hot.r > 150 and hot.g < 80
-  expect right.g > 200 and right.r > 170
-  expect cold.b > 140 and cold.r < 70
-  expect color_of(tab, 280, 50) == safe_dot_color
-}
-
 test "the flag, the egg and the vent are each drawn in their own place" {
   tab = open_slope()
   flag(tab, 330, 35)
@@ -127,4 +116,12 @@ test "a failed egg that lay shallow enough isn't told that it met the goal" {
   bury_and_skip(tab, 200, 20)
   expect text_of(tab, ".ending li:last-child")
     == "Missed: Spare the chick a long dig Hatch at 35 cm or less. Yours didn't hatch."
+}
+
+test "a hatch on Crater Rim offers to go on to Laying Day" {
+  tab = open_slope("5-77")
+  nest = island.slope_at(Address { level: :rim, seed: 77 }).safe_spots[0]
+  bury_and_skip(tab, nest.along, nest.depth)
+  tab.click("On to Laying Day")
+  expect tab.address().starts_with("/?slope=6-") and tab.is_visible("14 readings left")
 }

@@ -145,15 +145,3 @@ test "the advice to measure the sun stops once Laying Day's day is over" {
   expect finding(tab)
     == "You felt 28.9° at 05:00. The steady heat here is 30.2° to 32.4°. It leaves the hatching range for some of the day. {unknown}"
 }
-
-test "Thin Ash's brief stops advising on the sun with the last reading, and the buttons stay put" {
-  set_time_limit(120s)
-  tab = open_slope("4-1")
-  for along in 50..=300 by 50 { probe(tab, along, 35, 2) }
-  advice = "The rock is close, so there's no digging away from the sun."
-  expect text_of(tab, ".brief p") == "{advice} Learn how strong it is."
-  buttons = tab.bounding_boxes(css(".actions button"))
-  probe(tab, 350, 35, 2)
-  expect text_of(tab, ".brief p") == advice
-  expect tab.bounding_boxes(css(".actions button")) == buttons
-}

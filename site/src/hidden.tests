@@ -1,6 +1,6 @@
 // Until the egg is buried, the picture shows nothing of the vents, their heat or the safe spots.
 import test_tabs { BrowserTab, TestColor, css, wait }
-import ./expected { egg_color, vent_color }
+import ./expected { egg_color, safe_dot_color, vent_color }
 import ./hatching { Slope }
 import ./island { Address }
 import ./notebook
@@ -106,4 +106,16 @@ test "two eggs that will hatch look and read just like two that won't" {
   })
 
   expect seen[0] == seen[1] and seen[0].contains("1 egg left")
+}
+
+test "the vent's heat is hidden until the egg is buried, and then drawn where it is" {
+  tab = open_slope()
+  choose_hour(tab, 13)
+  expect color_of(tab, 225, 55).r < 110
+  bury_and_skip(tab, 100, 50)
+  (hot, right, cold) = (color_of(tab, 225, 55), color_of(tab, 155, 53), color_of(tab, 35, 55))
+  expect hot.r > 150 and hot.g < 80
+  expect right.g > 200 and right.r > 170
+  expect cold.b > 140 and cold.r < 70
+  expect color_of(tab, 280, 50) == safe_dot_color
 }

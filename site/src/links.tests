@@ -8,7 +8,7 @@ import ./ground { Ground, Vent }
 import ./hatching
 import ./island { Address, seeds, slope_at }
 import ./levels { Level }
-import ./player { blank_tab, bury_and_skip, crash, open_slope, probe, text_of }
+import ./player { blank_tab, crash, open_slope, probe, text_of }
 import ./samples { at }
 
 fn address_of(code: Str) -> Address { Address.parse(code) else panic("that's no address") }
@@ -169,12 +169,4 @@ test "a journal from before Laying Day keeps all its games and feathers" with te
     expect text_of(tab, ".record, .toast") == ""
     probe(tab, 200, 20, 9)
   }
-}
-
-test "a hatch on Crater Rim offers to go on to Laying Day" with test_tabs {
-  tab = open_slope("5-77")
-  nest = slope_at(address_of("5-77")).safe_spots[0]
-  bury_and_skip(tab, nest.along, nest.depth)
-  tab.click("On to Laying Day")
-  expect tab.address().starts_with("/?slope=6-") and tab.is_visible("14 readings left")
 }

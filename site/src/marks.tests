@@ -166,17 +166,3 @@ test "on the revealed picture a bead is on a dark square, and has a dot only if 
 
   expect looks == [(false, true), (true, true), (true, false)]
 }
-
-test "the notebook's widest rows fit beside their marks, on a desktop and on a phone" {
-  tab = open_slope("5-77")
-  probe(tab, 400, 5, 14)
-  probe(tab, 200, 30, 9)
-  for width in [1280, 360] {
-    tab.resize(width, 800)
-    (notes, icons) = (tab.bounding_box(css(".notes")), tab.bounding_boxes(css("tbody svg")))
-    expect icons.size == 2
-    for box in icons + tab.bounding_boxes(css("tbody b")) {
-      expect box.x + box.width <= notes.x + notes.width - 14.0
-    }
-  }
-}

@@ -1,6 +1,9 @@
 // The page on touch screens of many sizes.
 import test_tabs { BoundingBox, BrowserTab, css, wait }
-import ./player { aim, bury_an_egg, bury_and_watch, canvas, open_slope, point_of, probe, text_of }
+import ./player {
+  aim, bury_an_egg, bury_and_skip, bury_and_watch, canvas, open_slope, point_of, probe,
+  probe_button, text_of,
+}
 
 with test_tabs
 
@@ -177,4 +180,31 @@ test "on every screen, a spot's longest text fits its room once the readings hav
   expect text_of(tab, ".finding")
     == "You felt 34.9° at 20:00. The steady heat here is 31.7° to 33.7°. It may be safe, depending on how strong the sun is. Your readings leave its low and high unknown."
   expect_room_for_the_text(tab, 200, 35)
+}
+
+test "on a phone, the picture and the controls fit on the first screen" {
+  tab = open_slope()
+  tab.resize(390, 800)
+  tab.type("Time", "14")
+  expect tab.value("Hour") == "14"
+  button = tab.bounding_box(probe_button)
+  expect button.y + button.height < 800.0
+  probe(tab, 200, 35, 20)
+  expect not tab.overflows_horizontally(css("html"))
+  bury_and_skip(tab, 200, 35)
+  expect not tab.overflows_horizontally(css("html"))
+}
+
+test "the notebook's widest rows fit beside their marks, on a desktop and on a phone" {
+  tab = open_slope("5-77")
+  probe(tab, 400, 5, 14)
+  probe(tab, 200, 30, 9)
+  for width in [1280, 360] {
+    tab.resize(width, 800)
+    (notes, icons) = (tab.bounding_box(css(".notes")), tab.bounding_boxes(css("tbody svg")))
+    expect icons.size == 2
+    for box in icons + tab.bounding_boxes(css("tbody b")) {
+      expect box.x + box.width <= notes.x + notes.width - 14.0
+    }
+  }
 }

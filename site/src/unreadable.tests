@@ -91,3 +91,13 @@ test "the notice of an unreadable journal stays until it's dismissed or a move i
   tab.click("New slope")
   expect not tab.is_visible(notice)
 }
+
+test "the game goes on when the journal is unreadable, or can't be saved" {
+  tab = open_slope()
+  tab.store(each(TabStorageArea.local, :unsent), "journal", "not a journal")
+  tab.reload()
+  tab.set_storage_full(true)
+  probe(tab, 100, 50, 5)
+  probe(tab, 200, 35, 14)
+  expect tab.is_visible("8 readings left")
+}

@@ -166,3 +166,16 @@ test "both sliders keep the chosen hour on the way between Laying Day and anothe
   tab.back()
   expect (tab.value("Time"), tab.value(slider("Hour"))) == ("26", "26")
 }
+
+test "a screen reader is told which hours are gone, from none to all but the last" {
+  hours = css(".clock [role=img]")
+  tab = open_slope("6-1")
+  expect tab.name_of(hours) == "No hour is gone"
+  probe(tab, 200, 30, 6)
+  expect tab.name_of(hours) == "06:00 is gone"
+  probe(tab, 200, 30, 4)
+  expect tab.is_visible("After that probe you'd have 12 readings, and only 1 hour to probe in.")
+  tab.click("Wait and probe")
+  expect tab.name_of(hours) == "06:00 to 04:00 are gone"
+  expect text_of(tab, ".clock strong, .clock small") == "It's 05:00 | 1 hour left"
+}

@@ -85,3 +85,22 @@ test "three eggs incubate in one time-lapse, each at its own temperature" {
   // The cold egg is still whole, and has turned blue.
   expect color_of(tab, 0, 40) == cold_egg_color
 }
+
+test "the picture's key follows Laying Day to its ending, and watching again keeps the feather" {
+  set_time_limit(120s)
+  key = css("figcaption")
+  tab = open_slope("6-1")
+  expect tab.has_text(key, "The next egg can't go here")
+  bury_an_egg(tab, 220, 35)
+  bury_an_egg(tab, 160, 30)
+  bury_and_skip(tab, 60, 40)
+  expect text_of(tab, ".fates strong, .fates b")
+    == "Hatched | 33.8–34.8° | Hot and cold | 31.5–35.1° | Hatched | 33.5–34.5°"
+  expect tab.has_text(key, "No egg below this") and not tab.has_text(key, "Your readings:")
+  expect tab.has_text(key, "Three nests that would have worked")
+
+  tab.click("Watch again")
+  expect tab.count(css(".incubating")) == 1 and tab.has_text(key, "No egg below this")
+  expect not tab.has_text(key, "Three nests that would have worked")
+  expect tab.is_visible("Laying Day, 1 of 3 feathers") and tab.count(css("nav .won")) == 1
+}

@@ -1,5 +1,5 @@
 import test_tabs { css }
-import ./player { aim, open_slope, probe, probe_button, text_of }
+import ./player { aim, flag, open_slope, probe, probe_button, text_of }
 
 with test_tabs
 
@@ -52,4 +52,17 @@ test "a spot that has just felt too hot isn't called too cold" {
   probe(tab, 400, 5, 14)
   expect text_of(tab, ".finding")
     == "You felt 37.9° at 14:00. The steady heat here is 22.5° to 31.8°. It gets both too hot and too cold for an egg. Measure the sun to learn its low and high."
+}
+
+test "of two flags that are equally near, the one that was planted first is moved" {
+  tab = open_slope("2-4821")
+  for along in [270, 130] { flag(tab, along, 30) }
+  aim(tab, 200, 30)
+  tab.click("Move flag here")
+  offers = [130, 200, 270].map(along => {
+    aim(tab, along, 30)
+    text_of(tab, ".actions button:nth-child(2)")
+  })
+
+  expect offers == ["Remove flag", "Remove flag", "Move flag here"]
 }

@@ -125,3 +125,14 @@ test "a hatch on Crater Rim offers to go on to Laying Day" {
   tab.click("On to Laying Day")
   expect tab.address().starts_with("/?slope=6-") and tab.is_visible("14 readings left")
 }
+
+test "an egg that's too hot and then too cold is told both, and wins only the vents' feather" {
+  tab = open_slope("1-4821")
+  flag(tab, 130, 45)
+  bury_and_skip(tab, 130, 45)
+  expect text_of(tab, ".ending h2") == "Too hot, then too cold"
+  expect text_of(tab, ".story")
+    == "Each day the nest rose to 35.1° at 22:00, and fell to 31.9° at 10:00. The sun reaches too strongly here for any egg."
+  expect text_of(tab, ".ending .won strong") == "Won: Flag every vent"
+  expect text_of(tab, ".ending button") == "Try another slope | Watch again"
+}

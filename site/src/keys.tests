@@ -1,5 +1,5 @@
 import test_tabs { css }
-import ./player { canvas, choose_hour, open_slope, slider, text_of }
+import ./player { aim, canvas, choose_hour, open_slope, slider, text_of }
 
 with test_tabs
 
@@ -75,4 +75,17 @@ test "Laying Day can be played from the keyboard" {
   expect tab.is_focused(css(".ending h2", text: "All three hatched!"))
   for key in ["tab", "enter"] { tab.press(key) }
   expect tab.name_of(canvas).ends_with("Your aim is 2.0 m along, 40 cm down.")
+}
+
+test "a right click and keys with Ctrl are left to the browser, and ? opens the help" {
+  tab = open_slope("1-4821")
+  aim(tab, 100, 50)
+  tab.right_click(canvas)
+  tab.focus(canvas)
+  for key in ["ctrl+right", "ctrl+enter"] { tab.press(key) }
+  expect text_of(tab, ".readings-left, .slider b") == "10 readings left | 1.0 m | 50 cm"
+  tab.press("?")
+  expect text_of(tab, ".help h2") == "How to play"
+  tab.press("escape")
+  expect text_of(tab, ".help h2") == ""
 }

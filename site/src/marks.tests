@@ -128,7 +128,7 @@ test "each mark has a shape of its own, which is explained wherever it's used" {
 
   bury_and_skip(tab, 100, 50)
   for place in ["figcaption", ".notes"] { expect tab.texts(css("{place} .marks li")) == names }
-  expect in_notebook(tab, 2) == in_doubt
+  expect in_notebook(tab, 2) == in_doubt and tab.has_text(css("figcaption"), "Your readings:")
 }
 
 test "a bead stays on the revealed picture, even in the way of the chick or the label" {

@@ -1,7 +1,7 @@
 // Laying Day's record, on the page.
 import test_tabs { BrowserTab }
 import ./island { Address }
-import ./player { bury_an_egg, crash, flag, open_slope, probe_button, text_of }
+import ./player { bury_an_egg, bury_and_skip, crash, flag, open_slope, probe_button, text_of }
 
 with test_tabs
 
@@ -47,4 +47,19 @@ test "the record is the most readings left with all three hatched, and the page 
   expect text_of(tab, ".record").starts_with("Record: 12 ")
   tab.visit("/?slope=3-5")
   expect text_of(tab, ".record") == ""
+}
+
+test "a tie leaves the record with the slope that set it" {
+  set_time_limit(120s)
+  tab = open_slope("6-5")
+  bury_an_egg(tab, 120, 40)
+  bury_an_egg(tab, 170, 35)
+  bury_and_skip(tab, 300, 40)
+  tab.visit("/?slope=6-1")
+  bury_an_egg(tab, 60, 40)
+  bury_an_egg(tab, 120, 40)
+  bury_and_skip(tab, 220, 35)
+  expect text_of(tab, ".spared") == "You had 14 readings left. Your record is 14."
+  tab.visit("/?slope=6-5")
+  expect text_of(tab, ".spared") == "Your first record: 14 readings left."
 }

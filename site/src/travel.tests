@@ -1,5 +1,5 @@
 import test_tabs { open_tab }
-import ./player { bury_and_watch, open_slope, probe, probe_button, text_of }
+import ./player { bury_and_skip, bury_and_watch, open_slope, probe, probe_button, text_of }
 
 with test_tabs
 
@@ -76,4 +76,16 @@ test "a link can be copied, and a broken one says so" {
   expect tab.is_visible("That link names no slope, so here's another.")
   tab.click("Copy a link to this slope")
   expect (tab.copied() else "").ends_with(tab.address()) and tab.address().starts_with("/?slope=1-")
+}
+
+test "going on to the next level returns to its unfinished slope, whose link can be copied" {
+  tab = open_slope("2-4821")
+  tab.click(probe_button)
+  tab.visit("/?slope=1-4821")
+  bury_and_skip(tab, 100, 50)
+  tab.click("On to Twin Vents")
+  expect tab.address() == "/?slope=2-4821" and tab.is_visible("12 readings left")
+  tab.click("Copy a link to this slope")
+  expect tab.is_visible("Link copied. A friend who opens it gets this same slope.")
+  expect (tab.copied() else "").ends_with("/?slope=2-4821")
 }

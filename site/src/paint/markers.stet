@@ -39,38 +39,46 @@ pub fn paint_aim(pen: Pen, frame: Frame, aim: Spot) {
   ring(pen, x, y, 10.0, ink, 2.0)
 }
 
-data Bead { x: F64, y: F64, color: Color, mark: Mark }
+// A probed spot is a bead in the color of its steady heat, and the shape of its mark.
+pub type Bead { x: F64, y: F64, color: Color, mark: Mark }
 
-// A probed spot is a bead in the color of its steady heat, and the shape of its mark. The newest
-// sinks in as it's dug.
-pub fn paint_readings(pen: Pen, frame: Frame, notebook: Notebook, dug: F64, paint_eggs: fn()) {
-  var beads = List<Bead>()
-  for i, reading in notebook.readings {
-    bead = bead_at(frame, notebook, reading.spot) else continue
-    (x, bottom) = (bead.x, bead.y)
-    top = frame.y(x, 0.0)
-    is_newest = i == notebook.readings.size - 1
-    y = if is_newest { lerp(top, bottom, ramp(dug, 0.15, 0.8)) } else { bottom }
-    line(pen, [(x, top), (x, y)], "rgb(16 12 18 / 0.4)", 3.0)
-    glow(pen, x, y, 34.0 * frame.scale(), bead.color, 0.6)
-    beads.push(Bead { ..bead, y })
-    if is_newest and dug < 1.0 { paint_flying_ash(pen, x, top, dug) }
+// There's one for each reading, and the newest is last.
+pub fn beads_of(frame: Frame, notebook: Notebook) -> List<Bead> {
+  notebook.readings.filter_map(reading => bead_at(frame, notebook, reading.spot))
+}
+
+fn bead_at(frame: Frame, notebook: Notebook, spot: Spot) -> Bead? {
+  (x, y) = frame.point(spot)
+  steady = try notebook.steady_heat(spot)
+  Bead { x, y, color: heat_colors.of(steady.middle()), mark: try notebook.mark(spot) }
+}
+
+// The newest sinks in as it's dug.
+pub fn sinking_beads(frame: Frame, notebook: Notebook, dug: F64) -> List<Bead> {
+  var beads = beads_of(frame, notebook)
+  newest = beads.pop() else return beads
+  beads.push(Bead { ..newest, y: lerp(frame.y(newest.x, 0.0), newest.y, ramp(dug, 0.15, 0.8)) })
+  beads
+}
+
+// Each bead glows at the foot of its hole, and ash flies from the one that's being dug.
+pub fn paint_holes(pen: Pen, frame: Frame, beads: [Bead], dug: F64) {
+  for bead in beads {
+    line(pen, [(bead.x, frame.y(bead.x, 0.0)), (bead.x, bead.y)], "rgb(16 12 18 / 0.4)", 3.0)
+    glow(pen, bead.x, bead.y, 34.0 * frame.scale(), bead.color, 0.6)
   }
 
-  // The beads come last, so that no egg, and no neighbor's hole or glow, hides a shape.
-  paint_eggs()
+  if dug < 1.0 and beads.last() is some(newest) {
+    paint_flying_ash(pen, newest.x, frame.y(newest.x, 0.0), dug)
+  }
+}
+
+pub fn paint_beads(pen: Pen, frame: Frame, beads: [Bead]) {
   for bead in beads { paint_bead(pen, bead, bead_scale(frame)) }
 }
 
-// Once the ground is revealed, a bead has no hole or glow, which would tint the real heat.
-pub fn paint_bare_beads(pen: Pen, frame: Frame, notebook: Notebook) {
-  for reading in notebook.readings {
-    bead = bead_at(frame, notebook, reading.spot) else continue
-    paint_bead(pen, bead, bead_scale(frame))
-  }
-}
-
-// A dark square then sets each bead apart from the safe spots, and from heat of its own color.
+// Once the ground is revealed, a dark square sets each bead apart from the safe spots, and from
+// heat of its own color.
 pub fn paint_squares(pen: Pen, frame: Frame, notebook: Notebook) {
   for square in squares(frame, notebook) { paint_plate(pen, square, 3) }
 }
@@ -78,12 +86,6 @@ pub fn paint_squares(pen: Pen, frame: Frame, notebook: Notebook) {
 fn squares(frame: Frame, notebook: Notebook) -> List<Box> {
   side = 19.0 * bead_scale(frame)
   notebook.readings.map(reading => Box.around(frame.point(reading.spot), side, side))
-}
-
-fn bead_at(frame: Frame, notebook: Notebook, spot: Spot) -> Bead? {
-  (x, y) = frame.point(spot)
-  steady = try notebook.steady_heat(spot)
-  Bead { x, y, color: heat_colors.of(steady.middle()), mark: try notebook.mark(spot) }
 }
 
 // Beads shrink on a narrow picture, where neighbors would cover each other.

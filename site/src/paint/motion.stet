@@ -2,12 +2,13 @@
 import math { pi }
 import ../units { Along, Minute }
 import ./bird { Pose }
+import ./sky { Light }
 
 const peck_seconds = 0.7
 
 pub type Motion {
   pub readonly seconds: F64 = 0.0,
-  pub readonly hour: F64,
+  hour: F64,
   pub readonly bird_along: F64,
   facing: F64 = 1.0,
   pace: F64 = 0.0,
@@ -66,6 +67,8 @@ fn Motion.keep_in_view(edit self) {
 }
 
 pub fn Motion.minute(self) -> Minute { units.minute_of(@hour) }
+
+pub fn Motion.light(self) -> Light { Light { hour: @hour } }
 
 // How far the newest hole has been dug, from 0 to 1.
 fn Motion.dug(self) -> F64 { min(@since_dig / peck_seconds, 1.0) }

@@ -93,9 +93,13 @@ pub fn paint_nest(pen: Pen, frame: Frame, egg: Egg, lapse: Lapse, light: Light, 
   pen.restore()
 }
 
-// An egg that's waiting for the rest looks the same wherever it lies.
-pub fn paint_waiting_egg(pen: Pen, frame: Frame, nest: Spot, buried: F64) {
-  paint_hollow(pen, frame, nest, buried, () => paint_egg(pen, hex(shell_color(:hatched)).css()))
+// An egg that's waiting for the rest looks the same wherever it lies. The newest has sunk as far
+// as `laid`.
+pub fn paint_waiting_eggs(pen: Pen, frame: Frame, nests: [Spot], laid: F64) {
+  for i, nest in nests {
+    buried = if i == nests.size - 1 { laid } else { 1.0 }
+    paint_hollow(pen, frame, nest, buried, () => paint_egg(pen, hex(shell_color(:hatched)).css()))
+  }
 }
 
 fn paint_hollow(pen: Pen, frame: Frame, nest: Spot, buried: F64, paint_inside: fn()) {

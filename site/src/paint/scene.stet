@@ -6,7 +6,7 @@ import ../hatching { Slope }
 import ../island { Address }
 import ../lapse { Lapse }
 import ../notebook { Notebook }
-import ../score
+import ../score { Outcome }
 import ../units { Spot }
 import ./bird
 import ./earth
@@ -19,7 +19,7 @@ import ./motion { Motion }
 import ./nest
 import ./pen { Pen, is_intact, prepare, spare_pen }
 import ./plants
-import ./sky { Light }
+import ./sky
 
 // A new painter is made whenever any of this changes, or the browser wipes one of its canvases.
 pub data Setup { frame: Frame, pixel_ratio: F64, address: Address }
@@ -50,74 +50,68 @@ pub fn Painter.is_intact(self) -> Bool {
   is_intact(@pen) and is_intact(@earth) and @sun_wave.is_intact() and @truth?.is_intact() != false
 }
 
+// What there is to show once the last egg is buried, and no sooner.
+data Revealed { slope: read Slope, outcome: Outcome, lapse: Lapse }
+
+fn Revealed.of(game: Game, lapse: Lapse?) -> Revealed? {
+  Revealed { slope: try game.revealed(), outcome: try score.outcome(game), lapse: try lapse }
+}
+
 pub fn Painter.paint(edit self, game: Game, aim: Spot, motion: Motion, lapse: Lapse?) {
   frame = @setup.frame
-  light = Light { hour: motion.hour }
-  revealed = lapse?.buried else 0.0
-  notebook = Notebook.of(game)
-  sky.paint(@pen, frame, light, motion.seconds)
+  sky.paint(@pen, frame, motion.light(), motion.seconds)
   @pen.draw_image(@earth.canvas, 0, 0, frame.width, frame.height)
-  if revealed < 1.0 {
-    @sun_wave.paint(@pen, frame, motion.minute(), 1.0 - revealed)
+  match Revealed.of(game, lapse) {
+    none => @paint_search(game, aim, motion)
+    some(revealed) => @paint_revealed(game, aim, motion, revealed)
   }
+}
 
-  if revealed > 0.0 and game.revealed() is some(slope) {
-    @paint_truth(slope, notebook, motion, revealed)
-  }
+// This is all that's drawn over the bare ash while the ground is hidden, from back to front.
+fn Painter.paint_search(edit self, game: Game, aim: Spot, motion: Motion) {
+  frame = @setup.frame
+  notebook = Notebook.of(game)
+  @sun_wave.paint(@pen, frame, motion.minute(), 1.0)
+  if game.rules() == :laying_day { limits.paint(@pen, frame, game) }
+  @paint_surface(game, motion)
 
-  if game.rules() == :laying_day {
-    if game.is_over() {
-      limits.paint_floor(@pen, frame, game.rules())
-    } else {
-      limits.paint(@pen, frame, game)
-    }
-  }
+  // The beads go over the holes and the eggs, so that nothing hides a shape.
+  beads = markers.sinking_beads(frame, notebook, motion.probed())
+  markers.paint_holes(@pen, frame, beads, motion.probed())
+  nest.paint_waiting_eggs(@pen, frame, game.nests, motion.laid())
+  markers.paint_beads(@pen, frame, beads)
 
-  plants.paint(@pen, frame, game.terrain(), light, motion.seconds)
+  markers.paint_aim(@pen, frame, aim)
+  markers.paint_labels(@pen, frame, labels.for_search(notebook, aim), game.nests, aim)
+  if game.obstacle(aim) is some(it) { markers.paint_note(@pen, frame, labels.for_obstacle(it)) }
+}
+
+// This is the time-lapse. The ending is its last frame, at whatever hour is chosen.
+fn Painter.paint_revealed(edit self, game: Game, aim: Spot, motion: Motion, revealed: Revealed) {
+  Revealed { slope, outcome, lapse } = revealed
+  frame = @setup.frame
+  notebook = Notebook.of(game)
+
+  // The real heat takes the place of the sun's wave as the last egg sinks.
+  opacity = lapse.buried
+  if opacity < 1.0 { @sun_wave.paint(@pen, frame, motion.minute(), 1.0 - opacity) }
+  if opacity > 0.0 { @paint_truth(slope, notebook, motion, opacity) }
+  if game.rules() == :laying_day { limits.paint_floor(@pen, frame, game.rules()) }
+  @paint_surface(game, motion)
+
+  @paint_nests(outcome, lapse, motion)
+  @paint_kept_readings(notebook, slope, opacity)
+  if not game.nests.has(aim) { markers.paint_aim(@pen, frame, aim) }
+  markers.paint_tag(@pen, frame, labels.for_ending(slope.ground, aim, motion.minute()), notebook)
+}
+
+// The plants, the rulers, the bird and the flags are the same before and after.
+fn Painter.paint_surface(self, game: Game, motion: Motion) {
+  frame = @setup.frame
+  plants.paint(@pen, frame, game.terrain(), motion.light(), motion.seconds)
   markers.paint_rulers(@pen, frame)
-  paint_mother(@pen, frame, motion, light)
+  paint_mother(@pen, frame, motion)
   for flag in game.flags { nest.paint_flag(@pen, frame, flag, motion.seconds) }
-  if lapse is some(now)
-      and score.outcome(game) is some(outcome)
-      and game.revealed() is some(slope) {
-    for egg in outcome.eggs {
-      nest.paint_nest(@pen, frame, egg, now.of_egg(outcome, egg), light, motion.seconds)
-    }
-
-    if now.incubated == 1.0 {
-      for spot in outcome.nests_to_show() { nest.paint_good_nest(@pen, frame, spot) }
-    }
-
-    @paint_kept_readings(notebook, slope, revealed)
-    if not game.nests.has(aim) { markers.paint_aim(@pen, frame, aim) }
-    markers.paint_tag(@pen, frame, labels.for_ending(slope.ground, aim, motion.minute()), notebook)
-  } else {
-    @paint_search(notebook, game.nests, aim, motion)
-    if game.obstacle(aim) is some(it) { markers.paint_note(@pen, frame, labels.for_obstacle(it)) }
-  }
-}
-
-// A safe spot's dot goes over its bead, so that what was proved and what's true both show.
-fn Painter.paint_kept_readings(self, notebook: Notebook, slope: Slope, opacity: F64) {
-  markers.paint_bare_beads(@pen, @setup.frame, notebook)
-  @pen.global_alpha = opacity
-  for reading in notebook.readings {
-    if slope.safe_spots.has(reading.spot) { nest.paint_safe_spot(@pen, @setup.frame, reading.spot) }
-  }
-
-  @pen.global_alpha = 1.0
-}
-
-fn Painter.paint_search(self, notebook: Notebook, nests: [Spot], aim: Spot, motion: Motion) {
-  markers.paint_readings(@pen, @setup.frame, notebook, motion.probed(), () => {
-    for i, spot in nests {
-      buried = if i == nests.size - 1 { motion.laid() } else { 1.0 }
-      nest.paint_waiting_egg(@pen, @setup.frame, spot, buried)
-    }
-  })
-
-  markers.paint_aim(@pen, @setup.frame, aim)
-  markers.paint_labels(@pen, @setup.frame, labels.for_search(notebook, aim), nests, aim)
 }
 
 fn Painter.paint_truth(edit self, slope: Slope, notebook: Notebook, motion: Motion, opacity: F64) {
@@ -132,12 +126,36 @@ fn Painter.paint_truth(edit self, slope: Slope, notebook: Notebook, motion: Moti
   @pen.global_alpha = 1.0
 }
 
-fn paint_mother(pen: Pen, frame: Frame, motion: Motion, light: Light) {
+fn Painter.paint_nests(self, outcome: Outcome, lapse: Lapse, motion: Motion) {
+  frame = @setup.frame
+  for egg in outcome.eggs {
+    nest.paint_nest(@pen, frame, egg, lapse.of_egg(outcome, egg), motion.light(), motion.seconds)
+  }
+
+  // The nests that would have worked would give away the eggs' fates, so they wait for those.
+  if lapse.incubated == 1.0 {
+    for spot in outcome.nests_to_show() { nest.paint_good_nest(@pen, frame, spot) }
+  }
+}
+
+// A bead has no hole or glow now, which would tint the real heat. A safe spot's dot goes over it,
+// so that what was proved and what's true both show.
+fn Painter.paint_kept_readings(self, notebook: Notebook, slope: Slope, opacity: F64) {
+  markers.paint_beads(@pen, @setup.frame, markers.beads_of(@setup.frame, notebook))
+  @pen.global_alpha = opacity
+  for reading in notebook.readings {
+    if slope.safe_spots.has(reading.spot) { nest.paint_safe_spot(@pen, @setup.frame, reading.spot) }
+  }
+
+  @pen.global_alpha = 1.0
+}
+
+fn paint_mother(pen: Pen, frame: Frame, motion: Motion) {
   pose = motion.pose()
   x = frame.x(motion.bird_along) - pose.facing * bird.reach * frame.scale()
   pen.save()
   pen.translate(x, frame.y(x, 0.0) - 1.0)
   pen.scale(frame.scale(), frame.scale())
-  bird.paint(pen, pose, light)
+  bird.paint(pen, pose, motion.light())
   pen.restore()
 }

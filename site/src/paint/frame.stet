@@ -23,6 +23,9 @@ pub fn Frame.pixels_down(self) -> F64 { @height * centimeter }
 // How large to draw birds and trees.
 pub fn Frame.scale(self) -> F64 { min(@height / 520.0, @width / 560.0) }
 
+// Beads shrink on a narrow picture, where neighbors would cover each other.
+pub fn Frame.bead_scale(self) -> F64 { (@width / 600.0).clamp(0.65, 1.0) }
+
 pub fn Frame.x(self, along: F64) -> F64 { left_margin + along * @pixels_along() }
 
 pub fn Frame.along(self, x: F64) -> F64 { (x - left_margin) / @pixels_along() }

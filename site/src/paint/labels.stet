@@ -7,18 +7,21 @@ import ../words
 import ./frame { Frame }
 
 const label_height = 17.0
-pub const gap = 12.0
+
+// A label is this much wider than its text, and lies this far from the middle of its bead.
+const padding = 12.0
+const gap = 12.0
 
 // A line may graze a bead, since neighbors touch on a phone, but not cross this much of its middle.
 const bead_core = 7.0
 
 // An egg or the aim's ring takes up this much at most, which leaves its own spot's label in place.
-pub const widest_mark = 2.0 * gap - 1.0
+const widest_mark = 2.0 * gap - 1.0
 
 // x and y are its middle.
 pub data Box { x: F64, y: F64, width: F64, height: F64 }
 
-pub fn Box.around(point: (F64, F64), width: F64, height: F64) -> Box {
+fn Box.around(point: (F64, F64), width: F64, height: F64) -> Box {
   Box { x: point.0, y: point.1, width, height }
 }
 
@@ -33,7 +36,7 @@ fn Box.lies_within(self, frame: Frame) -> Bool {
 }
 
 // A label that has yet to be placed, and the middle of the bead that it belongs to.
-pub data Measured { text: Text, bead: (F64, F64), width: F64 }
+data Measured { text: Text, bead: (F64, F64), width: F64 }
 
 pub data Placed { text: Text, bead: (F64, F64), box: Box }
 
@@ -64,7 +67,7 @@ const sides = [
 
 // A label lies within the frame and covers none of the marks. Its line runs through no other bead,
 // whose label it would seem to be.
-pub data Room { frame: Frame, marks: List<Box> = [], beads: List<(F64, F64)> = [] }
+data Room { frame: Frame, marks: List<Box> = [], beads: List<(F64, F64)> = [] }
 
 fn Room.allows(self, label: Placed) -> Bool {
   label.box.lies_within(@frame)
@@ -75,7 +78,7 @@ fn Room.allows(self, label: Placed) -> Bool {
 }
 
 // Tries each side of the bead, farther and farther out.
-pub fn Room.find(self, label: Measured, others: [Placed], clearance: F64 = gap) -> Placed? {
+fn Room.find(self, label: Measured, others: [Placed], clearance: F64 = gap) -> Placed? {
   claim if result is some(found) { @allows(found) }
 
   Measured { text, bead, width } = label
@@ -110,7 +113,7 @@ fn Room.squeeze_in(self, label: Measured, edit placed: List<Placed>) {
 
 // The labels get room in their order. Then those that would hide the aim's ring move, so that the
 // others stay put as it goes by. One that finds no room is left to the notebook.
-pub fn lay_out(wanted: [Measured], marks: [Box], aim: (F64, F64), frame: Frame) -> List<Placed> {
+fn lay_out(wanted: [Measured], marks: [Box], aim: (F64, F64), frame: Frame) -> List<Placed> {
   claim every label in result { label.box.lies_within(frame) }
   claim every label in result {
     not label.box.overlaps(Box.around(aim, widest_mark, widest_mark))
@@ -158,4 +161,54 @@ pub fn for_obstacle(obstacle: Obstacle) -> Str {
 // Afterward there's only the aimed spot's, with its real temperature.
 pub fn for_ending(ground: Ground, aim: Spot, minute: Minute) -> Label {
   Label { spot: aim, text: words.degrees(ground.temperature(aim, minute)) }
+}
+
+// The search's labels keep off the beads, the eggs, the note's row in the sky and the aim's ring.
+pub fn place_all(
+  frame: Frame,
+  wanted: [Label],
+  nests: [Spot],
+  aim: Spot,
+  text_width: fn(Str) -> F64,
+) -> List<Placed> {
+  bead_size = 15.0 * frame.bead_scale()
+  egg_size = min(26.0 * frame.scale(), widest_mark)
+  taken = wanted.map(label => square_at(frame, label.spot, bead_size))
+    + nests.map(nest => square_at(frame, nest, egg_size))
+    + [note_box(frame, frame.width)]
+  measured = wanted.map(label => measure(frame, label, text_width(label.text)))
+  lay_out(measured, taken, frame.point(aim), frame)
+}
+
+// The revealed picture's one label keeps off the beads' squares, and far enough out to clear an egg
+// or the ring. Its width stays the same as its digits change.
+pub fn place_tag(
+  frame: Frame,
+  label: Label,
+  notebook: Notebook,
+  text_width: fn(Str) -> F64,
+) -> Placed? {
+  room = Room { frame, marks: squares(frame, notebook) }
+  clearance = max(17.0 * frame.scale() + 2.5, gap)
+  room.find(measure(frame, label, text_width("00.0°")), [], clearance: clearance)
+}
+
+// A note goes in the sky, which is in sight of a finger that aims on a phone.
+pub fn place_note(frame: Frame, text_width: F64) -> Box { note_box(frame, text_width + 20.0) }
+
+fn note_box(frame: Frame, width: F64) -> Box {
+  Box { x: frame.width / 2.0, y: 18.0, width, height: 21.0 }
+}
+
+// On the revealed picture, each bead lies on one of these.
+pub fn squares(frame: Frame, notebook: Notebook) -> List<Box> {
+  notebook.readings.map(reading => square_at(frame, reading.spot, 19.0 * frame.bead_scale()))
+}
+
+fn square_at(frame: Frame, spot: Spot, side: F64) -> Box {
+  Box.around(frame.point(spot), side, side)
+}
+
+fn measure(frame: Frame, label: Label, text_width: F64) -> Measured {
+  Measured { text: label.text, bead: frame.point(label.spot), width: text_width + padding }
 }

@@ -6,7 +6,7 @@ import ../units { Spot }
 import ./color { Color, hex, lerp, ramp }
 import ./frame { Frame }
 import ./heat_colors
-import ./labels { Box, Label, Measured, Placed, Room }
+import ./labels { Box, Label, Placed }
 import ./pen { Pen, caption, caption_width, disc, glow, line, polygon, ring }
 
 const label_size = 11
@@ -74,22 +74,14 @@ pub fn paint_holes(pen: Pen, frame: Frame, beads: [Bead], dug: F64) {
 }
 
 pub fn paint_beads(pen: Pen, frame: Frame, beads: [Bead]) {
-  for bead in beads { paint_bead(pen, bead, bead_scale(frame)) }
+  for bead in beads { paint_bead(pen, bead, frame.bead_scale()) }
 }
 
 // Once the ground is revealed, a dark square sets each bead apart from the safe spots, and from
 // heat of its own color.
 pub fn paint_squares(pen: Pen, frame: Frame, notebook: Notebook) {
-  for square in squares(frame, notebook) { paint_plate(pen, square, 3) }
+  for square in labels.squares(frame, notebook) { paint_plate(pen, square, 3) }
 }
-
-fn squares(frame: Frame, notebook: Notebook) -> List<Box> {
-  side = 19.0 * bead_scale(frame)
-  notebook.readings.map(reading => Box.around(frame.point(reading.spot), side, side))
-}
-
-// Beads shrink on a narrow picture, where neighbors would cover each other.
-fn bead_scale(frame: Frame) -> F64 { (frame.width / 600.0).clamp(0.65, 1.0) }
 
 fn paint_bead(pen: Pen, bead: Bead, scale: F64) {
   corners = marks.shape(bead.mark).map(((x, y)) => (bead.x + x * scale, bead.y + y * scale))
@@ -108,18 +100,7 @@ fn paint_flying_ash(pen: Pen, x: F64, y: F64, age: F64) {
 }
 
 pub fn paint_labels(pen: Pen, frame: Frame, wanted: [Label], nests: [Spot], aim: Spot) {
-  size = 15.0 * bead_scale(frame)
-  egg_size = min(26.0 * frame.scale(), labels.widest_mark)
-  beads_and_eggs = wanted.map(label => Box.around(frame.point(label.spot), size, size))
-    + nests.map(nest => Box.around(frame.point(nest), egg_size, egg_size))
-  measured = wanted.map(label => Measured {
-    text: label.text,
-    bead: frame.point(label.spot),
-    width: caption_width(pen, label.text, label_size) + 12.0,
-  })
-
-  taken = beads_and_eggs + [note_box(frame, frame.width)]
-  placed = labels.lay_out(measured, taken, frame.point(aim), frame)
+  placed = labels.place_all(frame, wanted, nests, aim, text => text_width(pen, text))
   for label in placed { paint_leader(pen, label) }
   for label in placed { paint_label(pen, label.box, label.text) }
 }
@@ -134,24 +115,17 @@ fn paint_leader(pen: Pen, label: Placed) {
   line(pen, ends, ink, 1.2)
 }
 
-// A single label, which clears the egg, the ring and the beads.
+// The revealed picture's one label has no line.
 pub fn paint_tag(pen: Pen, frame: Frame, label: Label, notebook: Notebook) {
-  width = caption_width(pen, "00.0°", label_size) + 12.0
-  tag = Measured { text: label.text, bead: frame.point(label.spot), width }
-  clearance = max(17.0 * frame.scale() + 2.5, labels.gap)
-  room = Room { frame, marks: squares(frame, notebook) }
-  placed = room.find(tag, [], clearance: clearance) else return
+  placed = labels.place_tag(frame, label, notebook, text => text_width(pen, text)) else return
   paint_label(pen, placed.box, placed.text)
 }
 
-// A note in the sky, which is in sight of a finger that aims on a phone.
 pub fn paint_note(pen: Pen, frame: Frame, text: Str) {
-  paint_label(pen, note_box(frame, caption_width(pen, text, label_size) + 20.0), text)
+  paint_label(pen, labels.place_note(frame, text_width(pen, text)), text)
 }
 
-fn note_box(frame: Frame, width: F64) -> Box {
-  Box { x: frame.width / 2.0, y: 18.0, width, height: 21.0 }
-}
+fn text_width(pen: Pen, text: Str) -> F64 { caption_width(pen, text, label_size) }
 
 fn paint_label(pen: Pen, box: Box, text: Str) {
   paint_plate(pen, box, 9)

@@ -10,7 +10,7 @@ const double_tap_ms = 400.0
 pub view Controls() {
   <section class="controls" aria-label="Search">
     <ReadingsLeft/>
-    if play.rules.is_timed { <HoursLeft/> }
+    if play.rules.has_clock { <HoursLeft/> }
     <Slider
       label="Along"
       shown={words.meters(play.aim.along)}
@@ -72,7 +72,7 @@ view ProbeButton() {
   fn press(click: PointerEvent) {
     is_quick = @last_press is some(last) and click.time_stamp - last < double_tap_ms
     @last_press = click.time_stamp
-    if play.rules.is_timed and (click.click_count > 1 or (click.touch and is_quick)) { return }
+    if play.rules.has_clock and (click.click_count > 1 or (click.touch and is_quick)) { return }
     play.probe()
   }
 

@@ -1,4 +1,4 @@
-// One try at one slope: the readings that were taken, the vents that were marked, and the nests.
+// One try at one slope: the readings that were taken, the vents that were flagged, and the nests.
 import ./ground { Ground, Terrain }
 import ./hatching { Slope }
 import ./rules { Obstacle, Rules, are_allowed }
@@ -79,7 +79,7 @@ pub fn Game.readings_left(self) -> Int { @allowance - @readings.size }
 pub fn Game.hours_gone(self) -> Int {
   claim 0 <= result <= 24
 
-  if not @rules().is_timed { return 0 }
+  if not @rules().has_clock { return 0 }
   newest = @readings.last() else return 0
   @rules().hours_before(newest.hour) + 1
 }
@@ -119,7 +119,7 @@ pub fn Game.is_costly_wait(self, hour: Hour) -> Bool {
       and (if hour < 6 { 5 - hour } else { 29 - hour }) < @readings_left() - 1)
 
   before = @rules().hours_before(hour)
-  @rules().is_timed and before > @hours_gone() and 23 - before < @readings_left() - 1
+  @rules().has_clock and before > @hours_gone() and 23 - before < @readings_left() - 1
 }
 
 fn Game.can_dig(self, spot: Spot) -> Bool {
@@ -158,13 +158,13 @@ pub proof fn readings_agree(game: Game) {
 
 pub type FlagMove = plant | lift | move
 
-// There's one flag for each vent. Once they're all planted, marking a new place moves the nearest.
+// There's one flag for each vent. Once they're all planted, flagging a new place moves the nearest.
 pub fn Game.flag_move(self, along: Along) -> FlagMove {
   if @flags.has(along) { return :lift }
   if @flags.size < @slope.ground.vents.size { :plant } else { :move }
 }
 
-// Marking a place lifts its flag, or else plants a spare one there, or else moves the nearest.
+// Flagging a place lifts its flag, or else plants a spare one there, or else moves the nearest.
 pub spec fn is_toggled(before: [Along], after: [Along], along: Along, vents: Int) -> Bool {
   if before.has(along) { return after == before.filter(flag => flag != along) }
   if before.size < vents { return after == before + [along] }

@@ -25,7 +25,7 @@ test "flags are planted, moved and lifted" {
   expect game.flags == [250]
 }
 
-test "nothing changes once the egg is buried" {
+test "nothing changes once the last egg is buried" {
   var game = game_on(one_vent())
   expect not game.bury(at(130, 65))
   expect game.bury(at(130, 60))

@@ -1,4 +1,5 @@
-// Until the egg is buried, the picture shows nothing of the vents, their heat or the safe spots.
+// Until the last egg is buried, the picture shows nothing of the vents, their heat or the safe
+// spots.
 import test_tabs { BrowserTab, TestColor, css, wait }
 import ./expected { egg_color, safe_dot_color, vent_color }
 import ./hatching { Slope }
@@ -19,7 +20,7 @@ fn is_dull(color: TestColor) -> Bool {
 }
 
 // The safe spots and vents that stand out. Each is seen at an hour when the sun doesn't tint it.
-fn marked(tab: BrowserTab, slope: Slope) -> List<Spot> {
+fn standing_out(tab: BrowserTab, slope: Slope) -> List<Spot> {
   var found = List<Spot>()
   for hour in 0..12 {
     spots = secrets(slope).filter(spot => notebook.quiet_hours(spot).0 == hour)
@@ -37,24 +38,25 @@ fn secrets(slope: Slope) -> List<Spot> {
   slope.safe_spots + slope.ground.vents.map(vent => vent.mouth)
 }
 
-test "no safe spot or vent shows until the egg is buried, and then they all do" {
+test "no safe spot or vent shows until the last egg is buried, and then they all do" {
   set_time_limit(120s)
   slope = island.slope_at(Address { level: :crust, seed: 0 })
   tab = open_slope("4-0")
   aim(tab, 400, 5)
-  expect marked(tab, slope).is_empty()
+  expect standing_out(tab, slope).is_empty()
 
-  // Nor does it help to spend every reading, to plant the flag, or to think of burying the egg.
+  // Nor does it help to spend every reading, to plant the flag, or to think of burying the last
+  // egg.
   for hour in 0..7 { probe(tab, 400, 5, hour) }
   tab.click("Flag a vent")
   before = colors_at(tab, secrets(slope))
   tab.click("Bury the egg")
   expect colors_at(tab, secrets(slope)) == before
   tab.click("Cancel")
-  expect marked(tab, slope).is_empty()
+  expect standing_out(tab, slope).is_empty()
 
   bury_and_skip(tab, 400, 5)
-  expect marked(tab, slope).size == secrets(slope).size
+  expect standing_out(tab, slope).size == secrets(slope).size
 }
 
 test "a new slope is hidden, though the last one was revealed" {
@@ -65,12 +67,12 @@ test "a new slope is hidden, though the last one was revealed" {
   tab.click("New slope")
   address = Address.parse(tab.address().cut('=').1 else "") else panic("it names its slope")
   aim(tab, 400, 5)
-  expect marked(tab, island.slope_at(address)).is_empty()
+  expect standing_out(tab, island.slope_at(address)).is_empty()
   expect is_dull(color_of(tab, 140, 80))
 }
 
-// The mark is #176b34, and a ruler's line may lay up to 9% of white over it.
-fn is_safe_mark(color: TestColor) -> Bool {
+// The dot is #176b34, and a ruler's line may lay up to 9% of white over it.
+fn is_safe_dot(color: TestColor) -> Bool {
   0x17 <= color.r <= 0x2c and 0x6b <= color.g <= 0x79 and 0x34 <= color.b <= 0x47
 }
 
@@ -82,7 +84,7 @@ test "on the revealed picture, just the safe spots have a dot, and every vent is
   spots = hatching.diggable_spots(slope.ground.terrain)
   var called_safe = List<Spot>()
   for i, color in colors_at(tab, spots) {
-    if is_safe_mark(color) { called_safe.push(spots[i]) }
+    if is_safe_dot(color) { called_safe.push(spots[i]) }
   }
 
   expect called_safe == slope.safe_spots
@@ -100,7 +102,7 @@ test "two eggs that will hatch look and read just like two that won't" {
     aim(tab, 400, 5)
     eggs = colors_at(tab, [at(120, depth), at(300, depth)])
     expect eggs.all(color => color == egg_color)
-    expect not colors_at(tab, slope.safe_spots).any(is_safe_mark)
+    expect not colors_at(tab, slope.safe_spots).any(is_safe_dot)
     expect colors_at(tab, slope.ground.vents.map(vent => vent.mouth)).all(is_dull)
     text_of(tab, ".page")
   })
@@ -108,7 +110,7 @@ test "two eggs that will hatch look and read just like two that won't" {
   expect seen[0] == seen[1] and seen[0].contains("1 egg left")
 }
 
-test "the vent's heat is hidden until the egg is buried, and then drawn where it is" {
+test "the vent's heat is hidden until the last egg is buried, and then drawn where it is" {
   tab = open_slope()
   choose_hour(tab, 13)
   expect color_of(tab, 225, 55).r < 110

@@ -82,7 +82,7 @@ test "after each reading, every probed spot is marked with just what has been pr
   var game = Game(slope, 5)
   tab = open_sharp(address.code())
 
-  hours: [Hour; 5] = if slope.rules.is_timed { [6, 7, 8, 9, 14] } else { [4, 21, 17, 14, 2] }
+  hours: [Hour; 5] = if slope.rules.has_clock { [6, 7, 8, 9, 14] } else { [4, 21, 17, 14, 2] }
 
   // A spot that one reading leaves in doubt comes first, and the sun is measured last.
   unsure = hatching.diggable_spots(slope.ground.terrain).first_where(spot => {

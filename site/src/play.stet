@@ -35,7 +35,7 @@ pub live scores_shown = @earlier_scores else @scores
 
 // The clock moves the chosen hour past each reading, so the page tells of the spot's newest
 // instead.
-pub live hour_felt = if @rules.is_timed and @notes.felt(@aim, @hour) is none {
+pub live hour_felt = if @rules.has_clock and @notes.felt(@aim, @hour) is none {
   @game.readings.last_where(reading => reading.spot == @aim)?.hour else @hour
 } else {
   @hour
@@ -60,7 +60,7 @@ task arrive {
 
 // The chosen hour follows the clock, whichever tab has moved it. It stops at the day's last.
 task keep_time {
-  run while @rules.is_timed
+  run while @rules.has_clock
   restart on travel.address, @game.hours_gone()
 
   @hour = @game.time() else (@rules.first_hour + 23) % 24
@@ -96,7 +96,7 @@ pub fn choose_hour(chosen: Int) {
 
 // Against the clock, a step back from the day's first hour doesn't land on its last.
 pub fn step_hour(step: Int) {
-  if not @rules.is_timed or 0 <= @rules.hours_before(@hour) + step < 24 {
+  if not @rules.has_clock or 0 <= @rules.hours_before(@hour) + step < 24 {
     choose_hour(@hour + step)
   }
 }

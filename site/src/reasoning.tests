@@ -41,7 +41,7 @@ pub fn for_each_search(address: Address, look: fn(Game, Spot)) {
   slope = island.slope_at(address)
   for i, spot in hatching.diggable_spots(slope.ground.terrain) {
     var game = Game(slope, 2)
-    hours = if slope.rules.is_timed {
+    hours = if slope.rules.has_clock {
       [6 + i % 12, (18 + i * 7 % 11) % 24]
     } else {
       [i % 24, i * 7 % 23]

@@ -5,9 +5,9 @@ import ./units { Depth, Hour, Spot, deepest_ground }
 // Eggs are at least this many centimeters apart along the slope, whatever their depths.
 pub const nest_spacing = 50
 
-pub table Rules | eggs: Int | deepest_nest: Depth | is_timed: Bool | first_hour: Hour {
-  one_egg       | 1         | deepest_ground      | false          | 0
-  laying_day    | 3         | 40                  | true           | 6
+pub table Rules | eggs: Int | deepest_nest: Depth | has_clock: Bool | first_hour: Hour {
+  one_egg       | 1         | deepest_ground      | false           | 0
+  laying_day    | 3         | 40                  | true            | 6
 }
 
 // How many hours of the day come before this one.
@@ -22,7 +22,7 @@ pub fn Rules.hours_before(self, hour: Hour) -> Hour {
 // The hours since the midnight before the day began, so that 02:00 next morning is 26.
 pub fn Rules.unwrapped(self, hour: Hour) -> Int { @first_hour + @hours_before(hour) }
 
-// This is the rule as the ticket gives it, for the nests of one game, whether or not it's over.
+// This is the rule as README.md gives it, for the nests of one game, whether or not it's over.
 pub spec fn are_allowed(rules: Rules, nests: [Spot]) -> Bool {
   match rules {
     :one_egg => nests.size <= 1

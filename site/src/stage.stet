@@ -16,7 +16,7 @@ live target = Target {
   minute: play.minute,
   probes: play.game.readings.size,
   eggs: play.game.nests.size,
-  is_timed: play.is_incubating,
+  is_incubating: play.is_incubating,
 }
 
 fn animate(canvas: HTMLCanvasElement) {

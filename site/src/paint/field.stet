@@ -27,7 +27,7 @@ pub type Field {
   painted: Minute? = none,
 }
 
-// The truth, which is shown once the egg is buried.
+// The truth, which is shown once the last egg is buried.
 pub fn Field.of_temperatures(ground: Ground) -> Field {
   make(spot => ground.rhythm(spot), temperature => pixel(heat_colors.of(temperature), 1.0))
 }

@@ -16,7 +16,7 @@ const gap = 12.0
 const bead_core = 7.0
 
 // An egg or the aim's ring takes up this much at most, which leaves its own spot's label in place.
-const widest_mark = 2.0 * gap - 1.0
+const ring_or_egg_size = 2.0 * gap - 1.0
 
 // x and y are its middle.
 pub data Box { x: F64, y: F64, width: F64, height: F64 }
@@ -65,13 +65,13 @@ const sides = [
   (-1.0, -1.0),
 ]
 
-// A label lies within the frame and covers none of the marks. Its line runs through no other bead,
-// whose label it would seem to be.
-data Room { frame: Frame, marks: List<Box> = [], beads: List<(F64, F64)> = [] }
+// A label lies within the frame and covers nothing that's `taken`. Its line runs through no other
+// bead, whose label it would seem to be.
+data Room { frame: Frame, taken: List<Box> = [], beads: List<(F64, F64)> = [] }
 
 fn Room.allows(self, label: Placed) -> Bool {
   label.box.lies_within(@frame)
-    and not @marks.any(mark => label.box.overlaps(mark))
+    and not @taken.any(box => label.box.overlaps(box))
     and not @beads.any(
       bead => bead != label.bead and label.has_line_through(Box.around(bead, bead_core, bead_core))
     )
@@ -113,13 +113,13 @@ fn Room.squeeze_in(self, label: Measured, edit placed: List<Placed>) {
 
 // The labels get room in their order. Then those that would hide the aim's ring move, so that the
 // others stay put as it goes by. One that finds no room is left to the notebook.
-fn lay_out(wanted: [Measured], marks: [Box], aim: (F64, F64), frame: Frame) -> List<Placed> {
+fn lay_out(wanted: [Measured], taken: [Box], aim: (F64, F64), frame: Frame) -> List<Placed> {
   claim every label in result { label.box.lies_within(frame) }
   claim every label in result {
-    not label.box.overlaps(Box.around(aim, widest_mark, widest_mark))
+    not label.box.overlaps(Box.around(aim, ring_or_egg_size, ring_or_egg_size))
   }
 
-  var room = Room { frame, marks, beads: wanted.map(label => label.bead) }
+  var room = Room { frame, taken, beads: wanted.map(label => label.bead) }
   var placed = List<Placed>()
   for label in wanted {
     invariant every it in placed { it.box.lies_within(frame) }
@@ -127,8 +127,8 @@ fn lay_out(wanted: [Measured], marks: [Box], aim: (F64, F64), frame: Frame) -> L
     if room.find(label, placed) is some(found) { placed.push(found) }
   }
 
-  ring = Box.around(aim, widest_mark, widest_mark)
-  room.marks.push(ring)
+  ring = Box.around(aim, ring_or_egg_size, ring_or_egg_size)
+  room.taken.push(ring)
   placed.retain(label => not label.box.overlaps(ring))
   for label in wanted {
     if not placed.any(other => other.bead == label.bead) { room.squeeze_in(label, edit placed) }
@@ -172,7 +172,7 @@ pub fn place_all(
   text_width: fn(Str) -> F64,
 ) -> List<Placed> {
   bead_size = 15.0 * frame.bead_scale()
-  egg_size = min(26.0 * frame.scale(), widest_mark)
+  egg_size = min(26.0 * frame.scale(), ring_or_egg_size)
   taken = wanted.map(label => square_at(frame, label.spot, bead_size))
     + nests.map(nest => square_at(frame, nest, egg_size))
     + [note_box(frame, frame.width)]
@@ -188,7 +188,7 @@ pub fn place_tag(
   notebook: Notebook,
   text_width: fn(Str) -> F64,
 ) -> Placed? {
-  room = Room { frame, marks: squares(frame, notebook) }
+  room = Room { frame, taken: squares(frame, notebook) }
   clearance = max(17.0 * frame.scale() + 2.5, gap)
   room.find(measure(frame, label, text_width("00.0°")), [], clearance: clearance)
 }

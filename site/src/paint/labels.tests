@@ -12,7 +12,7 @@ test "labels go around each other, and stay on the canvas" {
   expect empty.find(label_at(395.0, 100.0), [])?.box.x == 363.0
   expect empty.find(label_at(100.0, 272.0), [])?.box.y == 251.5
   crowd = Box.around((100.0, 100.0), 260.0, 260.0)
-  expect Room { ..empty, marks: [crowd] }.find(label_at(100.0, 100.0), []) is none
+  expect Room { ..empty, taken: [crowd] }.find(label_at(100.0, 100.0), []) is none
 }
 
 test "each probed spot is labeled once, with its own steady heat" {
@@ -32,19 +32,19 @@ test "after the search, the label follows the hour" {
 test "a label moves out of a crowd" {
   (label, crowd) = (label_at(100.0, 100.0), Box.around((100.0, 100.0), 99.0, 99.0))
   expect empty.find(label, [], clearance: 20.0)?.box.y == 128.5
-  expect Room { ..empty, marks: [crowd] }.find(label, [], clearance: 20.0)?.box.y == 158.5
+  expect Room { ..empty, taken: [crowd] }.find(label, [], clearance: 20.0)?.box.y == 158.5
 }
 
 test "a label gives way to the ring, on another side or farther out, and its neighbor stays" {
   roof: List<Box> = [Box.around((100.0, 75.0), 200.0, 40.0)]
   walls: List<Box> = [50.0, 150.0].map(x => Box.around((x, 100.0), 20.0, 99.0))
-  for (aim, marks, middle) in [
+  for (aim, taken, middle) in [
     ((100.0, 100.0), List<Box>(), (100.0, 120.5)),
     ((100.0, 110.0), List<Box>(), (100.0, 79.5)),
     ((100.0, 110.0), roof, (132.0, 120.5)),
     ((100.0, 110.0), walls + roof, (100.0, 132.5)),
   ] {
-    placed = lay_out([label_at(100.0, 100.0), label_at(300.0, 100.0)], marks, aim, picture)
+    placed = lay_out([label_at(100.0, 100.0), label_at(300.0, 100.0)], taken, aim, picture)
     expect placed.map(it => (it.box.x, it.box.y)).sorted() == [middle, (300.0, 120.5)]
   }
 }
@@ -56,10 +56,10 @@ test "in any crowd, no label covers the ring, a bead or another label" (
   // They're all within 128 by 64 pixels, as they might be on a phone.
   beads = points.map(((x, y)) => (100.0 + F64(x) / 2.0, 150.0 + F64(y) / 4.0))
   aim = (100.0 + F64(aim_at.0) / 2.0, 150.0 + F64(aim_at.1) / 4.0)
-  marks = beads.map(bead => Box.around(bead, 10.0, 10.0))
+  taken = beads.map(bead => Box.around(bead, 10.0, 10.0))
   placed = laid_out(beads, aim, Frame { width: 300.0, height: 290.0 })
   for i, label in placed {
-    others = marks + placed[..i].map(it => it.box) + [Box.around(aim, 22.0, 22.0)]
+    others = taken + placed[..i].map(it => it.box) + [Box.around(aim, 22.0, 22.0)]
     expect not others.any(other => label.box.overlaps(other))
   }
 }

@@ -20,7 +20,7 @@ pub type Motion {
 }
 
 // Where the picture is headed. While the time-lapse runs, its clock is followed exactly.
-pub data Target { along: Along, minute: Minute, probes: Int, eggs: Int, is_timed: Bool }
+pub data Target { along: Along, minute: Minute, probes: Int, eggs: Int, is_incubating: Bool }
 
 pub fn Motion.at_rest(target: Target) -> Motion {
   var motion = Motion {
@@ -41,7 +41,7 @@ pub fn Motion.advance(edit self, elapsed: F64, target: Target) {
   // The clock goes the short way round, and lands exactly, so that the heat needn't be redrawn.
   hour = F64(target.minute) / 60.0
   hours_to_go = (hour - @hour + 12.0).floor_mod(24.0) - 12.0
-  has_landed = target.is_timed or hours_to_go.abs() < 0.02
+  has_landed = target.is_incubating or hours_to_go.abs() < 0.02
   @hour = if has_landed { hour } else { (@hour + hours_to_go * catch_up).floor_mod(24.0) }
 
   way_to_go = F64(target.along) - @bird_along

@@ -1,7 +1,7 @@
 // Laying Day's clock, on the page.
 import test_tabs { BrowserTab, css, wait }
 import ./player {
-  aim, bury_an_egg, choose_hour, crash, open_slope, probe, probe_button, slider, text_of,
+  aim, bury_an_egg, choose_hour, crash, open_slope, probe, probe_button, refusal, slider, text_of,
 }
 
 with test_tabs
@@ -13,7 +13,7 @@ fn progress(tab: BrowserTab) -> Text {
 fn expect_probe_refused(tab: BrowserTab, hour: Int, reason: Str) {
   left = text_of(tab, ".readings-left")
   probe(tab, 200, 5, hour)
-  expect text_of(tab, ".refusals") == reason and tab.has_text(css(".toast"), reason)
+  expect text_of(tab, ".reasons") == reason and tab.has_text(refusal, reason)
   expect text_of(tab, ".now") == "{hour.zero_pad(2)}:00" and tab.count(css("dialog")) == 0
   expect text_of(tab, ".readings-left") == left
 }
@@ -28,7 +28,7 @@ test "a probe uses up its hour and those before, in every tab and after a reload
   expect text_of(tab, ".finding")
     .starts_with("You felt {text_of(tab, "tbody td:nth-child(5)")} at 06:00.")
   probe(tab, 200, 5, 14)
-  expect text_of(tab, ".finding").contains("° at 14:00.") and text_of(tab, ".refusals") == ""
+  expect text_of(tab, ".finding").contains("° at 14:00.") and text_of(tab, ".reasons") == ""
   expect text_of(tab, ".sun") == "Sun at the surface: ±9°"
 
   seen = match each("here", "watching", "opened", "reloaded", "crashed") {
@@ -86,7 +86,7 @@ test "a wait that leaves fewer hours than readings asks first, and 05:00 ends th
     choose_hour(tab, hour)
     tab.press("p")
     expect tab.is_disabled(probe_button) and tab.is_visible("11 readings left")
-    expect text_of(tab, ".refusals") == "The day is over. You can still place flags and eggs."
+    expect text_of(tab, ".reasons") == "The day is over. You can still place flags and eggs."
   }
 
   tab.click("Flag a vent")

@@ -58,8 +58,8 @@
 /* There's room for the longest text, so that the page keeps its height as the aim moves. */
 .finding { min-height: 4lh; margin: 0 }
 
-.refusals p { display: flex; gap: 6px; margin: 0; font-size: 0.8125rem; color: var(--hot) }
-.refusals :global(svg) { flex: none; margin-top: 2px }
+.reasons p { display: flex; gap: 6px; margin: 0; font-size: 0.8125rem; color: var(--hot) }
+.reasons :global(svg) { flex: none; margin-top: 2px }
 
 @media (min-width: 901px) {
   .when-stacked { display: none }

@@ -59,7 +59,7 @@ pub view Controls() {
       if play.rules == :laying_day { <EggsLeft/> }
     </div>
     <p class="finding" role="status">{words.finding(play.game, play.aim, play.hour_felt)}</p>
-    if play.rules == :laying_day { <Refusals/> }
+    if play.rules == :laying_day { <StandingReasons/> }
     if play.game.vent_count() > 1 { <p class="shoulder">{words.shoulder_warning}</p> }
   </section>
 }
@@ -127,8 +127,9 @@ view HoursLeft() {
   </p>
 }
 
-view Refusals() {
-  <div class="refusals" role="status">
+// Why a probe or an egg would be refused. Unlike a refusal, each stays for as long as it's true.
+view StandingReasons() {
+  <div class="reasons" role="status">
     if words.too_late(play.game, play.hour) is some(reason) {
       <p><Icon name={icons.clock}/>{reason}</p>
     }

@@ -2,7 +2,8 @@
 import test_tabs { BrowserTab, css, wait }
 import ./expected { too_deep, too_near }
 import ./player {
-  aim, bury_an_egg, bury_button, canvas, color_of, crash, open_slope, point_of, probe, text_of,
+  aim, bury_an_egg, bury_button, canvas, color_of, crash, open_slope, point_of, probe, refusal,
+  text_of,
 }
 
 with test_tabs
@@ -10,9 +11,9 @@ with test_tabs
 fn expect_egg_refused(tab: BrowserTab, along: Int, depth: Int, reason: Str) {
   left = text_of(tab, ".eggs-left")
   aim(tab, along, depth)
-  expect text_of(tab, ".refusals") == reason
+  expect text_of(tab, ".reasons") == reason
   tab.click(bury_button)
-  expect tab.has_text(css(".toast"), reason) and tab.count(css("dialog")) == 0
+  expect tab.has_text(refusal, reason) and tab.count(css("dialog")) == 0
   expect text_of(tab, ".eggs-left") == left
 }
 
@@ -21,7 +22,7 @@ test "an egg is refused where it's too deep or too near, and those that are buri
   tab = open_slope("6-5")
   expect text_of(tab, ".eggs-left") == "3 eggs left"
   bury_an_egg(tab, 100, 40)
-  expect text_of(tab, ".refusals").starts_with("An egg lies here.")
+  expect text_of(tab, ".reasons").starts_with("An egg lies here.")
   expect_egg_refused(tab, 140, 10, too_near)
   for along in [100, 250] { expect_egg_refused(tab, along, 45, too_deep) }
   bury_an_egg(tab, 150, 40)

@@ -69,7 +69,7 @@ test "Laying Day tells a spot's low and high even where no egg can go, and its e
     expect finding(tab).ends_with(told)
   }
 
-  expect text_of(tab, ".refusals") == too_deep
+  expect text_of(tab, ".reasons") == too_deep
   expect text_of(tab, ".readings-left, .clock strong") == "9 readings left | It's 18:00"
 
   expect_question(
@@ -80,7 +80,7 @@ test "Laying Day tells a spot's low and high even where no egg can go, and its e
   )
   tab.click("Bury it")
   expect finding(tab).ends_with(on_the_edge)
-  expect text_of(tab, ".refusals").starts_with("An egg lies here.")
+  expect text_of(tab, ".reasons").starts_with("An egg lies here.")
   bury_an_egg(tab, 150, 40)
   expect_question(
     tab,

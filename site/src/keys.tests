@@ -1,5 +1,5 @@
 import test_tabs { css }
-import ./player { aim, canvas, choose_hour, open_slope, slider, text_of }
+import ./player { aim, canvas, choose_hour, open_slope, refusal, slider, text_of }
 
 with test_tabs
 
@@ -62,7 +62,7 @@ test "Laying Day can be played from the keyboard" {
   tab = open_slope("6-5")
   tab.focus(canvas)
   for key in ["enter", ",", "enter"] { tab.press(key) }
-  expect tab.has_text(css(".toast"), "06:00 has passed") and tab.is_visible("13 readings left")
+  expect tab.has_text(refusal, "06:00 has passed") and tab.is_visible("13 readings left")
 
   // The aim starts 2.0 m along and 30 cm down, and each egg is 50 cm on from the last.
   for key in ["down", "down"] { tab.press(key) }

@@ -8,7 +8,7 @@ import ./ground { Ground, Vent }
 import ./hatching
 import ./island { Address, seeds, slope_at }
 import ./levels { Level }
-import ./player { blank_tab, crash, open_slope, probe, text_of }
+import ./player { blank_tab, crash, notices, open_slope, probe, text_of }
 import ./samples { at }
 
 fn address_of(code: Str) -> Address { Address.parse(code) else panic("that's no address") }
@@ -160,13 +160,13 @@ test "a journal from before Laying Day keeps all its games and feathers" with te
   for _ in 0..2 {
     tab.visit("/?slope=4-0")
     expect text_of(tab, ".readings-left, .flagged") == "5 readings left | 1 of 1 vent flagged"
-    expect text_of(tab, ".toast") == "" and tab.is_visible("Warm Bank, 2 of 3 feathers")
+    expect notices(tab) == "" and tab.is_visible("Warm Bank, 2 of 3 feathers")
     tab.visit("/?slope=1-4821")
     expect text_of(tab, ".ending h2, tbody td:nth-child(5)") == "It hatched! | 33.4° | 29.3°"
     tab.visit("/?slope=5-77")
     expect tab.is_visible("Try another slope")
     tab.visit("/?slope=6-1")
-    expect text_of(tab, ".record, .toast") == ""
+    expect text_of(tab, ".record") == "" and notices(tab) == ""
     probe(tab, 200, 20, 9)
   }
 }

@@ -14,6 +14,7 @@ import ./paint/frame { Frame }
 import ./units { Spot }
 
 pub const canvas = css("canvas")
+pub const refusal = css(".refusal p")
 pub const probe_button = css("button", showing: "Probe at")
 pub const bury_button = css(".actions button", showing: "Bury")
 
@@ -111,6 +112,9 @@ pub fn crash(tab: BrowserTab) {
 }
 
 pub fn text_of(tab: BrowserTab, selector: Str) -> Text { tab.texts(css(selector)).join(" | ") }
+
+// All that the page is saying for the moment, in a toast or a refusal.
+pub fn notices(tab: BrowserTab) -> Text { text_of(tab, ".toast, .refusal p") }
 
 pub fn point_of(tab: BrowserTab, along: Int, depth: Int) -> (F64, F64) {
   box = tab.bounding_box(canvas)

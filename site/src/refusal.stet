@@ -28,9 +28,7 @@ pub action show(text: Text) {
 pub view Refusal() {
   <div id="refusal" class="refusal" role="alert" style.top="{@top}px">
     if @reason is some(reason) {
-      <p key={@count} class="toast" data-kind="warning" on.mount={await keep_clear(element)}>
-        {reason}
-      </p>
+      <p key={@count} on.mount={await keep_clear(element)}>{reason}</p>
     }
   </div>
 }

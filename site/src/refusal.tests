@@ -1,7 +1,9 @@
 // A refusal can be read at once, and is in the way of nothing.
 import test_tabs { BrowserTab, css, role, wait }
 import ./expected { too_deep, too_near }
-import ./player { aim, bury_an_egg, bury_button, open_slope, probe, probe_button, text_of }
+import ./player {
+  aim, bury_an_egg, bury_button, notices, open_slope, probe, probe_button, refusal, text_of,
+}
 import ./screens { screens }
 
 with test_tabs
@@ -10,12 +12,12 @@ with test_tabs
 const controls = css(".masthead button, .board button, .board input, .board tbody tr")
 
 fn expect_in_the_clear(tab: BrowserTab, reason: Str) {
-  box = tab.bounding_box(css(".toast", showing: reason))
+  box = tab.bounding_box(css(".refusal p", showing: reason))
   expect tab.bounding_boxes(controls).filter(control => control.overlaps(box)) == []
 }
 
 fn expect_in_sight(tab: BrowserTab, reason: Str, width: Int, height: Int) {
-  box = tab.bounding_box(css(".toast", showing: reason))
+  box = tab.bounding_box(css(".refusal p", showing: reason))
   expect 0.0 <= box.x and box.x + box.width <= F64(width)
   expect 0.0 <= box.y.round() and (box.y + box.height).round() <= F64(height)
   expect_in_the_clear(tab, reason)
@@ -29,7 +31,7 @@ test "on a phone, an egg that's too deep is refused without covering what's need
   tab.tap(bury_button)
   expect_in_sight(tab, too_deep, width, height)
   expect text_of(tab, ".eggs-left") == "3 eggs left"
-  expect not tab.bounding_box(css(".toast")).overlaps(tab.bounding_box(css(".eggs-left")))
+  expect not tab.bounding_box(refusal).overlaps(tab.bounding_box(css(".eggs-left")))
 
   aim(tab, 200, 40)
   for button in [probe_button, "Flag a vent", bury_button] {
@@ -89,9 +91,9 @@ test "a screen reader is told of each refusal, which takes the last one's place 
     aim(tab, 120, depth)
     tab.tap(bury_button)
     wait(4s)
-    expect tab.texts(css(".toast")) == [reason] and tab.has_text(role(:alert), reason)
+    expect notices(tab) == reason and tab.has_text(role(:alert), reason)
   }
 
   wait(2s)
-  expect tab.count(css(".toast")) == 0
+  expect tab.count(css(".toast, .refusal p")) == 0
 }

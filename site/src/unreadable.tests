@@ -1,6 +1,6 @@
 // What the page does with a journal that it can't read.
 import test_tabs { TabStorageArea, css, wait }
-import ./player { bury_and_skip, canvas, open_slope, probe, probe_button, text_of }
+import ./player { bury_and_skip, canvas, notices, open_slope, probe, probe_button }
 
 with test_tabs
 
@@ -14,7 +14,7 @@ test "feathers that can't be read aren't lost without a word" {
   expect tab.is_visible(notice) and tab.count(css("nav .won")) == 0
   probe(tab, 100, 50, 5)
   tab.reload()
-  expect text_of(tab, ".toast") == "" and tab.is_visible("9 readings left")
+  expect notices(tab) == "" and tab.is_visible("9 readings left")
 }
 
 const one_feather = `{"best":{"bank":1}}`
@@ -22,7 +22,7 @@ const one_feather = `{"best":{"bank":1}}`
 test "the page tells of a damaged journal, whatever the damage and wherever it was saved" {
   set_time_limit(120s)
   tab = open_slope()
-  expect text_of(tab, ".toast") == ""
+  expect notices(tab) == ""
   damaged = [
     "",
     "null",
@@ -42,7 +42,7 @@ test "the page tells of a damaged journal, whatever the damage and wherever it w
 
   tab.store(area, "journal", one_feather, is_heard: false)
   tab.reload()
-  expect text_of(tab, ".toast") == "" and tab.count(css("nav .won")) == 1
+  expect notices(tab) == "" and tab.count(css("nav .won")) == 1
 }
 
 test "what the first page saved matters only if it has to stand in" {
@@ -50,7 +50,7 @@ test "what the first page saved matters only if it has to stand in" {
   tab.store(:local, "journal", "not a journal", is_heard: false)
   tab.store(:unsent, "journal", one_feather, is_heard: false)
   tab.reload()
-  expect text_of(tab, ".toast") == "" and tab.count(css("nav .won")) == 1
+  expect notices(tab) == "" and tab.count(css("nav .won")) == 1
 
   tab.store(:local, "journal", one_feather, is_heard: false)
   tab.store(:unsent, "journal", "not a journal", is_heard: false)

@@ -1,8 +1,9 @@
 // Lays out a chart of one spot's day. Positions are percentages from its top left corner.
 import ./hatching
 import ./notebook { Span }
+import ./rules { Rules }
 import ./sun { Rhythm }
-import ./units { Hour, Minute, Tenths, minutes_per_day }
+import ./units { Minute, Tenths, minutes_per_day }
 
 const minutes_per_point = 20
 
@@ -28,10 +29,8 @@ fn around(days: [Rhythm], band: Span) -> Chart {
 // The share of the width that this many minutes take.
 pub fn width(minutes: Int) -> F64 { 100.0 * F64(minutes) / F64(minutes_per_day) }
 
-// The day starts at `first_hour`, on the left.
-pub fn x(minute: Int, first_hour: Hour) -> F64 {
-  width((minute - first_hour * 60).floor_mod(minutes_per_day))
-}
+// The day starts on the left, at the rules' first hour.
+pub fn x(minute: Minute, rules: Rules) -> F64 { width(rules.minutes_before(minute)) }
 
 pub fn Chart.y(self, temperature: Tenths) -> F64 { @fine_y(F64(temperature)) }
 
@@ -53,10 +52,10 @@ fn Chart.edges_at(self, minute: Minute) -> (F64, F64) {
 }
 
 // The outline of all the days, out along the warmest and back along the coolest, for an SVG.
-pub fn Chart.outline(self, first_hour: Hour = 0) -> Text {
+pub fn Chart.outline(self, rules: Rules) -> Text {
   var out = List<Text>(), back = List<Text>()
   for minutes in 0..=minutes_per_day by minutes_per_point {
-    (top, bottom) = @edges_at((first_hour * 60 + minutes) % minutes_per_day)
+    (top, bottom) = @edges_at(rules.minute_at(minutes % minutes_per_day))
     out.push("{width(minutes).to_fixed(1)},{top.to_fixed(1)}")
     back.push("{width(minutes).to_fixed(1)},{bottom.to_fixed(1)}")
   }

@@ -33,7 +33,7 @@
   gap: 8px;
 
   span { color: var(--muted-foreground) }
-  input { width: 100%; min-width: 0 }
+  :global(input) { width: 100%; min-width: 0 }
   b { text-align: end; font-variant-numeric: tabular-nums; white-space: nowrap }
 }
 

@@ -1,5 +1,6 @@
 // The panel that a player searches with.
 import icons { Icon }
+import ./day { HourSlider }
 import ./game { FlagMove }
 import ./play
 import ./units { along_step, depth_step, slope_width }
@@ -31,14 +32,9 @@ pub view Controls() {
     />
     // On a narrow screen the chart and its slider are out of sight, so here's another.
     <div class="when-stacked">
-      <Slider
-        label="Time"
-        shown={words.clock(play.hour * 60)}
-        min="{play.rules.first_hour}"
-        max="{play.rules.first_hour + 23}"
-        position={play.rules.unwrapped(play.hour)}
-        on.slide={play.choose_hour(value)}
-      />
+      <SliderRow label="Time" shown={words.clock(play.hour * 60)}>
+        <HourSlider label="Time"/>
+      </SliderRow>
     </div>
     <div class="actions">
       <ProbeButton/>
@@ -140,8 +136,7 @@ view StandingReasons() {
 }
 
 view Slider(label: Str, shown: Str, position: Int, on.slide: Int, ...input) {
-  <div class="slider">
-    <span aria-hidden="true">{label}</span>
+  <SliderRow label={label} shown={shown}>
     <input
       type="range"
       aria-label={label}
@@ -150,6 +145,13 @@ view Slider(label: Str, shown: Str, position: Int, on.slide: Int, ...input) {
       value={position}
       on.input={on.slide(value)}
     />
+  </SliderRow>
+}
+
+view SliderRow(label: Str, shown: Str, children: view()) {
+  <div class="slider">
+    <span aria-hidden="true">{label}</span>
+    children()
     <b>{shown}</b>
   </div>
 }

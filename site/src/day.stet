@@ -24,8 +24,6 @@ live title = if play.game.nests.has(play.aim) {
   "The sun at {play.aim.depth} cm"
 }
 
-live first_hour = play.rules.first_hour
-
 // Once the game is over, the chart is for looking at any hour.
 live hours_gone = if play.game.is_over() { 0 } else { play.game.hours_gone() }
 
@@ -38,20 +36,11 @@ pub view Day() {
     </div>
     <div class="graph">
       <Plot minute={play.minute}/>
-      <input
-        type="range"
-        aria-label="Hour"
-        aria-valuetext={words.clock(play.hour * 60)}
-        min="{@first_hour}"
-        max="{@first_hour + 23}"
-        disabled={play.is_incubating}
-        value={play.rules.unwrapped(play.minute / 60)}
-        on.input={play.choose_hour(value)}
-      />
+      <HourSlider label="Hour"/>
       <div class="hours" aria-hidden="true">
         for hours in 0..24 by 6 {
           <span style.left="{chart.width(hours * 60)}%">
-            {words.clock((@first_hour + hours) % 24 * 60)}
+            {words.clock(play.rules.hour_at(hours) * 60)}
           </span>
         }
       </div>
@@ -60,6 +49,20 @@ pub view Day() {
       </p>
     </div>
   </section>
+}
+
+// It runs through the day in order, so on Laying Day it goes on past midnight.
+pub view HourSlider(label: Str) {
+  <input
+    type="range"
+    aria-label={label}
+    aria-valuetext={words.clock(play.hour * 60)}
+    min="{play.rules.first_hour}"
+    max="{play.rules.unwrapped(play.rules.last_hour())}"
+    disabled={play.is_incubating}
+    value={play.rules.unwrapped(play.minute / 60)}
+    on.input={play.choose_hour(value)}
+  />
 }
 
 view QuietHours() {
@@ -90,7 +93,7 @@ view Plot(minute: Int) {
   <div class="plot" class.sun-alone={not @is_known}>
     <div class="band" style.top="{@band_top}%" style.height="{@band_height}%"></div>
     <svg viewBox="0 0 100 100" preserveAspectRatio="none" aria-hidden="true">
-      <polygon points={@shown.outline(first_hour: @first_hour)}/>
+      <polygon points={@shown.outline(play.rules)}/>
     </svg>
     if @hours_gone > 0 {
       <div class="gone" style.width="{chart.width(@hours_gone * 60)}%"><span>"Gone"</span></div>
@@ -100,12 +103,12 @@ view Plot(minute: Int) {
         if @is_known { {words.degrees(tick)} } else { {words.change(tick)} }
       </span>
     }
-    <div class="now" style.left="{chart.x(minute, @first_hour)}%"><b>{words.clock(minute)}</b></div>
+    <div class="now" style.left="{chart.x(minute, play.rules)}%"><b>{words.clock(minute)}</b></div>
     for i, reading in play.game.readings key i {
       if reading.spot != play.aim { continue }
       <i
         class="dot"
-        style.left="{chart.x(reading.hour * 60, @first_hour)}%"
+        style.left="{chart.x(reading.hour * 60, play.rules)}%"
         style.top="{@shown.y(reading.felt)}%"
       ></i>
     }

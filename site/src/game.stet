@@ -94,7 +94,7 @@ pub fn Game.time(self) -> Hour? {
   }
 
   if @hours_gone() == 24 { return none }
-  (@rules().first_hour + @hours_gone()) % 24
+  @rules().hour_at(@hours_gone())
 }
 
 // A probe uses up its hour and every earlier one.
@@ -118,8 +118,8 @@ pub fn Game.is_costly_wait(self, hour: Hour) -> Bool {
       and (any skipped: Hour { comes_before(skipped, hour) and not @has_passed(skipped) })
       and (if hour < 6 { 5 - hour } else { 29 - hour }) < @readings_left() - 1)
 
-  before = @rules().hours_before(hour)
-  @rules().has_clock and before > @hours_gone() and 23 - before < @readings_left() - 1
+  is_a_wait = @rules().has_clock and @rules().hours_before(hour) > @hours_gone()
+  is_a_wait and @rules().hours_after(hour) < @readings_left() - 1
 }
 
 fn Game.can_dig(self, spot: Spot) -> Bool {

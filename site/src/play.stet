@@ -63,7 +63,7 @@ task keep_time {
   run while @rules.has_clock
   restart on travel.address, @game.hours_gone()
 
-  @hour = @game.time() else (@rules.first_hour + 23) % 24
+  @hour = @game.time() else @rules.last_hour()
 }
 
 task incubate {
@@ -96,7 +96,7 @@ pub fn choose_hour(chosen: Int) {
 
 // Against the clock, a step back from the day's first hour doesn't land on its last.
 pub fn step_hour(step: Int) {
-  if not @rules.has_clock or 0 <= @rules.hours_before(@hour) + step < 24 {
+  if not @rules.has_clock or -@rules.hours_before(@hour) <= step <= @rules.hours_after(@hour) {
     choose_hour(@hour + step)
   }
 }

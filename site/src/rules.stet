@@ -1,6 +1,6 @@
 // The two ways to play: the order of their hours, and where they let an egg lie. None of it depends
 // on the hidden heat.
-import ./units { Depth, Hour, Spot, deepest_ground }
+import ./units { Depth, Hour, Minute, Spot, deepest_ground }
 
 // Eggs are at least this many centimeters apart along the slope, whatever their depths.
 pub const nest_spacing = 50
@@ -17,6 +17,33 @@ pub fn Rules.hours_before(self, hour: Hour) -> Hour {
   }
 
   (hour - @first_hour).floor_mod(24)
+}
+
+// How many hours of the day come after this one.
+pub fn Rules.hours_after(self, hour: Hour) -> Hour { 23 - @hours_before(hour) }
+
+// The hour that has this many before it.
+pub fn Rules.hour_at(self, before: Hour) -> Hour {
+  claim @hours_before(result) == before
+
+  (@first_hour + before) % 24
+}
+
+pub fn Rules.last_hour(self) -> Hour {
+  claim result == if self == :laying_day { 5 } else { 23 }
+
+  @hour_at(23)
+}
+
+// These two are `hours_before` and `hour_at` to the minute, for the chart.
+pub fn Rules.minutes_before(self, minute: Minute) -> Minute {
+  @hours_before(minute / 60) * 60 + minute % 60
+}
+
+pub fn Rules.minute_at(self, before: Minute) -> Minute {
+  claim @minutes_before(result) == before
+
+  @hour_at(before / 60) * 60 + before % 60
 }
 
 // The hours since the midnight before the day began, so that 02:00 next morning is 26.

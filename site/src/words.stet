@@ -196,7 +196,7 @@ pub fn too_late(game: Game, hour: Hour) -> Text? {
 }
 
 pub fn before_waiting(game: Game, hour: Hour) -> Text {
-  hours = 23 - game.rules().hours_before(hour)
+  hours = game.rules().hours_after(hour)
   readings = (game.readings_left() - 1).with_noun("reading", "readings")
   if hours == 0 {
     return "That probe would end the day, with {readings} unused."

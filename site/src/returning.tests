@@ -77,6 +77,21 @@ test "a player who has chosen a slope or made a move is left where they are" {
   expect tab.address() == chosen and chosen != "/?slope=3-5"
 }
 
+test "after a crash, a move that there was no room to save also leaves a player where they are" {
+  tab = open_slope("3-5")
+  tab.click(probe_button)
+  var chosen = ""
+  open_after_crash(tab, "/", () => {
+    tab.set_storage_full(true)
+    tab.click(probe_button)
+    tab.set_storage_full(false)
+    chosen = tab.address()
+  })
+
+  wait(1s)
+  expect tab.address() == chosen and chosen != "/?slope=3-5"
+}
+
 test "returning to the last slope calls off a burial that was meant for another" {
   tab = open_slope("3-5")
   tab.click(probe_button)

@@ -16,13 +16,23 @@ const most_visits = 100
 
 data Probe { spot: Spot, hour: Hour }
 
-// `nest` is the egg that ended the game, and any others are in `earlier_nests`.
+// `nest` is the egg that ended the game, and any others are in `earlier_nests`. One list would be
+// simpler, but journals from before Laying Day have only `nest`, and they still have to open.
 data Visit {
   address: Address,
   probes: List<Probe>,
   flags: List<Along>,
   earlier_nests: List<Spot> = [],
   nest: Spot?,
+}
+
+fn Visit.of(address: Address, game: Game) -> Visit {
+  claim result.address == address and result.tells(game)
+
+  probes = game.readings.map(reading => Probe { spot: reading.spot, hour: reading.hour })
+  var earlier_nests = copy game.nests
+  nest = if game.is_over() { earlier_nests.pop() } else { none }
+  Visit { address, probes, flags: game.flags, earlier_nests, nest }
 }
 
 spec fn Visit.nests(self) -> [Spot] {
@@ -124,12 +134,16 @@ pub fn Journal.play(edit self, address: Address, slope: Slope, move: Move) -> Bo
     :bury(spot) => if not game.bury(spot) { return false }
   }
 
-  @record(address, game)
+  @raise_best_score(address.level, game)
+  @raise_record(address, game)
+  @store_visit(address, game)
   proof replays(self, address, slope, game)
   true
 }
 
-fn Journal.record(edit self, address: Address, game: Game) {
+// It takes the place of any earlier visit to that slope, and may push out the oldest.
+fn Journal.store_visit(edit self, address: Address, game: Game) {
+  claim identical(self, Journal { ..old self, visits: @visits })
   claim @visit_to(address) is some(visit) and visit.tells(game)
   claim every other: Address {
     if other != address and not (old self).would_forget(other, address) {
@@ -138,26 +152,30 @@ fn Journal.record(edit self, address: Address, game: Game) {
   }
 
   claim @latest() == address
+
+  @visits.retain(visit => visit.address != address)
+  if @visits.size >= most_visits { _ = @visits.remove(0) }
+  @visits.push(Visit.of(address, game))
+}
+
+fn Journal.raise_best_score(edit self, played: Level, game: Game) {
+  claim identical(self, Journal { ..old self, best: @best })
   claim every level: Level {
     @feathers(level)
-      == if level == address.level {
+      == if level == played {
         best_of((old self).feathers(level), game)
       } else {
         (old self).feathers(level)
       }
   }
 
-  claim is_kept(old @best_clutch, address, game, @best_clutch)
+  outcome = score.outcome(game) else return
+  @best[played.name] = max(outcome.feathers(), @feathers(played))
+}
 
-  @visits.retain(visit => visit.address != address)
-  if @visits.size >= most_visits { _ = @visits.remove(0) }
-  probes = game.readings.map(reading => Probe { spot: reading.spot, hour: reading.hour })
-  var earlier_nests = copy game.nests
-  nest = if game.is_over() { earlier_nests.pop() } else { none }
-  @visits.push(Visit { address, probes, flags: game.flags, earlier_nests, nest })
-  if score.outcome(game) is some(outcome) {
-    @best[address.level.name] = max(outcome.feathers(), @feathers(address.level))
-  }
+fn Journal.raise_record(edit self, address: Address, game: Game) {
+  claim identical(self, Journal { ..old self, best_clutch: @best_clutch })
+  claim is_kept(old @best_clutch, address, game, @best_clutch)
 
   readings_left = score.spared(game) else return
   beaten = @best_clutch?.readings_left
@@ -249,7 +267,7 @@ spec fn Visit.is_fair(self, slope: Slope) -> Bool {
     and are_allowed(slope.rules, @nests())
 }
 
-// A game that's been recorded comes back as it was.
+// A game whose visit has been stored comes back as it was.
 proof fn replays(journal: Journal, address: Address, slope: Slope, game: Game) {
   require game.ground() == slope.ground and game.rules() == slope.rules
   require game.allowance == address.level.readings

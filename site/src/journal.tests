@@ -64,7 +64,7 @@ test "a flag on a finished slope is refused, and doesn't hide a search on anothe
 test "only the oldest visits are forgotten" {
   var journal = Journal()
   game = journal.resume(first, island.slope_at(first))
-  for seed in 0..=100 { journal.record(Address { level: :bank, seed }, game) }
+  for seed in 0..=100 { journal.store_visit(Address { level: :bank, seed }, game) }
   expect not journal.has_visited(Address { level: :bank, seed: 0 }) and journal.has_visited(first)
   expect journal.latest()?.seed == 100
 }
@@ -89,7 +89,7 @@ test "a Laying Day is unfinished until its last egg, and counts among the 100" {
   slope = island.slope_at(address)
   var journal = Journal()
   game = journal.resume(first, island.slope_at(first))
-  for seed in 0..100 { journal.record(Address { level: :bank, seed }, game) }
+  for seed in 0..100 { journal.store_visit(Address { level: :bank, seed }, game) }
   for nest in slope.good_nests {
     expect journal.feathers(:laying) == 0 and journal.play(address, slope, :bury(nest))
     expect (journal.unfinished(:laying) is none) == (nest == slope.good_nests[2])

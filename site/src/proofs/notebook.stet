@@ -4,6 +4,10 @@ part of notebook
 import ../ground { Ground }
 import ../units { minutes_per_day }
 
+spec fn has_probed(game: Game, spot: Spot) -> Bool {
+  game.readings.any(reading => reading.spot == spot)
+}
+
 // Whatever has been ruled out, the real sun and a probed spot's real day are still possible.
 pub proof fn keeps_the_truth(game: Game, spot: Spot) {
   spec ground = game.ground()
@@ -26,6 +30,18 @@ proof fn explains(notebook: Notebook, ground: Ground, reading: Reading) {
   require notebook.terrain == ground.terrain
   require reading.felt == ground.temperature(reading.spot, reading.hour * 60)
   claim notebook.day_given(reading, ground.sun) == ground.rhythm(reading.spot)
+}
+
+// The days are worked out from a spot's first reading, but any of its readings gives the same.
+proof fn any_reading_will_do(notebook: Notebook, reading: Reading) {
+  require notebook.readings.has(reading)
+  claim if notebook.readings.first_where(it => it.spot == reading.spot) is some(first) {
+    every strength in notebook.possible_suns() {
+      notebook.day_given(first, strength) == notebook.day_given(reading, strength)
+    }
+  }
+
+  prove every strength in notebook.possible_suns() { notebook.allows(strength) }
 }
 
 // The notebook never talks a player into a deadly spot, or out of a safe one.
@@ -74,29 +90,12 @@ pub proof fn agrees_with_the_beak(game: Game, reading: Reading) {
   claim if reading.felt > 350 { verdict != :cold }
   claim if reading.felt < 320 { verdict != :hot }
 
-  spans_the_reading(Notebook.of(game), reading)
-}
-
-proof fn spans_the_reading(notebook: Notebook, reading: Reading) {
-  require notebook.readings.has(reading)
-  claim every day in notebook.possible_days(reading.spot) {
+  // Whatever the sun, the spot's day passes through what was felt.
+  spec notebook = Notebook.of(game)
+  any_reading_will_do(notebook, reading)
+  prove every day in notebook.possible_days(reading.spot) {
     day.coolest() <= reading.felt <= day.warmest()
   }
-
-  if notebook.readings.first_where(it => it.spot == reading.spot) is some(first) {
-    prove every strength in notebook.possible_suns() {
-      notebook.day_given(first, strength).coolest()
-        <= reading.felt
-        <= notebook.day_given(first, strength).warmest()
-    } by {
-      prove notebook.allows(strength)
-      prove notebook.day_given(first, strength) == notebook.day_given(reading, strength)
-    }
-  }
-}
-
-spec fn has_probed(game: Game, spot: Spot) -> Bool {
-  game.readings.any(reading => reading.spot == spot)
 }
 
 pub proof fn quiet_hours_feel_no_sun(ground: Ground, spot: Spot) {
@@ -209,7 +208,6 @@ proof fn any_sun_cancels(
   }
 }
 
-// The days are worked out from a spot's first reading, but any of its readings would do.
 proof fn has_one_steady_heat(notebook: Notebook, reading: Reading, steady: Tenths) {
   require notebook.readings.has(reading)
   require every strength in notebook.possible_suns() {
@@ -218,13 +216,7 @@ proof fn has_one_steady_heat(notebook: Notebook, reading: Reading, steady: Tenth
 
   claim every day in notebook.possible_days(reading.spot) { day.steady == steady }
 
-  if notebook.readings.first_where(it => it.spot == reading.spot) is some(first) {
-    prove every strength in notebook.possible_suns() {
-      notebook.day_given(first, strength).steady == steady
-    } by {
-      prove notebook.allows(strength)
-    }
-  }
+  any_reading_will_do(notebook, reading)
 }
 
 // Once the sun's strength is known, no probed spot is left in doubt.

@@ -20,6 +20,12 @@ pub table Level.advice(self) -> Str {
   :laying => "Three eggs, 40 cm down at most, and at least 50 cm apart. The clock never goes back."
 }
 
+// This follows the advice, for as long as the player can still probe.
+pub table Level.probing_advice(self) -> Str? {
+  :crust => "Learn how strong it is."
+  else   => none
+}
+
 pub fn Level.rules(self) -> Rules {
   if self == :laying { :laying_day } else { :one_egg }
 }

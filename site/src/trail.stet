@@ -39,8 +39,8 @@ pub view Brief() {
     </button>
     <p>
       {travel.address.level.advice()}
-      if travel.address.level == :crust {
-        <span class.too-late={not play.can_probe}>" Learn how strong it is."</span>
+      if travel.address.level.probing_advice() is some(advice) {
+        <span class.too-late={not play.can_probe}>" {advice}"</span>
       }
     </p>
     if play.rules == :laying_day and play.scores_shown.record is some(record) {

@@ -15,16 +15,19 @@ pub fn finding(game: Game, spot: Spot, hour: Hour) -> Text {
 }
 
 pub fn before_burying(game: Game, spot: Spot) -> Text {
-  known = prospects(game, spot)
+  var told = prospects(game, spot)
   unflagged = game.vent_count() - game.flags.size
-  if unflagged == 0 { return "{known}{which_egg(game)}" }
-  "{known} You still have {unflagged.with_noun("vent", "vents")} to flag.{which_egg(game)}"
+  if unflagged > 0 {
+    told.add(" You still have {unflagged.with_noun("vent", "vents")} to flag.")
+  }
+
+  if game.rules() == :laying_day { told.add(" {which_egg(game)}") }
+  told
 }
 
 fn which_egg(game: Game) -> Text {
-  if game.rules() == :one_egg { return "" }
-  if game.eggs_left() == 1 { return " This is your last egg, and it ends the game." }
-  " This is egg {game.nests.size + 1} of {game.rules().eggs}, and it can't be moved."
+  if game.eggs_left() == 1 { return "This is your last egg, and it ends the game." }
+  "This is egg {game.nests.size + 1} of {game.rules().eggs}, and it can't be moved."
 }
 
 // What the readings prove of an egg's day in a spot.

@@ -118,7 +118,7 @@ only if it has three safe spots where all three eggs can lie together.
   about saving and "Link copied" aren't refusals, and may lie over a button.
 - **On a touch screen** the picture fits, leaves room to scroll by, and is in sight when the
   time-lapse starts. A spot's longest text fits too, and doesn't move the buttons.
-- **If the browser wipes the picture,** it's whole again within two seconds of coming back.
+- **If the browser wipes a canvas,** the picture is as it was within two seconds of getting it back.
 - **With forced colors on,** the chart, the marks, the swatches and the other shapes have a contrast
   of 3 with what's behind them. The picture keeps its own colors.
 
@@ -175,8 +175,9 @@ They take the ground's temperatures as given, and likewise which spots can be du
 the browser gives back what was saved. They don't rule out the code stopping with an error, or never
 finishing.
 
-- A slope has a safe spot, or on Laying Day three that suit the eggs together, and its ending
-  suggests three such. An egg hatches just when its spot is safe (`hatching`, `island`, `score`).
+- Every slope has a safe spot. On Laying Day it has three where the eggs can lie together, and the
+  nests that an ending suggests are three such spots. An egg hatches just when its spot is safe
+  (`hatching`, `island`, `score`).
 - A move is allowed just when the rules say, and does only its own job, so a probe spends exactly one
   reading. Other slopes' games are left alone, unless a 101st pushes out the oldest. Only Laying Day
   uses up hours, and if there's ash all along, two eggs always leave room for the third (`rules`,
@@ -185,13 +186,14 @@ finishing.
   hidden until the last egg is buried (`game`).
 - The page asks before it buries an egg, about that egg's own spot, and before each wait that the
   rules name. These two proofs rest on Stet's experimental model of a page (`app`).
-- The notebook never misleads. What it calls or marks a spot is true, and one that has felt too hot
-  is never called only cold, or the reverse. The real steady heat and sun are within its ranges. It
-  also narrows things down: quiet and opposite hours give the steady heat, every probed spot has a
-  mark, and none is in doubt once the sun is known (`proofs/notebook`).
-- A spot's low and high are the real ones, and its sentences about them, their margin and measuring
-  the sun follow the rules. A margin is "to spare" just when the spot is safe (`proofs/notebook`,
-  `words/finding`, `proofs/words`).
+- The notebook never misleads. A spot that it calls safe, ruled out, too cold, too hot or both really
+  is, and one that has felt too hot is never called only cold, or the reverse. The real steady heat
+  and sun are within its ranges (`proofs/notebook`).
+- The notebook narrows things down. A quiet hour or two opposite ones give the steady heat, every
+  probed spot has a mark, and none is in doubt once the sun is known (`proofs/notebook`).
+- A spot's low and high are the real ones, and are told just when they're fixed. Their margin and
+  the advice to measure the sun follow the rules, and the margin is "to spare" just when the spot is
+  safe (`proofs/notebook`, `words/finding`, `proofs/words`).
 - The feathers, the best scores and the record are won just as the rules say (`score`, `journal`).
 - Any label that's shown lies within the picture, and during the search it's clear of the ring. That
   doesn't say that any is shown (`paint/labels`).

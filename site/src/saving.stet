@@ -18,14 +18,12 @@ pub helper open(on.recovery) {
   // that's there stands in until a move carries it over.
   live first_version = storage.slot("journal", Journal(), area: :local)
 
-  live current = storage.slot(
+  pub live journal = storage.slot(
     "journal",
     @first_version.value,
     area: :unsent,
     on.outside_change: if not has_any_tab_moved() { on.recovery() },
   )
-
-  pub live journal = @current.value
 
   var stamp_at_opening = Storage.get(:local, stamp_key)
 
@@ -40,15 +38,15 @@ pub helper open(on.recovery) {
   pub fn play(address: Address, slope: Slope, move: Move) -> Bool {
     @has_this_tab_moved = true
     _ = Storage.set(:local, stamp_key, page.uuid())
-    @current.change(newest => newest.play(address, slope, move))
+    @journal.change(newest => newest.play(address, slope, move))
   }
 
   live is_unreadable =
-    @current.is_unreadable or (@current.found is none and @first_version.is_unreadable)
+    @journal.is_unreadable or (@journal.found is none and @first_version.is_unreadable)
 
   // A move saves a new journal or else fails to. Either stops this, and the toast goes with it.
   task tell_of_an_unreadable_journal {
-    run while @is_unreadable and not @current.has_failed
+    run while @is_unreadable and not @journal.has_failed
 
     from = if @first_version.found is none { "" } else { " from an older copy" }
     _ = await toasts.show_with_button(

@@ -14,7 +14,7 @@ live saved = saving.open(on.recovery: return_to_the_last_move())
 live linked = Address.parse(router.query("slope") else "")
 
 // This is where the page opens if its address names no slope.
-var fallback = @saved.journal.latest() else fresh_address(:bank)
+var fallback = @saved.journal.value.latest() else fresh_address(:bank)
 
 // It's true once the player has followed a link or chosen a slope.
 var has_chosen = @linked is not none
@@ -23,9 +23,9 @@ pub live address = @linked else @fallback
 live slope = island.slope_at(@address)
 
 // The game is read from the journal, so reloading or opening a second tab gives no readings back.
-pub live game = @saved.journal.resume(@address, @slope)
-pub live feathers = Level.all.map(level => @saved.journal.feathers(level))
-pub live record = @saved.journal.best_clutch
+pub live game = @saved.journal.value.resume(@address, @slope)
+pub live feathers = Level.all.map(level => @saved.journal.value.feathers(level))
+pub live record = @saved.journal.value.best_clutch
 
 task name_the_slope {
   run while @linked is none
@@ -40,7 +40,7 @@ task name_the_slope {
 // After a crash, the fallback was picked before the real journal had come back.
 fn return_to_the_last_move() {
   if @has_chosen { return }
-  latest = @saved.journal.latest() else return
+  latest = @saved.journal.value.latest() else return
   if latest != @address { router.replace("?slope={latest.code()}") }
 }
 
@@ -49,7 +49,7 @@ pub fn make(move: Move) -> Bool { @saved.play(@address, @slope, move) }
 fn fresh_address(level: Level) -> Address {
   loop {
     fresh = Address { level, seed: Random.below(island.seeds) }
-    if not @saved.journal.has_visited(fresh) { return fresh }
+    if not @saved.journal.value.has_visited(fresh) { return fresh }
   }
 }
 
@@ -60,7 +60,7 @@ fn go_to(destination: Address) {
 
 pub fn go_to_level(level: Level) {
   if level == @address.level { return go_to(@address) }
-  go_to(@saved.journal.unfinished(level) else fresh_address(level))
+  go_to(@saved.journal.value.unfinished(level) else fresh_address(level))
 }
 
 pub fn go_to_new_slope() { go_to(fresh_address(@address.level)) }
